@@ -1,0 +1,39 @@
+# Notes
+
+## Open questions
+- **Can a loss ever be taken back?** The brief says that a badge isn't offered once it's reported lost. A badge that's found again stays retired. But a report against the wrong number would waste a card and falsify its history, so an officer can withdraw one, with a reason. The badge then needs a new clearance.
+- **What if a late correction shows that a badge went out before it was cleared?** Refusing it would leave the wrong person on record. So it's saved, and the loan is flagged for the officer. A new loan that's *still out* is never accepted for an uncleared badge: get the card back, and add it as a missed loan.
+- **Can a clearance be backdated?** Not here. It counts from the minute when the officer confirms it.
+- **What about a broken card?** The brief has none. Report it lost, with a note.
+
+## Rules that always hold
+1. A badge never has two holders at once, at any time in its history.
+2. A worker never has two badges at once, at any time in their history.
+3. A badge is only offered, and can only be handed out, if nobody has it, it was cleared after its latest return, and it isn't reported lost.
+4. Only a security officer can make a used badge ready. Nothing that a clerk or a supervisor enters, corrects or strikes out does that.
+5. Nothing is recorded as happening in the future.
+6. Every change to a badge or a loan goes in the log, in the name of whoever made it. Nobody can edit or remove what's in the log.
+7. Badges and workers are never removed, so old records can always be read.
+
+Each person has one role, and nobody sees anything without an invitation. Workers don't sign in.
+
+| | Clerk | Security officer | Supervisor |
+|-|-|-|-|
+| See the desk, the loans and the workers | yes | yes | yes |
+| Report a loss | yes | yes | yes |
+| Hand out, take back, correct loans, and keep the list of workers | yes | | yes |
+| Confirm or withdraw a clearance, and withdraw a loss | | yes | |
+| Look up a holder, and see timelines and the log, with its notes and reasons | | yes | yes |
+| Add badges, invite people and give roles | | | yes |
+
+## Other rules
+- Times are kept to the minute, and are shown and typed in the device's time zone.
+- A loan covers the minute when it began, but not the minute when it ended. A lookup of that last minute also names whoever gave the badge up.
+- A new badge is ready without a clearance.
+- A hand-out can be backdated, but not to before the badge's latest clearance.
+- A loss ends the holder's loan, so they can be given another badge. No loan can run past a loss.
+- A lost badge also waits for the officer to clear it from the doors, and stays lost afterward.
+- A correction needs a reason. If it leaves the loan's return at or after the badge's latest clearance, the badge has to be cleared again. So does one whose hand-out is struck out.
+- A loan can't be moved to another badge. Strike it out, and enter the right one.
+- An officer can withdraw a clearance until the badge goes out again.
+- A worker's staff number is unique, whatever its case, and never changes. Someone who is marked as having left gets no badge, and can't be marked so while they hold one.
