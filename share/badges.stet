@@ -1,0 +1,3 @@
+// What the server and the page both know about badges.
+
+pub type BadgeNumber = Int where 1 <= it <= 999_999, "Enter a badge number from 1 to 999999."

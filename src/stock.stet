@@ -1,0 +1,32 @@
+// The mail center's stock of badges.
+import calls
+import server/backend { User }
+import ../share/badges { BadgeNumber }
+import ./access
+import ./state { Badge, State }
+
+// Badges are never removed, so this keeps a slip of the finger from adding thousands.
+const most_at_once = 200
+
+export query numbers(_user: User, db: State) -> List<Int> { db.badges.all().keys() }
+
+// Adds the badges from `first` to `last`, or just `first`, and returns how many that was.
+export mutation add(user: User, edit db: State, first: BadgeNumber, last: BadgeNumber?) -> Int {
+  access.permit(user, :manage)
+  end = last else first
+  count = end - first + 1
+  if count < 1 {
+    fail calls.invalid("The last number can't be below the first.", field: "last")
+  }
+
+  if count > most_at_once {
+    fail calls.invalid("Add up to {most_at_once} badges at a time.", field: "last")
+  }
+
+  for number in first..=end {
+    if db.badges.has(number) { fail calls.invalid("Badge {number} is already in stock.") }
+    db.badges.insert(number, Badge {})
+  }
+
+  count
+}
