@@ -1,56 +1,58 @@
 import server/access_test { Customer }
 import server/scenarios { anonymous }
 import server/two_worlds
-import ./account { joined, signed_in }
+import ./account { signed_in }
 import ./main { play }
 import ./people { invited }
 
-// This fails if a user can see or change what's another's, or use what's only for staff. It finds
-// each export by itself, so keep it when you replace the example. If the app is meant to share
-// something, list that here.
-test "each route keeps users apart" with scenarios {
+// This finds each export by itself, and fails if a role can use one that isn't listed for it below.
+// Everyone works on the same badges, so all of the data is shared.
+test "each route refuses the roles that it isn't for" with scenarios {
   set_time_limit(5m)
-  access_test.run(play, set_up_users, [
-    :shared("/_calls/account/join"),
-    :shared("/_calls/reset/*"),
-    :shared("/_calls/stock/*"),
-  ])
+  access_test.run(play, set_up_users, [:shared("/*")])
 }
 
-// The test above lets a `:shared` route send anything. This one plays a scene twice, changing only
-// a secret, and fails if any route then sends an outsider something different. Copy it for each
-// thing that your app hides, such as a private title or a bid.
-test "only staff can tell what a member's email address is" with scenarios {
+// This plays a scene twice, changing only a secret, and fails if any route then sends an outsider
+// something different.
+test "only a supervisor can tell what someone's email address is" with scenarios {
   set_time_limit(5m)
   two_worlds.run(play, worlds => {
     (admin, (bo, _)) = (signed_in("admin"), invited("bo"))
     _ = worlds.secretly_either(
       owner: admin,
       outsiders: [bo, anonymous()],
-      () => admin.post_call(Server.people.invite("Ann", "ann@example.com", :member)),
-      () => admin.post_call(Server.people.invite("Ann", "amy@example.com", :member)),
+      () => admin.post_call(Server.people.invite("Ann", "ann@example.com", :clerk)),
+      () => admin.post_call(Server.people.invite("Ann", "amy@example.com", :clerk)),
     )
   })
 }
 
-// List what a lower role may use after `except`, so that a route that's added later is refused too.
-const only_for_admins = """
-  /_calls/people/* except /_calls/people/list /_calls/people/invite /_calls/people/withdraw
-  /_calls/people/set_disabled
+// What a role may use comes after `except`, so that a route that's added later is refused too.
+const not_for_clerks = """
+  /_calls/* except /_calls/account/* /_calls/reset/* /_calls/session /_calls/sign_out
+  /_calls/stock/numbers
   """
 
-// This is called for each of two users, on one server. If the test can't make an export work, it
-// prints a line to add here, and a release waits for that.
+const not_for_officers = """
+  /_calls/* except /_calls/account/* /_calls/reset/* /_calls/session /_calls/sign_out
+  /_calls/stock/numbers
+  """
+
+// This is called twice, on one server. Its calls show the test how to make each export work.
 fn set_up_users(name: Str) -> Customer {
-  (user, signed_out, admin) = (joined(name), joined("old-{name}"), signed_in("admin"))
+  (admin, (signed_out, _)) = (signed_in("admin"), invited("old-{name}"))
   expect signed_out.post("/_calls/sign_out", "").status() == 204
-  ((clerk, _), (leaver, leaver_id)) =
-    (invited("clerk-{name}", :staff), invited("left-{name}", :staff))
+  ((clerk, _), (officer, _)) = (invited(name), invited("officer-{name}", :officer))
+  (leaver, leaver_id) = invited("left-{name}", :supervisor)
   Customer {
-    people: [user],
-    staff: [copy admin, copy clerk],  // They may see every user's data.
-    staff_only: ["/_calls/people/*"],
-    refused: [(signed_out, "/_calls/account/my_name"), (clerk, only_for_admins)],
+    people: [copy clerk, copy officer],
+    staff: [copy admin],
+    staff_only: ["/_calls/people/* /_calls/stock/add"],
+    refused: [
+      (signed_out, "/_calls/account/me"),
+      (clerk, not_for_clerks),
+      (officer, not_for_officers),
+    ],
     leavers: [(leaver, admin.new_call(Server.people.set_disabled(leaver_id, true)))],
   }
 }

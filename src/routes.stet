@@ -8,7 +8,6 @@ import ./reset
 import ./state { database }
 import ./stock
 
-// To keep one user from filling the server, add `calls_per_tenant` (`stet doc OVERLOAD`).
 pub fn config() -> http.Config {
   http.Config {
     logged_params: ["id"],  // The log shows each mutation's id, so it mustn't be a secret.
@@ -22,7 +21,6 @@ pub fn add(edit router: backend.Router) {
   reset.add_routes(edit router)
   stock.add_routes(edit router)
   backend.add_sign_out(edit router, database)
-  router.background(() => account_mail.send_codes(database))
   router.background(() => account_mail.send_links(database))
 }
 

@@ -1,19 +1,68 @@
-// What the screens share.
+// The frames that go around the screens.
+import avatar { Avatar }
+import icons { Icon }
+import router
+import widgets/toasts
+import ../../src/account
 import ./sign_in { SignInAgain }
 
 // Goes around every screen.
-pub view Layout(children: view()) {
+view Layout(children: view()) {
   <title>"Badge desk"</title>
   if Server.session_ended { <SignInAgain/> }
 
-  // Put any header in here too. An invisible screen keeps its typing and its scroll position.
-  <div class.signed-out={Server.session_ended}>
-    <main class="flow narrow">children()</main>
-  </div>
+  // An invisible screen keeps its typing and its scroll position.
+  <div class.signed-out={Server.session_ended}>children()</div>
+  <toasts.ToastList/>
 
   // The last title wins, and the screen's may be private.
   if Server.session_ended { <title>"Sign in again"</title> }
 }
+
+// Goes around the screens that need no account.
+pub view Lobby(children: view()) in Layout {
+  <main class="flow narrow lobby">children()</main>
+}
+
+// Goes around the screens that need one.
+pub view Shell(children: view()) in Layout {
+  live me = await Server.account.me()
+
+  task live { await Server.follow_changes() }
+
+  <div class="shell">
+    <header>
+      <a class="brand" href="/"><Icon name={icons.id_card_lanyard}/>"Badge desk"</a>
+      <nav>
+        <a href="/" aria-current={if is_at("") { "page" }}>
+          <Icon name={icons.layout_grid}/>"Desk"
+        </a>
+        if @me.may.has(:manage) {
+          <a href="/people" aria-current={if is_at("people") { "page" }}>
+            <Icon name={icons.key_round}/>"Accounts"
+          </a>
+        }
+      </nav>
+      <div class="row">
+        <a class="me" href="/account" aria-label="Your account">
+          <Avatar name={@me.name}/>
+          <span class="wide-only">{@me.name}<small>{@me.role.title}</small></span>
+        </a>
+        <button
+          class="ghost icon"
+          aria-label="Sign out"
+          title="Sign out"
+          on.click={Server.sign_out("/")}
+        >
+          <Icon name={icons.log_out}/>
+        </button>
+      </div>
+    </header>
+    <main class="flow">children()</main>
+  </div>
+}
+
+fn is_at(section: Str) -> Bool { (router.segments().first() else "") == section }
 
 // An input and its label. If what's typed is refused, Stet puts the reason after the label, inside
 // the div.
