@@ -16,7 +16,14 @@
 }
 .me { display: flex; align-items: center; gap: .5rem; color: inherit; text-decoration: none; line-height: 1.2 }
 .me small { display: block; color: var(--muted-foreground) }
+
+/* Forms and tables */
 .short-form { max-width: 28rem }
+.form-dialog { width: 30rem }
+.inline-form { display: flex; flex-flow: row wrap; align-items: start; gap: 1rem }
+.inline-form > div { flex: 1 1 12rem }
+.inline-form > button { margin-top: 1.65rem }
+.row-buttons { display: flex; justify-content: end; gap: .25rem }
 
 /* Signing in */
 .lobby { padding-top: 12vh }

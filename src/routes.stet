@@ -7,6 +7,7 @@ import ./people
 import ./reset
 import ./state { database }
 import ./stock
+import ./roster
 
 pub fn config() -> http.Config {
   http.Config {
@@ -20,6 +21,7 @@ pub fn add(edit router: backend.Router) {
   people.add_routes(edit router)
   reset.add_routes(edit router)
   stock.add_routes(edit router)
+  roster.add_routes(edit router)
   backend.add_sign_out(edit router, database)
   router.background(() => account_mail.send_links(database))
 }

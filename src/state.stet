@@ -1,8 +1,10 @@
 // What the server saves, and the rules that it follows. Rows are held in memory, and each change is
 // synced to a log on disk before the reply is sent.
+import calls
 import server/members
 import server/saved_state
 import server/store
+import ../share/workers { WorkerName }
 import ./roles { Role }
 
 // A form shows the message that follows each `where`.
@@ -15,13 +17,20 @@ pub data Badge {
   lost_at: Moment? = none,
 }
 
+pub data Worker { name: WorkerName, has_left: Bool = false }
+
 pub type State {
   // By user id. Show these to others, and not email addresses.
   pub names: store.Table<Text, UserName> = store.Table(),
-  pub badges: store.Table<Int, Badge> = store.Table(),  // by number
+  pub badges: store.Table<Int, Badge> = store.Table(),     // by number
+  pub workers: store.Table<Text, Worker> = store.Table(),  // by staff number
 }
 
 pub State is store.Tables
+
+pub fn State.worker(self, staff_number: Str) -> Worker {
+  @workers.get(staff_number) else fail calls.not_found("No worker has that staff number.")
+}
 
 pub const database = saved_state.Database<State>.new()
 
@@ -44,7 +53,7 @@ pub State is saved_state.Stored {
   // nothing is saved. To add a rule, copy one of these, and test it in state.tests.
   fn rules(before: State, after: State, edit tx: saved_state.Tx) {
     // A new table won't compile until it's listed here. Give it a rule, or write `name: _`.
-    State { names, badges } = after
+    State { names, badges, workers } = after
 
     only_own_name = names.all_changes(before.names, (member_id, _, _) => member_id == tx.user_id)
     tx.guard_rule(
@@ -53,6 +62,8 @@ pub State is saved_state.Stored {
     )
 
     badges_stay = badges.all_changes(before.badges, (_, _, badge) => badge is not none)
-    tx.guard_rule("a badge is never removed", badges_stay)
+    workers_stay = workers.all_changes(before.workers, (_, _, worker) => worker is not none)
+    kept = tx.keeps_rule("badges and workers are never removed", badges_stay and workers_stay)
+    proved require kept
   }
 }

@@ -1,10 +1,12 @@
 // These tests break each rule in `State.rules` on purpose. The mutations never do, so nothing else
 // would notice if a rule were weakened or removed. The same works for a rule that you add.
 
-// Returns whether the rules let `user_id` make this edit, starting from a State with one badge.
+// Returns whether the rules let `user_id` make this edit, starting from a State with a badge and a
+// worker.
 fn is_allowed(user_id: Str, role: Int = 0, make_edit: fn(edit State)) -> Bool {
   var before = State {}
   before.badges.insert(1, Badge {})
+  before.workers.insert("A", Worker { name: "Ann" })
   var after = copy before, tx = saved_state.fake_tx(user_id, Moment.epoch(), role)
   make_edit(edit after)
   saved_state.run_rules(before, after, edit tx)
@@ -17,6 +19,7 @@ test "only a supervisor can set someone else's name" {
   expect is_allowed("bo", Role.supervisor.rank(), current => current.names.put("ann", "Ann"))
 }
 
-test "a badge is never removed" {
+test "badges and workers are never removed" {
+  expect not is_allowed("ann", current => current.workers.remove("A"))
   expect not is_allowed("ann", current => current.badges.remove(1))
 }

@@ -8,6 +8,7 @@ import ./desk_screen
 import ./people_screen
 import ./reset_screens
 import ./sign_in { SignInForm }
+import ./workers_screen
 
 // The page's settings, which an ordinary app leaves as they are.
 const config = site.Config {}

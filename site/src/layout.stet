@@ -37,6 +37,9 @@ pub view Shell(children: view()) in Layout {
         <a href="/" aria-current={if is_at("") { "page" }}>
           <Icon name={icons.layout_grid}/>"Desk"
         </a>
+        <a href="/workers" aria-current={if is_at("workers") { "page" }}>
+          <Icon name={icons.users}/>"Workers"
+        </a>
         if @me.may.has(:manage) {
           <a href="/people" aria-current={if is_at("people") { "page" }}>
             <Icon name={icons.key_round}/>"Accounts"

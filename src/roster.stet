@@ -1,0 +1,48 @@
+// The holiday workers who can be given a badge.
+import calls { Edit }
+import fields
+import server/backend { User }
+import ../share/workers { StaffNumber, WorkerName }
+import ./access
+import ./state { State, Worker }
+
+pub data ListedWorker { key staff_number: Text, name: WorkerName, has_left: Bool }
+
+pub ListedWorker is fields.Fields
+
+export query list(_user: User, db: State) -> List<ListedWorker> {
+  db.workers.all().to_list().map(((staff_number, worker)) => ListedWorker {
+    staff_number,
+    name: worker.name,
+    has_left: worker.has_left,
+  })
+}
+
+export mutation add(user: User, edit db: State, name: WorkerName, staff_number: StaffNumber) {
+  access.permit(user, :record)
+  key = staff_number.trim().upper_ascii()
+  if db.workers.get(key) is some(other) {
+    fail calls.invalid("{other.name} already has that staff number.", field: "staff_number")
+  }
+
+  db.workers.insert(key, Worker { name: name.trim() })
+}
+
+export mutation rename(
+  user: User,
+  edit db: State,
+  staff_number: Text,
+  name: Edit<WorkerName>,
+) -> WorkerName {
+  access.permit(user, :record)
+  var worker = db.worker(staff_number)
+  worker.name = name.over(worker.name).trim()
+  db.workers.put(staff_number, worker)
+  worker.name
+}
+
+export mutation set_left(user: User, edit db: State, staff_number: Text, has_left: Bool) {
+  access.permit(user, :record)
+  worker = db.worker(staff_number)
+  db.workers.put(staff_number, Worker { ..worker, has_left })
+}
