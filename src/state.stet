@@ -1,9 +1,11 @@
-// What the server saves, and the rules that it follows. Rows are held in memory, and each change is
-// synced to a log on disk before the reply is sent.
+// What the server saves. rules.stet has what every change to it must obey.
+part rules
+
 import calls
 import server/members
 import server/saved_state
 import server/store
+import ../share/loans { Loan }
 import ../share/workers { WorkerName }
 import ./roles { Role }
 
@@ -19,17 +21,60 @@ pub data Badge {
 
 pub data Worker { name: WorkerName, has_left: Bool = false }
 
+pub data LoanIndexes { badge: store.Index<Int>, worker: store.Index<Text> }
+
+pub LoanIndexes is store.Indexes<Text, Loan> {
+  fn add_keys(edit self, _id: Text, loan: Loan) {
+    @badge.add(loan.badge)
+    @worker.add(loan.worker)
+  }
+}
+
 pub type State {
   // By user id. Show these to others, and not email addresses.
   pub names: store.Table<Text, UserName> = store.Table(),
   pub badges: store.Table<Int, Badge> = store.Table(),     // by number
   pub workers: store.Table<Text, Worker> = store.Table(),  // by staff number
+  // By id. These are as they stand after every correction.
+  pub loans: store.Table<Text, Loan, store.InMemory, LoanIndexes> = store.Table(),
 }
 
 pub State is store.Tables
 
 pub fn State.worker(self, staff_number: Str) -> Worker {
   @workers.get(staff_number) else fail calls.not_found("No worker has that staff number.")
+}
+
+// Another loan of the same badge that overlaps this one, whose id is `id`.
+pub fn State.badge_clash(self, id: Str, loan: Loan) -> Loan? {
+  claim (result is none) == every other_id: Text {
+    if other_id != id and @loans.row(other_id) is some(other) and other.badge == loan.badge {
+      not other.overlaps(loan)
+    }
+  }
+
+  @first_overlap(@loans.all_with_key(it => it.badge, loan.badge).keys(), id, loan)
+}
+
+// Another loan to the same worker that overlaps this one.
+pub fn State.worker_clash(self, id: Str, loan: Loan) -> Loan? {
+  claim (result is none) == every other_id: Text {
+    if other_id != id and @loans.row(other_id) is some(other) and other.worker == loan.worker {
+      not other.overlaps(loan)
+    }
+  }
+
+  @first_overlap(@loans.all_with_key(it => it.worker, loan.worker).keys(), id, loan)
+}
+
+fn State.first_overlap(self, ids: [Text], id: Str, loan: Loan) -> Loan? {
+  for other_id in ids {
+    if other_id != id and @loans.get(other_id) is some(other) and other.overlaps(loan) {
+      return other
+    }
+  }
+
+  none
 }
 
 pub const database = saved_state.Database<State>.new()
@@ -42,28 +87,4 @@ pub const store_options: saved_state.Options = saved_state.Options {
     // So that a supervisor who leaves can be removed by another.
     top_role: Role.supervisor.rank(),
   },
-}
-
-pub State is saved_state.Stored {
-  keeps_members = true
-  keeps_jobs = true
-  staff_role = Role.supervisor.rank()  // The lowest rank for an export that takes `Staff`.
-
-  // This runs after every change, whichever mutation, job or sign-up made it. If a rule is broken,
-  // nothing is saved. To add a rule, copy one of these, and test it in state.tests.
-  fn rules(before: State, after: State, edit tx: saved_state.Tx) {
-    // A new table won't compile until it's listed here. Give it a rule, or write `name: _`.
-    State { names, badges, workers } = after
-
-    only_own_name = names.all_changes(before.names, (member_id, _, _) => member_id == tx.user_id)
-    tx.guard_rule(
-      "only a supervisor can set someone else's name",
-      only_own_name or tx.role >= Role.supervisor.rank(),
-    )
-
-    badges_stay = badges.all_changes(before.badges, (_, _, badge) => badge is not none)
-    workers_stay = workers.all_changes(before.workers, (_, _, worker) => worker is not none)
-    kept = tx.keeps_rule("badges and workers are never removed", badges_stay and workers_stay)
-    proved require kept
-  }
 }

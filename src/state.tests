@@ -1,25 +1,74 @@
-// These tests break each rule in `State.rules` on purpose. The mutations never do, so nothing else
-// would notice if a rule were weakened or removed. The same works for a rule that you add.
+// These tests break each rule in rules.stet on purpose. The mutations never do, so nothing else
+// would notice if one were weakened.
 
-// Returns whether the rules let `user_id` make this edit, starting from a State with a badge and a
-// worker.
-fn is_allowed(user_id: Str, role: Int = 0, make_edit: fn(edit State)) -> Bool {
-  var before = State {}
-  before.badges.insert(1, Badge {})
-  before.workers.insert("A", Worker { name: "Ann" })
-  var after = copy before, tx = saved_state.fake_tx(user_id, Moment.epoch(), role)
-  make_edit(edit after)
-  saved_state.run_rules(before, after, edit tx)
-  tx.broken_rule is none  // It's an Error, whose text() is the rule's message, or else its name.
+fn hour(n: Int) -> Moment { Moment.epoch() + 1h * n }
+
+fn loan_of(badge: Int, worker: Str, from: Int, to: Int? = none) -> Loan {
+  Loan {
+    badge,
+    worker,
+    out_at: hour(from),
+    ending: if to is some(end) { :returned(hour(end)) } else { :still_out },
+  }
 }
 
+// It's hour 20. Ann had badge 1 from hour 2 to hour 4, and it's waiting to be cleared. Badge 2 is
+// new.
+fn sample() -> State {
+  var db = State {}
+  db.badges.insert(1, Badge {})
+  db.badges.insert(2, Badge {})
+  db.workers.insert("A", Worker { name: "Ann" })
+  db.workers.insert("B", Worker { name: "Bo" })
+  db.loans.insert("first", loan_of(1, "A", 2, 4))
+  db
+}
+
+// Returns the name of the rule that this edit breaks, if any.
+fn broken_by(role: Role, make_edit: fn(edit State)) -> Text? {
+  before = sample()
+  var after = copy before, tx = saved_state.fake_tx("me", hour(20), role.rank())
+  make_edit(edit after)
+  saved_state.run_rules(before, after, edit tx)
+  tx.broken_rule.map(rule => "{rule.text()}")
+}
+
+fn broken_by_loan(id: Str, loan: Loan) -> Text? { broken_by(:clerk, db => db.loans.put(id, loan)) }
+
 test "only a supervisor can set someone else's name" {
-  expect is_allowed("ann", current => current.names.put("ann", "Ann"))
-  expect not is_allowed("bo", current => current.names.put("ann", "Ann"))
-  expect is_allowed("bo", Role.supervisor.rank(), current => current.names.put("ann", "Ann"))
+  expect broken_by(:clerk, db => db.names.put("me", "Me")) is none
+  expect broken_by(:supervisor, db => db.names.put("ann", "Ann")) is none
+  expect broken_by(:officer, db => db.names.put("ann", "Ann")) is not none
 }
 
 test "badges and workers are never removed" {
-  expect not is_allowed("ann", current => current.workers.remove("A"))
-  expect not is_allowed("ann", current => current.badges.remove(1))
+  expect broken_by(:supervisor, db => db.workers.remove("B")) is not none
+  expect broken_by(:supervisor, db => db.badges.remove(2)) is not none
+}
+
+test "a badge never has two holders at once, nor a worker two badges" {
+  (from, to) = each((1, 3), (3, 5), (1, 5), (2, 4), (3, 3))
+  expect broken_by_loan("next", loan_of(1, "B", from, to))
+    == "a badge never has two holders at once"
+  expect broken_by_loan("next", loan_of(2, "A", from, to))
+    == "a worker never has two badges at once"
+  expect broken_by_loan("next", loan_of(2, "B", from, to)) is none
+  expect broken_by_loan("first", loan_of(1, "A", from, to)) is none
+}
+
+test "one loan may begin in the minute when another ends" {
+  (from, to) = each((1, 2), (4, 5), (4, 4))
+  expect broken_by_loan("next", loan_of(1, "A", from, to)) is none
+}
+
+test "a loan is of a real badge, to a real worker" {
+  expect broken_by_loan("next", each(loan_of(9, "A", 5, 6), loan_of(1, "Z", 5, 6)))
+    == "a loan's badge and worker exist"
+}
+
+test "a loan's times are in order, and have passed" {
+  expect broken_by_loan(
+    "next",
+    each(loan_of(2, "B", 6, 5), loan_of(2, "B", 6, 21), loan_of(2, "B", 21)),
+  ) == "a loan's times are in order, and have passed"
 }

@@ -1,0 +1,48 @@
+// A loan is one stretch of time in which one worker held one badge.
+
+pub type Ending = still_out | returned(Moment) | lost(Moment)
+
+pub data Loan {
+  badge: Int,
+  worker: Text,  // their staff number
+  out_at: Moment,
+  ending: Ending = :still_out,
+  // It was entered as a correction once it was over, so the desk never offered the badge for it.
+  was_missed: Bool = false,
+}
+
+pub fn Loan.is_open(self) -> Bool { @ending is :still_out }
+
+pub fn Loan.ended_at(self) -> Moment? {
+  match @ending {
+    :still_out => none
+    :returned(at) | :lost(at) => at
+  }
+}
+
+fn Loan.is_over_by(self, at: Moment) -> Bool { @ended_at() is some(end) and end <= at }
+
+// Whether the worker had the badge at this time.
+pub fn Loan.covers(self, at: Moment) -> Bool {
+  claim match @ending {
+    :still_out => result == (@out_at <= at)
+    :returned(end) | :lost(end) => result == (@out_at <= at < end)
+  }
+
+  @out_at <= at and not @is_over_by(at)
+}
+
+pub fn Loan.overlaps(self, other: Loan) -> Bool {
+  not @is_over_by(other.out_at) and not other.is_over_by(@out_at)
+}
+
+// `overlaps` misses no shared moment. It raises no false alarm either, if both loans have a length.
+pub proof fn overlap_is_a_shared_moment(a: Loan, b: Loan, at: Moment) {
+  claim if a.covers(at) and b.covers(at) { a.overlaps(b) }
+  claim if a.overlaps(b) and a.covers(a.out_at) and b.covers(b.out_at) {
+    a.covers(b.out_at) or b.covers(a.out_at)
+  }
+}
+
+// People read and type times in minutes, so hidden seconds would make equal times differ.
+pub fn minute_of(at: Moment) -> Moment { at.round_down(1m) }

@@ -1,0 +1,99 @@
+// The rules that run after every change. If one is broken, nothing is saved. Those that are
+// followed by `proved require` are also proved for every mutation, including any that's added
+// later.
+part of state
+
+pub State is saved_state.Stored {
+  keeps_members = true
+  keeps_jobs = true
+  staff_role = Role.supervisor.rank()  // The lowest rank for an export that takes `Staff`.
+
+  fn rules(before: State, after: State, edit tx: saved_state.Tx) {
+    State { names, badges, workers, loans } = after
+
+    only_own_name = names.all_changes(before.names, (member_id, _, _) => member_id == tx.user_id)
+    tx.guard_rule(
+      "only a supervisor can set someone else's name",
+      only_own_name or tx.role >= Role.supervisor.rank(),
+    )
+
+    nothing_removed = badges.all_changes(before.badges, (_, _, badge) => badge is not none)
+      and workers.all_changes(before.workers, (_, _, worker) => worker is not none)
+    kept_rows = tx.keeps_rule("badges and workers are never removed", nothing_removed)
+    proved require kept_rows
+
+    in_order = loans.all_new_values(
+      before.loans,
+      loan => (loan.out_at, loan.ended_at()),
+      ((out_at, ended_at)) => out_at <= (ended_at else out_at) <= tx.now,
+    )
+    kept_order = tx.keeps_rule("a loan's times are in order, and have passed", in_order)
+    proved require kept_order
+  }
+
+  // A release also tests these on the rows that it starts with.
+  fn invariants(before: State, after: State, edit checks: saved_state.Checks) {
+    one_holder = after.loans.all_changes(before.loans, (id, _, saved) => {
+      after.badge_clash(id, saved else return true) is none
+    })
+
+    kept_one_holder = checks.keeps_rule("a badge never has two holders at once", one_holder)
+    proved require kept_one_holder
+
+    one_badge = after.loans.all_changes(before.loans, (id, _, saved) => {
+      after.worker_clash(id, saved else return true) is none
+    })
+
+    kept_one_badge = checks.keeps_rule("a worker never has two badges at once", one_badge)
+    proved require kept_one_badge
+
+    both_exist = after.loans.all_new_values(
+      before.loans,
+      loan => loan.badge,
+      it => after.badges.has(it),
+    ) and after.loans.all_new_values(before.loans, loan => loan.worker, it => after.workers.has(it))
+    checks.guard_rule("a loan's badge and worker exist", both_exist)
+
+    // A start has an empty `before`. This walk is how the proof knows that its stored rows are
+    // valid.
+    checks.guard_rule("no stored loans clash", before.loans.size() > 0 or after.has_no_clashes())
+    proved require if before.is_valid() and checks.have_passed() { after.is_valid() }
+  }
+}
+
+fn State.has_no_clashes(self) -> Bool {
+  claim if result { @is_valid() }
+
+  ids = @loans.all().keys()
+  for done, id in ids {
+    invariant every i in 0..done { @is_apart_from_others(ids[i]) }
+
+    loan = @loans.get(id) else continue
+    if @badge_clash(id, loan) is not none or @worker_clash(id, loan) is not none { return false }
+  }
+
+  true
+}
+
+spec fn State.is_apart_from_others(self, id: Text) -> Bool {
+  every other_id: Text {
+    if id != other_id and @loans.row(id) is some(a) and @loans.row(other_id) is some(b) {
+      (a.badge != b.badge and a.worker != b.worker) or not b.overlaps(a)
+    }
+  }
+}
+
+spec fn State.is_valid(self) -> Bool {
+  every id: Text { @is_apart_from_others(id) }
+}
+
+pub proof fn new_state_is_valid() { claim State {}.is_valid() }
+
+// The same in the brief's own terms: whatever the moment, two loans that are both running then have
+// different badges and different workers.
+pub proof fn nothing_is_held_twice(db: State, id: Text, other_id: Text, at: Moment) {
+  require db.is_valid() and id != other_id
+  claim if db.loans.row(id) is some(a) and db.loans.row(other_id) is some(b) {
+    if a.covers(at) and b.covers(at) { a.badge != b.badge and a.worker != b.worker }
+  }
+}
