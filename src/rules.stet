@@ -29,6 +29,35 @@ pub State is saved_state.Stored {
     )
     kept_order = tx.keeps_rule("a loan's times are in order, and have passed", in_order)
     proved require kept_order
+
+    // A mistaken return can be undone, but only for a loan that passed this rule when it began.
+    only_if_ready = loans.all_changes(before.loans, (_, old_loan, new_loan) => {
+      loan = new_loan else return true
+      if not loan.is_open() { return true }
+      earlier = old_loan else return before.status(loan.badge) == :ready
+      not earlier.was_missed and earlier.badge == loan.badge
+    })
+
+    kept_ready = tx.keeps_rule("only a ready badge is handed out", only_if_ready)
+    proved require kept_ready
+
+    no_readier = badges.all_changes(before.badges, (_, old_badge, new_badge) => {
+      (new_badge else return true).is_no_readier_than(old_badge else Badge {})
+    })
+
+    kept_clearing = tx.keeps_rule(
+      "only an officer clears a badge, or takes back a loss",
+      no_readier or tx.role == Role.officer.rank(),
+    )
+    proved require kept_clearing
+
+    // Nor is there a way round the officer, such as moving a return or striking out a loan.
+    no_way_round = loans.all_old_rows(before.loans, loan => {
+      before.status(loan.badge) == :ready or after.status(loan.badge) != :ready
+    })
+
+    kept_no_way_round = tx.keeps_rule("changing a loan never makes its badge ready", no_way_round)
+    proved require kept_no_way_round
   }
 
   // A release also tests these on the rows that it starts with.
@@ -59,6 +88,12 @@ pub State is saved_state.Stored {
     checks.guard_rule("no stored loans clash", before.loans.size() > 0 or after.has_no_clashes())
     proved require if before.is_valid() and checks.have_passed() { after.is_valid() }
   }
+}
+
+fn Badge.is_no_readier_than(self, earlier: Badge) -> Bool {
+  @clearances == earlier.clearances
+    and (@needs_clearing or not earlier.needs_clearing)
+    and (@lost_at is not none or earlier.lost_at is none)
 }
 
 fn State.has_no_clashes(self) -> Bool {

@@ -5,8 +5,10 @@ import calls
 import server/members
 import server/saved_state
 import server/store
+import ../share/badges { Status }
 import ../share/loans { Loan }
 import ../share/workers { WorkerName }
+import ./readiness
 import ./roles { Role }
 
 // A form shows the message that follows each `where`.
@@ -16,6 +18,8 @@ pub type UserName = Text
 pub data Badge {
   // When an officer confirmed that it was cleared from the doors, oldest first.
   clearances: List<Moment> = [],
+  // Only a new clearance turns this off. Times alone wouldn't do, since a clerk can change those.
+  needs_clearing: Bool = false,
   lost_at: Moment? = none,
 }
 
@@ -41,8 +45,20 @@ pub type State {
 
 pub State is store.Tables
 
+pub fn State.badge(self, number: Int) -> Badge {
+  @badges.get(number) else fail calls.not_found("There's no badge {number}.")
+}
+
 pub fn State.worker(self, staff_number: Str) -> Worker {
   @workers.get(staff_number) else fail calls.not_found("No worker has that staff number.")
+}
+
+pub fn State.loans_of(self, number: Int) -> List<Loan> {
+  @loans.all_with_key(it => it.badge, number).values()
+}
+
+pub fn State.status(self, number: Int) -> Status? {
+  readiness.status_of(try @badges.get(number), @loans_of(number))
 }
 
 // Another loan of the same badge that overlaps this one, whose id is `id`.

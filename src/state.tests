@@ -1,9 +1,9 @@
 // These tests break each rule in rules.stet on purpose. The mutations never do, so nothing else
 // would notice if one were weakened.
 
-fn hour(n: Int) -> Moment { Moment.epoch() + 1h * n }
+pub fn hour(n: Int) -> Moment { Moment.epoch() + 1h * n }
 
-fn loan_of(badge: Int, worker: Str, from: Int, to: Int? = none) -> Loan {
+pub fn loan_of(badge: Int, worker: Str, from: Int, to: Int? = none) -> Loan {
   Loan {
     badge,
     worker,
@@ -13,11 +13,12 @@ fn loan_of(badge: Int, worker: Str, from: Int, to: Int? = none) -> Loan {
 }
 
 // It's hour 20. Ann had badge 1 from hour 2 to hour 4, and it's waiting to be cleared. Badge 2 is
-// new.
+// new, and badge 3 is lost.
 fn sample() -> State {
   var db = State {}
   db.badges.insert(1, Badge {})
   db.badges.insert(2, Badge {})
+  db.badges.insert(3, Badge { lost_at: hour(1), needs_clearing: true })
   db.workers.insert("A", Worker { name: "Ann" })
   db.workers.insert("B", Worker { name: "Bo" })
   db.loans.insert("first", loan_of(1, "A", 2, 4))
@@ -71,4 +72,26 @@ test "a loan's times are in order, and have passed" {
     "next",
     each(loan_of(2, "B", 6, 5), loan_of(2, "B", 6, 21), loan_of(2, "B", 21)),
   ) == "a loan's times are in order, and have passed"
+}
+
+test "only a ready badge is handed out" {
+  expect broken_by_loan("next", loan_of(2, "B", 5)) is none
+  expect broken_by_loan("next", loan_of(each(1, 3), "B", 5)) == "only a ready badge is handed out"
+  expect broken_by_loan("first", loan_of(3, "B", 5)) == "only a ready badge is handed out"
+}
+
+test "only an officer clears a badge, or takes back a loss" {
+  (number, badge) = each(
+    (1, Badge { clearances: [hour(5)] }),
+    (3, Badge { needs_clearing: true }),
+    (3, Badge { lost_at: hour(1) }),
+  )
+  expect broken_by(:officer, db => db.badges.put(number, badge)) is none
+  expect broken_by(each(Role.clerk, Role.supervisor), db => db.badges.put(number, badge))
+    == "only an officer clears a badge, or takes back a loss"
+}
+
+test "changing a loan never makes its badge ready" {
+  expect broken_by(:clerk, db => db.loans.remove("first"))
+    == "changing a loan never makes its badge ready"
 }

@@ -23,7 +23,10 @@ export mutation add(user: User, edit db: State, first: BadgeNumber, last: BadgeN
     fail calls.invalid("Add up to {most_at_once} badges at a time.", field: "last")
   }
 
+  spec original = db.badges
   for number in first..=end {
+    invariant every later in number..=end { identical(db.badges.row(later), original.row(later)) }
+
     if db.badges.has(number) { fail calls.invalid("Badge {number} is already in stock.") }
     db.badges.insert(number, Badge {})
   }
