@@ -2,7 +2,9 @@
 // Everyone who is signed in may see the desk, the loans and the workers, and report a loss.
 import calls
 import server/backend { User }
+import server/private_rows { Private }
 import ./roles { Role }
+import ./state { Entry }
 
 pub type Action = record | clear | investigate | manage
 
@@ -30,4 +32,12 @@ pub fn allowed(user: User) -> List<Action> {
 
 pub fn permit(user: User, action: Action) {
   if not may(roles.with_rank(user.role), action) { fail calls.forbidden(refusal(action)) }
+}
+
+// The only way to look inside an entry of the log.
+pub fn entry(user: User, stored: Private<Entry>) -> Entry {
+  claim succeeds == (user.role == Role.officer.rank() or user.role >= Role.supervisor.rank())
+
+  permit(user, :investigate)
+  stored.read(private_rows.read_as(stored.owner)) else panic("that reader is the entry's own")
 }

@@ -9,7 +9,7 @@ pub State is saved_state.Stored {
   staff_role = Role.supervisor.rank()  // The lowest rank for an export that takes `Staff`.
 
   fn rules(before: State, after: State, edit tx: saved_state.Tx) {
-    State { names, badges, workers, loans } = after
+    State { names, badges, workers, loans, log } = after
 
     only_own_name = names.all_changes(before.names, (member_id, _, _) => member_id == tx.user_id)
     tx.guard_rule(
@@ -58,6 +58,21 @@ pub State is saved_state.Stored {
 
     kept_no_way_round = tx.keeps_rule("changing a loan never makes its badge ready", no_way_round)
     proved require kept_no_way_round
+
+    only_grows = log.all_old_rows(before.log, _ => false)
+      and log.all_new_values(before.log, entry => entry.owner, author => author == tx.user_id)
+    kept_log = tx.keeps_rule("the log is only added to, and in one's own name", only_grows)
+    proved require kept_log
+
+    is_logged = badges.all_changes(
+      before.badges,
+      (number, _, _) => after.has_new_entry(before, number),
+    )
+      and loans.all_changes(before.loans, (_, old_loan, new_loan) => {
+        after.has_new_entry(before, new_loan?.badge else old_loan?.badge else return true)
+      })
+
+    tx.guard_rule("every change to a badge or a loan is logged", is_logged)
   }
 
   // A release also tests these on the rows that it starts with.
@@ -88,6 +103,10 @@ pub State is saved_state.Stored {
     checks.guard_rule("no stored loans clash", before.loans.size() > 0 or after.has_no_clashes())
     proved require if before.is_valid() and checks.have_passed() { after.is_valid() }
   }
+}
+
+fn State.has_new_entry(self, before: State, number: Int) -> Bool {
+  @log.count_under(number) > before.log.count_under(number)
 }
 
 fn Badge.is_no_readier_than(self, earlier: Badge) -> Bool {

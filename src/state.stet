@@ -3,9 +3,11 @@ part rules
 
 import calls
 import server/members
+import server/private_rows { Private }
 import server/saved_state
 import server/store
 import ../share/badges { Status }
+import ../share/entries { Kind }
 import ../share/loans { Loan }
 import ../share/workers { WorkerName }
 import ./readiness
@@ -34,6 +36,23 @@ pub LoanIndexes is store.Indexes<Text, Loan> {
   }
 }
 
+// `before` is none for a new loan, and `after` for one that's struck out.
+pub data LoanChange { id: Text, before: Loan?, after: Loan? }
+
+pub data Entry {
+  kind: Kind,
+  entered_at: Moment,
+  happened_at: Moment?,  // This is none for a correction.
+  loan: LoanChange?,
+  note: Text,
+}
+
+pub data LogIndexes { order: store.Index<Text> }
+
+pub LogIndexes is store.Indexes<(Int, Text), Private<Entry>> {
+  fn add_keys(edit self, key: (Int, Text), _entry: Private<Entry>) { @order.add(key.1) }
+}
+
 pub type State {
   // By user id. Show these to others, and not email addresses.
   pub names: store.Table<Text, UserName> = store.Table(),
@@ -41,6 +60,8 @@ pub type State {
   pub workers: store.Table<Text, Worker> = store.Table(),  // by staff number
   // By id. These are as they stand after every correction.
   pub loans: store.Table<Text, Loan, store.InMemory, LoanIndexes> = store.Table(),
+  // By badge, and then by an id that sorts after earlier ones. An entry's owner is who made it.
+  pub log: store.Table<(Int, Text), Private<Entry>, store.InMemory, LogIndexes> = store.Table(),
 }
 
 pub State is store.Tables

@@ -22,13 +22,19 @@ fn sample() -> State {
   db.workers.insert("A", Worker { name: "Ann" })
   db.workers.insert("B", Worker { name: "Bo" })
   db.loans.insert("first", loan_of(1, "A", 2, 4))
+  db.log.insert((1, "old"), entry_by("me"))
   db
 }
 
-// Returns the name of the rule that this edit breaks, if any.
+fn entry_by(author: Str, note: Str = "") -> Private<Entry> {
+  Private(author, Entry { kind: :added, entered_at: hour(0), happened_at: none, loan: none, note })
+}
+
+// Returns the name of the rule that this edit breaks, if any. It's given entries in the log.
 fn broken_by(role: Role, make_edit: fn(edit State)) -> Text? {
   before = sample()
   var after = copy before, tx = saved_state.fake_tx("me", hour(20), role.rank())
+  for number in [1, 2, 3, 9] { after.log.insert((number, "new"), entry_by("me")) }
   make_edit(edit after)
   saved_state.run_rules(before, after, edit tx)
   tx.broken_rule.map(rule => "{rule.text()}")
@@ -94,4 +100,26 @@ test "only an officer clears a badge, or takes back a loss" {
 test "changing a loan never makes its badge ready" {
   expect broken_by(:clerk, db => db.loans.remove("first"))
     == "changing a loan never makes its badge ready"
+}
+
+test "the log is only added to, and in one's own name" {
+  (role, rule) =
+    (each(Role.officer, Role.supervisor), "the log is only added to, and in one's own name")
+  expect broken_by(role, db => db.log.remove((1, "old"))) == rule
+  expect broken_by(role, db => db.log.put((1, "old"), entry_by("me", note: "edited"))) == rule
+  expect broken_by(role, db => db.log.put((1, "forged"), entry_by("someone else"))) == rule
+}
+
+test "every change to a badge or a loan is logged" {
+  is_loan = each(true, false)
+  broken = broken_by(:clerk, db => {
+    db.log.remove((2, "new"))
+    if is_loan {
+      db.loans.put("next", loan_of(2, "B", 5))
+    } else {
+      db.badges.put(2, Badge { lost_at: hour(5) })
+    }
+  })
+
+  expect broken == "every change to a badge or a loan is logged"
 }

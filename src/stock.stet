@@ -1,8 +1,9 @@
 // The mail center's stock of badges.
 import calls
-import server/backend { User }
+import server/backend { Tx, User }
 import ../share/badges { BadgeNumber }
 import ./access
+import ./log
 import ./state { Badge, State }
 
 // Badges are never removed, so this keeps a slip of the finger from adding thousands.
@@ -11,7 +12,13 @@ const most_at_once = 200
 export query numbers(_user: User, db: State) -> List<Int> { db.badges.all().keys() }
 
 // Adds the badges from `first` to `last`, or just `first`, and returns how many that was.
-export mutation add(user: User, edit db: State, first: BadgeNumber, last: BadgeNumber?) -> Int {
+export mutation add(
+  user: User,
+  edit db: State,
+  edit tx: Tx,
+  first: BadgeNumber,
+  last: BadgeNumber?,
+) -> Int {
   access.permit(user, :manage)
   end = last else first
   count = end - first + 1
@@ -29,6 +36,7 @@ export mutation add(user: User, edit db: State, first: BadgeNumber, last: BadgeN
 
     if db.badges.has(number) { fail calls.invalid("Badge {number} is already in stock.") }
     db.badges.insert(number, Badge {})
+    log.add(edit db, edit tx, number, :added)
   }
 
   count
