@@ -4,6 +4,10 @@ import server/two_worlds
 import ./account { signed_in }
 import ./main { play }
 import ./people { invited }
+import ./helpers { Center }
+import ./cards
+import ./stock
+import ./roster
 
 // This finds each export by itself, and fails if a role can use one that isn't listed for it below.
 // Everyone works on the same badges, so all of the data is shared.
@@ -30,12 +34,12 @@ test "only a supervisor can tell what someone's email address is" with scenarios
 // What a role may use comes after `except`, so that a route that's added later is refused too.
 const not_for_clerks = """
   /_calls/* except /_calls/account/* /_calls/reset/* /_calls/session /_calls/sign_out
-  /_calls/stock/numbers /_calls/roster/*
+  /_calls/stock/numbers /_calls/roster/* /_calls/cards/all /_calls/desk/*
   """
 
 const not_for_officers = """
   /_calls/* except /_calls/account/* /_calls/reset/* /_calls/session /_calls/sign_out
-  /_calls/stock/numbers /_calls/roster/list
+  /_calls/stock/numbers /_calls/roster/list /_calls/cards/all
   """
 
 // This is called twice, on one server. Its calls show the test how to make each export work.
@@ -44,6 +48,7 @@ fn set_up_users(name: Str) -> Customer {
   expect signed_out.post("/_calls/sign_out", "").status() == 204
   ((clerk, _), (officer, _)) = (invited(name), invited("officer-{name}", :officer))
   (leaver, leaver_id) = invited("left-{name}", :supervisor)
+  use_a_badge(Center { boss: admin, clerk, officer }, name)
   Customer {
     people: [copy clerk, copy officer],
     staff: [copy admin],
@@ -55,4 +60,13 @@ fn set_up_users(name: Str) -> Customer {
     ],
     leavers: [(leaver, admin.new_call(Server.people.set_disabled(leaver_id, true)))],
   }
+}
+
+fn use_a_badge(center: Center, name: Str) {
+  number = center.boss.send(Server.cards.all()).size + 1
+  worker = name.upper_ascii()
+  _ = center.boss.send(Server.stock.add(number, none))
+  center.clerk.send(Server.roster.add(name, worker))
+  center.hand_out(number, worker)
+  center.take_back(number)
 }

@@ -44,5 +44,11 @@ export mutation rename(
 export mutation set_left(user: User, edit db: State, staff_number: Text, has_left: Bool) {
   access.permit(user, :record)
   worker = db.worker(staff_number)
+  if has_left and db.badge_held_by(staff_number) is some(number) {
+    fail calls.invalid(
+      "{worker.name} still has badge {number}. Take it back or report it lost first."
+    )
+  }
+
   db.workers.put(staff_number, Worker { ..worker, has_left })
 }

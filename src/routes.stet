@@ -8,6 +8,8 @@ import ./reset
 import ./state { database }
 import ./stock
 import ./roster
+import ./cards
+import ./desk
 
 pub fn config() -> http.Config {
   http.Config {
@@ -22,6 +24,8 @@ pub fn add(edit router: backend.Router) {
   reset.add_routes(edit router)
   stock.add_routes(edit router)
   roster.add_routes(edit router)
+  cards.add_routes(edit router)
+  desk.add_routes(edit router)
   backend.add_sign_out(edit router, database)
   router.background(() => account_mail.send_links(database))
 }

@@ -9,7 +9,7 @@ import server/store
 import ../share/badges { Status }
 import ../share/entries { Kind }
 import ../share/loans { Loan }
-import ../share/workers { WorkerName }
+import ../share/workers { Named, WorkerName }
 import ./readiness
 import ./roles { Role }
 
@@ -74,7 +74,34 @@ pub fn State.worker(self, staff_number: Str) -> Worker {
   @workers.get(staff_number) else fail calls.not_found("No worker has that staff number.")
 }
 
-pub fn State.loans_of(self, number: Int) -> List<Loan> {
+pub fn State.loan(self, id: Str) -> Loan {
+  @loans.get(id) else fail calls.not_found("That loan has been struck out.")
+}
+
+pub fn State.named(self, staff_number: Str) -> Named {
+  Named { staff_number, name: @worker(staff_number).name }
+}
+
+// A badge's loans with their ids, in the order that they happened.
+pub fn State.history_of(self, number: Int) -> List<(Text, Loan)> {
+  var history = @loans.all_with_key(it => it.badge, number).to_list()
+  history.sort_by(((_, loan)) => (loan.out_at, loan.is_open(), loan.ended_at() else loan.out_at))
+  history
+}
+
+pub fn State.open_loan_of(self, number: Int) -> (Text, Loan)? {
+  for id in @loans.all_with_key(it => it.badge, number).keys() {
+    if @loans.get(id) is some(loan) and loan.is_open() { return (id, loan) }
+  }
+
+  none
+}
+
+pub fn State.badge_held_by(self, staff_number: Str) -> Int? {
+  @loans.all_with_key(it => it.worker, staff_number).values().first_where(it => it.is_open())?.badge
+}
+
+fn State.loans_of(self, number: Int) -> List<Loan> {
   @loans.all_with_key(it => it.badge, number).values()
 }
 

@@ -1,0 +1,54 @@
+// Each badge as it stands now.
+import calls { Seen }
+import server/backend { User }
+import ../share/badges { Status }
+import ../share/workers { Named }
+import ./readiness
+import ./state { State }
+
+pub data Card {
+  key number: Int,
+  status: Status,
+  last_holder: Named?,  // If it's out, they still have it.
+  since: Moment?,       // when it was cleared, handed out, returned or lost
+  needs_clearing: Bool,
+  revision: Int,  // This goes up with every entry about the badge.
+}
+
+export query all(_user: User, db: State) -> List<Card> {
+  db.badges.all().keys().map(number => card_of(db, number))
+}
+
+pub fn card_of(db: State, number: Int) -> Card {
+  (badge, history) = (db.badge(number), db.history_of(number).map(((_, loan)) => loan))
+  (status, latest) = (readiness.status_of(badge, history), history.last())
+  Card {
+    number,
+    status,
+    last_holder: latest.map(loan => db.named(loan.worker)),
+    since: match status {
+      :ready => badge.clearances.max()
+      :out => latest?.out_at
+      :to_clear => latest?.ended_at()
+      :lost => badge.lost_at
+    },
+    needs_clearing: status is :to_clear or (status is :lost and badge.needs_clearing),
+    revision: db.log.count_under(number),
+  }
+}
+
+// Returns the card that someone is acting on, unless it has changed since it was on their screen.
+pub fn unchanged(db: State, seen: Seen<Card>) -> Card {
+  card = card_of(db, seen.value.number)
+  seen.check_unchanged(card, message: "Someone else has just changed this. {card.summary()}")
+  card
+}
+
+pub fn Card.summary(self) -> Text {
+  match @status {
+    :ready => "Badge {@number} is ready to hand out."
+    :out => "Badge {@number} is with {@last_holder?.name else "someone"}."
+    :to_clear => "Badge {@number} is back, and is waiting to be cleared."
+    :lost => "Badge {@number} has been reported lost."
+  }
+}

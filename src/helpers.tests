@@ -1,0 +1,45 @@
+// A small mail center for the scenes. Its clock starts on Monday 2027-03-01, at 09:00 UTC.
+import calls { Seen }
+import time
+import server/scenarios { TestClient }
+import ../share/badges { Status }
+import ./account { signed_in }
+import ./cards { Card }
+import ./desk
+import ./people { invited }
+import ./roster
+import ./stock
+
+pub data Center { boss: TestClient, clerk: TestClient, officer: TestClient }
+
+// It has the badges 1 to 4, and the workers Ann (A), Bo (B) and Cy (C).
+pub fn open_center() -> Center {
+  boss = signed_in("admin")
+  _ = boss.send(Server.stock.add(1, 4))
+  for name in ["Ann", "Bo", "Cy"] { boss.send(Server.roster.add(name, name.first_bytes(1))) }
+  Center { boss, clerk: invited("cleo").0, officer: invited("otto", :officer).0 }
+}
+
+// A time such as "08:30" on the first day.
+pub fn at(clock: Str) -> Moment {
+  time.parse("2027-03-01T{clock}:00Z") else panic("not a time")
+}
+
+pub fn Center.card(self, number: Int) -> Card { copy @clerk.send(Server.cards.all())[number - 1] }
+
+pub fn Center.seen(self, number: Int) -> Seen<Card> { Seen.of(@card(number)) }
+
+pub fn Center.status(self, number: Int) -> Status { @card(number).status }
+
+pub fn Center.hand_out(self, number: Int, worker: Str, clock: Str? = none) {
+  @clerk.send(Server.desk.hand_out(number, worker, clock.map(it => at(it))))
+}
+
+pub fn Center.take_back(self, number: Int, clock: Str? = none) {
+  @clerk.send(Server.desk.take_back(@seen(number), clock.map(it => at(it))))
+}
+
+pub fn Center.lend(self, number: Int, worker: Str, from: Str, to: Str) {
+  @hand_out(number, worker, from)
+  @take_back(number, to)
+}

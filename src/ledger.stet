@@ -1,0 +1,89 @@
+// Every change to a loan goes through this file, which tests it against the rest of the record and
+// says what's wrong in a clerk's words.
+import calls { CallError }
+import server/backend { Tx }
+import ../share/loans { Loan, minute_of }
+import ./state { LoanChange, State }
+
+// The time that someone entered, or else the present.
+pub fn time_or_now(at: Moment?, now: Moment) -> Moment {
+  minute = minute_of(at else now)
+  if minute > now { fail in_the_future() }
+  minute
+}
+
+fn in_the_future() -> CallError { calls.invalid("That time hasn't come yet.") }
+
+// This and `replace` return their change, for the log.
+pub fn add(edit db: State, edit tx: Tx, loan: Loan) -> LoanChange {
+  id = tx.new_id()
+  make_room(edit db, id, loan, tx.now)
+  db.loans.insert(id, loan)
+  LoanChange { id, before: none, after: loan }
+}
+
+pub fn replace(edit db: State, tx: Tx, id: Str, loan: Loan) -> LoanChange {
+  before = db.loan(id)
+  if before.badge != loan.badge { panic("a loan stays with its badge") }
+  make_room(edit db, id, loan, tx.now)
+  db.loans.put(id, loan)
+  LoanChange { id, before, after: loan }
+}
+
+// Refuses a loan that doesn't fit. Otherwise it makes sure that saving it won't make the badge
+// ready.
+fn make_room(edit db: State, id: Str, loan: Loan, now: Moment) {
+  check_times(db, loan, now)
+  check_no_clash(db, id, loan)
+  stays_ready = db.status(loan.badge) == :ready and is_settled(db, loan)
+  if not stays_ready { ask_for_clearance(edit db, loan.badge) }
+}
+
+// Whether the loan was over before the badge's latest clearance. In the same minute, nobody can
+// tell.
+fn is_settled(db: State, loan: Loan) -> Bool {
+  loan.ended_at() is some(end) and db.badge(loan.badge).clearances.any(cleared => end < cleared)
+}
+
+fn ask_for_clearance(edit db: State, number: Int) {
+  _ = db.badges.update(number, badge => { badge.needs_clearing = true })
+}
+
+fn check_times(db: State, loan: Loan, now: Moment) {
+  end = loan.ended_at() else loan.out_at
+  if max(loan.out_at, end) > now { fail in_the_future() }
+  if end < loan.out_at {
+    fail calls.invalid(`That's before the badge was handed out, on {from}.`)
+      .with_value("from", "{loan.out_at}")
+  }
+
+  if db.badge(loan.badge).lost_at is some(lost_at) and (loan.is_open() or end > lost_at) {
+    fail calls.invalid(`This badge has been lost since {from}, so no loan can run past then.`)
+      .with_value("from", "{lost_at}")
+  }
+}
+
+fn check_no_clash(db: State, id: Str, loan: Loan) {
+  if db.badge_clash(id, loan) is some(other) {
+    fail clash(db, other, "A badge can't have two holders at once.")
+  }
+
+  if db.worker_clash(id, loan) is some(other) {
+    fail clash(db, other, "A worker can't have two badges at once.")
+  }
+}
+
+// The times are passed as the values `from` and `to`, which the page puts in its own time zone.
+fn clash(db: State, other: Loan, rule: Str) -> CallError {
+  refusal = if other.ended_at() is some(end) {
+    calls.invalid(`{name} had badge {badge} from {from} to {to}. {rule}`).with_value("to", "{end}")
+  } else {
+    calls.invalid(`{name} has had badge {badge} since {from}. {rule}`)
+  }
+
+  refusal
+    .with_value("from", "{other.out_at}")
+    .with_value("badge", "{other.badge}")
+    .with_value("rule", rule)
+    .with_value("name", db.worker(other.worker).name)
+}
