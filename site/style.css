@@ -34,3 +34,53 @@
 .sign-in-again[open] { display: grid; gap: 1rem }
 .sign-in-again > .row { order: -1 }
 .sign-in-again::backdrop { background: var(--background) }
+
+/* Each status has one color, wherever it's drawn. */
+.is-ready { --status: light-dark(#1c7549, #5fcb93) }
+.is-out { --status: light-dark(#2354a8, #8fb4f7) }
+.is-to_clear { --status: light-dark(#9c5f00, #efb44f) }
+.is-lost { --status: light-dark(#b5322a, #f5938b) }
+.tag { padding: .1rem .5rem; border: 1px solid var(--border); border-top: 3px solid var(--status, var(--muted-foreground)); border-radius: .3rem; background: var(--card); color: var(--foreground); font-weight: 600; font-variant-numeric: tabular-nums; text-decoration: none }
+
+/* The desk */
+input.search { width: 15rem; flex: 0 1 auto }
+.trays { display: grid; gap: 1rem }
+@media (min-width: 56rem) { .trays { grid-template-columns: 1fr 1fr } }
+.tray {
+  display: grid;
+  align-content: start;
+  gap: .75rem;
+  padding: 1rem;
+  border-radius: calc(var(--radius) * 1.5);
+  background: color-mix(in oklab, var(--status) 8%, var(--background));
+}
+.tray h2 { display: flex; align-items: center; gap: .5rem }
+.count { padding: .05rem .55rem; border-radius: 1rem; background: var(--status); color: var(--background); font-size: .875rem }
+.rack { display: grid; grid-template-columns: repeat(auto-fill, minmax(7.25rem, 1fr)); gap: .6rem }
+.badge-card {
+  display: flex;
+  flex-direction: column;
+  align-items: center;
+  justify-content: start;
+  gap: 0;
+  height: auto;
+  padding: 0 0 .6rem;
+  overflow: hidden;
+  border: 1px solid var(--border);
+  border-radius: .6rem;
+  background: var(--card);
+  box-shadow: 0 1px 2px #0001;
+  text-align: center;
+  transition: translate .1s, box-shadow .1s;
+}
+.badge-card:hover { translate: 0 -2px; box-shadow: 0 4px 10px #0002 }
+/* The colored band, with a slot for the lanyard. */
+.badge-card::before {
+  content: "";
+  align-self: stretch;
+  height: 1.1rem;
+  background: linear-gradient(var(--card) 0 0) center / 1.6rem .25rem no-repeat, var(--status);
+}
+.badge-card strong { font-size: 1.6rem; line-height: 1.6; font-variant-numeric: tabular-nums }
+.badge-card span { padding-inline: .35rem; font-size: .8125rem; line-height: 1.25; white-space: normal; overflow-wrap: anywhere }
+.badge-card small { margin-top: auto; color: var(--muted-foreground); font-size: .72rem }

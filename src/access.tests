@@ -34,12 +34,12 @@ test "only a supervisor can tell what someone's email address is" with scenarios
 // What a role may use comes after `except`, so that a route that's added later is refused too.
 const not_for_clerks = """
   /_calls/* except /_calls/account/* /_calls/reset/* /_calls/session /_calls/sign_out
-  /_calls/stock/numbers /_calls/roster/* /_calls/cards/all /_calls/desk/*
+  /_calls/roster/* /_calls/cards/all /_calls/desk/*
   """
 
 const not_for_officers = """
   /_calls/* except /_calls/account/* /_calls/reset/* /_calls/session /_calls/sign_out
-  /_calls/stock/numbers /_calls/roster/list /_calls/cards/all
+  /_calls/roster/list /_calls/cards/all
   """
 
 // This is called twice, on one server. Its calls show the test how to make each export work.

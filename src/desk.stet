@@ -24,8 +24,8 @@ export mutation hand_out(
 
   if db.badge(number).clearances.max() is some(cleared_at) and out_at < cleared_at {
     fail calls.invalid(
-      `This badge wasn't cleared until {from}, so it can't be handed out before then.`
-    ).with_value("from", "{cleared_at}")
+      "Badge {number} wasn't cleared until {cleared_at}, so it can't be handed out before then."
+    )
   }
 
   taker = db.worker(worker)

@@ -1,9 +1,10 @@
 // A small mail center for the scenes. Its clock starts on Monday 2027-03-01, at 09:00 UTC.
 import calls { Seen }
+import test_tabs { BrowserTab, open_blank_tab }
 import time
 import server/scenarios { TestClient }
 import ../share/badges { Status }
-import ./account { signed_in }
+import ./account { sign_in_by_form, signed_in }
 import ./cards { Card }
 import ./desk
 import ./people { invited }
@@ -42,4 +43,12 @@ pub fn Center.take_back(self, number: Int, clock: Str? = none) {
 pub fn Center.lend(self, number: Int, worker: Str, from: Str, to: Str) {
   @hand_out(number, worker, from)
   @take_back(number, to)
+}
+
+pub fn tab_in_new_york(name: Str, address: Str) -> BrowserTab {
+  tab = open_blank_tab(browser: name)
+  tab.set_time_zone("America/New_York")
+  tab.visit(address)
+  sign_in_by_form(tab, name, "a-password")
+  tab
 }

@@ -53,13 +53,13 @@ fn check_times(db: State, loan: Loan, now: Moment) {
   end = loan.ended_at() else loan.out_at
   if max(loan.out_at, end) > now { fail in_the_future() }
   if end < loan.out_at {
-    fail calls.invalid(`That's before the badge was handed out, on {from}.`)
-      .with_value("from", "{loan.out_at}")
+    fail calls.invalid("That's before the badge was handed out, on {loan.out_at}.")
   }
 
   if db.badge(loan.badge).lost_at is some(lost_at) and (loan.is_open() or end > lost_at) {
-    fail calls.invalid(`This badge has been lost since {from}, so no loan can run past then.`)
-      .with_value("from", "{lost_at}")
+    fail calls.invalid(
+      "Badge {loan.badge} has been lost since {lost_at}, so no loan can run past then."
+    )
   }
 }
 
@@ -73,17 +73,12 @@ fn check_no_clash(db: State, id: Str, loan: Loan) {
   }
 }
 
-// The times are passed as the values `from` and `to`, which the page puts in its own time zone.
+// The page rewrites the times in a refusal for its own time zone.
 fn clash(db: State, other: Loan, rule: Str) -> CallError {
-  refusal = if other.ended_at() is some(end) {
-    calls.invalid(`{name} had badge {badge} from {from} to {to}. {rule}`).with_value("to", "{end}")
+  name = db.worker(other.worker).name
+  if other.ended_at() is some(end) {
+    calls.invalid("{name} had badge {other.badge} from {other.out_at} to {end}. {rule}")
   } else {
-    calls.invalid(`{name} has had badge {badge} since {from}. {rule}`)
+    calls.invalid("{name} has had badge {other.badge} since {other.out_at}. {rule}")
   }
-
-  refusal
-    .with_value("from", "{other.out_at}")
-    .with_value("badge", "{other.badge}")
-    .with_value("rule", rule)
-    .with_value("name", db.worker(other.worker).name)
 }

@@ -6,7 +6,7 @@ import ../share/workers { StaffNumber, WorkerName }
 import ./access
 import ./state { State, Worker }
 
-pub data ListedWorker { key staff_number: Text, name: WorkerName, has_left: Bool }
+pub data ListedWorker { key staff_number: Text, name: WorkerName, has_left: Bool, badge: Int? }
 
 pub ListedWorker is fields.Fields
 
@@ -15,6 +15,7 @@ export query list(_user: User, db: State) -> List<ListedWorker> {
     staff_number,
     name: worker.name,
     has_left: worker.has_left,
+    badge: db.badge_held_by(staff_number),
   })
 }
 

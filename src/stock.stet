@@ -9,8 +9,6 @@ import ./state { Badge, State }
 // Badges are never removed, so this keeps a slip of the finger from adding thousands.
 const most_at_once = 200
 
-export query numbers(_user: User, db: State) -> List<Int> { db.badges.all().keys() }
-
 // Adds the badges from `first` to `last`, or just `first`, and returns how many that was.
 export mutation add(
   user: User,

@@ -1,6 +1,7 @@
 import server/scenarios
 import ./account { signed_in }
 import ./main { play }
+import ./cards
 
 with scenarios
 
@@ -13,6 +14,6 @@ test "a range of badges is added whole, or not at all" {
       and e.message == "Badge 3 is already in stock."
     expect admin.send(Server.stock.add(8, 7)) fails e and e.field == "last"
     expect admin.send(Server.stock.add(100, 300)) fails e and e.field == "last"
-    expect admin.send(Server.stock.numbers()) == [3, 4, 5, 9]
+    expect admin.send(Server.cards.all()).map(card => card.number) == [3, 4, 5, 9]
   })
 }

@@ -13,6 +13,7 @@ view WorkersScreen() at "/workers" in Shell {
   live columns = [
     data_table.column("name", "Name"),
     data_table.column("staff_number", "Staff number"),
+    data_table.column("badge", "Has badge"),
     data_table.actions_column("Actions", width: 220),
   ]
   live table =
@@ -28,6 +29,7 @@ view WorkersScreen() at "/workers" in Shell {
         "name" => <span class="row">
           {worker.name} if worker.has_left { <span class="badge">"Left"</span> }
         </span>
+        "badge" => if worker.badge is some(number) { <span class="tag is-out">"{number}"</span> }
         "actions" => if @me.may.has(:record) {
           <WorkerButtons worker={worker} on.rename={@renaming = worker.staff_number}/>
         }

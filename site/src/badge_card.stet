@@ -1,0 +1,38 @@
+// A badge, drawn as the card that it is.
+import ../../src/cards { Card }
+import ./times
+
+pub view BadgeCard(card: Card, on.open) {
+  <button
+    class="plain badge-card is-{card.status.name}"
+    aria-label="Badge {card.number}"
+    title={describe(card)}
+    on.click={on.open()}
+  >
+    <strong>"{card.number}"</strong>
+    <span>{caption(card)}</span>
+    <small>{card.since.map(at => times.short(at)) else "Never used"}</small>
+  </button>
+}
+
+fn caption(card: Card) -> Text {
+  name = card.last_holder?.name else "the desk"
+  match card.status {
+    :ready => if card.since is none { "New" } else { "Cleared" }
+    :out => name
+    :to_clear => "From {name}"
+    :lost => "Lost"
+  }
+}
+
+pub fn describe(card: Card) -> Text {
+  name = card.last_holder?.name else "nobody"
+  match (card.status, card.since.map(at => times.short(at))) {
+    (:ready, none) => "New, and ready to hand out."
+    (:ready, some(when)) => "Cleared {when}, and ready to hand out."
+    (:out, some(when)) => "With {name} since {when}."
+    (:to_clear, some(when)) => "Returned by {name} {when}, and waiting to be cleared."
+    (:lost, some(when)) => "Lost {when}. It won't be offered again."
+    (status, none) => "{status.title}."
+  }
+}

@@ -1,0 +1,121 @@
+// The desk, through the page.
+import test_tabs { BrowserTab, css }
+import time
+import server/scenarios { becomes_true, wait }
+import ./account { signed_in }
+import ./helpers { at, open_center, tab_in_new_york }
+import ./main { play }
+import ./roster
+
+with scenarios
+
+// The numbers in each of the desk's trays, from Ready to Lost.
+pub fn trays(tab: BrowserTab) -> List<Text> {
+  Status.all.map(status => tab.texts(css(".tray.is-{status.name} strong")).join(" "))
+}
+
+fn start_hand_out(tab: BrowserTab, number: Int, worker: Str, earlier: Str? = none) {
+  tab.click("Badge {number}")
+  tab.type("Worker", worker)
+  tab.press("enter")
+  if earlier is some(typed) {
+    tab.click("Earlier")
+    tab.type("When it happened", typed)
+  }
+}
+
+test "a supervisor stocks an empty desk" with test_tabs {
+  play(() => {
+    tab = signed_in("admin").open_tab("/")
+    expect tab.has_text(css(".empty"), "There are no badges yet.")
+    tab.click("Add badges")
+    tab.type("First number", "9")
+    tab.type("Last number", "11")
+    tab.click("Add to stock")
+    expect tab.is_visible("3 badges added.") and trays(tab) == ["9 10 11", "", "", ""]
+  })
+}
+
+test "the trays, their counts and the search follow what a clerk does" with test_tabs {
+  play(() => {
+    center = open_center()
+    center.hand_out(4, "B", "08:00")
+    (tab, watching) = (center.clerk.open_tab("/"), center.officer.open_tab("/"))
+    start_hand_out(tab, 2, "ann", earlier: "2027-03-01T07:15")
+    tab.click("Hand out badge 2")
+    expect tab.texts(css(".badge-card.is-out")) == ["2 Ann Mar 1, 7:15 AM", "4 Bo Mar 1, 8:00 AM"]
+
+    tab.click("Badge 2")
+    tab.click("Take back badge 2")
+    expect trays(tab) == ["1 3", "4", "2", ""] and tab.texts(css(".count")) == ["2", "1", "1", "0"]
+    expect becomes_true(2s, () => trays(watching) == trays(tab))
+    tab.type("Find a badge", "bo")
+    expect trays(tab) == ["", "4", "", ""]
+    tab.click("Workers")
+    expect tab.texts(css("tbody tr > :nth-child(3)")) == ["", "4", ""]
+  })
+}
+
+test "only workers who need a badge are offered one" with test_tabs {
+  play(() => {
+    center = open_center()
+    center.hand_out(4, "B")
+    center.clerk.send(Server.roster.set_left("C", true))
+    tab = center.clerk.open_tab("/")
+    tab.click("Badge 1")
+    tab.press_in("Worker", "down")
+    expect tab.texts(css("[role=option]")) == ["Ann (A)"]
+  })
+}
+
+test "times are typed, and refusals are worded, in the device's zone" with test_tabs {
+  play(() => {
+    center = open_center()
+    center.lend(1, "A", "06:00", "08:00")
+    tab = tab_in_new_york("cleo", "/")
+    start_hand_out(tab, 2, "ann", earlier: "2027-03-01T02:30")
+    tab.click("Hand out badge 2")
+    expect tab.texts(css(".form-error")) == [
+      "Ann had badge 1 from Mar 1, 1:00 AM to Mar 1, 3:00 AM. A worker can't have two badges at once.",
+    ]
+    tab.type("When it happened", "2027-03-01T03:30")
+    tab.click("Hand out badge 2")
+    expect center.card(2).since == at("08:30")
+  })
+}
+
+test "either pass through the hour that repeats can be entered" with test_tabs {
+  play(() => {
+    center = open_center()
+    tab = tab_in_new_york("cleo", "/")
+    (is_second, utc) = each((false, "2026-11-01T05:30:00Z"), (true, "2026-11-01T06:30:00Z"))
+    start_hand_out(tab, 1, "ann", earlier: "2026-11-01T01:30")
+    if is_second { tab.click("After the clocks went back") }
+    tab.click("Hand out badge 1")
+    expect center.card(1).since == time.parse(utc)
+  })
+}
+
+test "a clerk who is overtaken is told who got the badge" with test_tabs {
+  play(() => {
+    center = open_center()
+    tab = center.clerk.open_tab("/")
+    start_hand_out(tab, 1, "ann")
+    center.hand_out(1, "B")
+    wait(1s)
+    tab.click("Hand out badge 1")
+    expect tab.is_visible("Badge 1 is with Bo. Choose another.")
+  })
+}
+
+test "a hand-out is saved once, whatever the network does" with test_tabs {
+  play(() => {
+    center = open_center()
+    tab = center.clerk.open_tab("/")
+    start_hand_out(tab, 1, "ann")
+    tab.set_network(each(:lost_request(1), :lost_reply(1), :repeat(5s)))
+    tab.click("Hand out badge 1")
+    wait(45s)
+    expect center.card(1).revision == 2 and tab.count(css("dialog")) == 0
+  })
+}
