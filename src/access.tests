@@ -8,6 +8,7 @@ import ./helpers { Center }
 import ./cards
 import ./stock
 import ./roster
+import ./security
 
 // This finds each export by itself, and fails if a role can use one that isn't listed for it below.
 // Everyone works on the same badges, so all of the data is shared.
@@ -39,7 +40,7 @@ const not_for_clerks = """
 
 const not_for_officers = """
   /_calls/* except /_calls/account/* /_calls/reset/* /_calls/session /_calls/sign_out
-  /_calls/roster/list /_calls/cards/all
+  /_calls/roster/list /_calls/cards/all /_calls/security/*
   """
 
 // This is called twice, on one server. Its calls show the test how to make each export work.
@@ -69,4 +70,6 @@ fn use_a_badge(center: Center, name: Str) {
   center.clerk.send(Server.roster.add(name, worker))
   center.hand_out(number, worker)
   center.take_back(number)
+  center.clear(number)
+  center.officer.send(Server.security.withdraw_clearance(center.seen(number), name))
 }

@@ -12,7 +12,8 @@ pub data Card {
   last_holder: Named?,  // If it's out, they still have it.
   since: Moment?,       // when it was cleared, handed out, returned or lost
   needs_clearing: Bool,
-  revision: Int,  // This goes up with every entry about the badge.
+  cleared_at: Moment?,  // This is none once it has been out again, or needs another clearance.
+  revision: Int,        // This goes up with every entry about the badge.
 }
 
 export query all(_user: User, db: State) -> List<Card> {
@@ -22,6 +23,7 @@ export query all(_user: User, db: State) -> List<Card> {
 pub fn card_of(db: State, number: Int) -> Card {
   (badge, history) = (db.badge(number), db.history_of(number).map(((_, loan)) => loan))
   (status, latest) = (readiness.status_of(badge, history), history.last())
+  needs_clearing = status is :to_clear or (status is :lost and badge.needs_clearing)
   Card {
     number,
     status,
@@ -32,7 +34,8 @@ pub fn card_of(db: State, number: Int) -> Card {
       :to_clear => latest?.ended_at()
       :lost => badge.lost_at
     },
-    needs_clearing: status is :to_clear or (status is :lost and badge.needs_clearing),
+    needs_clearing,
+    cleared_at: if needs_clearing or status is :out { none } else { badge.clearances.max() },
     revision: db.log.count_under(number),
   }
 }

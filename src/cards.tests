@@ -47,7 +47,8 @@ test "the trays, their counts and the search follow what a clerk does" with test
 
     tab.click("Badge 2")
     tab.click("Take back badge 2")
-    expect trays(tab) == ["1 3", "4", "2", ""] and tab.texts(css(".count")) == ["2", "1", "1", "0"]
+    expect trays(tab) == ["1 3", "4", "2", ""]
+      and tab.texts(css(".tray .count")) == ["2", "1", "1", "0"]
     expect becomes_true(2s, () => trays(watching) == trays(tab))
     tab.type("Find a badge", "bo")
     expect trays(tab) == ["", "4", "", ""]

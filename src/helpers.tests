@@ -10,6 +10,7 @@ import ./desk
 import ./people { invited }
 import ./roster
 import ./stock
+import ./security
 
 pub data Center { boss: TestClient, clerk: TestClient, officer: TestClient }
 
@@ -38,6 +39,10 @@ pub fn Center.hand_out(self, number: Int, worker: Str, clock: Str? = none) {
 
 pub fn Center.take_back(self, number: Int, clock: Str? = none) {
   @clerk.send(Server.desk.take_back(@seen(number), clock.map(it => at(it))))
+}
+
+pub fn Center.clear(self, number: Int) {
+  @officer.send(Server.security.confirm_cleared(@seen(number)))
 }
 
 pub fn Center.lend(self, number: Int, worker: Str, from: Str, to: Str) {

@@ -10,6 +10,7 @@ import ./stock
 import ./roster
 import ./cards
 import ./desk
+import ./security
 
 pub fn config() -> http.Config {
   http.Config {
@@ -26,6 +27,7 @@ pub fn add(edit router: backend.Router) {
   roster.add_routes(edit router)
   cards.add_routes(edit router)
   desk.add_routes(edit router)
+  security.add_routes(edit router)
   backend.add_sign_out(edit router, database)
   router.background(() => account_mail.send_links(database))
 }

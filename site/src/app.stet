@@ -9,6 +9,7 @@ import ./people_screen
 import ./reset_screens
 import ./sign_in { SignInForm }
 import ./workers_screen
+import ./clearing_screen
 
 // The page's settings, which an ordinary app leaves as they are.
 const config = site.Config {}

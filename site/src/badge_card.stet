@@ -15,6 +15,11 @@ pub view BadgeCard(card: Card, on.open) {
   </button>
 }
 
+// A row of a list, which begins with the badge's number.
+pub view BadgeRow(card: Card, children: view()) {
+  <li><span class="tag is-{card.status.name}">"{card.number}"</span> children()</li>
+}
+
 fn caption(card: Card) -> Text {
   name = card.last_holder?.name else "the desk"
   match card.status {

@@ -1,5 +1,6 @@
 // The parts that every form in a dialog has.
 import widgets/dialog
+import ./layout { Field }
 
 pub view FormDialog(title: Str, detail: Str, on.close, children: view()) {
   <dialog.Dialog class="form-dialog" aria-label={title} on.close={on.close()}>
@@ -17,4 +18,14 @@ pub view Buttons(submit: Str, is_destructive: Bool = false, on.cancel) {
       {submit}
     </button>
   </footer>
+}
+
+pub view ReasonField() {
+  <Field
+    label="Reason"
+    name="reason"
+    placeholder="This goes in the log"
+    required
+    autocomplete="off"
+  />
 }

@@ -4,6 +4,7 @@ import icons { Icon }
 import router
 import widgets/toasts
 import ../../src/account
+import ../../src/cards
 import ./sign_in { SignInAgain }
 
 // Goes around every screen.
@@ -27,6 +28,8 @@ pub view Lobby(children: view()) in Layout {
 // Goes around the screens that need one.
 pub view Shell(children: view()) in Layout {
   live me = await Server.account.me()
+  live all_cards = await Server.cards.all()
+  live waiting = @all_cards.count(card => card.needs_clearing)
 
   task live { await Server.follow_changes() }
 
@@ -36,6 +39,10 @@ pub view Shell(children: view()) in Layout {
       <nav>
         <a href="/" aria-current={if is_at("") { "page" }}>
           <Icon name={icons.layout_grid}/>"Desk"
+        </a>
+        <a href="/clearing" aria-current={if is_at("clearing") { "page" }}>
+          <Icon name={icons.shield_check}/>"Clearing"
+          if @waiting > 0 { <span class="count is-to_clear">"{@waiting}"</span> }
         </a>
         <a href="/workers" aria-current={if is_at("workers") { "page" }}>
           <Icon name={icons.users}/>"Workers"

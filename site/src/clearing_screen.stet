@@ -1,0 +1,116 @@
+// The officer's queue of badges that may still open doors.
+import calls { Seen }
+import icons { Icon }
+import widgets/relative_time { RelativeTime }
+import widgets/toasts
+import ../../src/account
+import ../../src/cards { Card }
+import ../../src/security
+import ./badge_card { BadgeRow }
+import ./form_dialog { Buttons, FormDialog, ReasonField }
+import ./layout { Shell }
+import ./times
+
+view ClearingScreen() at "/clearing" in Shell {
+  live me = await Server.account.me()
+  live all_cards = await Server.cards.all()
+
+  // A lost badge is the more urgent, since anyone may have it. Then the longest wait goes first.
+  live waiting = @all_cards
+    .filter(card => card.needs_clearing)
+    .sorted_by(card => (card.status is not :lost, card.since else Moment.epoch()))
+  live cleared = @all_cards
+    .filter(card => card.cleared_at is not none)
+    .sorted_by(card => card.cleared_at else Moment.epoch())
+    .reversed()
+  var withdrawing: Card? = none
+
+  <title>"Clearing"</title>
+  <hgroup>
+    <h1>"Clearing"</h1>
+    <p>"An officer removes each badge from the door system, and then confirms it here."</p>
+  </hgroup>
+  <div class="columns">
+    <section class="wide waiting" tabindex="-1">
+      <h2>"May still open doors"</h2>
+      if @waiting.is_empty() {
+        <p class="empty"><Icon name={icons.shield_check}/>"Nothing is waiting."</p>
+      }
+      <ul class="list">
+        for card in @waiting {
+          <WaitingRow card={card} may_clear={@me.may.has(:clear)}/>
+        }
+      </ul>
+    </section>
+    <section class="cleared">
+      <h2>"Cleared, and not used since"</h2>
+      if @cleared.is_empty() { <p class="muted">"None right now."</p> }
+      <ul class="list">
+        for card in @cleared {
+          cleared_at = card.cleared_at else continue
+          <BadgeRow card={card}>
+            <div>{card.status.title}<small>"Cleared {times.short(cleared_at)}"</small></div>
+            if @me.may.has(:clear) {
+              <button
+                class="ghost small"
+                aria-label="Withdraw the clearance of badge {card.number}"
+                on.click={@withdrawing = card}
+              >
+                "Withdraw"
+              </button>
+            }
+          </BadgeRow>
+        }
+      </ul>
+    </section>
+  </div>
+  if @withdrawing is some(card) {
+    <WithdrawDialog card={card} on.close={@withdrawing = none}/>
+  }
+}
+
+view WaitingRow(card: Card, may_clear: Bool) {
+  live decision = calls.deciding_on(card)
+
+  <BadgeRow card={card}>
+    <div>
+      match (card.status, card.last_holder) {
+        (:lost, _) => <strong class="danger">"Reported lost"</strong>
+        (_, some(holder)) => "Returned by {holder.label()}"
+        (_, none) => "Its record was corrected"
+      }
+      if card.since is some(at) {
+        <small>"{times.short(at)} · " <RelativeTime at={at} is_past={true}/></small>
+      }
+    </div>
+    if may_clear {
+      <button
+        aria-label="Confirm cleared: badge {card.number}"
+        on.click={
+          await Server.security.confirm_cleared(@decision.seen)
+          toasts.show("Badge {card.number} is cleared.", kind: :success)
+        }
+      >
+        <Icon name={icons.shield_check}/>"Confirm cleared"
+      </button>
+    }
+  </BadgeRow>
+}
+
+view WithdrawDialog(card: Card, on.close) {
+  <FormDialog
+    title="Wasn't badge {card.number} cleared?"
+    detail="It goes back in the queue, and isn't offered meanwhile."
+    on.close={on.close()}
+  >
+    <form
+      on.submit={
+        await Server.security.withdraw_clearance(Seen.of(card), form)
+        on.close()
+      }
+    >
+      <ReasonField/>
+      <Buttons submit="Withdraw the clearance" is_destructive={true} on.cancel={on.close()}/>
+    </form>
+  </FormDialog>
+}

@@ -1,0 +1,44 @@
+// What only a security officer does.
+import calls { Seen }
+import server/backend { Tx, User }
+import ../share/entries { Reason }
+import ../share/loans { minute_of }
+import ./access
+import ./cards { Card }
+import ./log
+import ./state { State }
+
+export mutation confirm_cleared(user: User, edit db: State, edit tx: Tx, seen: Seen<Card>) {
+  access.permit(user, :clear)
+  card = cards.unchanged(db, seen)
+  if not card.needs_clearing {
+    fail calls.invalid("There's nothing to clear. {card.summary()}")
+  }
+
+  var badge = db.badge(card.number)
+  badge.clearances.push(minute_of(tx.now))
+  badge.needs_clearing = false
+  db.badges.put(card.number, badge)
+  log.add(edit db, edit tx, card.number, :cleared, happened_at: minute_of(tx.now))
+}
+
+// Takes back a badge's latest clearance, as long as nothing has come of it.
+export mutation withdraw_clearance(
+  user: User,
+  edit db: State,
+  edit tx: Tx,
+  seen: Seen<Card>,
+  reason: Reason,
+) {
+  access.permit(user, :clear)
+  card = cards.unchanged(db, seen)
+  if card.cleared_at is none {
+    fail calls.invalid("There's no clearance to withdraw. {card.summary()}")
+  }
+
+  var badge = db.badge(card.number)
+  _ = badge.clearances.pop()
+  badge.needs_clearing = true
+  db.badges.put(card.number, badge)
+  log.add(edit db, edit tx, card.number, :clearance_withdrawn, note: reason)
+}
