@@ -20,6 +20,7 @@
 /* Forms and tables */
 .short-form { max-width: 28rem }
 .form-dialog { width: 30rem }
+.other-steps { --gap: 1.25rem; padding-top: .75rem; border-top: 1px solid var(--border) }
 .inline-form { display: flex; flex-flow: row wrap; align-items: start; gap: 1rem }
 .inline-form > div { flex: 1 1 12rem }
 .inline-form > button { margin-top: 1.65rem }

@@ -9,6 +9,7 @@ import ./cards
 import ./stock
 import ./roster
 import ./security
+import ./losses
 
 // This finds each export by itself, and fails if a role can use one that isn't listed for it below.
 // Everyone works on the same badges, so all of the data is shared.
@@ -35,12 +36,12 @@ test "only a supervisor can tell what someone's email address is" with scenarios
 // What a role may use comes after `except`, so that a route that's added later is refused too.
 const not_for_clerks = """
   /_calls/* except /_calls/account/* /_calls/reset/* /_calls/session /_calls/sign_out
-  /_calls/roster/* /_calls/cards/all /_calls/desk/*
+  /_calls/roster/* /_calls/cards/all /_calls/desk/* /_calls/losses/report
   """
 
 const not_for_officers = """
   /_calls/* except /_calls/account/* /_calls/reset/* /_calls/session /_calls/sign_out
-  /_calls/roster/list /_calls/cards/all /_calls/security/*
+  /_calls/roster/list /_calls/cards/all /_calls/security/* /_calls/losses/*
   """
 
 // This is called twice, on one server. Its calls show the test how to make each export work.
@@ -72,4 +73,6 @@ fn use_a_badge(center: Center, name: Str) {
   center.take_back(number)
   center.clear(number)
   center.officer.send(Server.security.withdraw_clearance(center.seen(number), name))
+  center.lose(number)
+  center.officer.send(Server.losses.withdraw(center.seen(number), name, false))
 }

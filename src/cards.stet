@@ -10,6 +10,7 @@ pub data Card {
   key number: Int,
   status: Status,
   last_holder: Named?,  // If it's out, they still have it.
+  lost_by: Named?,      // This is none if it went missing from the desk.
   since: Moment?,       // when it was cleared, handed out, returned or lost
   needs_clearing: Bool,
   cleared_at: Moment?,  // This is none once it has been out again, or needs another clearance.
@@ -28,6 +29,9 @@ pub fn card_of(db: State, number: Int) -> Card {
     number,
     status,
     last_holder: latest.map(loan => db.named(loan.worker)),
+    lost_by: history
+      .first_where(loan => loan.ending is :lost(_))
+      .map(loan => db.named(loan.worker)),
     since: match status {
       :ready => badge.clearances.max()
       :out => latest?.out_at

@@ -11,6 +11,7 @@ import ./people { invited }
 import ./roster
 import ./stock
 import ./security
+import ./losses
 
 pub data Center { boss: TestClient, clerk: TestClient, officer: TestClient }
 
@@ -43,6 +44,10 @@ pub fn Center.take_back(self, number: Int, clock: Str? = none) {
 
 pub fn Center.clear(self, number: Int) {
   @officer.send(Server.security.confirm_cleared(@seen(number)))
+}
+
+pub fn Center.lose(self, number: Int, clock: Str? = none, note: Str = "") {
+  @clerk.send(Server.losses.report(@seen(number), clock.map(it => at(it)), note))
 }
 
 pub fn Center.lend(self, number: Int, worker: Str, from: Str, to: Str) {

@@ -11,6 +11,7 @@ import ./roster
 import ./cards
 import ./desk
 import ./security
+import ./losses
 
 pub fn config() -> http.Config {
   http.Config {
@@ -28,6 +29,7 @@ pub fn add(edit router: backend.Router) {
   cards.add_routes(edit router)
   desk.add_routes(edit router)
   security.add_routes(edit router)
+  losses.add_routes(edit router)
   backend.add_sign_out(edit router, database)
   router.background(() => account_mail.send_links(database))
 }

@@ -26,7 +26,7 @@ fn caption(card: Card) -> Text {
     :ready => if card.since is none { "New" } else { "Cleared" }
     :out => name
     :to_clear => "From {name}"
-    :lost => "Lost"
+    :lost => if card.lost_by is some(worker) { "Lost by {worker.name}" } else { "Lost at the desk" }
   }
 }
 

@@ -1,24 +1,55 @@
 // What someone can do with a badge that they've picked at the desk.
 import calls { Seen }
 import widgets/toasts
+import ../../share/badges { Status }
 import ../../src/access { Action }
 import ../../src/cards { Card }
 import ../../src/desk
 import ./badge_card
 import ./form_dialog { Buttons, FormDialog }
+import ./loss_forms { LossForm, WithdrawLossForm }
 import ./times { WhenField }
 import ./worker_picker { WorkerPicker }
 
+table Step      | title: Str {
+  hand_out      | "Hand out"
+  take_back     | "Take back"
+  report_loss   | "Report lost"
+  withdraw_loss | "Withdraw the loss"
+}
+
+fn steps_for(status: Status, may: [Action]) -> List<Step> {
+  Step.all.filter(step => match step {
+    :hand_out => status is :ready and may.has(:record)
+    :take_back => status is :out and may.has(:record)
+    :report_loss => status is not :lost
+    :withdraw_loss => status is :lost and may.has(:clear)
+  })
+}
+
 // `card` is as it was when it was picked, so that the server can tell if it has changed since.
 pub view BadgeDialog(card: Card, may: [Action], on.close) {
+  live steps = steps_for(card.status, may)
+
+  // A form about a loss never opens by itself, where a stray Enter would send it.
+  var chosen: Step? = @steps.first_where(step => step is :hand_out | :take_back)
+
   <FormDialog title="Badge {card.number}" detail={badge_card.describe(card)} on.close={on.close()}>
-    if may.has(:record) and card.status is :ready {
-      <HandOutForm card={card} on.close={on.close()}/>
-    } else if may.has(:record) and card.status is :out {
-      <ReturnForm card={card} on.close={on.close()}/>
-    } else {
-      <button on.click={on.close()}>"Close"</button>
+    match @chosen {
+      some(:hand_out) => <HandOutForm card={card} on.close={on.close()}/>
+      some(:take_back) => <ReturnForm card={card} on.close={on.close()}/>
+      some(:report_loss) => <LossForm card={card} on.close={on.close()}/>
+      some(:withdraw_loss) => <WithdrawLossForm card={card} on.close={on.close()}/>
+      none => {}
     }
+    <div class="row other-steps">
+      for step in @steps.filter(it => it != @chosen) key step {
+        <button class="link" on.click={@chosen = step}>{step.title}</button>
+      }
+      if @chosen is none {
+        <button class="end" autofocus on.click={on.close()}>"Close"</button>
+      }
+    </div>
   </FormDialog>
 }
 

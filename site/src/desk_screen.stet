@@ -42,7 +42,7 @@ view DeskScreen(edit search: Text = "") at "/" in Shell {
     </div>
   }
   if @picked is some(card) {
-    <BadgeDialog card={card} may={@me.may} on.close={@picked = none}/>
+    <BadgeDialog key={card.number} card={card} may={@me.may} on.close={@picked = none}/>
   }
   if @is_adding { <StockDialog on.close={@is_adding = false}/> }
 }

@@ -1,0 +1,57 @@
+// The forms that report a loss, and that take a report back.
+import calls { Seen }
+import widgets/toasts
+import ../../src/cards { Card }
+import ../../src/losses
+import ./form_dialog { Buttons, ReasonField }
+import ./layout { Field }
+import ./times { WhenField }
+
+pub view LossForm(card: Card, on.close) {
+  <form
+    on.submit={
+      await Server.losses.report(Seen.of(card), form) catch refusal {
+        fail times.localized(refusal)
+      }
+      toasts.show("Badge {card.number} is reported lost.", kind: :warning)
+      on.close()
+    }
+  >
+    <p>"It won't be offered again, even if it turns up. When did it go missing?"</p>
+    <WhenField/>
+    <Field label="Note for security" name="note" placeholder="Optional" autocomplete="off"/>
+    <Buttons submit="Report badge {card.number} lost" is_destructive={true} on.cancel={on.close()}/>
+  </form>
+}
+
+pub view WithdrawLossForm(card: Card, on.close) {
+  <form
+    on.submit={
+      await Server.losses.withdraw(Seen.of(card), form) catch refusal {
+        fail times.localized(refusal)
+      }
+      on.close()
+    }
+  >
+    <p>
+      "If it was never lost, you can withdraw the report. A badge that has been found stays retired."
+    </p>
+    if card.lost_by is some(worker) {
+      <fieldset name="was_returned">
+        <legend>"What really happened?"</legend>
+        <label>
+          <input type="radio" name="was_returned" value="false" required/>
+          "{worker.name} still has it"
+        </label>
+        <label>
+          <input type="radio" name="was_returned" value="true" required/>
+          "{worker.name} returned it at that time"
+        </label>
+      </fieldset>
+    } else {
+      <input type="hidden" name="was_returned" value="false"/>
+    }
+    <ReasonField/>
+    <Buttons submit="Withdraw the report" is_destructive={true} on.cancel={on.close()}/>
+  </form>
+}

@@ -1,0 +1,83 @@
+import test_tabs { css }
+import server/scenarios
+import ./cards { trays }
+import ./helpers { open_center }
+import ./main { play }
+
+with scenarios
+
+test "a loss frees the worker, and heads the officer's queue" with test_tabs {
+  play(() => {
+    center = open_center()
+    center.lend(1, "B", "05:00", "06:00")
+    center.hand_out(2, "A", "06:00")
+    tab = center.clerk.open_tab("/")
+    tab.click("Badge 2")
+    tab.click("Report lost")
+    tab.click("Report badge 2 lost")
+    expect trays(tab) == ["3 4", "", "1", "2"]
+    expect tab.texts(css(".badge-card.is-lost")) == ["2 Lost by Ann Mar 1, 9:00 AM"]
+    center.hand_out(3, "A")
+    expect center.officer.open_tab("/clearing").texts(css(".waiting .tag")) == ["2", "1"]
+  })
+}
+
+test "a lost badge is never handed out, wherever it was lost, and even once it's cleared" {
+  play(() => {
+    center = open_center()
+    center.hand_out(2, "A", "06:00")
+    center.lend(3, "B", "06:00", "07:00")
+    for number in [1, 2, 3] {
+      center.lose(number)
+      center.clear(number)
+      expect center.hand_out(number, "C") fails e and e.message.contains("has been reported lost")
+      expect center.lose(number) fails e and e.message.contains("already reported lost")
+    }
+  })
+}
+
+test "a loss can't be backdated to before the badge was last seen" {
+  play(() => {
+    center = open_center()
+    center.hand_out(1, "A", "06:00")
+    center.lend(2, "B", "06:00", "07:00")
+    expect center.lose(1, "05:59") fails e and e.message.contains("before the badge was handed out")
+    expect center.lose(2, "06:59") fails e
+      and e.message.contains("can't have been lost before then")
+    expect center.lose(3, "09:01") fails e and e.message == "That time hasn't come yet."
+  })
+}
+
+test "an officer withdraws a mistaken report, and says what really happened" with test_tabs {
+  play(() => {
+    center = open_center()
+    center.hand_out(1, "A", "06:00")
+    center.lose(1)
+    center.lose(2)
+    (number, choice, expected) = each(
+      (1, "Ann still has it", ["3 4", "1", "", "2"]),
+      (1, "Ann returned it at that time", ["3 4", "", "1", "2"]),
+      (2, "", ["3 4", "", "2", "1"]),
+    )
+    tab = center.officer.open_tab("/")
+    tab.click("Badge {number}")
+    tab.click("Withdraw the loss")
+    if not choice.is_empty() { tab.click(choice) }
+    tab.type("Reason", "Wrong number")
+    tab.click("Withdraw the report")
+    expect trays(tab).join("|") == expected.join("|")
+  })
+}
+
+test "withdrawing a loss takes an officer, and can't give a worker two badges" {
+  play(() => {
+    center = open_center()
+    center.hand_out(1, "A", "06:00")
+    center.lose(1, "07:00")
+    center.hand_out(2, "A", "08:00")
+    withdrawing = Server.losses.withdraw(center.seen(1), "Wrong number", false)
+    expect each(center.clerk, center.boss).send(withdrawing) fails e and e.kind is :forbidden
+    expect center.officer.send(withdrawing) fails e and e.message.contains("two badges at once")
+    expect center.status(1) is :lost
+  })
+}
