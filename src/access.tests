@@ -10,6 +10,7 @@ import ./stock
 import ./roster
 import ./security
 import ./losses
+import ./corrections
 
 // This finds each export by itself, and fails if a role can use one that isn't listed for it below.
 // Everyone works on the same badges, so all of the data is shared.
@@ -37,11 +38,13 @@ test "only a supervisor can tell what someone's email address is" with scenarios
 const not_for_clerks = """
   /_calls/* except /_calls/account/* /_calls/reset/* /_calls/session /_calls/sign_out
   /_calls/roster/* /_calls/cards/all /_calls/desk/* /_calls/losses/report
+  /_calls/loan_list/page /_calls/corrections/*
   """
 
 const not_for_officers = """
   /_calls/* except /_calls/account/* /_calls/reset/* /_calls/session /_calls/sign_out
   /_calls/roster/list /_calls/cards/all /_calls/security/* /_calls/losses/*
+  /_calls/loan_list/page
   """
 
 // This is called twice, on one server. Its calls show the test how to make each export work.
@@ -75,4 +78,10 @@ fn use_a_badge(center: Center, name: Str) {
   center.officer.send(Server.security.withdraw_clearance(center.seen(number), name))
   center.lose(number)
   center.officer.send(Server.losses.withdraw(center.seen(number), name, false))
+  center.correct(center.loan(number, worker), worker, "07:00", "08:00")
+  center.clerk.send(Server.roster.add(name, "{worker}-2"))
+  center.add_missed(number, "{worker}-2", "05:00", "06:00")
+  (first, second) = (center.loan(number, worker), center.loan(number, "{worker}-2"))
+  center.clerk.send(Server.corrections.swap_workers(first, second, name))
+  center.strike_out(center.loan(number, worker))
 }

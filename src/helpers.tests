@@ -2,6 +2,7 @@
 import calls { Seen }
 import test_tabs { BrowserTab, open_blank_tab }
 import time
+import extra/data_table { Query }
 import server/scenarios { TestClient }
 import ../share/badges { Status }
 import ./account { sign_in_by_form, signed_in }
@@ -12,6 +13,8 @@ import ./roster
 import ./stock
 import ./security
 import ./losses
+import ./corrections
+import ./loan_list { ShownLoan }
 
 pub data Center { boss: TestClient, clerk: TestClient, officer: TestClient }
 
@@ -53,6 +56,24 @@ pub fn Center.lose(self, number: Int, clock: Str? = none, note: Str = "") {
 pub fn Center.lend(self, number: Int, worker: Str, from: Str, to: Str) {
   @hand_out(number, worker, from)
   @take_back(number, to)
+}
+
+// The latest loan of that badge to that worker.
+pub fn Center.loan(self, number: Int, worker: Str) -> Seen<ShownLoan> {
+  rows = @clerk.send(Server.loan_list.page(Query { search: "{number}" })).rows
+  Seen.of(rows.first_where(row => row.worker.staff_number == worker) else panic("no such loan"))
+}
+
+pub fn Center.add_missed(self, number: Int, worker: Str, from: Str, to: Str) {
+  @clerk.send(Server.corrections.add_missed(number, worker, at(from), at(to), "On paper"))
+}
+
+pub fn Center.correct(self, seen: Seen<ShownLoan>, worker: Str, from: Str, to: Str?) {
+  @clerk.send(Server.corrections.correct(seen, worker, at(from), to.map(it => at(it)), "Misread"))
+}
+
+pub fn Center.strike_out(self, seen: Seen<ShownLoan>) {
+  @clerk.send(Server.corrections.strike_out(seen, "Never happened"))
 }
 
 pub fn tab_in_new_york(name: Str, address: Str) -> BrowserTab {

@@ -14,10 +14,10 @@ pub fn time_or_now(at: Moment?, now: Moment) -> Moment {
 
 fn in_the_future() -> CallError { calls.invalid("That time hasn't come yet.") }
 
-// This and `replace` return their change, for the log.
+// Each function that changes a loan returns the change, for the log.
 pub fn add(edit db: State, edit tx: Tx, loan: Loan) -> LoanChange {
   id = tx.new_id()
-  make_room(edit db, id, loan, tx.now)
+  prepare_to_save(edit db, id, loan, tx.now)
   db.loans.insert(id, loan)
   LoanChange { id, before: none, after: loan }
 }
@@ -25,16 +25,58 @@ pub fn add(edit db: State, edit tx: Tx, loan: Loan) -> LoanChange {
 pub fn replace(edit db: State, tx: Tx, id: Str, loan: Loan) -> LoanChange {
   before = db.loan(id)
   if before.badge != loan.badge { panic("a loan stays with its badge") }
-  make_room(edit db, id, loan, tx.now)
+  prepare_to_save(edit db, id, loan, tx.now)
   db.loans.put(id, loan)
   LoanChange { id, before, after: loan }
 }
 
-// Refuses a loan that doesn't fit. Otherwise it makes sure that saving it won't make the badge
-// ready.
-fn make_room(edit db: State, id: Str, loan: Loan, now: Moment) {
+pub fn remove(edit db: State, id: Str) -> LoanChange {
+  before = db.loan(id)
+  keep_from_becoming_ready(edit db, before)
+  db.loans.remove(id)
+  LoanChange { id, before, after: none }
+}
+
+pub fn swap_workers(edit db: State, id: Str, other_id: Str) -> (LoanChange, LoanChange) {
+  (loan, other) = (db.loan(id), db.loan(other_id))
+  (new_loan, new_other) =
+    (Loan { ..loan, worker: other.worker }, Loan { ..other, worker: loan.worker })
+  ask_for_clearance(edit db, loan.badge)
+  ask_for_clearance(edit db, other.badge)
+  db.loans.put(id, new_loan)
+  db.loans.put(other_id, new_other)
+  check_no_clash(db, id, new_loan)
+  check_no_clash(db, other_id, new_other)
+  (
+    LoanChange { id, before: loan, after: new_loan },
+    LoanChange { id: other_id, before: other, after: new_other },
+  )
+}
+
+// Sets the time at which a badge was lost, which can't be before any of its returns.
+pub fn set_lost(edit db: State, number: Int, lost_at: Moment) {
+  for (_, loan) in reverse db.history_of(number) {
+    if loan.ending is :returned(back_at) and lost_at < back_at {
+      fail calls.invalid(
+        "Badge {number} was returned on {back_at}, so it can't have been lost before then."
+      )
+    }
+  }
+
+  _ = db.badges.update(number, badge => { badge.lost_at = lost_at })
+  ask_for_clearance(edit db, number)
+}
+
+fn prepare_to_save(edit db: State, id: Str, loan: Loan, now: Moment) {
+  _ = db.worker(loan.worker)
   check_times(db, loan, now)
   check_no_clash(db, id, loan)
+  keep_from_becoming_ready(edit db, loan)
+}
+
+// A badge is only ready after a change to a loan if it was before, and its clearance covers that
+// loan.
+fn keep_from_becoming_ready(edit db: State, loan: Loan) {
   stays_ready = db.status(loan.badge) == :ready and is_settled(db, loan)
   if not stays_ready { ask_for_clearance(edit db, loan.badge) }
 }

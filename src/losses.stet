@@ -7,7 +7,7 @@ import ./access
 import ./cards { Card }
 import ./ledger
 import ./log
-import ./state { LoanChange, State }
+import ./state { Badge, LoanChange, State }
 
 // Every role may do this, since it only ever takes a badge out of use.
 export mutation report(
@@ -27,13 +27,9 @@ export mutation report(
   var change: LoanChange? = none
   if db.open_loan_of(card.number) is some((id, loan)) {
     change = ledger.replace(edit db, tx, id, Loan { ..loan, ending: :lost(lost_at) })
-  } else if latest_return(db, card.number) is some(back_at) and lost_at < back_at {
-    fail calls.invalid(
-      "Badge {card.number} was returned on {back_at}, so it can't have been lost before then."
-    )
   }
 
-  set_lost(edit db, card.number, lost_at)
+  ledger.set_lost(edit db, card.number, lost_at)
   log.add(edit db, edit tx, card.number, :lost, happened_at: lost_at, loan: change, note: note)
 }
 
@@ -52,7 +48,7 @@ export mutation withdraw(
     fail calls.invalid("Badge {card.number} isn't reported lost.")
   }
 
-  set_lost(edit db, card.number, none)
+  db.badges.put(card.number, Badge { ..db.badge(card.number), lost_at: none, needs_clearing: true })
   var change: LoanChange? = none
   ended_by_it = db.history_of(card.number).first_where(((_, it)) => it.ending is :lost(_))
   if ended_by_it is some((id, loan)) and loan.ending is :lost(at) {
@@ -63,16 +59,4 @@ export mutation withdraw(
   }
 
   log.add(edit db, edit tx, card.number, :loss_withdrawn, loan: change, note: reason)
-}
-
-fn latest_return(db: State, number: Int) -> Moment? {
-  db.history_of(number).filter_map(((_, loan)) => loan.ended_at()).max()
-}
-
-// Whether a badge has gone missing or hasn't after all, an officer has to see to the doors.
-fn set_lost(edit db: State, number: Int, lost_at: Moment?) {
-  _ = db.badges.update(number, badge => {
-    badge.lost_at = lost_at
-    badge.needs_clearing = true
-  })
 }

@@ -12,6 +12,8 @@ import ./cards
 import ./desk
 import ./security
 import ./losses
+import ./corrections
+import ./loan_list
 
 pub fn config() -> http.Config {
   http.Config {
@@ -30,6 +32,8 @@ pub fn add(edit router: backend.Router) {
   desk.add_routes(edit router)
   security.add_routes(edit router)
   losses.add_routes(edit router)
+  corrections.add_routes(edit router)
+  loan_list.add_routes(edit router)
   backend.add_sign_out(edit router, database)
   router.background(() => account_mail.send_links(database))
 }

@@ -78,8 +78,12 @@ pub fn State.loan(self, id: Str) -> Loan {
   @loans.get(id) else fail calls.not_found("That loan has been struck out.")
 }
 
+// For the staff number on a saved loan.
 pub fn State.named(self, staff_number: Str) -> Named {
-  Named { staff_number, name: @worker(staff_number).name }
+  Named {
+    staff_number,
+    name: @workers.get(staff_number)?.name else panic("workers are never removed"),
+  }
 }
 
 // A badge's loans with their ids, in the order that they happened.

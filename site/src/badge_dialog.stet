@@ -1,5 +1,5 @@
 // What someone can do with a badge that they've picked at the desk.
-import calls { Seen }
+import calls
 import widgets/toasts
 import ../../share/badges { Status }
 import ../../src/access { Action }
@@ -68,9 +68,11 @@ view HandOutForm(card: Card, on.close) {
 }
 
 view ReturnForm(card: Card, on.close) {
+  live decision = calls.deciding_on(card)
+
   <form
     on.submit={
-      await Server.desk.take_back(Seen.of(card), form) catch refusal {
+      await Server.desk.take_back(@decision.seen, form) catch refusal {
         fail times.localized(refusal)
       }
       toasts.show("Badge {card.number} is back, and waiting to be cleared.", kind: :success)

@@ -1,5 +1,5 @@
 // The officer's queue of badges that may still open doors.
-import calls { Seen }
+import calls
 import icons { Icon }
 import widgets/relative_time { RelativeTime }
 import widgets/toasts
@@ -98,6 +98,8 @@ view WaitingRow(card: Card, may_clear: Bool) {
 }
 
 view WithdrawDialog(card: Card, on.close) {
+  live decision = calls.deciding_on(card)
+
   <FormDialog
     title="Wasn't badge {card.number} cleared?"
     detail="It goes back in the queue, and isn't offered meanwhile."
@@ -105,7 +107,7 @@ view WithdrawDialog(card: Card, on.close) {
   >
     <form
       on.submit={
-        await Server.security.withdraw_clearance(Seen.of(card), form)
+        await Server.security.withdraw_clearance(@decision.seen, form)
         on.close()
       }
     >

@@ -1,5 +1,5 @@
 // The forms that report a loss, and that take a report back.
-import calls { Seen }
+import calls
 import widgets/toasts
 import ../../src/cards { Card }
 import ../../src/losses
@@ -8,9 +8,11 @@ import ./layout { Field }
 import ./times { WhenField }
 
 pub view LossForm(card: Card, on.close) {
+  live decision = calls.deciding_on(card)
+
   <form
     on.submit={
-      await Server.losses.report(Seen.of(card), form) catch refusal {
+      await Server.losses.report(@decision.seen, form) catch refusal {
         fail times.localized(refusal)
       }
       toasts.show("Badge {card.number} is reported lost.", kind: :warning)
@@ -25,9 +27,11 @@ pub view LossForm(card: Card, on.close) {
 }
 
 pub view WithdrawLossForm(card: Card, on.close) {
+  live decision = calls.deciding_on(card)
+
   <form
     on.submit={
-      await Server.losses.withdraw(Seen.of(card), form) catch refusal {
+      await Server.losses.withdraw(@decision.seen, form) catch refusal {
         fail times.localized(refusal)
       }
       on.close()

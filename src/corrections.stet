@@ -1,0 +1,115 @@
+// Putting the record right, after the fact. Each of these needs a reason, and the log keeps what
+// the record said before.
+import calls { Seen }
+import server/backend { Tx, User }
+import ../share/entries { Reason }
+import ../share/loans { Ending, Loan, minute_of }
+import ./access
+import ./ledger
+import ./loan_list { ShownLoan }
+import ./log
+import ./state { State }
+
+// For a loan that was over before anyone entered it. The badge needn't have been ready, since this
+// only says what happened.
+export mutation add_missed(
+  user: User,
+  edit db: State,
+  edit tx: Tx,
+  number: Int,
+  worker: Text,
+  out_at: Moment,
+  ended_at: Moment,
+  reason: Reason,
+) {
+  access.permit(user, :record)
+  loan = Loan {
+    badge: number,
+    worker,
+    out_at: minute_of(out_at),
+    ending: :returned(minute_of(ended_at)),
+    was_missed: true,
+  }
+
+  change = ledger.add(edit db, edit tx, loan)
+  log.add(edit db, edit tx, number, :missed_loan, loan: change, note: reason)
+}
+
+// `ended_at` is none if the worker still has the badge.
+export mutation correct(
+  user: User,
+  edit db: State,
+  edit tx: Tx,
+  seen: Seen<ShownLoan>,
+  worker: Text,
+  out_at: Moment,
+  ended_at: Moment?,
+  reason: Reason,
+) {
+  access.permit(user, :record)
+  saved = unchanged(db, seen)
+  loan = Loan {
+    ..saved,
+    worker,
+    out_at: minute_of(out_at),
+    ending: corrected_ending(saved, ended_at),
+  }
+
+  if loan == saved { fail calls.invalid("That's what the record already says.") }
+
+  if loan.ending is :lost(at) { ledger.set_lost(edit db, loan.badge, at) }
+  change = ledger.replace(edit db, tx, seen.value.id, loan)
+  log.add(edit db, edit tx, loan.badge, :corrected, loan: change, note: reason)
+}
+
+// For a loan that never happened. If it ended in a loss, the badge stays lost.
+export mutation strike_out(
+  user: User,
+  edit db: State,
+  edit tx: Tx,
+  seen: Seen<ShownLoan>,
+  reason: Reason,
+) {
+  access.permit(user, :record)
+  saved = unchanged(db, seen)
+  change = ledger.remove(edit db, seen.value.id)
+  log.add(edit db, edit tx, saved.badge, :struck_out, loan: change, note: reason)
+}
+
+// For two workers who were entered the wrong way round. Correcting either loan by itself would give
+// one of them two badges.
+export mutation swap_workers(
+  user: User,
+  edit db: State,
+  edit tx: Tx,
+  first: Seen<ShownLoan>,
+  second: Seen<ShownLoan>,
+  reason: Reason,
+) {
+  access.permit(user, :record)
+  (one, other) = (unchanged(db, first), unchanged(db, second))
+  if one.worker == other.worker { fail calls.invalid("Both loans are to the same worker.") }
+
+  changes = ledger.swap_workers(edit db, first.value.id, second.value.id)
+  log.add(edit db, edit tx, one.badge, :corrected, loan: changes.0, note: reason)
+  log.add(edit db, edit tx, other.badge, :corrected, loan: changes.1, note: reason)
+}
+
+fn unchanged(db: State, seen: Seen<ShownLoan>) -> Loan {
+  loan = db.loan(seen.value.id)
+  seen.check_unchanged(
+    loan_list.shown(db, seen.value.id, loan),
+    message: "Someone else has just changed this loan. Cancel, and look at it again.",
+  )
+  loan
+}
+
+fn corrected_ending(saved: Loan, ended_at: Moment?) -> Ending {
+  match (saved.ending, ended_at) {
+    (:lost(_), some(at)) => :lost(minute_of(at))
+    (:lost(_), none) => fail calls.invalid("Only a security officer can withdraw a loss.")
+    (_, some(at)) => :returned(minute_of(at))
+    (_, none) if saved.was_missed => fail calls.invalid("A missed loan has to be over.")
+    (_, none) => :still_out
+  }
+}

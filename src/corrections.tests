@@ -1,0 +1,144 @@
+import tasks
+import server/scenarios { wait }
+import ./helpers { at, open_center }
+import ./main { play }
+import ./desk
+
+with scenarios
+
+test "a missed loan fits in a gap, but not over anyone else's" {
+  play(() => {
+    center = open_center()
+    center.hand_out(1, "A", "07:00")
+    expect center.add_missed(1, "B", "06:00", "07:01") fails e
+      and e.message.contains("two holders at once")
+    expect center.add_missed(2, "A", "06:00", "07:01") fails e
+      and e.message.contains("two badges at once")
+    expect center.add_missed(2, "B", "08:00", "09:01") fails e
+      and e.message == "That time hasn't come yet."
+    expect center.add_missed(2, "Z", "06:00", "07:00") fails e and e.kind is :not_found
+    expect center.add_missed(9, "B", "06:00", "07:00") fails e and e.kind is :not_found
+    center.add_missed(1, "B", "06:00", "07:00")
+    expect center.card(1).last_holder?.name == "Ann"
+  })
+}
+
+test "a missed loan is no way to hand out an uncleared badge" {
+  play(() => {
+    center = open_center()
+    center.lend(1, "A", "05:00", "06:00")
+    center.add_missed(1, "B", "07:00", "08:00")
+    expect center.correct(center.loan(1, "B"), "B", "07:00", none) fails e
+      and e.message == "A missed loan has to be over."
+  })
+}
+
+test "a return that moves past the clearance needs a new one, even if it's moved back" {
+  play(() => {
+    center = open_center()
+    center.lend(1, "A", "06:00", "08:00")
+    center.clear(1)
+    wait(1h)
+    center.correct(center.loan(1, "A"), "A", "06:00", "08:59")
+    expect center.status(1) is :ready
+    center.correct(center.loan(1, "A"), "A", "06:00", each("09:00", "09:30"))
+    expect center.status(1) is :to_clear
+    center.correct(center.loan(1, "A"), "A", "06:00", "08:00")
+    expect center.status(1) is :to_clear
+  })
+}
+
+test "a mistaken return is undone, unless the badge has moved on" {
+  play(() => {
+    center = open_center()
+    center.lend(1, "A", "06:00", "08:00")
+    center.correct(center.loan(1, "A"), "A", "06:00", none)
+    expect center.status(1) is :out
+    center.take_back(1)
+    center.clear(1)
+    center.hand_out(1, "B")
+    expect center.correct(center.loan(1, "A"), "A", "06:00", none) fails e
+      and e.message.starts_with("Bo has had badge 1 since")
+  })
+}
+
+test "striking out a loan frees the worker, but doesn't make the badge ready" {
+  play(() => {
+    center = open_center()
+    center.hand_out(1, "A", "06:00")
+    center.hand_out(2, "B", "06:00")
+    center.lose(2)
+    for seen in [center.loan(1, "A"), center.loan(2, "B")] {
+      center.strike_out(seen)
+      expect center.strike_out(seen) fails e and e.message == "That loan has been struck out."
+    }
+
+    expect center.status(1) is :to_clear and center.status(2) is :lost
+    center.hand_out(3, "A", "06:00")
+  })
+}
+
+test "a loss moves with its loan, and nothing runs past it" {
+  play(() => {
+    center = open_center()
+    center.hand_out(1, "A", "06:00")
+    center.lose(1, "07:00")
+    center.correct(center.loan(1, "A"), "A", "06:00", "07:30")
+    expect center.card(1).since == at("07:30")
+    expect center.add_missed(1, "B", "08:00", "08:30") fails e
+      and e.message.contains("has been lost since")
+    center.add_missed(1, "B", "04:00", "05:00")
+    expect center.correct(center.loan(1, "A"), "A", "02:00", "03:00") fails e
+      and e.message.contains("can't have been lost before then")
+    expect center.correct(center.loan(1, "A"), "A", "06:00", none) fails e
+      and e.message == "Only a security officer can withdraw a loss."
+  })
+}
+
+test "two workers are swapped in one step, unless that gives one of them two badges" {
+  play(() => {
+    center = open_center()
+    center.lend(3, "C", "05:00", "06:30")
+    center.hand_out(1, "A", "06:00")
+    center.hand_out(2, "B", "06:05")
+    center.hand_out(4, "C", "07:00")
+    (first, second) =
+      each((center.loan(1, "A"), center.loan(4, "C")), (center.loan(4, "C"), center.loan(1, "A")))
+    expect center.clerk.send(Server.corrections.swap_workers(first, second, "Mixed up")) fails e
+      and e.message.starts_with("Cy had badge 3")
+    center.clerk.send(
+      Server.corrections.swap_workers(center.loan(1, "A"), center.loan(2, "B"), "Mixed up")
+    )
+    expect center.card(1).last_holder?.name == "Bo" and center.card(2).last_holder?.name == "Ann"
+  })
+}
+
+test "a correction doesn't overwrite one that it hasn't seen" {
+  play(() => {
+    center = open_center()
+    center.hand_out(1, "A", "06:00")
+    (loan, card) = (center.loan(1, "A"), center.seen(1))
+    center.correct(loan, "B", "06:00", none)
+    expect center.correct(loan, "A", "05:00", none) fails e and e.code == "changed_elsewhere"
+    expect center.strike_out(loan) fails e and e.code == "changed_elsewhere"
+    expect center.clerk.send(Server.desk.take_back(card, none)) fails e
+      and e.message == "Someone else has just changed this. Badge 1 is with Bo."
+  })
+}
+
+test "of two clerks who fill the same gap together, one succeeds" {
+  play(() => {
+    center = open_center()
+    simulate(only: [], () => {
+      clerks = [(copy center.clerk, "A"), (copy center.boss, "B")]
+      replies = tasks.map_index(
+        2,
+        i => clerks[i].0.post_call(
+          Server.corrections.add_missed(1, clerks[i].1, at("06:00"), at("07:00"), "On paper")
+        ),
+      )
+      expect replies.count(reply => reply.status() == 200) == 1
+      expect replies.count(reply => reply.contains("two holders at once")) == 1
+    })
+  })
+}

@@ -1,0 +1,64 @@
+// Every loan as it now stands, a page at a time.
+import fields
+import text_search
+import extra/data_table { Query, ServerPage }
+import server/backend { User }
+import ../share/loans { Loan }
+import ../share/workers { Named }
+import ./state { State }
+
+pub type Outcome = still_out | returned | lost
+
+pub data ShownLoan {
+  key id: Text,
+  badge: Int,
+  worker: Named,
+  out_at: Moment,
+  ended_at: Moment?,
+  outcome: Outcome,
+  was_missed: Bool,
+}
+
+pub ShownLoan is fields.Fields
+
+pub fn shown(db: State, id: Str, loan: Loan) -> ShownLoan {
+  ShownLoan {
+    id,
+    badge: loan.badge,
+    worker: db.named(loan.worker),
+    out_at: loan.out_at,
+    ended_at: loan.ended_at(),
+    outcome: match loan.ending {
+      :still_out => :still_out
+      :returned(_) => :returned
+      :lost(_) => :lost
+    },
+    was_missed: loan.was_missed,
+  }
+}
+
+export query page(_user: User, db: State, query: Query) -> ServerPage<ShownLoan> {
+  (words, outcomes) = (query.search_words(), query.filter_values("outcome"))
+  var found = db.loans.all().map(row => shown(db, row.key(), row.value()))
+  found.retain(loan => words.all(word => loan.matches(word)))
+  found.retain(loan => outcomes.is_empty() or outcomes.has(loan.outcome.name))
+
+  order = query.order("-out_at")
+  found.sort_by(loan => loan.out_at)
+  match order.field {
+    "badge" => found.sort_by(loan => loan.badge)
+    "worker" => found.sort_by(loan => text_search.fold(loan.worker.name))
+    "outcome" => found.sort_by(loan => Int(loan.outcome))
+    "ended_at" => found.sort_by(loan => (loan.ended_at is none, loan.ended_at else loan.out_at))
+    else => {}
+  }
+
+  if order.is_descending { found.reverse() }
+  query.page_of(found)
+}
+
+// A number has to match whole, or badge 1 would bring up half of the staff numbers.
+fn ShownLoan.matches(self, word: Str) -> Bool {
+  if word.to_int() is some(number) { return @badge == number or @worker.staff_number == word }
+  text_search.contains(@worker.label(), word)
+}
