@@ -10,6 +10,7 @@ import ./reset_screens
 import ./sign_in { SignInForm }
 import ./workers_screen
 import ./clearing_screen
+import ./loans_screen
 
 // The page's settings, which an ordinary app leaves as they are.
 const config = site.Config {}

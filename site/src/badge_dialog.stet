@@ -46,6 +46,9 @@ pub view BadgeDialog(card: Card, may: [Action], on.close) {
       for step in @steps.filter(it => it != @chosen) key step {
         <button class="link" on.click={@chosen = step}>{step.title}</button>
       }
+      if may.has(:record) and card.last_holder is not none {
+        <a href="/loans?search={card.number}">"Correct a loan"</a>
+      }
       if @chosen is none {
         <button class="end" autofocus on.click={on.close()}>"Close"</button>
       }

@@ -44,6 +44,9 @@ pub view Shell(children: view()) in Layout {
           <Icon name={icons.shield_check}/>"Clearing"
           if @waiting > 0 { <span class="count is-to_clear">"{@waiting}"</span> }
         </a>
+        <a href="/loans" aria-current={if is_at("loans") { "page" }}>
+          <Icon name={icons.arrow_left_right}/>"Loans"
+        </a>
         <a href="/workers" aria-current={if is_at("workers") { "page" }}>
           <Icon name={icons.users}/>"Workers"
         </a>

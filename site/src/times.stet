@@ -8,6 +8,13 @@ pub fn short(at: Moment) -> Text {
   "{locale.moment_date(at, :month_and_day)}, {locale.moment_time(at)}"
 }
 
+// Such as "Mar 1, 9:00 AM to 5:00 PM", or "since Mar 1, 9:00 AM".
+pub fn period(from: Moment, to: Moment?) -> Text {
+  end = to else return "since {short(from)}"
+  is_same_day = locale.moment_date(from) == locale.moment_date(end)
+  "{short(from)} to {if is_same_day { locale.moment_time(end) } else { short(end) }}"
+}
+
 // The server doesn't know this device's zone, so its refusals have timestamps for the page to
 // reword.
 pub fn localized(refusal: CallError) -> CallError {

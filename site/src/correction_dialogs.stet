@@ -1,0 +1,135 @@
+// The forms that put the record right. Each has its loans as they were when it was opened, so that
+// the server can tell if someone else has changed them since.
+import calls
+import widgets/toasts
+import ../../src/corrections
+import ../../src/loan_list { ShownLoan }
+import ./form_dialog { Buttons, FormDialog, ReasonField }
+import ./layout { Field }
+import ./times { TimeField }
+import ./worker_picker { WorkerPicker }
+
+pub type Correction =
+  | add_missed
+  | correct(ShownLoan)
+  | strike_out(ShownLoan)
+  | swap(ShownLoan, ShownLoan)
+
+pub view CorrectionDialog(correction: Correction, on.close) {
+  match correction {
+    :add_missed => <MissedLoanDialog on.close={on.close()}/>
+    :correct(loan) => <CorrectDialog key={loan.id} loan={loan} on.close={on.close()}/>
+    :strike_out(loan) => <StrikeOutDialog loan={loan} on.close={on.close()}/>
+    :swap(first, second) => <SwapDialog first={first} second={second} on.close={on.close()}/>
+  }
+}
+
+fn describe(loan: ShownLoan) -> Text {
+  "Badge {loan.badge}, {loan.worker.name}, {times.period(loan.out_at, loan.ended_at)}."
+}
+
+fn say_saved() {
+  toasts.show("The record has been corrected.", kind: :success)
+}
+
+view MissedLoanDialog(on.close) {
+  <FormDialog
+    title="A missed loan"
+    detail="For a badge that went out and came back, and was never entered."
+    on.close={on.close()}
+  >
+    <form
+      on.submit={
+        await Server.corrections.add_missed(form) catch refusal { fail times.localized(refusal) }
+        say_saved()
+        on.close()
+      }
+    >
+      <WorkerPicker/>
+      <Field label="Badge number" name="number" inputmode="numeric" required/>
+      <TimeField label="Handed out at" name="out_at"/>
+      <TimeField label="Returned at" name="ended_at"/>
+      <ReasonField/>
+      <Buttons submit="Add the loan" on.cancel={on.close()}/>
+    </form>
+  </FormDialog>
+}
+
+view CorrectDialog(loan: ShownLoan, on.close) {
+  live decision = calls.deciding_on(loan)
+  var is_still_out = loan.outcome is :still_out
+
+  <FormDialog title="Correct a loan" detail={describe(loan)} on.close={on.close()}>
+    <form
+      on.submit={
+        await Server.corrections.correct(@decision.seen, form) catch refusal {
+          fail times.localized(refusal)
+        }
+        say_saved()
+        on.close()
+      }
+    >
+      <WorkerPicker initial={loan.worker}/>
+      <TimeField key={loan.id} label="Handed out at" name="out_at" initial={loan.out_at}/>
+      if loan.outcome is :returned and not loan.was_missed {
+        <label><input type="checkbox" checked={edit @is_still_out}/>"It hasn't come back"</label>
+      }
+      if not @is_still_out {
+        <TimeField
+          key={loan.id}
+          label={if loan.outcome is :lost { "Lost at" } else { "Returned at" }}
+          name="ended_at"
+          initial={loan.ended_at}
+        />
+      }
+      <ReasonField/>
+      <Buttons submit="Save the correction" on.cancel={on.close()}/>
+    </form>
+  </FormDialog>
+}
+
+view StrikeOutDialog(loan: ShownLoan, on.close) {
+  live decision = calls.deciding_on(loan)
+
+  <FormDialog title="Strike out a loan" detail={describe(loan)} on.close={on.close()}>
+    <form
+      on.submit={
+        await Server.corrections.strike_out(@decision.seen, form)
+        say_saved()
+        on.close()
+      }
+    >
+      <p>"Do this only if it never happened. It will no longer count, but it stays in the log."</p>
+      <ReasonField/>
+      <Buttons submit="Strike it out" is_destructive={true} on.cancel={on.close()}/>
+    </form>
+  </FormDialog>
+}
+
+view SwapDialog(first: ShownLoan, second: ShownLoan, on.close) {
+  live on_first = calls.deciding_on(first)
+  live on_second = calls.deciding_on(second)
+
+  <FormDialog
+    title="Swap two workers"
+    detail="The record will then say this."
+    on.close={on.close()}
+  >
+    <form
+      on.submit={
+        await Server.corrections.swap_workers(@on_first.seen, @on_second.seen, form) catch refusal {
+          fail times.localized(refusal)
+        }
+        say_saved()
+        on.close()
+      }
+    >
+      <ul>
+        <li>{describe(ShownLoan { ..first, worker: second.worker })}</li>
+        <li>{describe(ShownLoan { ..second, worker: first.worker })}</li>
+      </ul>
+      <ReasonField/>
+      <Buttons submit="Swap them" on.cancel={on.close()}/>
+    </form>
+  </FormDialog>
+}

@@ -1,0 +1,136 @@
+// Every loan, and the way in to correcting one.
+import extra/data_table { DataTable, FilterOption, Query }
+import ../../src/account
+import ../../src/loan_list { Outcome, ShownLoan }
+import ./correction_dialogs { Correction, CorrectionDialog }
+import ./layout { Shell }
+import ./times
+
+view LoansScreen(
+  edit search: Text = "",
+  edit filter: Text = "",
+  edit sort: Text = "",
+  edit page: Int = 1,
+  edit page_size: Int = 25,
+) at "/loans" in Shell {
+  live me = await Server.account.me()
+  live found = await Server.loan_list.page(Query {
+    search: @search,
+    filter: @filter,
+    sort: @sort,
+    page: @page,
+    page_size: @page_size,
+  })
+
+  live query = Query {
+    search: @search,
+    filter: @filter,
+    sort: @sort,
+    page: @page,
+    page_size: @page_size,
+  }
+
+  live may_correct = @me.may.has(:record)
+  live table = data_table.table(
+    @found.rows,
+    loan => loan.id,
+    columns(),
+    @query,
+    default_sort: "-out_at",
+    selectable: @may_correct,
+    server_total: @found.total,
+    is_loading: @found.query != @query,
+    on.query: (@search, @filter, @sort, @page, @page_size) = value.parts(),
+  )
+  var correcting: Correction? = none
+
+  <title>"Loans"</title>
+  <header>
+    <hgroup>
+      <h1>"Loans"</h1>
+      <p>
+        "Who had which badge, after every correction."
+        if @may_correct { " Tick two loans to swap their workers." }
+      </p>
+    </hgroup>
+    if @may_correct {
+      <button on.click={@correcting = :add_missed}>"Add a missed loan"</button>
+    }
+  </header>
+  <DataTable table={@table} label="Loans" empty="No badge has been handed out yet.">
+    view cell(loan, field) {
+      if field != "actions" {
+        <LoanCell loan={loan} field={field}/>
+      } else if @may_correct {
+        <LoanButtons loan={loan} on.pick={@correcting = value}/>
+      }
+    }
+    view buttons() {
+      if @table.selected_rows() is [first, second] {
+        <button on.click={@correcting = :swap(first, second)}>"Swap workers"</button>
+      }
+    }
+  </DataTable>
+  if @correcting is some(correction) {
+    <CorrectionDialog
+      correction={correction}
+      on.close={
+        @correcting = none
+        @table.clear_selection()
+      }
+    />
+  }
+}
+
+fn columns() -> List<data_table.Column> {
+  outcomes = Outcome.all.map(it => FilterOption { value: it.name, label: title_of(it) })
+  [
+    data_table.column("worker", "Worker"),
+    data_table.column("badge", "Badge"),
+    data_table.column("out_at", "From"),
+    data_table.column("ended_at", "Until"),
+    data_table.column("outcome", "Outcome", options: outcomes),
+    data_table.actions_column("Actions", width: 190),
+  ]
+}
+
+table title_of(outcome: Outcome) -> Str {
+  :still_out => "Still out"
+  :returned  => "Returned"
+  :lost      => "Lost"
+}
+
+view LoanCell(loan: ShownLoan, field: Str) {
+  match field {
+    "worker" => <span>
+      "{loan.worker.name} " <small class="muted">{loan.worker.staff_number}</small>
+    </span>
+    "badge" => <span class="tag">"{loan.badge}"</span>
+    "out_at" => "{times.short(loan.out_at)}"
+    "ended_at" => if loan.ended_at is some(at) { {times.short(at)} }
+    else => <span
+      class="badge"
+      class.primary={loan.outcome is :still_out}
+      class.danger={loan.outcome is :lost}
+    >
+      {title_of(loan.outcome)}
+    </span>
+  }
+}
+
+view LoanButtons(loan: ShownLoan, on.pick: Correction) {
+  which = "{loan.worker.name}'s loan of badge {loan.badge}"
+
+  <div class="row-buttons">
+    <button class="ghost small" aria-label="Correct {which}" on.click={on.pick(:correct(loan))}>
+      "Correct"
+    </button>
+    <button
+      class="ghost small"
+      aria-label="Strike out {which}"
+      on.click={on.pick(:strike_out(loan))}
+    >
+      "Strike out"
+    </button>
+  </div>
+}

@@ -1,0 +1,91 @@
+// The Loans screen, and its forms for corrections.
+import test_tabs { BrowserTab, css }
+import server/scenarios
+import ./helpers { Center, open_center }
+import ./main { play }
+
+with scenarios
+
+fn busy_center() -> Center {
+  center = open_center()
+  center.lend(1, "B", "06:00", "08:00")
+  center.hand_out(2, "C", "05:00")
+  center.hand_out(3, "A", "07:00")
+  center.lose(3, "07:30")
+  center
+}
+
+fn rows(tab: BrowserTab) -> List<Text> {
+  tab.texts(css("tbody tr"))
+    .map(row => row.replace(" Correct Strike out", "").replace("Mar 1, ", ""))
+}
+
+test "loans are listed newest first, and can be searched, sorted, filtered and paged"
+    with test_tabs {
+  play(() => {
+    tab = busy_center().officer.open_tab("/loans")
+    expect rows(tab) == [
+      "Ann A 3 7:00 AM 7:30 AM Lost",
+      "Bo B 1 6:00 AM 8:00 AM Returned",
+      "Cy C 2 5:00 AM Still out",
+    ]
+    expect tab.count(css("tbody button")) == 0
+    for (query, badges) in [
+      ("search=2", "2"), ("search=bo", "1"), ("sort=badge", "1 2 3"), ("sort=-worker", "2 1 3"),
+      ("sort=-ended_at", "2 1 3"), ("filter=outcome:lost", "3"), ("page=2&page_size=2", "2"),
+    ] {
+      tab.visit("/loans?{query}")
+      expect tab.texts(css("tbody .tag")).join(" ") == badges
+    }
+  })
+}
+
+test "a clerk makes each kind of correction" with test_tabs {
+  play(() => {
+    tab = busy_center().clerk.open_tab("/loans")
+    tab.click("Strike out Ann's loan of badge 3")
+    tab.type("Reason", "Never collected")
+    tab.click("Strike it out")
+
+    tab.click("Correct Bo's loan of badge 1")
+    tab.type("Reason", "Wrong card")
+    tab.click("Save the correction")
+    expect tab.is_visible("That's what the record already says.")
+    tab.type("Handed out at", "2027-03-01T06:15")
+    tab.click("It hasn't come back")
+    tab.click("Save the correction")
+    expect rows(tab) == ["Bo B 1 6:15 AM Still out", "Cy C 2 5:00 AM Still out"]
+
+    tab.click(css("thead input[type=checkbox]"))
+    tab.click("Swap workers")
+    tab.type("Reason", "Mixed up")
+    tab.click("Swap them")
+
+    tab.click("Add a missed loan")
+    tab.type(css("dialog [name=worker]"), "Ann (A)")
+    tab.type("Badge number", "4")
+    tab.type("Handed out at", "2027-03-01T01:00")
+    tab.type("Returned at", "2027-03-01T02:00")
+    tab.type("Reason", "On paper")
+    tab.click("Add the loan")
+    expect rows(tab) == [
+      "Cy C 1 6:15 AM Still out",
+      "Bo B 2 5:00 AM Still out",
+      "Ann A 4 1:00 AM 2:00 AM Returned",
+    ]
+  })
+}
+
+test "a form that was opened before a return can't undo it" with test_tabs {
+  play(() => {
+    center = busy_center()
+    tab = center.clerk.open_tab("/loans")
+    tab.click("Correct Cy's loan of badge 2")
+    center.take_back(2)
+    tab.type("Handed out at", "2027-03-01T05:15")
+    tab.type("Reason", "Misread")
+    tab.click("Save the correction")
+    expect tab.has_text(css("dialog"), "Someone else has just changed this loan.")
+    expect center.status(2) is :to_clear
+  })
+}
