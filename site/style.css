@@ -41,6 +41,7 @@
 .is-out { --status: light-dark(#2354a8, #8fb4f7) }
 .is-to_clear { --status: light-dark(#9c5f00, #efb44f) }
 .is-lost { --status: light-dark(#b5322a, #f5938b) }
+.is-blank { --status: var(--muted-foreground) }
 .tag { padding: .1rem .5rem; border: 1px solid var(--border); border-top: 3px solid var(--status, var(--muted-foreground)); border-radius: .3rem; background: var(--card); color: var(--foreground); font-weight: 600; font-variant-numeric: tabular-nums; text-decoration: none }
 
 /* The desk */
@@ -85,3 +86,12 @@ input.search { width: 15rem; flex: 0 1 auto }
 .badge-card strong { font-size: 1.6rem; line-height: 1.6; font-variant-numeric: tabular-nums }
 .badge-card span { padding-inline: .35rem; font-size: .8125rem; line-height: 1.25; white-space: normal; overflow-wrap: anywhere }
 .badge-card small { margin-top: auto; color: var(--muted-foreground); font-size: .72rem }
+
+/* Looking up */
+.answer {
+  padding: 1.25rem 1.5rem;
+  border-inline-start: 5px solid var(--status);
+  border-radius: var(--radius);
+  background: color-mix(in oklab, var(--status) 8%, var(--background));
+}
+.answer h2 { font-size: 1.75rem }

@@ -1,8 +1,10 @@
 // The log says who entered what, and when. It only grows, so it has what the record said before
 // each correction.
-import server/backend { Tx }
+import server/backend { Tx, User }
 import server/private_rows { Private }
 import ../share/entries { Kind }
+import ./access
+import ./account
 import ./state { Entry, LoanChange, State }
 
 pub fn add(
@@ -16,4 +18,16 @@ pub fn add(
 ) {
   entry = Entry { kind, entered_at: tx.now, happened_at, loan, note: note.trim() }
   db.log.insert((number, tx.new_id()), Private(tx.user_id, entry))
+}
+
+// An entry, with the name of whoever made it.
+pub data SignedEntry { id: Text, by: Text, entry: Entry }
+
+pub fn open(user: User, db: State, id: Str, stored: Private<Entry>) -> SignedEntry {
+  SignedEntry { id, by: account.name_of(db, stored.owner), entry: access.entry(user, stored) }
+}
+
+// A badge's entries, in the order that they were made.
+pub fn of_badge(user: User, db: State, number: Int) -> List<SignedEntry> {
+  db.log.all().under(number).to_list().map(((key, stored)) => open(user, db, key.1, stored))
 }

@@ -14,6 +14,7 @@ import ./security
 import ./losses
 import ./corrections
 import ./loan_list
+import ./lookup
 
 pub fn config() -> http.Config {
   http.Config {
@@ -34,6 +35,7 @@ pub fn add(edit router: backend.Router) {
   losses.add_routes(edit router)
   corrections.add_routes(edit router)
   loan_list.add_routes(edit router)
+  lookup.add_routes(edit router)
   backend.add_sign_out(edit router, database)
   router.background(() => account_mail.send_links(database))
 }

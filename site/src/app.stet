@@ -11,6 +11,7 @@ import ./sign_in { SignInForm }
 import ./workers_screen
 import ./clearing_screen
 import ./loans_screen
+import ./lookup_screen
 
 // The page's settings, which an ordinary app leaves as they are.
 const config = site.Config {}

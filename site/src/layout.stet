@@ -50,6 +50,11 @@ pub view Shell(children: view()) in Layout {
         <a href="/workers" aria-current={if is_at("workers") { "page" }}>
           <Icon name={icons.users}/>"Workers"
         </a>
+        if @me.may.has(:investigate) {
+          <a href="/lookup" aria-current={if is_at("lookup") { "page" }}>
+            <Icon name={icons.search}/>"Look up"
+          </a>
+        }
         if @me.may.has(:manage) {
           <a href="/people" aria-current={if is_at("people") { "page" }}>
             <Icon name={icons.key_round}/>"Accounts"

@@ -1,0 +1,94 @@
+// The officer's question: who had this badge at that time?
+import icons { Icon }
+import locale
+import router
+import time
+import ../../share/badges { BadgeNumber }
+import ../../src/lookup { Answer, Finding, Revision }
+import ./layout { Field, Shell }
+import ./times { TimeField }
+
+// The question is in the address, so that an answer can be passed on as a link.
+view LookupScreen(badge: Int? = none, at: Moment? = none) at "/lookup" in Shell {
+  live found = await Server.lookup.who_held(badge, at)
+
+  <title>"Look up"</title>
+  <hgroup>
+    <h1>"Who had it?"</h1><p>"The answer takes in every correction that has been made since."</p>
+  </hgroup>
+  <QuestionForm key={(badge, at)} badge={badge} at={at}/>
+  if @found is some(answer) { <AnswerPanel answer={answer}/> }
+}
+
+view QuestionForm(badge: Int?, at: Moment?) {
+  var opened_at = Clock.now().round_down(1m)
+
+  fn ask(number: BadgeNumber, asked_at: Moment) {
+    router.push("/lookup?badge={number}&at={time.format(asked_at)}")
+  }
+
+  <form class="card inline-form" on.submit={ask(form)}>
+    <Field
+      label="Badge number"
+      name="number"
+      inputmode="numeric"
+      value={badge.map(it => "{it}") else ""}
+      required
+    />
+    <TimeField key={at} label="Date and time" name="asked_at" initial={at else @opened_at}/>
+    <button class="primary"><Icon name={icons.search}/>"Find the holder"</button>
+  </form>
+}
+
+view AnswerPanel(answer: Answer) {
+  <div class="answer stack {class_for(answer.finding)}" role="status">
+    <hgroup>
+      <p>"Badge {answer.number} · {locale.date_time(answer.at, :full)}"</p>
+      match answer.finding {
+        :held(worker, from, to) => {
+          <h2>{worker.label()}</h2>
+          <p>"Had it {times.period(from, to)}."</p>
+        }
+        :uncleared(worker, since) => {
+          <h2>"Nobody, but it hadn't been cleared"</h2>
+          <p>"{worker.label()} returned it {times.short(since)}."</p>
+        }
+        :lost(since) => {
+          <h2>"Unknown: it was lost"</h2>
+          <p>"It has been missing since {times.short(since)}."</p>
+        }
+        :nobody => <h2>"Nobody"</h2>
+        :in_the_future => <h2>"That time hasn't come yet"</h2>
+        :no_such_badge => <h2>"There's no badge with that number"</h2>
+      }
+      for i, worker in answer.gave_it_up key i {
+        <p>"{worker.label()} had it until some time in that same minute."</p>
+      }
+    </hgroup>
+    if not answer.revisions.is_empty() {
+      <h3>"What the record said before"</h3>
+      <ul class="list">
+        for i, revision in answer.revisions.reversed() key i { <RevisionRow revision={revision}/> }
+      </ul>
+    }
+  </div>
+}
+
+view RevisionRow(revision: Revision) {
+  <li>
+    <div>
+      "{revision.was.map(worker => worker.label()) else "Nobody"}, until {times.short(revision.entered_at)}"
+      <small>
+        "{revision.kind.title}, entered by {revision.by}"
+        if not revision.note.is_empty() { ": “{revision.note}”" }
+      </small>
+    </div>
+  </li>
+}
+
+table class_for(finding: Finding) -> Literal {
+  :held(_, _, _)   => "is-out"
+  :uncleared(_, _) => "is-to_clear"
+  :lost(_)         => "is-lost"
+  else             => "is-blank"
+}
