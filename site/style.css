@@ -95,3 +95,13 @@ input.search { width: 15rem; flex: 0 1 auto }
   background: color-mix(in oklab, var(--status) 8%, var(--background));
 }
 .answer h2 { font-size: 1.75rem }
+
+/* One badge's timeline */
+.timeline { display: block; padding: 0; list-style: none }
+.timeline li { margin: 0 }
+.timeline h2 { padding-block: .5rem 1rem; font-size: 1rem }
+.event { position: relative; display: grid; grid-template-columns: 4.5rem 2rem 1fr; gap: .75rem; padding-bottom: 1rem }
+.event time { line-height: 2rem; text-align: end; font-variant-numeric: tabular-nums; white-space: nowrap }
+.event .row { min-height: 2rem; row-gap: 0 }
+.event:has(+ .event)::before { content: ""; position: absolute; inset-block: 2rem 0; inset-inline-start: calc(6.25rem - 1px); border-inline-start: 2px solid var(--border) }
+.marker { display: grid; place-items: center; height: 2rem; border-radius: 50%; background: var(--status); color: var(--background) }

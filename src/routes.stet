@@ -15,6 +15,7 @@ import ./losses
 import ./corrections
 import ./loan_list
 import ./lookup
+import ./timeline
 
 pub fn config() -> http.Config {
   http.Config {
@@ -36,6 +37,7 @@ pub fn add(edit router: backend.Router) {
   corrections.add_routes(edit router)
   loan_list.add_routes(edit router)
   lookup.add_routes(edit router)
+  timeline.add_routes(edit router)
   backend.add_sign_out(edit router, database)
   router.background(() => account_mail.send_links(database))
 }

@@ -12,6 +12,7 @@ import ./workers_screen
 import ./clearing_screen
 import ./loans_screen
 import ./lookup_screen
+import ./timeline_screen
 
 // The page's settings, which an ordinary app leaves as they are.
 const config = site.Config {}

@@ -49,6 +49,7 @@ pub view BadgeDialog(card: Card, may: [Action], on.close) {
       if may.has(:record) and card.last_holder is not none {
         <a href="/loans?search={card.number}">"Correct a loan"</a>
       }
+      if may.has(:investigate) { <a href="/badges/{card.number}">"See its timeline"</a> }
       if @chosen is none {
         <button class="end" autofocus on.click={on.close()}>"Close"</button>
       }

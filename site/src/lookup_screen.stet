@@ -71,6 +71,9 @@ view AnswerPanel(answer: Answer) {
         for i, revision in answer.revisions.reversed() key i { <RevisionRow revision={revision}/> }
       </ul>
     }
+    if answer.finding is not :no_such_badge {
+      <p><a href="/badges/{answer.number}">"See its timeline"</a></p>
+    }
   </div>
 }
 
