@@ -8,3 +8,10 @@ pub table Status | title: Str {
   to_clear       | "Waiting to be cleared"
   lost           | "Lost"
 }
+
+// How much time the chart of badges shows.
+pub table Zoom | title: Str | days: Int {
+  day          | "Day"      | 1
+  week         | "Week"     | 7
+  month        | "4 weeks"  | 28
+}

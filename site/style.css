@@ -105,3 +105,23 @@ input.search { width: 15rem; flex: 0 1 auto }
 .event .row { min-height: 2rem; row-gap: 0 }
 .event:has(+ .event)::before { content: ""; position: absolute; inset-block: 2rem 0; inset-inline-start: calc(6.25rem - 1px); border-inline-start: 2px solid var(--border) }
 .marker { display: grid; place-items: center; height: 2rem; border-radius: 50%; background: var(--status); color: var(--background) }
+
+/* The chart of every badge */
+.chart { overflow-x: auto }
+.lane { display: grid; grid-template-columns: 4.5rem 9.5rem 1fr; align-items: center; gap: .5rem; min-width: 46rem; padding-inline: .4rem; font-size: .8125rem }
+.lane:hover, .lane.picked { background: var(--muted) }
+.lane.axis { background: none; color: var(--muted-foreground); border-bottom: 1px solid var(--border) }
+.lane .tag { justify-self: start; padding-block: 0 }
+.holder { overflow: hidden; text-overflow: ellipsis; white-space: nowrap }
+.track { position: relative; height: 2rem }
+.track > * { position: absolute; inset-block: 0 }
+.tick { padding-left: .3rem; border-left: 1px solid var(--border); line-height: 2rem; white-space: nowrap }
+.cursor { border-left: 2px solid var(--foreground); translate: -1px; pointer-events: none }
+.bar { container-type: inline-size; min-width: 2px; border-radius: .25rem; background: var(--status); color: var(--background) }
+.track > .bar { inset-block: .3rem }
+.bar > span { display: block; padding-inline: .4rem; overflow: hidden; font-size: .75rem; line-height: 1.4rem; text-overflow: ellipsis; white-space: nowrap }
+@container (max-width: 3rem) { .bar > span { display: none } }
+.bar.is-to_clear { background: repeating-linear-gradient(-45deg, #e9a93a 0 3px, #e9a93a44 3px 6px) }
+.bar.lapse { z-index: 1; outline: 2px solid var(--destructive); outline-offset: 1px }
+.legend { --gap: 1.25rem; row-gap: .25rem; color: var(--muted-foreground); font-size: .8125rem }
+.legend .bar { display: inline-block; width: 1.25rem; height: .7rem; margin-inline-end: .45rem }

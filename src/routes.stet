@@ -16,6 +16,7 @@ import ./corrections
 import ./loan_list
 import ./lookup
 import ./timeline
+import ./overview
 
 pub fn config() -> http.Config {
   http.Config {
@@ -38,6 +39,7 @@ pub fn add(edit router: backend.Router) {
   loan_list.add_routes(edit router)
   lookup.add_routes(edit router)
   timeline.add_routes(edit router)
+  overview.add_routes(edit router)
   backend.add_sign_out(edit router, database)
   router.background(() => account_mail.send_links(database))
 }

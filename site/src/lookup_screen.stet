@@ -3,39 +3,82 @@ import icons { Icon }
 import locale
 import router
 import time
-import ../../share/badges { BadgeNumber }
+import ../../share/badges { BadgeNumber, Zoom }
 import ../../src/lookup { Answer, Finding, Revision }
+import ../../src/overview
 import ./layout { Field, Shell }
+import ./stock_chart { Legend, StockChart }
 import ./times { TimeField }
 
 // The question is in the address, so that an answer can be passed on as a link.
-view LookupScreen(badge: Int? = none, at: Moment? = none) at "/lookup" in Shell {
+view LookupScreen(
+  badge: Int? = none,
+  at: Moment? = none,
+  edit zoom: Zoom = :day,
+) at "/lookup" in Shell {
   live found = await Server.lookup.who_held(badge, at)
+  live chart = await Server.overview.chart(at, @zoom)
+
+  fn ask(number: Int?, asked_at: Moment) {
+    when = time.format(asked_at)
+    if number is some(asked) {
+      router.step("/lookup?badge={asked}&at={when}&zoom={@zoom.name}")
+    } else {
+      router.step("/lookup?at={when}&zoom={@zoom.name}")
+    }
+  }
+
+  fn move_by(steps: Int) {
+    ask(badge, min(@chart.at + 24h * (@zoom.days * steps), @chart.now))
+  }
 
   <title>"Look up"</title>
   <hgroup>
     <h1>"Who had it?"</h1><p>"The answer takes in every correction that has been made since."</p>
   </hgroup>
-  <QuestionForm key={(badge, at)} badge={badge} at={at}/>
+  <QuestionForm key={(badge, at)} badge={badge} at={at} on.ask={ask(value.number, value.at)}/>
   if @found is some(answer) { <AnswerPanel answer={answer}/> }
+  <section>
+    <header>
+      <h2>"Every badge around that time"</h2>
+      <div class="row">
+        <button class="icon" aria-label="Earlier" on.click={move_by(-1)}>
+          <Icon name={icons.chevron_left}/>
+        </button>
+        <div class="segmented">
+          for choice in Zoom.all key choice {
+            <button aria-pressed={choice == @zoom} on.click={@zoom = choice}>{choice.title}</button>
+          }
+        </div>
+        <button
+          class="icon"
+          aria-label="Later"
+          disabled={@chart.at >= @chart.now}
+          on.click={move_by(1)}
+        >
+          <Icon name={icons.chevron_right}/>
+        </button>
+      </div>
+    </header>
+    <Legend/>
+    <StockChart chart={@chart} picked={badge}/>
+  </section>
 }
 
-view QuestionForm(badge: Int?, at: Moment?) {
+data Question { number: BadgeNumber?, at: Moment }
+
+view QuestionForm(badge: Int?, at: Moment?, on.ask: Question) {
   var opened_at = Clock.now().round_down(1m)
 
-  fn ask(number: BadgeNumber, asked_at: Moment) {
-    router.push("/lookup?badge={number}&at={time.format(asked_at)}")
-  }
-
-  <form class="card inline-form" on.submit={ask(form)}>
+  <form class="card inline-form" on.submit={on.ask(form)}>
     <Field
       label="Badge number"
       name="number"
       inputmode="numeric"
       value={badge.map(it => "{it}") else ""}
-      required
+      placeholder="All badges"
     />
-    <TimeField key={at} label="Date and time" name="asked_at" initial={at else @opened_at}/>
+    <TimeField key={at} label="Date and time" name="at" initial={at else @opened_at}/>
     <button class="primary"><Icon name={icons.search}/>"Find the holder"</button>
   </form>
 }
