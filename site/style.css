@@ -24,6 +24,7 @@
 .inline-form { display: flex; flex-flow: row wrap; align-items: start; gap: 1rem }
 .inline-form > div { flex: 1 1 12rem }
 .inline-form > button { margin-top: 1.65rem }
+.lines { display: grid }
 .row-buttons { display: flex; justify-content: end; gap: .25rem }
 
 /* Signing in */

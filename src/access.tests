@@ -4,7 +4,7 @@ import server/two_worlds
 import ./account { signed_in }
 import ./main { play }
 import ./people { invited }
-import ./helpers { Center }
+import ./helpers { Center, open_center }
 import ./cards
 import ./stock
 import ./roster
@@ -24,13 +24,30 @@ test "each route refuses the roles that it isn't for" with scenarios {
 test "only a supervisor can tell what someone's email address is" with scenarios {
   set_time_limit(5m)
   two_worlds.run(play, worlds => {
-    (admin, (bo, _)) = (signed_in("admin"), invited("bo"))
+    center = open_center()
+    admin = center.boss
     _ = worlds.secretly_either(
       owner: admin,
-      outsiders: [bo, anonymous()],
+      outsiders: [center.clerk, center.officer, anonymous()],
       () => admin.post_call(Server.people.invite("Ann", "ann@example.com", :clerk)),
       () => admin.post_call(Server.people.invite("Ann", "amy@example.com", :clerk)),
     )
+    center.lend(2, "A", "06:00", "07:00")
+  })
+}
+
+test "a clerk can't tell what's written in the log" with scenarios {
+  set_time_limit(5m)
+  two_worlds.run(play, worlds => {
+    center = open_center()
+    seen = center.seen(1)
+    _ = worlds.secretly_either(
+      owner: center.officer,
+      outsiders: [center.clerk, anonymous()],
+      () => center.officer.post_call(Server.losses.report(seen, none, "stolen")),
+      () => center.officer.post_call(Server.losses.report(seen, none, "broken")),
+    )
+    center.lend(2, "A", "06:00", "07:00")
   })
 }
 
@@ -44,7 +61,7 @@ const not_for_clerks = """
 const not_for_officers = """
   /_calls/* except /_calls/account/* /_calls/reset/* /_calls/session /_calls/sign_out
   /_calls/roster/list /_calls/cards/all /_calls/security/* /_calls/losses/*
-  /_calls/loan_list/page /_calls/lookup/* /_calls/timeline/* /_calls/overview/*
+  /_calls/loan_list/page /_calls/lookup/* /_calls/timeline/* /_calls/overview/* /_calls/log_list/*
   """
 
 // This is called twice, on one server. Its calls show the test how to make each export work.

@@ -58,7 +58,7 @@ export query page(_user: User, db: State, query: Query) -> ServerPage<ShownLoan>
 }
 
 // A number has to match whole, or badge 1 would bring up half of the staff numbers.
-fn ShownLoan.matches(self, word: Str) -> Bool {
+pub fn ShownLoan.matches(self, word: Str) -> Bool {
   if word.to_int() is some(number) { return @badge == number or @worker.staff_number == word }
   text_search.contains(@worker.label(), word)
 }

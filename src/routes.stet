@@ -17,6 +17,7 @@ import ./loan_list
 import ./lookup
 import ./timeline
 import ./overview
+import ./log_list
 
 pub fn config() -> http.Config {
   http.Config {
@@ -40,6 +41,7 @@ pub fn add(edit router: backend.Router) {
   lookup.add_routes(edit router)
   timeline.add_routes(edit router)
   overview.add_routes(edit router)
+  log_list.add_routes(edit router)
   backend.add_sign_out(edit router, database)
   router.background(() => account_mail.send_links(database))
 }

@@ -13,6 +13,7 @@ import ./clearing_screen
 import ./loans_screen
 import ./lookup_screen
 import ./timeline_screen
+import ./log_screen
 
 // The page's settings, which an ordinary app leaves as they are.
 const config = site.Config {}

@@ -56,6 +56,9 @@ pub view Shell(children: view()) in Layout {
           <a href="/lookup" aria-current={if is_at("lookup") { "page" }}>
             <Icon name={icons.search}/>"Look up"
           </a>
+          <a href="/log" aria-current={if is_at("log") { "page" }}>
+            <Icon name={icons.scroll_text}/>"Log"
+          </a>
         }
         if @me.may.has(:manage) {
           <a href="/people" aria-current={if is_at("people") { "page" }}>

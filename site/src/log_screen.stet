@@ -1,0 +1,87 @@
+// Everything that anyone has entered, including what was later corrected.
+import extra/data_table { DataTable, FilterOption, Query }
+import ../../share/entries { Kind }
+import ../../src/loan_list { ShownLoan }
+import ../../src/log_list { ShownEntry }
+import ./layout { Shell }
+import ./times
+
+view LogScreen(
+  edit search: Text = "",
+  edit filter: Text = "",
+  edit sort: Text = "",
+  edit page: Int = 1,
+  edit page_size: Int = 25,
+) at "/log" in Shell {
+  live found = await Server.log_list.page(Query {
+    search: @search,
+    filter: @filter,
+    sort: @sort,
+    page: @page,
+    page_size: @page_size,
+  })
+
+  live query = Query {
+    search: @search,
+    filter: @filter,
+    sort: @sort,
+    page: @page,
+    page_size: @page_size,
+  }
+
+  live table = data_table.table(
+    @found.rows,
+    entry => entry.id,
+    columns(),
+    @query,
+    server_total: @found.total,
+    is_loading: @found.query != @query,
+    on.query: (@search, @filter, @sort, @page, @page_size) = value.parts(),
+  )
+
+  <title>"Log"</title>
+  <hgroup>
+    <h1>"Log"</h1><p>"Everything that was entered, newest first. Nobody can change it."</p>
+  </hgroup>
+  <DataTable table={@table} label="Entries" empty="Nothing has been entered yet.">
+    view cell(entry, field) {
+      match field {
+        "kind" => <strong>{entry.kind.title}</strong>
+        "badge" => <a class="tag" href="/badges/{entry.badge}">"{entry.badge}"</a>
+        "by" => <div class="lines">
+          {entry.by}<small class="muted">{times.short(entry.entered_at)}</small>
+        </div>
+        else => <Details entry={entry}/>
+      }
+    }
+  </DataTable>
+}
+
+fn columns() -> List<data_table.Column> {
+  kinds = Kind.all.map(kind => FilterOption { value: kind.name, label: kind.title })
+  [
+    data_table.column("kind", "Entry", sortable: false, options: kinds),
+    data_table.column("badge", "Badge", sortable: false),
+    data_table.column("note", "Details", sortable: false, cell_class: "wrap"),
+    data_table.column("by", "Entered by", sortable: false),
+  ]
+}
+
+view Details(entry: ShownEntry) {
+  <div class="lines">
+    // A return or a loss only completes a loan, so what it said before wasn't wrong.
+    if entry.kind is not :returned | :lost and entry.before is some(loan) {
+      <del class="muted">{describe(loan)}</del>
+    }
+    if entry.after is some(loan) {
+      <span>{describe(loan)}</span>
+    } else if entry.kind is :lost and entry.happened_at is some(at) {
+      <span>"Missing since {times.short(at)}"</span>
+    }
+    if not entry.note.is_empty() { <small>"“{entry.note}”"</small> }
+  </div>
+}
+
+fn describe(loan: ShownLoan) -> Text {
+  "{loan.worker.label()}, {times.period(loan.out_at, loan.ended_at)}"
+}

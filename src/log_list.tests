@@ -1,0 +1,32 @@
+import test_tabs { css }
+import server/scenarios
+import ./helpers { open_center }
+import ./main { play }
+
+test "the log keeps what was corrected or struck out, and can be searched"
+    with scenarios, test_tabs {
+  play(() => {
+    center = open_center()
+    center.lend(1, "A", "06:00", "08:00")
+    center.correct(center.loan(1, "A"), "B", "06:00", "07:00")
+    center.strike_out(center.loan(1, "B"))
+    center.lose(2, "08:30", note: "Drawer count")
+
+    tab = center.officer.open_tab("/badges/1")
+    tab.click("Its log")
+    expect tab.texts(css("tbody tr")).map(row => row.replace("Mar 1, ", "")) == [
+      "Loan struck out 1 Bo (B), 6:00 AM to 7:00 AM “Never happened” cleo 9:00 AM",
+      "Loan corrected 1 Ann (A), 6:00 AM to 8:00 AM Bo (B), 6:00 AM to 7:00 AM “Misread” cleo 9:00 AM",
+      "Returned 1 Ann (A), 6:00 AM to 8:00 AM cleo 9:00 AM",
+      "Handed out 1 Ann (A), since 6:00 AM cleo 9:00 AM",
+      "Added to stock 1 Admin 9:00 AM",
+    ]
+    expect tab.count(css("del")) == 2
+    for (query, badges) in [
+      ("search=ann", "1 1 1"), ("search=drawer", "2"), ("filter=kind:added", "4 3 2 1"),
+    ] {
+      tab.visit("/log?{query}")
+      expect tab.texts(css("tbody .tag")).join(" ") == badges
+    }
+  })
+}
