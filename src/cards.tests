@@ -6,6 +6,7 @@ import ./account { signed_in }
 import ./helpers { at, open_center, tab_in_new_york }
 import ./main { play }
 import ./roster
+import ./desk
 
 with scenarios
 
@@ -118,5 +119,13 @@ test "a hand-out is saved once, whatever the network does" with test_tabs {
     tab.click("Hand out badge 1")
     wait(45s)
     expect center.card(1).revision == 2 and tab.count(css("dialog")) == 0
+  })
+}
+
+test "a time from another season shows its year" with test_tabs {
+  play(() => {
+    center = open_center()
+    center.clerk.send(Server.desk.hand_out(1, "A", time.parse("2025-12-20T08:00:00Z")))
+    expect center.clerk.open_tab("/").is_visible("Dec 20, 2025, 8:00 AM")
   })
 }

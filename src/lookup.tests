@@ -35,7 +35,7 @@ test "an officer asks about each stage of a badge's day" with test_tabs {
     expect ask(tab, 1, "09:45") == "Bo (B) | Had it Mar 1, 9:30 AM to 10:00 AM."
     expect ask(tab, 1, "10:30")
       == "Unknown: it was lost | It has been missing since Mar 1, 10:00 AM."
-    expect ask(tab, 2, "11:00") == "Cy (C) | Had it since Mar 1, 5:00 AM."
+    expect ask(tab, 2, "11:00") == "Cy (C) | Has had it since Mar 1, 5:00 AM."
     expect ask(tab, 2, "11:30") == "That time hasn't come yet"
     expect ask(tab, 9, "10:00") == "There's no badge with that number"
   })
@@ -55,11 +55,11 @@ test "the answer follows late corrections, and shows what it used to be" with te
     tab.reload()
     expect tab.is_visible("Badge 1 · Monday, March 1, 2027 at 2:00 AM")
     expect tab.texts(css(".answer li")) == [
-      "Ann (A), until Mar 1, 5:00 AM Loan corrected, entered by cleo: “Misread”",
-      "Nobody, until Mar 1, 4:00 AM Handed out, entered by cleo",
+      "Until Mar 1, 5:00 AM, it named Ann (A). Changed by cleo · Loan corrected: “Misread”",
+      "Until Mar 1, 4:00 AM, it named nobody. Changed by cleo · Handed out",
     ]
     expect ask(tab, 1, "02:45").starts_with("Nobody, but")
-    expect tab.texts(css(".answer li"))[0].starts_with("Bo (B), until Mar 1, 6:00 AM")
+    expect tab.texts(css(".answer li"))[0].starts_with("Until Mar 1, 6:00 AM, it named Bo (B).")
   })
 }
 

@@ -6,7 +6,7 @@ pub view BadgeCard(card: Card, on.open) {
   <button
     class="plain badge-card is-{card.status.name}"
     aria-label="Badge {card.number}"
-    title={describe(card)}
+    data-tip={describe(card)}
     on.click={on.open()}
   >
     <strong>"{card.number}"</strong>
@@ -15,9 +15,18 @@ pub view BadgeCard(card: Card, on.open) {
   </button>
 }
 
-// A row of a list, which begins with the badge's number.
-pub view BadgeRow(card: Card, children: view()) {
-  <li><span class="tag is-{card.status.name}">"{card.number}"</span> children()</li>
+// A row of a list. It begins with the badge's number, which may be a link to its timeline.
+pub view BadgeRow(card: Card, is_linked: Bool, children: view()) {
+  <li>
+    if is_linked {
+      <a class="tag is-{card.status.name}" href="/badges/{card.number}" data-tip="See its timeline">
+        "{card.number}"
+      </a>
+    } else {
+      <span class="tag is-{card.status.name}">"{card.number}"</span>
+    }
+    children()
+  </li>
 }
 
 fn caption(card: Card) -> Text {

@@ -3,6 +3,7 @@ import calls
 import icons { Icon }
 import widgets/relative_time { RelativeTime }
 import widgets/toasts
+import ../../src/access { Action }
 import ../../src/account
 import ../../src/cards { Card }
 import ../../src/overview
@@ -39,7 +40,7 @@ view ClearingScreen() at "/clearing" in Shell {
       }
       <ul class="list">
         for card in @waiting {
-          <WaitingRow card={card} may_clear={@me.may.has(:clear)}/>
+          <WaitingRow card={card} may={@me.may}/>
         }
       </ul>
     </section>
@@ -49,7 +50,7 @@ view ClearingScreen() at "/clearing" in Shell {
       <ul class="list">
         for card in @cleared {
           cleared_at = card.cleared_at else continue
-          <BadgeRow card={card}>
+          <BadgeRow card={card} is_linked={@me.may.has(:investigate)}>
             <div>{card.status.title}<small>"Cleared {times.short(cleared_at)}"</small></div>
             if @me.may.has(:clear) {
               <button
@@ -71,13 +72,15 @@ view ClearingScreen() at "/clearing" in Shell {
   }
 }
 
-view WaitingRow(card: Card, may_clear: Bool) {
+view WaitingRow(card: Card, may: [Action]) {
   live decision = calls.deciding_on(card)
 
-  <BadgeRow card={card}>
+  <BadgeRow card={card} is_linked={may.has(:investigate)}>
     <div>
       match (card.status, card.last_holder) {
-        (:lost, _) => <strong class="danger">"Reported lost"</strong>
+        (:lost, _) => <strong class="danger">
+          {card.lost_by.map(it => "Lost by {it.label()}") else "Lost at the desk"}
+        </strong>
         (_, some(holder)) => "Returned by {holder.label()}"
         (_, none) => "Its record was corrected"
       }
@@ -85,7 +88,7 @@ view WaitingRow(card: Card, may_clear: Bool) {
         <small>"{times.short(at)} · " <RelativeTime at={at} is_past={true}/></small>
       }
     </div>
-    if may_clear {
+    if may.has(:clear) {
       <button
         aria-label="Confirm cleared: badge {card.number}"
         on.click={

@@ -74,7 +74,7 @@ pub view Shell(children: view()) in Layout {
         <button
           class="ghost icon"
           aria-label="Sign out"
-          title="Sign out"
+          data-tip="Sign out"
           on.click={Server.sign_out("/")}
         >
           <Icon name={icons.log_out}/>

@@ -41,7 +41,8 @@ view LogScreen(
 
   <title>"Log"</title>
   <hgroup>
-    <h1>"Log"</h1><p>"Everything that was entered, newest first. Nobody can change it."</p>
+    <h1>"Log"</h1>
+    <p>"Everything that was entered about a badge, newest first. Nobody can change it."</p>
   </hgroup>
   <DataTable table={@table} label="Entries" empty="Nothing has been entered yet.">
     view cell(entry, field) {

@@ -34,7 +34,11 @@ view LookupScreen(
 
   <title>"Look up"</title>
   <hgroup>
-    <h1>"Who had it?"</h1><p>"The answer takes in every correction that has been made since."</p>
+    <h1>"Who had it?"</h1>
+    <p>
+      "The answer takes in every correction that has been made since."
+      if locale.zone_name() is some(zone) { " Times are in {zone}." }
+    </p>
   </hgroup>
   <QuestionForm key={(badge, at)} badge={badge} at={at} on.ask={ask(value.number, value.at)}/>
   if @found is some(answer) { <AnswerPanel answer={answer}/> }
@@ -90,7 +94,7 @@ view AnswerPanel(answer: Answer) {
       match answer.finding {
         :held(worker, from, to) => {
           <h2>{worker.label()}</h2>
-          <p>"Had it {times.period(from, to)}."</p>
+          <p>"{if to is none { "Has had" } else { "Had" }} it {times.period(from, to)}."</p>
         }
         :uncleared(worker, since) => {
           <h2>"Nobody, but it hadn't been cleared"</h2>
@@ -121,11 +125,13 @@ view AnswerPanel(answer: Answer) {
 }
 
 view RevisionRow(revision: Revision) {
+  was = revision.was.map(worker => worker.label()) else "nobody"
+
   <li>
     <div>
-      "{revision.was.map(worker => worker.label()) else "Nobody"}, until {times.short(revision.entered_at)}"
+      "Until {times.short(revision.entered_at)}, it named {was}."
       <small>
-        "{revision.kind.title}, entered by {revision.by}"
+        "Changed by {revision.by} · {revision.kind.title}"
         if not revision.note.is_empty() { ": “{revision.note}”" }
       </small>
     </div>

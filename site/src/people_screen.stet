@@ -13,23 +13,22 @@ view PeopleScreen() at "/people" in Shell {
   </hgroup>
   <div class="columns">
     <section class="wide">
+      <h2>"Who has one"</h2>
       <ul class="list">
         for person in @everyone { <PersonRow person={person}/> }
       </ul>
     </section>
-    <section><InviteForm/></section>
+    <section><h2>"Invite someone"</h2><InviteForm/></section>
   </div>
 }
 
 view InviteForm() {
   <form
-    class="card"
     on.submit={
       await Server.people.invite(form)
       form.reset()
     }
   >
-    <h2>"Invite someone"</h2>
     <Field label="Their name" name="name" required autocomplete="off"/>
     <Field label="Their email" name="email" type="email" required autocomplete="off"/>
     <label>

@@ -7,7 +7,7 @@ import ./times
 pub view StockChart(chart: Chart, picked: Int?) {
   scale = chart_scale.around(chart.at, chart.now, chart.zoom) else return
 
-  <div class="chart" role="group" aria-label="Every badge over time" tabindex="0">
+  <div role="group" aria-label="Every badge over time">
     <div class="lane axis">
       <span></span>
       <span>{times.short(chart.at)}</span>

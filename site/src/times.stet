@@ -3,9 +3,13 @@ import calls { CallError }
 import locale
 import time
 
-// Such as "Mar 1, 9:00 AM".
+var page_opened_at = Clock.now()
+
+// Such as "Mar 1, 9:00 AM". It has the year too if it could be from another season.
 pub fn short(at: Moment) -> Text {
-  "{locale.moment_date(at, :month_and_day)}, {locale.moment_time(at)}"
+  is_recent = @page_opened_at - at < 24h * 120
+  day = locale.moment_date(at, if is_recent { :month_and_day } else { :medium })
+  "{day}, {locale.moment_time(at)}"
 }
 
 // Such as "Mar 1, 9:00 AM to 5:00 PM", or "since Mar 1, 9:00 AM".
