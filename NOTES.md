@@ -32,6 +32,7 @@ Each person has one role, and nobody sees anything without an invitation. Worker
 - A new badge is ready without a clearance.
 - A hand-out can be backdated, but not to before the badge's latest clearance.
 - A loss ends the holder's loan, so they can be given another badge. No loan can run past a loss.
+- A report can say that the badge's last holder lost it, and that replaces their return.
 - A lost badge also waits for the officer to clear it from the doors, and stays lost afterward.
 - A correction needs a reason. If it leaves the loan's return at or after the badge's latest clearance, the badge has to be cleared again. So does one whose hand-out is struck out, one that's lost, and each of two whose workers are swapped.
 - A loan can't be moved to another badge. Strike it out, and enter the right one.

@@ -9,7 +9,7 @@ pub data Loan {
   ending: Ending = :still_out,
   // It was entered as a correction once it was over, so the desk never offered the badge for it.
   was_missed: Bool = false,
-} where not was_missed or ending is :returned(_)
+} where not was_missed or ending is not :still_out
 
 pub fn Loan.is_open(self) -> Bool { @ending is :still_out }
 

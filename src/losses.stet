@@ -9,7 +9,8 @@ import ./ledger
 import ./log
 import ./state { Badge, LoanChange, State }
 
-// Every role may do this, since it only ever takes a badge out of use.
+// Every role may do this, since it only ever takes a badge out of use. `never_returned` is for
+// when its latest return was entered in error, and that worker lost it.
 export mutation report(
   _user: User,
   edit db: State,
@@ -17,6 +18,7 @@ export mutation report(
   seen: Seen<Card>,
   at: Moment?,
   note: Note,
+  never_returned: Bool = false,
 ) {
   card = cards.unchanged(db, seen)
   if card.status is :lost {
@@ -25,7 +27,7 @@ export mutation report(
 
   lost_at = ledger.time_or_now(at, tx.now)
   var change: LoanChange? = none
-  if db.open_loan_of(card.number) is some((id, loan)) {
+  if db.history_of(card.number).last() is some((id, loan)) and (loan.is_open() or never_returned) {
     change = ledger.replace(edit db, tx, id, Loan { ..loan, ending: :lost(lost_at) })
   }
 
@@ -52,6 +54,10 @@ export mutation withdraw(
   var change: LoanChange? = none
   ended_by_it = db.history_of(card.number).first_where(((_, it)) => it.ending is :lost(_))
   if ended_by_it is some((id, loan)) and loan.ending is :lost(at) {
+    if loan.was_missed and not was_returned {
+      fail calls.invalid("That was a missed loan, so it has to be over.")
+    }
+
     change = ledger.replace(edit db, tx, id, Loan {
       ..loan,
       ending: if was_returned { :returned(at) } else { :still_out },

@@ -81,3 +81,25 @@ test "withdrawing a loss takes an officer, and can't give a worker two badges" {
     expect center.status(1) is :lost
   })
 }
+
+test "a return that was really a loss is put right, though the worker has a new badge"
+    with test_tabs {
+  play(() => {
+    center = open_center()
+    if each(true, false) {
+      center.lend(1, "A", "06:00", "08:00")
+    } else {
+      center.add_missed(1, "A", "06:00", "08:00")
+    }
+
+    center.hand_out(2, "A", "08:00")
+    tab = center.clerk.open_tab("/")
+    tab.click("Badge 1")
+    tab.click("Report lost")
+    tab.click("Earlier")
+    tab.type("When it happened", "2027-03-01T07:30")
+    tab.click("Ann lost it, and never returned it")
+    tab.click("Report badge 1 lost")
+    expect tab.texts(css(".badge-card.is-lost")) == ["1 Lost by Ann Mar 1, 7:30 AM"]
+  })
+}

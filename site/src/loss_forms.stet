@@ -21,6 +21,11 @@ pub view LossForm(card: Card, on.close) {
   >
     <p>"It won't be offered again, even if it turns up. When did it go missing?"</p>
     <WhenField/>
+    if card.status is not :out and card.last_holder is some(worker) {
+      <label>
+        <input type="checkbox" name="never_returned"/>"{worker.name} lost it, and never returned it"
+      </label>
+    }
     <Field label="Note for security" name="note" placeholder="Optional" autocomplete="off"/>
     <Buttons submit="Report badge {card.number} lost" is_destructive={true} on.cancel={on.close()}/>
   </form>
