@@ -40,7 +40,7 @@
 .row-buttons { display: flex; justify-content: end; gap: .25rem }
 
 /* Signing in */
-.lobby { padding-top: 12vh }
+.lobby { max-width: 28rem; margin-inline: auto; padding: 12vh 1rem 2rem }
 .sign-in { width: 100%; max-width: 24rem; margin-inline: auto; padding: 2rem }
 .sign-in > svg { width: 2.5rem; height: 2.5rem; color: var(--primary-text) }
 .signed-out { visibility: hidden }

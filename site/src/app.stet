@@ -1,31 +1,31 @@
-// The page. Each screen is a view with an address. To add one, write it in a file of its own and
-// import that file here.
+// The page. Each screen is a view with an address, in one of the files that's imported here.
 import calls { CallError }
 import site
-import ./layout { Lobby }
 import ./account_screen
+import ./clearing_screen
 import ./desk_screen
+import ./layout { Layout }
+import ./loans_screen
+import ./log_screen
+import ./lookup_screen
 import ./people_screen
 import ./reset_screens
 import ./sign_in { SignInForm }
-import ./workers_screen
-import ./clearing_screen
-import ./loans_screen
-import ./lookup_screen
 import ./timeline_screen
-import ./log_screen
+import ./workers_screen
 
-// The page's settings, which an ordinary app leaves as they are.
 const config = site.Config {}
 
 // This takes a screen's place if there's no such address, or if a query that the screen awaits is
 // refused.
-view ErrorPage(error: CallError) at else in Lobby {
-  // If a session has just ended, the layout is already offering a sign-in.
-  if error.kind is :signed_out and not Server.session_ended {
-    <SignInForm/>
-  } else {
-    <h1>{error.message}</h1>
-    <a href="/">"Go to the desk"</a>
-  }
+view ErrorPage(error: CallError) at else in Layout {
+  <div class="stack lobby">
+    // If a session has just ended, the layout is already offering a sign-in.
+    if error.kind is :signed_out and not Server.session_ended {
+      <SignInForm/>
+    } else {
+      <h1>{error.message}</h1>
+      <a href="/">"Go to the desk"</a>
+    }
+  </div>
 }

@@ -9,7 +9,7 @@ import ../../src/cards
 import ./sign_in { SignInAgain }
 
 // Goes around every screen.
-view Layout(children: view()) {
+pub view Layout(children: view()) {
   <title>"Badge desk"</title>
   if Server.session_ended { <SignInAgain/> }
 
@@ -24,7 +24,7 @@ view Layout(children: view()) {
 
 // Goes around the screens that need no account.
 pub view Lobby(children: view()) in Layout {
-  <main class="flow narrow lobby">children()</main>
+  <main class="stack lobby">children()</main>
 }
 
 // Goes around the screens that need one.

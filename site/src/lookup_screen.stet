@@ -74,6 +74,7 @@ data Question { number: BadgeNumber?, at: Moment }
 view QuestionForm(badge: Int?, at: Moment?, on.ask: Question) {
   var opened_at = Clock.now().round_down(1m)
 
+  // allow(unchecked-edit): this form only asks a question, and saves nothing.
   <form class="card inline-form" on.submit={on.ask(form)}>
     <Field
       label="Badge number"
