@@ -3,7 +3,6 @@ import calls { Seen }
 import server/backend { User }
 import ../share/badges { Status }
 import ../share/workers { Named }
-import ./readiness
 import ./state { State }
 
 pub data Card {
@@ -23,7 +22,8 @@ export query all(_user: User, db: State) -> List<Card> {
 
 pub fn card_of(db: State, number: Int) -> Card {
   (badge, history) = (db.badge(number), db.history_of(number).map(((_, loan)) => loan))
-  (status, latest) = (readiness.status_of(badge, history), history.last())
+  status = db.status(number) else panic("the badge has just been found")
+  latest = history.last()
   needs_clearing = status is :to_clear or (status is :lost and badge.needs_clearing)
   Card {
     number,

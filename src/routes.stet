@@ -3,21 +3,21 @@ import server/backend
 import server/http
 import ./account
 import ./account_mail
+import ./cards
+import ./corrections
+import ./desk
+import ./loan_list
+import ./log_list
+import ./lookup
+import ./losses
+import ./overview
 import ./people
 import ./reset
+import ./roster
+import ./security
 import ./state { database }
 import ./stock
-import ./roster
-import ./cards
-import ./desk
-import ./security
-import ./losses
-import ./corrections
-import ./loan_list
-import ./lookup
 import ./timeline
-import ./overview
-import ./log_list
 
 pub fn config() -> http.Config {
   http.Config {
@@ -28,20 +28,20 @@ pub fn config() -> http.Config {
 // A file's add_routes serves its queries and mutations.
 pub fn add(edit router: backend.Router) {
   account.add_routes(edit router)
+  cards.add_routes(edit router)
+  corrections.add_routes(edit router)
+  desk.add_routes(edit router)
+  loan_list.add_routes(edit router)
+  log_list.add_routes(edit router)
+  lookup.add_routes(edit router)
+  losses.add_routes(edit router)
+  overview.add_routes(edit router)
   people.add_routes(edit router)
   reset.add_routes(edit router)
-  stock.add_routes(edit router)
   roster.add_routes(edit router)
-  cards.add_routes(edit router)
-  desk.add_routes(edit router)
   security.add_routes(edit router)
-  losses.add_routes(edit router)
-  corrections.add_routes(edit router)
-  loan_list.add_routes(edit router)
-  lookup.add_routes(edit router)
+  stock.add_routes(edit router)
   timeline.add_routes(edit router)
-  overview.add_routes(edit router)
-  log_list.add_routes(edit router)
   backend.add_sign_out(edit router, database)
   router.background(() => account_mail.send_links(database))
 }

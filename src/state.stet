@@ -105,12 +105,19 @@ pub fn State.badge_held_by(self, staff_number: Str) -> Int? {
   @loans.all_with_key(it => it.worker, staff_number).values().first_where(it => it.is_open())?.badge
 }
 
-fn State.loans_of(self, number: Int) -> List<Loan> {
-  @loans.all_with_key(it => it.badge, number).values()
-}
-
+// This is none if there's no such badge.
 pub fn State.status(self, number: Int) -> Status? {
-  readiness.status_of(try @badges.get(number), @loans_of(number))
+  // None of the saved loans is overlooked.
+  claim if result == :ready {
+    @badges.row(number) is some(saved) and saved.lost_at is none and every id: Text {
+      if @loans.row(id) is some(loan) and loan.badge == number {
+        loan.ending is :returned(back) and any cleared in saved.clearances { back <= cleared }
+      }
+    }
+  }
+
+  history = @loans.all_with_key(it => it.badge, number).values()
+  readiness.status_of(try @badges.get(number), history)
 }
 
 // Another loan of the same badge that overlaps this one, whose id is `id`.
