@@ -1,5 +1,6 @@
 // The whole stock at once, for an officer: who had what around a time, and where a clearance was
 // missed.
+import fields
 import server/backend { Now, User }
 import ../share/badges { Zoom }
 import ../share/loans { minute_of }
@@ -30,19 +31,21 @@ export query chart(user: User, db: State, now: Now, at: Moment?, zoom: Zoom) -> 
   Chart { at: minute, now: minute_of(now), zoom, lanes }
 }
 
-pub data Lapse { number: Int, worker: Named, out_at: Moment }
+pub data Lapse { id: Text, number: Int, worker: Named, out_at: Moment }
 
-// The loans that began before their badge had been cleared, newest first.
+pub Lapse is fields.Fields
+
+// The loans that began before their badge had been cleared.
 export query lapses(user: User, db: State) -> List<Lapse> {
   access.permit(user, :investigate)
   var found = List<Lapse>()
   for number in db.badges.all().keys() {
-    for span in spans.spans_of(db, number) {
+    for i, span in spans.spans_of(db, number) {
       if span.is_lapse and span.worker is some(worker) {
-        found.push(Lapse { number, worker, out_at: span.from })
+        found.push(Lapse { id: "{number}-{i}", number, worker, out_at: span.from })
       }
     }
   }
 
-  found.sorted_by(lapse => lapse.out_at).reversed()
+  found
 }

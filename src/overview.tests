@@ -56,7 +56,7 @@ test "a correction that reveals a missed clearance is put before the officer" wi
     center = evening()
     expect center.officer.send(Server.overview.lapses()).is_empty()
     center.correct(center.loan(1, "A"), "A", "03:00", "09:01")
-    expect center.officer.open_tab("/clearing").texts(css(".lapses li"))
-      == ["1 Cy (C) Mar 1, 12:00 PM"]
+    expect center.officer.open_tab("/clearing").texts(css(".lapses tbody tr"))
+      == ["Cy (C) 1 Mar 1, 12:00 PM"]
   })
 }

@@ -6,10 +6,10 @@ import widgets/toasts
 import ../../src/access { Action }
 import ../../src/account
 import ../../src/cards { Card }
-import ../../src/overview
 import ../../src/security
 import ./badge_card { BadgeRow }
 import ./form_dialog { Buttons, FormDialog, ReasonField }
+import ./lapses { Lapses }
 import ./layout { Shell }
 import ./times
 
@@ -100,28 +100,6 @@ view WaitingRow(card: Card, may: [Action]) {
       </button>
     }
   </BadgeRow>
-}
-
-view Lapses() {
-  live found = Server.overview.lapses()
-
-  lapses = @found else return
-
-  if lapses.is_empty() { return }
-  <section class="lapses">
-    <hgroup>
-      <h2>"Went out before being cleared"</h2>
-      <p>"Corrections show that these badges may still have had their last holder's access."</p>
-    </hgroup>
-    <ul class="list">
-      for i, lapse in lapses key i {
-        <li>
-          <a class="tag is-lost" href="/badges/{lapse.number}">"{lapse.number}"</a>
-          <div>{lapse.worker.label()}<small>{times.short(lapse.out_at)}</small></div>
-        </li>
-      }
-    </ul>
-  </section>
 }
 
 view WithdrawDialog(card: Card, on.close) {
