@@ -32,7 +32,7 @@ test "only a supervisor can tell what someone's email address is" with scenarios
       () => admin.post_call(Server.people.invite("Ann", "ann@example.com", :clerk)),
       () => admin.post_call(Server.people.invite("Ann", "amy@example.com", :clerk)),
     )
-    center.lend(2, "A", "06:00", "07:00")
+    use_a_badge(center, "dee")
   })
 }
 
@@ -47,7 +47,7 @@ test "a clerk can't tell what's written in the log" with scenarios {
       () => center.officer.post_call(Server.losses.report(seen, none, "stolen")),
       () => center.officer.post_call(Server.losses.report(seen, none, "broken")),
     )
-    center.lend(2, "A", "06:00", "07:00")
+    use_a_badge(center, "dee")
   })
 }
 

@@ -129,3 +129,26 @@ test "a time from another season shows its year" with test_tabs {
     expect center.clerk.open_tab("/").is_visible("Dec 20, 2025, 8:00 AM")
   })
 }
+
+test "a badge's dialog says where it stands, and offers what that person may do" with test_tabs {
+  play(() => {
+    center = open_center()
+    center.hand_out(2, "A", "06:00")
+    center.lend(3, "B", "06:00", "07:00")
+    center.lose(4, "08:00")
+    (clerk, officer) = (center.clerk.open_tab("/"), center.officer.open_tab("/"))
+    for (number, standing, for_officer) in [
+      (1, "New, and ready to hand out.", "Report lost"),
+      (2, "With Ann since Mar 1, 6:00 AM.", "Report lost"),
+      (3, "Returned by Bo Mar 1, 7:00 AM, and waiting to be cleared.", "Report lost"),
+      (4, "Lost Mar 1, 8:00 AM. It won't be offered again.", "Withdraw the loss"),
+    ] {
+      for tab in [clerk, officer] { tab.click("Badge {number}") }
+      expect clerk.texts(css("dialog hgroup p")) == [standing]
+        and not clerk.is_visible("Withdraw the loss")
+      expect clerk.is_visible("Hand out badge {number}") == (number == 1)
+      expect officer.texts(css("dialog button")) == [for_officer, "Close"]
+      for tab in [clerk, officer] { tab.press("escape") }
+    }
+  })
+}

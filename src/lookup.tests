@@ -71,3 +71,22 @@ test "a clerk can't look up a holder" with test_tabs {
     expect tab.is_visible("Only a security officer or a supervisor can see that.")
   })
 }
+
+test "a badge that changes hands within a minute isn't a lapse, a revision or cleared"
+    with test_tabs {
+  play(() => {
+    center = open_center()
+    center.lend(1, "A", "08:00", "09:00")
+    center.clear(1)
+    center.lend(1, "B", "09:00", "09:00")
+    wait(1h)
+
+    tab = center.officer.open_tab("/lookup")
+    expect ask(tab, 1, "09:30")
+      == "Nobody, but it hadn't been cleared | Bo (B) returned it Mar 1, 9:00 AM."
+    answer = ask(tab, 1, "09:00")
+    expect answer.contains("Ann (A) had it until") and answer.contains("Bo (B) had it until")
+    expect not tab.is_visible("What the record said before")
+      and tab.count(css(".track .lapse")) == 0
+  })
+}

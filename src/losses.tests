@@ -17,6 +17,7 @@ test "a loss frees the worker, and heads the officer's queue" with test_tabs {
     tab.click("Report badge 2 lost")
     expect trays(tab) == ["3 4", "", "1", "2"]
     expect tab.texts(css(".badge-card.is-lost")) == ["2 Lost by Ann Mar 1, 9:00 AM"]
+    expect tab.texts(css("nav .count")) == ["2"]
     center.hand_out(3, "A")
     expect center.officer.open_tab("/clearing").texts(css(".waiting .tag")) == ["2", "1"]
   })
