@@ -37,4 +37,7 @@ Each person has one role, and nobody sees anything without an invitation. Worker
 - A correction needs a reason. If it leaves the loan's return at or after the badge's latest clearance, the badge has to be cleared again. So does one whose hand-out is struck out, one that's lost, and each of two whose workers are swapped.
 - A loan can't be moved to another badge. Strike it out, and enter the right one.
 - An officer can withdraw a clearance until the badge goes out again.
+- A missed loan has to be over, and can't be reopened later.
+- Renaming a worker changes their past loans too, and isn't logged.
 - A worker's staff number is unique, whatever its case, and never changes. Someone who is marked as having left gets no badge, and can't be marked so while they hold one.
+- Badges are added up to 200 at a time. If one of the numbers is taken, none is added.
