@@ -7,7 +7,7 @@ A mail center lends a small stock of numbered door badges to its holiday workers
 Open http://127.0.0.1:8081, and sign in as that supervisor. Add badges at the Desk, add some Workers, and invite clerks and an officer under Accounts. You need the officer, since a supervisor can't clear a badge. `stet run` prints each invitation instead of mailing it. It needs Node 22.15 or later, and the tests also use Chromium and Python.
 
 ## What's proved
-`stet prove` shows these for every mutation, taking the store's library on trust. The first six are also checked as each change is saved.
+`stet prove` shows these, taking the store's library on trust. The first six hold for every mutation, and are also checked as each change is saved.
 - A badge never has two holders at once, nor a worker two badges, at any time in the record.
 - A badge is only handed out if it's ready. Undoing a return doesn't count as handing it out.
 - Only an officer can clear a badge or take back a loss, and changing or striking out a loan never makes its badge ready.
