@@ -3,13 +3,14 @@
 ## Open questions
 - **Can a loss ever be taken back?** The brief says that a badge isn't offered once it's reported lost. A badge that's found again stays retired. But a report against the wrong number would waste a card and falsify its history, so an officer can withdraw one, with a reason. The badge then needs a new clearance.
 - **What if a late correction shows that a badge went out before it was cleared?** Refusing it would leave the wrong person on record. So it's saved, and the loan is flagged for the officer. A new loan that's *still out* is never accepted for an uncleared badge: get the card back, and add it as a missed loan.
+- **What if a loan has both the wrong worker and a mistaken return?** That can't be told from passing an uncleared badge on. So once a loan has ended, it can only be *still out* for the worker who had it then, and from no later than that end, however many corrections it takes. Correct it as a loan that's over, have the badge cleared, and hand it out.
 - **Can a clearance be backdated?** Not here. It counts from the minute when the officer confirms it.
 - **What about a broken card?** The brief has none. Report it lost, with a note.
 
 ## Rules that always hold
 1. A badge never has two holders at once, at any time in its history.
 2. A worker never has two badges at once, at any time in their history.
-3. A badge is only offered, and can only be handed out, if nobody has it, it was cleared after its latest return, and it isn't reported lost.
+3. A badge is only offered, and can only be handed out, if nobody has it, it was cleared after its latest return, and it isn't reported lost. Undoing a return or a loss only gives it back to the worker who gave it up.
 4. Only a security officer can make a used badge ready. Nothing that a clerk or a supervisor enters, corrects or strikes out does that.
 5. Nothing is recorded as happening in the future.
 6. Every change to a badge or a loan goes in the log, in the name of whoever made it. Nobody can edit or remove what's in the log.

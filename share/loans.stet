@@ -2,6 +2,9 @@
 
 pub type Ending = still_out | returned(Moment) | lost(Moment)
 
+// Who gave a badge up, and when.
+pub data End { worker: Text, at: Moment }
+
 pub data Loan {
   badge: Int,
   worker: Text,  // their staff number
@@ -9,6 +12,8 @@ pub data Loan {
   ending: Ending = :still_out,
   // It was entered as a correction once it was over, so the desk never offered the badge for it.
   was_missed: Bool = false,
+  // How it first ended, if it has been changed since then.
+  end_before_changes: End? = none,
 } where not was_missed or ending is not :still_out
 
 pub fn Loan.is_open(self) -> Bool { @ending is :still_out }
@@ -18,6 +23,12 @@ pub fn Loan.ended_at(self) -> Moment? {
     :still_out => none
     :returned(at) | :lost(at) => at
   }
+}
+
+// This is none if the loan has never ended.
+pub fn Loan.first_end(self) -> End? {
+  if @end_before_changes is some(end) { return end }
+  End { worker: @worker, at: try @ended_at() }
 }
 
 fn Loan.is_over_by(self, at: Moment) -> Bool { @ended_at() is some(end) and end <= at }

@@ -3,6 +3,7 @@ import server/scenarios { wait }
 import ./helpers { at, open_center }
 import ./main { play }
 import ./desk
+import ./losses
 
 with scenarios
 
@@ -30,6 +31,55 @@ test "a missed loan is no way to hand out an uncleared badge" {
     center.add_missed(1, "B", "07:00", "08:00")
     expect center.correct(center.loan(1, "B"), "B", "07:00", none) fails e
       and e.message == "A missed loan has to be over."
+  })
+}
+
+const only_for_ann = "Ann gave up badge 1 on 2027-03-01T05:00:00.000Z."
+
+test "a returned loan can't be corrected into a new hand-out" {
+  play(() => {
+    center = open_center()
+    center.lend(1, "A", "02:00", "05:00")
+    for (worker, from) in [("B", "07:00"), ("B", "02:00"), ("A", "05:01")] {
+      expect center.correct(center.loan(1, "A"), worker, from, none) fails e
+        and e.message.contains(only_for_ann)
+    }
+
+    expect center.status(1) is :to_clear
+  })
+}
+
+test "a loan can't pass to someone else once its return is undone" {
+  play(() => {
+    center = open_center()
+    center.lend(1, "A", "02:00", "05:00")
+    center.hand_out(2, "B", "02:00")
+    center.correct(center.loan(1, "A"), "A", "02:00", none)
+    (reopened, other) = (center.loan(1, "A"), center.loan(2, "B"))
+    expect center.correct(reopened, "C", "07:00", none) fails e and e.message.contains(only_for_ann)
+    expect center.swap(reopened, other) fails e and e.message.contains(only_for_ann)
+    expect center.swap(other, reopened) fails e and e.message.contains(only_for_ann)
+
+    // Once the card is back, the record can say who really had it.
+    center.correct(reopened, "C", "07:00", "08:00")
+  })
+}
+
+test "a loan that was given to someone else after its return can't be reopened" {
+  play(() => {
+    center = open_center()
+    center.lend(1, "A", "02:00", "05:00")
+    if each(true, false) {
+      center.correct(center.loan(1, "A"), "B", "07:00", "08:00")
+    } else {
+      center.lend(2, "B", "02:00", "05:00")
+      center.swap(center.loan(1, "A"), center.loan(2, "B"))
+    }
+
+    expect center.correct(center.loan(1, "B"), "B", "02:00", none) fails e
+      and e.message.contains(only_for_ann)
+    center.clerk.send(Server.losses.report(center.seen(1), none, "", never_returned: true))
+    expect center.withdraw_loss(1) fails e and e.message.contains(only_for_ann)
   })
 }
 

@@ -76,6 +76,14 @@ pub fn Center.strike_out(self, seen: Seen<ShownLoan>) {
   @clerk.send(Server.corrections.strike_out(seen, "Never happened"))
 }
 
+pub fn Center.swap(self, first: Seen<ShownLoan>, second: Seen<ShownLoan>) {
+  @clerk.send(Server.corrections.swap_workers(first, second, "Mixed up"))
+}
+
+pub fn Center.withdraw_loss(self, number: Int, was_returned: Bool = false) {
+  @officer.send(Server.losses.withdraw(@seen(number), "Wrong number", was_returned))
+}
+
 pub fn tab_in_new_york(name: Str, address: Str) -> BrowserTab {
   tab = open_blank_tab(browser: name)
   tab.set_time_zone("America/New_York")

@@ -22,8 +22,9 @@ pub fn add(edit db: State, edit tx: Tx, loan: Loan) -> LoanChange {
   LoanChange { id, before: none, after: loan }
 }
 
-pub fn replace(edit db: State, tx: Tx, id: Str, loan: Loan) -> LoanChange {
+pub fn replace(edit db: State, tx: Tx, id: Str, changed: Loan) -> LoanChange {
   before = db.loan(id)
+  loan = in_place_of(db, before, changed)
   if before.badge != loan.badge { panic("a loan stays with its badge") }
   prepare_to_save(edit db, id, loan, tx.now)
   db.loans.put(id, loan)
@@ -39,8 +40,8 @@ pub fn remove(edit db: State, id: Str) -> LoanChange {
 
 pub fn swap_workers(edit db: State, id: Str, other_id: Str) -> (LoanChange, LoanChange) {
   (loan, other) = (db.loan(id), db.loan(other_id))
-  (new_loan, new_other) =
-    (Loan { ..loan, worker: other.worker }, Loan { ..other, worker: loan.worker })
+  new_loan = in_place_of(db, loan, Loan { ..loan, worker: other.worker })
+  new_other = in_place_of(db, other, Loan { ..other, worker: loan.worker })
   ask_for_clearance(edit db, loan.badge)
   ask_for_clearance(edit db, other.badge)
   db.loans.put(id, new_loan)
@@ -65,6 +66,21 @@ pub fn set_lost(edit db: State, number: Int, lost_at: Moment) {
 
   _ = db.badges.update(number, badge => { badge.lost_at = lost_at })
   ask_for_clearance(edit db, number)
+}
+
+// A loan keeps its first end, or two corrections could do what one may not: undo Ann's return, and
+// then give her uncleared badge to Bo.
+fn in_place_of(db: State, before: Loan, changed: Loan) -> Loan {
+  if changed.is_open() and before.first_end() is some(end) {
+    if changed.worker != end.worker or changed.out_at > end.at {
+      entered = "{db.worker(end.worker).name} gave up badge {before.badge} on {end.at}."
+      fail calls.invalid(
+        "It was entered that {entered} That can be undone, but a new loan needs a clearance and a hand-out."
+      )
+    }
+  }
+
+  Loan { ..changed, end_before_changes: before.first_end() }
 }
 
 fn prepare_to_save(edit db: State, id: Str, loan: Loan, now: Moment) {

@@ -1,6 +1,6 @@
 // The Loans screen, and its forms for corrections.
 import test_tabs { BrowserTab, css }
-import server/scenarios
+import server/scenarios { wait }
 import ./helpers { Center, open_center }
 import ./main { play }
 
@@ -40,9 +40,17 @@ test "loans are listed newest first, and can be searched, sorted, filtered and p
   })
 }
 
+fn swap_both(tab: BrowserTab) {
+  tab.click(css("thead input[type=checkbox]"))
+  tab.click("Swap workers")
+  tab.type("Reason", "Mixed up")
+  tab.click("Swap them")
+}
+
 test "a clerk makes each kind of correction" with test_tabs {
   play(() => {
-    tab = busy_center().clerk.open_tab("/loans")
+    center = busy_center()
+    tab = center.clerk.open_tab("/loans")
     tab.click("Strike out Ann's loan of badge 3")
     tab.type("Reason", "Never collected")
     tab.click("Strike it out")
@@ -56,10 +64,12 @@ test "a clerk makes each kind of correction" with test_tabs {
     tab.click("Save the correction")
     expect rows(tab) == ["Bo B 1 6:15 AM Still out", "Cy C 2 5:00 AM Still out"]
 
-    tab.click(css("thead input[type=checkbox]"))
-    tab.click("Swap workers")
-    tab.type("Reason", "Mixed up")
-    tab.click("Swap them")
+    swap_both(tab)
+    expect tab.has_text(css("dialog"), "Bo gave up badge 1 on Mar 1, 8:00 AM.")
+    tab.click("Cancel")
+    center.take_back(1)
+    wait(2s)
+    swap_both(tab)
 
     tab.click("Add a missed loan")
     tab.type(css("dialog [name=worker]"), "Ann (A)")
@@ -69,7 +79,7 @@ test "a clerk makes each kind of correction" with test_tabs {
     tab.type("Reason", "On paper")
     tab.click("Add the loan")
     expect rows(tab) == [
-      "Cy C 1 6:15 AM Still out",
+      "Cy C 1 6:15 AM 9:00 AM Returned",
       "Bo B 2 5:00 AM Still out",
       "Ann A 4 1:00 AM 2:00 AM Returned",
     ]

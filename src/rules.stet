@@ -30,16 +30,32 @@ pub State is saved_state.Stored {
     kept_order = tx.keeps_rule("a loan's times are in order, and have passed", in_order)
     proved require kept_order
 
-    // A mistaken return can be undone, but only for a loan that passed this rule when it began.
+    // A mistaken return can be undone, but only for a loan that passed this rule when it began. The
+    // badge is then with the worker who gave it up, in a loan that had begun by then.
     only_if_ready = loans.all_changes(before.loans, (_, old_loan, new_loan) => {
       loan = new_loan else return true
       if not loan.is_open() { return true }
-      earlier = old_loan else return before.status(loan.badge) == :ready
+      earlier = old_loan else return before.was_ready_at(loan.badge, loan.out_at)
+      if earlier.first_end() is some(end) and (loan.worker != end.worker or end.at < loan.out_at) {
+        return false
+      }
+
       not earlier.was_missed and earlier.badge == loan.badge
     })
 
     kept_ready = tx.keeps_rule("only a ready badge is handed out", only_if_ready)
     proved require kept_ready
+
+    // Otherwise, two changes in a row could get round that rule.
+    remembers = loans.all_changes(before.loans, (_, old_loan, new_loan) => {
+      (some(earlier), some(loan)) = (old_loan, new_loan) else return true
+      loan.badge == earlier.badge
+        and loan.was_missed == earlier.was_missed
+        and (earlier.first_end() is none or loan.first_end() == earlier.first_end())
+    })
+
+    kept_past = tx.keeps_rule("a loan keeps its badge, its origin and its first end", remembers)
+    proved require kept_past
 
     no_readier = badges.all_changes(before.badges, (_, old_badge, new_badge) => {
       (new_badge else return true).is_no_readier_than(old_badge else Badge {})
@@ -103,6 +119,12 @@ pub State is saved_state.Stored {
     checks.guard_rule("no stored loans clash", before.loans.size() > 0 or after.has_no_clashes())
     proved require if before.is_valid() and checks.have_passed() { after.is_valid() }
   }
+}
+
+fn State.was_ready_at(self, number: Int, at: Moment) -> Bool {
+  @status(number) == :ready
+    and @badges.get(number) is some(badge)
+    and badge.clearances.all(cleared => cleared <= at)
 }
 
 fn State.has_new_entry(self, before: State, number: Int) -> Bool {

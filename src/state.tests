@@ -26,13 +26,24 @@ fn sample() -> State {
   db
 }
 
+// The sample, with these in place of badge 1 and its loan.
+fn sample_with(badge: Badge, loan: Loan) -> State {
+  var db = sample()
+  db.badges.put(1, badge)
+  db.loans.put("first", loan)
+  db
+}
+
 fn entry_by(author: Str, note: Str = "") -> Private<Entry> {
   Private(author, Entry { kind: :added, entered_at: hour(0), happened_at: none, loan: none, note })
 }
 
 // Returns the name of the rule that this edit breaks, if any. It's given entries in the log.
 fn broken_by(role: Role, make_edit: fn(edit State)) -> Text? {
-  before = sample()
+  broken_from(sample(), role, make_edit)
+}
+
+fn broken_from(before: State, role: Role, make_edit: fn(edit State)) -> Text? {
   var after = copy before, tx = saved_state.fake_tx("me", hour(20), role.rank())
   for number in [1, 2, 3, 9] { after.log.insert((number, "new"), entry_by("me")) }
   make_edit(edit after)
@@ -60,7 +71,12 @@ test "a badge never has two holders at once, nor a worker two badges" {
   expect broken_by_loan("next", loan_of(2, "A", from, to))
     == "a worker never has two badges at once"
   expect broken_by_loan("next", loan_of(2, "B", from, to)) is none
-  expect broken_by_loan("first", loan_of(1, "A", from, to)) is none
+  moved = Loan {
+    ..loan_of(1, "A", from, to),
+    end_before_changes: loan_of(1, "A", 2, 4).first_end(),
+  }
+
+  expect broken_by_loan("first", moved) is none
 }
 
 test "one loan may begin in the minute when another ends" {
@@ -84,6 +100,34 @@ test "only a ready badge is handed out" {
   expect broken_by_loan("next", loan_of(2, "B", 5)) is none
   expect broken_by_loan("next", loan_of(each(1, 3), "B", 5)) == "only a ready badge is handed out"
   expect broken_by_loan("first", loan_of(3, "B", 5)) == "only a ready badge is handed out"
+}
+
+test "a hand-out isn't dated before the badge was cleared" {
+  cleared = sample_with(Badge { clearances: [hour(6)] }, loan_of(1, "A", 2, 4))
+  expect broken_from(cleared, :clerk, db => db.loans.put("next", loan_of(1, "B", 6))) is none
+  expect broken_from(cleared, :clerk, db => db.loans.put("next", loan_of(1, "B", 5)))
+    == "only a ready badge is handed out"
+}
+
+test "undoing a return only gives the badge back, in one change or in two" {
+  returned = loan_of(1, "A", 2, 4)
+  undone = Loan { ..returned, ending: :still_out, end_before_changes: returned.first_end() }
+  before = sample_with(Badge {}, each(returned, undone))
+  expect broken_from(before, :clerk, db => db.loans.put("first", Loan {
+    ..undone,
+    out_at: hour(4),
+  })) is none
+
+  for loan in [Loan { ..undone, worker: "B" }, Loan { ..undone, out_at: hour(5) }] {
+    expect broken_from(before, :clerk, db => db.loans.put("first", loan))
+      == "only a ready badge is handed out"
+  }
+}
+
+test "a loan keeps its badge, its origin and its first end" {
+  missed = Loan { ..loan_of(1, "A", 2, 4), was_missed: true }
+  loan = each(loan_of(2, "A", 2, 4), missed, loan_of(1, "B", 2, 4), loan_of(1, "A", 2))
+  expect broken_by_loan("first", loan) == "a loan keeps its badge, its origin and its first end"
 }
 
 test "only an officer clears a badge, or takes back a loss" {
