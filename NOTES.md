@@ -15,6 +15,7 @@
 5. Nothing is recorded as happening in the future.
 6. Every change to a badge or a loan goes in the log, in the name of whoever made it. Nobody can edit or remove what's in the log.
 7. Badges and workers are never removed, so old records can always be read.
+8. Someone who is marked as having left gets no badge, even by a correction, a swap or a withdrawn loss, and can't be marked so while they hold one.
 
 Each person has one role, and nobody sees anything without an invitation. Workers don't sign in.
 
@@ -40,5 +41,5 @@ Each person has one role, and nobody sees anything without an invitation. Worker
 - An officer can withdraw a clearance until the badge goes out again.
 - A missed loan has to be over, and can't be reopened later.
 - Renaming a worker changes their past loans too, and isn't logged.
-- A worker's staff number is unique, whatever its case, and never changes. Someone who is marked as having left gets no badge, and can't be marked so while they hold one.
+- A worker's staff number is unique, whatever its case, and never changes. Someone who has left can still be named on a loan that's over.
 - Badges are added up to 200 at a time. If one of the numbers is taken, none is added.

@@ -28,9 +28,6 @@ export mutation hand_out(
     )
   }
 
-  taker = db.worker(worker)
-  if taker.has_left { fail calls.invalid("{taker.name} is marked as having left.") }
-
   change = ledger.add(edit db, edit tx, Loan { badge: number, worker, out_at })
   log.add(edit db, edit tx, number, :handed_out, happened_at: out_at, loan: change)
 }

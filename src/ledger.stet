@@ -46,6 +46,8 @@ pub fn swap_workers(edit db: State, id: Str, other_id: Str) -> (LoanChange, Loan
   ask_for_clearance(edit db, other.badge)
   db.loans.put(id, new_loan)
   db.loans.put(other_id, new_other)
+  check_worker(db, new_loan)
+  check_worker(db, new_other)
   check_no_clash(db, id, new_loan)
   check_no_clash(db, other_id, new_other)
   (
@@ -84,7 +86,7 @@ fn in_place_of(db: State, before: Loan, changed: Loan) -> Loan {
 }
 
 fn prepare_to_save(edit db: State, id: Str, loan: Loan, now: Moment) {
-  _ = db.worker(loan.worker)
+  check_worker(db, loan)
   check_times(db, loan, now)
   check_no_clash(db, id, loan)
   keep_from_becoming_ready(edit db, loan)
@@ -105,6 +107,14 @@ fn is_settled(db: State, loan: Loan) -> Bool {
 
 fn ask_for_clearance(edit db: State, number: Int) {
   _ = db.badges.update(number, badge => { badge.needs_clearing = true })
+}
+
+// Someone who has left can still be named on a loan that's over.
+fn check_worker(db: State, loan: Loan) {
+  worker = db.worker(loan.worker)
+  if worker.has_left and loan.is_open() {
+    fail calls.invalid("{worker.name} is marked as having left.")
+  }
 }
 
 fn check_times(db: State, loan: Loan, now: Moment) {

@@ -57,6 +57,19 @@ pub State is saved_state.Stored {
     kept_past = tx.keeps_rule("a loan keeps its badge, its origin and its first end", remembers)
     proved require kept_past
 
+    // This isn't among the invariants, since an earlier release could save rows that break it.
+    leavers_have_none = loans.all_changes(before.loans, (_, _, saved) => {
+      loan = saved else return true
+      not loan.is_open() or workers.get(loan.worker)?.has_left != true
+    })
+      and workers.all_changes(before.workers, (staff_number, earlier, worker) => {
+        is_leaving = worker?.has_left == true and earlier?.has_left != true
+        not is_leaving or after.badge_held_by(staff_number) is none
+      })
+
+    kept_leavers = tx.keeps_rule("someone who has left holds no badge", leavers_have_none)
+    proved require kept_leavers
+
     no_readier = badges.all_changes(before.badges, (_, old_badge, new_badge) => {
       (new_badge else return true).is_no_readier_than(old_badge else Badge {})
     })

@@ -102,6 +102,12 @@ pub fn State.open_loan_of(self, number: Int) -> (Text, Loan)? {
 }
 
 pub fn State.badge_held_by(self, staff_number: Str) -> Int? {
+  claim (result is none) == every id: Text {
+    if @loans.row(id) is some(loan) and loan.worker == staff_number {
+      loan.ending is not :still_out
+    }
+  }
+
   @loans.all_with_key(it => it.worker, staff_number).values().first_where(it => it.is_open())?.badge
 }
 

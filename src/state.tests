@@ -130,6 +130,18 @@ test "a loan keeps its badge, its origin and its first end" {
   expect broken_by_loan("first", loan) == "a loan keeps its badge, its origin and its first end"
 }
 
+test "someone who has left holds no badge" {
+  (gone, rule) = (Worker { name: "Bo", has_left: true }, "someone who has left holds no badge")
+  holding = sample_with(Badge {}, loan_of(1, "B", 2))
+  expect broken_from(holding, :clerk, db => db.workers.put("B", gone)) == rule
+  expect broken_by(:clerk, db => db.workers.put("A", gone)) is none
+
+  var left = sample()
+  left.workers.put("B", gone)
+  expect broken_from(left, :clerk, db => db.loans.put("next", loan_of(2, "B", 5))) == rule
+  expect broken_from(left, :clerk, db => db.loans.put("next", loan_of(2, "B", 5, 6))) is none
+}
+
 test "only an officer clears a badge, or takes back a loss" {
   (number, badge) = each(
     (1, Badge { clearances: [hour(5)] }),
