@@ -16,6 +16,8 @@ pub fn add(
   loan: LoanChange? = none,
   note: Str = "",
 ) {
+  proved require if happened_at is some(at) { at <= tx.now }
+
   entry = Entry { kind, entered_at: tx.now, happened_at, loan, note: note.trim() }
   db.log.insert((number, tx.new_id()), Private(tx.user_id, entry))
 }

@@ -30,6 +30,16 @@ pub State is saved_state.Stored {
     kept_order = tx.keeps_rule("a loan's times are in order, and have passed", in_order)
     proved require kept_order
 
+    // Only new times are tested, so that setting the clock back doesn't freeze a badge.
+    have_passed = badges.all_changes(before.badges, (_, old_badge, new_badge) => {
+      (earlier, badge) = (old_badge else Badge {}, new_badge else return true)
+      (badge.lost_at == earlier.lost_at or (badge.lost_at else tx.now) <= tx.now)
+        and badge.clearances.all(cleared => cleared <= tx.now or earlier.clearances.has(cleared))
+    })
+
+    kept_passed = tx.keeps_rule("no loss or clearance is in the future", have_passed)
+    proved require kept_passed
+
     // A mistaken return can be undone, but only for a loan that passed this rule when it began. The
     // badge is then with the worker who gave it up, in a loan that had begun by then.
     only_if_ready = loans.all_changes(before.loans, (_, old_loan, new_loan) => {

@@ -96,6 +96,17 @@ test "a loan's times are in order, and have passed" {
   ) == "a loan's times are in order, and have passed"
 }
 
+test "no loss or clearance is in the future" {
+  (at, rule) = each<(Moment, Text?)>(
+    (hour(20), none),
+    (hour(20) + 1m, "no loss or clearance is in the future"),
+  )
+  lost = Badge { lost_at: at, needs_clearing: true }
+  for (number, badge) in [(1, Badge { clearances: [at] }), (2, lost), (3, lost)] {
+    expect broken_by(:officer, db => db.badges.put(number, badge)) == rule
+  }
+}
+
 test "only a ready badge is handed out" {
   expect broken_by_loan("next", loan_of(2, "B", 5)) is none
   expect broken_by_loan("next", loan_of(each(1, 3), "B", 5)) == "only a ready badge is handed out"
