@@ -10,7 +10,7 @@
 ## Rules that always hold
 1. A badge never has two holders at once, at any time in its history.
 2. A worker never has two badges at once, at any time in their history.
-3. A badge is only offered, and can only be handed out, if nobody has it, it was cleared after its latest return, and it isn't reported lost. Undoing a return or a loss only gives it back to the worker who gave it up.
+3. A badge is only offered, and can only be handed out, if nobody has it, it was cleared after its latest return, and it isn't reported lost. A clearance that was saved before the return doesn't count, even in the same minute. Undoing a return or a loss only gives it back to the worker who gave it up.
 4. Only a security officer can make a used badge ready. Nothing that a clerk or a supervisor enters, corrects or strikes out does that.
 5. Nothing is recorded as happening in the future.
 6. Every change to a badge or a loan goes in the log, in the name of whoever made it. Nobody can edit or remove what's in the log.

@@ -90,7 +90,34 @@ pub State is saved_state.Stored {
     )
     proved require kept_clearing
 
-    // Nor is there a way round the officer, such as moving a return or striking out a loan.
+    // Times can't say which of a return and a clearance in the same minute came first. So these two
+    // rules go by the order in which they were saved.
+    starts_wait = loans.all_changes(before.loans, (_, earlier, loan) => {
+      number = loan?.badge else earlier?.badge else return true
+      after.is_waiting(number) or not before.calls_for_clearance(earlier, loan)
+    })
+      and badges.all_changes(before.badges, (number, earlier, badge) => {
+        after.is_waiting(number) or badge?.lost_at == earlier?.lost_at
+      })
+
+    kept_starts = tx.keeps_rule("every return or loss needs a new clearance", starts_wait)
+    proved require kept_starts
+
+    ends_wait = badges.all_changes(before.badges, (number, old_badge, new_badge) => {
+      (earlier, badge) = (old_badge else Badge {}, new_badge else return true)
+      if badge.clearances == earlier.clearances + [minute_of(tx.now)] {
+        before.status(number) != :out
+      } else if badge.clearances == earlier.clearances {
+        badge.needs_clearing or not earlier.needs_clearing
+      } else {
+        badge.needs_clearing and badge.clearances.all(cleared => earlier.clearances.has(cleared))
+      }
+    })
+
+    kept_ends = tx.keeps_rule("a badge is only cleared now, and once it's back", ends_wait)
+    proved require kept_ends
+
+    // There's no way round the officer, such as moving a return or striking out a loan.
     no_way_round = loans.all_old_rows(before.loans, loan => {
       before.status(loan.badge) == :ready or after.status(loan.badge) != :ready
     })
@@ -148,6 +175,18 @@ fn State.was_ready_at(self, number: Int, at: Moment) -> Bool {
   @status(number) == :ready
     and @badges.get(number) is some(badge)
     and badge.clearances.all(cleared => cleared <= at)
+}
+
+// A loan of a badge that doesn't exist is left to the invariants, which refuse it.
+fn State.is_waiting(self, number: Int) -> Bool { @badges.get(number)?.needs_clearing != false }
+
+// Whether a change ends a loan, or leaves it ending with no clearance in a later minute.
+fn State.calls_for_clearance(self, earlier: Loan?, saved: Loan?) -> Bool {
+  if earlier?.is_open() == true { return saved?.is_open() != true }
+  saved is some(loan)
+    and loan.ended_at() is some(end)
+    and @badges.get(loan.badge) is some(badge)
+    and badge.clearances.all(cleared => cleared <= end)
 }
 
 fn State.has_new_entry(self, before: State, number: Int) -> Bool {

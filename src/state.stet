@@ -8,7 +8,7 @@ import server/saved_state
 import server/store
 import ../share/badges { Status }
 import ../share/entries { Kind }
-import ../share/loans { Loan }
+import ../share/loans { Loan, minute_of }
 import ../share/workers { Named, WorkerName }
 import ./readiness
 import ./roles { Role }
@@ -111,16 +111,32 @@ pub fn State.badge_held_by(self, staff_number: Str) -> Int? {
   @loans.all_with_key(it => it.worker, staff_number).values().first_where(it => it.is_open())?.badge
 }
 
-// This is none if there's no such badge.
-pub fn State.status(self, number: Int) -> Status? {
-  // None of the saved loans is overlooked.
-  claim if result == :ready {
-    @badges.row(number) is some(saved) and saved.lost_at is none and every id: Text {
+// The brief's rule, over all of the saved loans. A clearance in the minute of a return only counts
+// if it was saved afterward, since rules.stet has every return set `needs_clearing`.
+pub spec fn State.may_offer(self, number: Int) -> Bool {
+  @badges.row(number) is some(saved)
+    and saved.lost_at is none
+    and not saved.needs_clearing
+    and every id: Text {
       if @loans.row(id) is some(loan) and loan.badge == number {
         loan.ending is :returned(back) and any cleared in saved.clearances { back <= cleared }
       }
     }
+}
+
+pub spec fn State.is_out(self, number: Int) -> Bool {
+  any id: Text {
+    @loans.row(id) is some(loan) and loan.badge == number and loan.ending is :still_out
   }
+}
+
+// This is none if there's no such badge.
+pub fn State.status(self, number: Int) -> Status? {
+  spec is_lost = @badges.row(number)?.lost_at is not none
+  claim (result is none) == (@badges.row(number) is none)
+  claim (result == :ready) == @may_offer(number)
+  claim (result == :lost) == is_lost
+  claim if result is some(status) { (status is :out) == (@is_out(number) and not is_lost) }
 
   history = @loans.all_with_key(it => it.badge, number).values()
   readiness.status_of(try @badges.get(number), history)

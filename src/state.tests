@@ -12,11 +12,13 @@ pub fn loan_of(badge: Int, worker: Str, from: Int, to: Int? = none) -> Loan {
   }
 }
 
+const waiting = Badge { needs_clearing: true }
+
 // It's hour 20. Ann had badge 1 from hour 2 to hour 4, and it's waiting to be cleared. Badge 2 is
 // new, and badge 3 is lost.
 fn sample() -> State {
   var db = State {}
-  db.badges.insert(1, Badge {})
+  db.badges.insert(1, waiting)
   db.badges.insert(2, Badge {})
   db.badges.insert(3, Badge { lost_at: hour(1), needs_clearing: true })
   db.workers.insert("A", Worker { name: "Ann" })
@@ -51,7 +53,15 @@ fn broken_from(before: State, role: Role, make_edit: fn(edit State)) -> Text? {
   tx.broken_rule.map(rule => "{rule.text()}")
 }
 
-fn broken_by_loan(id: Str, loan: Loan) -> Text? { broken_by(:clerk, db => db.loans.put(id, loan)) }
+fn broken_by_loan(id: Str, loan: Loan) -> Text? { broken_by(:clerk, db => db.save(id, loan)) }
+
+// A loan that's over leaves its badge waiting.
+fn State.save(edit self, id: Str, loan: Loan) {
+  @loans.put(id, loan)
+  if not loan.is_open() {
+    _ = @badges.update(loan.badge, badge => { badge.needs_clearing = true })
+  }
+}
 
 test "only a supervisor can set someone else's name" {
   expect broken_by(:clerk, db => db.names.put("me", "Me")) is none
@@ -150,22 +160,64 @@ test "someone who has left holds no badge" {
   var left = sample()
   left.workers.put("B", gone)
   expect broken_from(left, :clerk, db => db.loans.put("next", loan_of(2, "B", 5))) == rule
-  expect broken_from(left, :clerk, db => db.loans.put("next", loan_of(2, "B", 5, 6))) is none
+  expect broken_from(left, :clerk, db => db.save("next", loan_of(2, "B", 5, 6))) is none
 }
 
 test "only an officer clears a badge, or takes back a loss" {
-  (number, badge) = each(
-    (1, Badge { clearances: [hour(5)] }),
-    (3, Badge { needs_clearing: true }),
-    (3, Badge { lost_at: hour(1) }),
+  (number, badge, for_officer) = each<(Int, Badge, Text?)>(
+    (1, Badge { ..waiting, clearances: [hour(20)] }, none),
+    (3, waiting, none),
+    (3, Badge { lost_at: hour(1), clearances: [hour(20)] }, none),
+    (3, Badge { lost_at: hour(1) }, "a badge is only cleared now, and once it's back"),
   )
-  expect broken_by(:officer, db => db.badges.put(number, badge)) is none
+  expect broken_by(:officer, db => db.badges.put(number, badge)) == for_officer
   expect broken_by(each(Role.clerk, Role.supervisor), db => db.badges.put(number, badge))
     == "only an officer clears a badge, or takes back a loss"
 }
 
+test "every return needs a new clearance, even in the minute of the last one" {
+  (open, over) = (loan_of(1, "A", 6), loan_of(1, "A", 6, 6))
+  rule = "every return or loss needs a new clearance"
+  out = sample_with(Badge { clearances: [hour(each(6, 7))] }, open)
+  expect broken_from(out, :clerk, db => db.save("first", over)) is none
+  expect broken_from(out, :clerk, db => db.loans.put("first", over)) == rule
+  expect broken_from(out, :clerk, db => db.loans.remove("first")) == rule
+
+  ready = sample_with(Badge { clearances: [hour(6)] }, loan_of(1, "A", 2, 4))
+  expect broken_from(ready, :clerk, db => db.loans.put("next", loan_of(1, "B", 4, 5))) is none
+  expect broken_from(ready, :clerk, db => db.loans.put("next", loan_of(1, "B", 4, 6))) == rule
+}
+
+test "a loss needs a new clearance, and so does moving or withdrawing one" {
+  cleared = Badge { clearances: [hour(6)], lost_at: hour(5) }
+  before = sample_with(cleared, loan_of(1, "A", 2, 4))
+  (number, badge) = each(
+    (2, Badge { lost_at: hour(5) }),
+    (1, Badge { ..cleared, lost_at: hour(7) }),
+    (1, Badge { ..cleared, lost_at: none }),
+  )
+  expect broken_from(before, :officer, db => db.badges.put(number, badge))
+    == "every return or loss needs a new clearance"
+}
+
+test "a badge is only cleared now, and once it's back" {
+  (back, cleared) = (loan_of(1, "A", 2, 4), Badge { clearances: [hour(20)] })
+  (before, badge) = each(
+    (sample(), Badge {}),
+    (sample(), Badge { clearances: [hour(19)] }),
+    (sample(), Badge { ..waiting, clearances: [hour(19)] }),
+    (sample_with(waiting, loan_of(1, "A", 2)), cleared),
+    (sample_with(cleared, back), Badge {}),
+  )
+  expect broken_from(before, :officer, db => db.badges.put(1, badge))
+    == "a badge is only cleared now, and once it's back"
+  expect broken_by(:officer, db => db.badges.put(1, cleared)) is none
+  expect broken_from(sample_with(cleared, back), :officer, db => db.badges.put(1, waiting)) is none
+}
+
 test "changing a loan never makes its badge ready" {
-  expect broken_by(:clerk, db => db.loans.remove("first"))
+  before = sample_with(Badge {}, loan_of(1, "A", 2, 4))
+  expect broken_from(before, :clerk, db => db.loans.remove("first"))
     == "changing a loan never makes its badge ready"
 }
 
@@ -184,7 +236,7 @@ test "every change to a badge or a loan is logged" {
     if is_loan {
       db.loans.put("next", loan_of(2, "B", 5))
     } else {
-      db.badges.put(2, Badge { lost_at: hour(5) })
+      db.badges.put(2, Badge { ..waiting, lost_at: hour(5) })
     }
   })
 
