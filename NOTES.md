@@ -16,6 +16,7 @@
 6. Every change to a badge or a loan goes in the log, in the name of whoever made it. Nobody can edit or remove what's in the log.
 7. Badges and workers are never removed, so old records can always be read.
 8. Someone who is marked as having left gets no badge, even by a correction, a swap or a withdrawn loss, and can't be marked so while they hold one.
+9. No loan runs past its badge's loss.
 
 Each person has one role, and nobody sees anything without an invitation. Workers don't sign in.
 
@@ -33,7 +34,7 @@ Each person has one role, and nobody sees anything without an invitation. Worker
 - A loan covers the minute when it began, but not the minute when it ended. A lookup of that last minute also names whoever gave the badge up.
 - A new badge is ready without a clearance.
 - A hand-out can be backdated, but not to before the badge's latest clearance.
-- A loss ends the holder's loan, so they can be given another badge. No loan can run past a loss.
+- A loss ends the holder's loan, so they can be given another badge.
 - A report can say that the badge's last holder lost it, and that replaces their return.
 - A lost badge also waits for the officer to clear it from the doors, and stays lost afterward.
 - A correction needs a reason. If it leaves the loan's return at or after the badge's latest clearance, the badge has to be cleared again. So does one whose hand-out is struck out, one that's lost, and each of two whose workers are swapped.

@@ -31,7 +31,7 @@ pub fn Loan.first_end(self) -> End? {
   End { worker: @worker, at: try @ended_at() }
 }
 
-fn Loan.is_over_by(self, at: Moment) -> Bool { @ended_at() is some(end) and end <= at }
+pub fn Loan.is_over_by(self, at: Moment) -> Bool { @ended_at() is some(end) and end <= at }
 
 // Whether the worker had the badge at this time.
 pub fn Loan.covers(self, at: Moment) -> Bool {

@@ -57,7 +57,6 @@ export mutation correct(
 
   if loan == saved { fail calls.invalid("That's what the record already says.") }
 
-  if loan.ending is :lost(at) { ledger.set_lost(edit db, loan.badge, at) }
   change = ledger.replace(edit db, tx, seen.value.id, loan)
   log.add(edit db, edit tx, loan.badge, :corrected, loan: change, note: reason)
 }

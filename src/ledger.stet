@@ -22,12 +22,15 @@ pub fn add(edit db: State, edit tx: Tx, loan: Loan) -> LoanChange {
   LoanChange { id, before: none, after: loan }
 }
 
+// If the loan ends in a loss, that's when its badge was lost too.
 pub fn replace(edit db: State, tx: Tx, id: Str, changed: Loan) -> LoanChange {
   before = db.loan(id)
   loan = in_place_of(db, before, changed)
   if before.badge != loan.badge { panic("a loan stays with its badge") }
+  if loan.ending is :lost(at) { mark_lost(edit db, loan.badge, at) }
   prepare_to_save(edit db, id, loan, tx.now)
   db.loans.put(id, loan)
+  if loan.ending is :lost(at) { check_not_seen_after(db, loan.badge, at) }
   LoanChange { id, before, after: loan }
 }
 
@@ -58,14 +61,20 @@ pub fn swap_workers(edit db: State, id: Str, other_id: Str) -> (LoanChange, Loan
 
 // Sets the time at which a badge was lost, which can't be before any of its returns.
 pub fn set_lost(edit db: State, number: Int, lost_at: Moment) {
-  for (_, loan) in reverse db.history_of(number) {
-    if loan.ending is :returned(back_at) and lost_at < back_at {
-      fail calls.invalid(
-        "Badge {number} was returned on {back_at}, so it can't have been lost before then."
-      )
-    }
-  }
+  check_not_seen_after(db, number, lost_at)
+  mark_lost(edit db, number, lost_at)
+}
 
+fn check_not_seen_after(db: State, number: Int, lost_at: Moment) {
+  if db.last_loan_past(number, lost_at) is some(loan) {
+    back_at = loan.ended_at() else panic("a loss ends the loan that's open")
+    fail calls.invalid(
+      "Badge {number} was returned on {back_at}, so it can't have been lost before then."
+    )
+  }
+}
+
+fn mark_lost(edit db: State, number: Int, lost_at: Moment) {
   _ = db.badges.update(number, badge => { badge.lost_at = lost_at })
   ask_for_clearance(edit db, number)
 }

@@ -29,9 +29,10 @@ export mutation report(
   var change: LoanChange? = none
   if db.history_of(card.number).last() is some((id, loan)) and (loan.is_open() or never_returned) {
     change = ledger.replace(edit db, tx, id, Loan { ..loan, ending: :lost(lost_at) })
+  } else {
+    ledger.set_lost(edit db, card.number, lost_at)
   }
 
-  ledger.set_lost(edit db, card.number, lost_at)
   log.add(edit db, edit tx, card.number, :lost, happened_at: lost_at, loan: change, note: note)
 }
 

@@ -162,7 +162,22 @@ pub State is saved_state.Stored {
       loan => loan.badge,
       it => after.badges.has(it),
     ) and after.loans.all_new_values(before.loans, loan => loan.worker, it => after.workers.has(it))
-    checks.guard_rule("a loan's badge and worker exist", both_exist)
+    kept_both = checks.keeps_rule("a loan's badge and worker exist", both_exist)
+    proved require kept_both
+
+    // This can be broken by saving a loan, or by saving a loss.
+    ends_by_loss = after.loans.all_changes(before.loans, (_, earlier, saved) => {
+      loan = saved else return true
+      if earlier?.badge == loan.badge and earlier?.ending == loan.ending { return true }
+      loan.is_over_by(after.badges.get(loan.badge)?.lost_at else return true)
+    })
+      and after.badges.all_changes(before.badges, (number, earlier, badge) => {
+        lost_at = badge?.lost_at else return true
+        earlier?.lost_at == lost_at or after.last_loan_past(number, lost_at) is none
+      })
+
+    kept_loss = checks.keeps_rule("no loan runs past its badge's loss", ends_by_loss)
+    proved require kept_loss
 
     // A start has an empty `before`. This walk is how the proof knows that its stored rows are
     // valid.

@@ -111,6 +111,18 @@ pub fn State.badge_held_by(self, staff_number: Str) -> Int? {
   @loans.all_with_key(it => it.worker, staff_number).values().first_where(it => it.is_open())?.badge
 }
 
+// Of the badge's loans that run past this time, the one that began last.
+pub fn State.last_loan_past(self, number: Int, at: Moment) -> Loan? {
+  claim (result is none) == every id: Text {
+    if @loans.row(id) is some(loan) and loan.badge == number {
+      loan.ending is :returned(end) | :lost(end) and end <= at
+    }
+  }
+
+  history = @loans.all_with_key(it => it.badge, number).values()
+  history.filter(loan => not loan.is_over_by(at)).max_by(loan => loan.out_at)
+}
+
 // The brief's rule, over all of the saved loans. A clearance in the minute of a return only counts
 // if it was saved afterward, since rules.stet has every return set `needs_clearing`.
 pub spec fn State.may_offer(self, number: Int) -> Bool {

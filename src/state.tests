@@ -106,6 +106,17 @@ test "a loan's times are in order, and have passed" {
   ) == "a loan's times are in order, and have passed"
 }
 
+test "no loan runs past its badge's loss" {
+  rule = "no loan runs past its badge's loss"
+  expect broken_by_loan("next", loan_of(3, "B", 0, 1)) is none
+  expect broken_by_loan("next", loan_of(3, "B", 0, 2)) == rule
+
+  lost = Badge { ..waiting, lost_at: hour(4) }
+  expect broken_by(:clerk, db => db.badges.put(1, lost)) is none
+  before = sample_with(waiting, each(loan_of(1, "A", 2, 5), loan_of(1, "A", 2)))
+  expect broken_from(before, :clerk, db => db.badges.put(1, lost)) == rule
+}
+
 test "no loss or clearance is in the future" {
   (at, rule) = each<(Moment, Text?)>(
     (hour(20), none),
