@@ -56,4 +56,8 @@ pub proof fn overlap_is_a_shared_moment(a: Loan, b: Loan, at: Moment) {
 }
 
 // People read and type times in minutes, so hidden seconds would make equal times differ.
-pub fn minute_of(at: Moment) -> Moment { at.round_down(1m) }
+pub fn minute_of(at: Moment) -> Moment {
+  claim result <= at and at - result < 1m
+
+  at.round_down(1m)
+}

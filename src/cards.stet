@@ -17,13 +17,46 @@ pub data Card {
 }
 
 export query all(_user: User, db: State) -> List<Card> {
+  claim succeeds and result.map(card => card.number) == db.badges.all().keys()
+  claim succeeds and every card in result { card.shows_status_in(db) and card.shows_holder_in(db) }
+
   db.badges.all().keys().map(number => card_of(db, number))
 }
 
+// Any other badge is waiting to be cleared.
+spec fn Card.shows_status_in(self, db: State) -> Bool {
+  is_lost = db.badges.row(@number)?.lost_at is not none
+  (@status is :ready) == db.may_offer(@number)
+    and (@status is :lost) == is_lost
+    and (@status is :out) == (db.is_out(@number) and not is_lost)
+}
+
+spec fn Card.shows_holder_in(self, db: State) -> Bool {
+  @status is not :out or any id: Text {
+    db.loans.row(id) is some(loan)
+      and loan.badge == @number
+      and loan.ending is :still_out
+      and @last_holder?.staff_number == loan.worker
+      and @since == loan.out_at
+  }
+}
+
 pub fn card_of(db: State, number: Int) -> Card {
+  claim succeeds == (db.badges.row(number) is not none)
+  claim if succeeds { result.number == number and result.shows_status_in(db) }
+  claim if succeeds { result.shows_holder_in(db) }
+
   (badge, history) = (db.badge(number), db.history_of(number).map(((_, loan)) => loan))
   status = db.status(number) else panic("the badge has just been found")
-  latest = history.last()
+  latest = history.last_where(loan => loan.is_open() or status is not :out)
+  prove if status is :out {
+    any loan in history { loan.is_open() }
+  }
+
+  prove if latest is some(loan) {
+    any id: Text { db.loans.row(id) == loan and loan.badge == number }
+  }
+
   needs_clearing = status is :to_clear or (status is :lost and badge.needs_clearing)
   Card {
     number,

@@ -5,6 +5,7 @@ import ../share/loans { Loan, minute_of }
 import ../share/workers { Named }
 import ./access
 import ./log
+import ./roles { Role }
 import ./spans
 import ./state { State }
 
@@ -29,6 +30,20 @@ pub data Answer {
 
 // With no `at`, this is about the present. It gives none until a badge is named.
 export query who_held(user: User, db: State, now: Now, badge: Int?, at: Moment?) -> Answer? {
+  claim succeeds == (user.role == Role.officer.rank() or user.role >= Role.supervisor.rank())
+  claim if succeeds and badge is some(asked) {
+    result is some(answer)
+      and answer.number == asked
+      and answer.at == minute_of(at else now)
+      and if db.badges.row(asked) is none {
+        answer.finding is :no_such_badge
+      } else if answer.at > now {
+        answer.finding is :in_the_future
+      } else {
+        names_the_holder(db, asked, answer.at, answer.finding)
+      }
+  }
+
   access.permit(user, :investigate)
   (number, minute) = (try badge, minute_of(at else now))
   if not db.badges.has(number) {
@@ -46,6 +61,24 @@ export query who_held(user: User, db: State, now: Now, badge: Int?, at: Moment?)
     finding: finding_for(db, number, minute),
     gave_it_up: ended_then.map(((_, loan)) => db.named(loan.worker)),
     revisions: revisions_of(user, db, number, minute),
+  }
+}
+
+// A worker is named, with their saved name and times, exactly if a saved loan says that they had
+// it.
+spec fn names_the_holder(db: State, number: Int, at: Moment, finding: Finding) -> Bool {
+  match finding {
+    :held(worker, from, to) => any id: Text {
+      db.loans.row(id) is some(loan)
+        and loan.badge == number
+        and loan.covers(at)
+        and (loan.worker, loan.out_at, loan.ended_at()) == (worker.staff_number, from, to)
+        and db.workers.row(loan.worker)?.name == worker.name
+    }
+    :uncleared(_, _) | :lost(_) | :nobody => every id: Text {
+      if db.loans.row(id) is some(loan) and loan.badge == number { not loan.covers(at) }
+    }
+    :in_the_future | :no_such_badge => false
   }
 }
 

@@ -88,6 +88,13 @@ pub fn State.named(self, staff_number: Str) -> Named {
 
 // A badge's loans with their ids, in the order that they happened.
 pub fn State.history_of(self, number: Int) -> List<(Text, Loan)> {
+  claim every pair in result { @loans.row(pair.0) == pair.1 and pair.1.badge == number }
+  claim every id: Text {
+    if @loans.row(id) is some(loan) and loan.badge == number {
+      any pair in result { pair.1 == loan }
+    }
+  }
+
   var history = @loans.all_with_key(it => it.badge, number).to_list()
   history.sort_by(((_, loan)) => (loan.out_at, loan.is_open(), loan.ended_at() else loan.out_at))
   history
