@@ -1,7 +1,9 @@
 import test_tabs { BrowserTab, css }
 import server/scenarios { wait }
-import ./helpers { open_center, tab_in_new_york }
+import ./helpers { at, open_center, tab_in_new_york }
 import ./main { play }
+import ./overview
+import ./timeline
 
 with scenarios
 
@@ -88,5 +90,27 @@ test "a badge that changes hands within a minute isn't a lapse, a revision or cl
     expect answer.contains("Ann (A) had it until") and answer.contains("Bo (B) had it until")
     expect not tab.is_visible("What the record said before")
       and tab.count(css(".track .lapse")) == 0
+  })
+}
+
+test "one clearance doesn't count for two returns in the same minute" {
+  play(() => {
+    center = open_center()
+    center.lend(1, "A", "08:00", "09:00")
+    center.clear(1)
+    center.lend(1, "B", "09:00", "09:00")
+    wait(1h)
+    if each(true, false) {
+      center.clear(1)
+    } else {
+      center.add_missed(1, "C", "09:40", "09:50")
+      expect center.officer.send(Server.overview.lapses()).map(it => it.worker.name) == ["Cy"]
+      events = center.officer.send(Server.timeline.of_badge(1)).events
+      expect events.filter(it => it.is_lapse).map(it => it.at) == [at("09:40")]
+    }
+
+    expect center.officer.send(Server.lookup.who_held(1, at("09:30")))?.finding
+        is some(:uncleared(worker, _))
+      and worker.name == "Bo"
   })
 }

@@ -14,13 +14,15 @@ pub data Span {
 
 pub fn spans_of(db: State, number: Int) -> List<Span> {
   (badge, history) = (db.badge(number), db.history_of(number).map(((_, loan)) => loan))
+  cleared_at = clearances_after(badge, history)
   var spans = List<Span>()
   for i, loan in history {
     worker = db.named(loan.worker)
-    is_lapse = i > 0 and not was_cleared_between(badge, history[i - 1], loan)
+    is_lapse = i > 0 and cleared_at[i - 1] is none
     spans.push(Span { status: :out, from: loan.out_at, to: loan.ended_at(), worker, is_lapse })
     if loan.ending is :returned(back_at) {
-      to = end_of_wait(badge, back_at, history.get(i + 1)?.out_at)
+      // A returned badge waits until it's cleared, goes out again or is lost.
+      to = [cleared_at[i], history.get(i + 1)?.out_at, badge.lost_at].filter_map(end => end).min()
       if to != back_at {
         spans.push(Span { status: :to_clear, from: back_at, to, worker })
       }
@@ -34,15 +36,22 @@ pub fn spans_of(db: State, number: Int) -> List<Span> {
   spans
 }
 
-pub fn was_cleared_between(badge: Badge, earlier: Loan, later: Loan) -> Bool {
-  earlier.ended_at() is some(back_at) and badge.clearances.any(at => back_at <= at <= later.out_at)
-}
+// For each loan, when the badge was cleared between it and the next. A clearance counts for only one
+// return, since a badge can be cleared, go out and come back within a minute.
+pub fn clearances_after(badge: Badge, history: [Loan]) -> List<Moment?> {
+  var unused = copy badge.clearances, found = List<Moment?>()
+  for i, loan in history {
+    next_out_at = history.get(i + 1)?.out_at
 
-// A returned badge waits until it's cleared, goes out again or is lost.
-fn end_of_wait(badge: Badge, back_at: Moment, next_out_at: Moment?) -> Moment? {
-  // If it's waiting now, a clearance in the minute of its last return came before that return.
-  is_waiting = next_out_at is none and badge.needs_clearing
-  cleared_at =
-    badge.clearances.first_where(at => at > back_at or (at == back_at and not is_waiting))
-  [cleared_at, next_out_at, badge.lost_at].filter_map(end => end).min()
+    // If it's waiting now, a clearance in the minute of its last return came before that return.
+    is_waiting = next_out_at is none and badge.needs_clearing
+    position = unused.find_where(at => {
+      back_at = loan.ended_at() else return false
+      back_at <= at <= (next_out_at else at) and not (is_waiting and at == back_at)
+    })
+
+    found.push(if position is some(first) { unused.remove(first) } else { none })
+  }
+
+  found
 }

@@ -27,13 +27,14 @@ export query of_badge(user: User, db: State, number: Int) -> Timeline {
   access.permit(user, :investigate)
   card = cards.card_of(db, number)
   (entries, history) = (log.of_badge(user, db, number), db.history_of(number))
+  cleared_at = spans.clearances_after(db.badge(number), history.map(((_, loan)) => loan))
   var events = List<Event>(), pending = entries_without_a_loan(card, entries)
   for i, (id, loan) in history {
     while pending.first() is some(next) and comes_before(next, id, loan) {
       events.push(event_without_a_loan(card, pending.remove(0)))
     }
 
-    is_lapse = i > 0 and not spans.was_cleared_between(db.badge(number), history[i - 1].1, loan)
+    is_lapse = i > 0 and cleared_at[i - 1] is none
     events.append(
       events_of_loan(
         db.named(loan.worker),
