@@ -38,7 +38,7 @@ Each person has one role, and nobody sees anything without an invitation. Worker
 - A loss ends the holder's loan, so they can be given another badge.
 - A report can say that the badge's last holder lost it, and that replaces their return.
 - A lost badge also waits for the officer to clear it from the doors, and stays lost afterward.
-- A correction needs a reason. If it leaves the loan's return at or after the badge's latest clearance, the badge has to be cleared again. So does one whose hand-out is struck out, one that's lost, and each of two whose workers are swapped.
+- A correction needs a reason. If it leaves the loan's return at or after the badge's latest clearance, the badge has to be cleared again. So does one whose loan is struck out while it's still out, one that's lost, and each of two whose workers are swapped. Striking out a loan leaves a ready badge ready.
 - A loan can't be moved to another badge. Strike it out, and enter the right one.
 - An officer can withdraw a clearance until the badge goes out again.
 - A missed loan has to be over, and can't be reopened later.

@@ -128,6 +128,16 @@ test "striking out a loan frees the worker, but doesn't make the badge ready" {
   })
 }
 
+test "striking out a loan leaves a ready badge ready, whenever it was cleared" {
+  play(() => {
+    center = open_center()
+    center.lend(1, "A", "06:00", each("08:59", "09:00"))
+    center.clear(1)
+    center.strike_out(center.loan(1, "A"))
+    expect center.status(1) is :ready
+  })
+}
+
 test "a loss moves with its loan, and nothing runs past it" {
   play(() => {
     center = open_center()

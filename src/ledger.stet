@@ -36,7 +36,7 @@ pub fn replace(edit db: State, tx: Tx, id: Str, changed: Loan) -> LoanChange {
 
 pub fn remove(edit db: State, id: Str) -> LoanChange {
   before = db.loan(id)
-  keep_from_becoming_ready(edit db, before)
+  if db.status(before.badge) != :ready { ask_for_clearance(edit db, before.badge) }
   db.loans.remove(id)
   LoanChange { id, before, after: none }
 }

@@ -1,115 +1,250 @@
-// Random mornings at the desk, compared with a plain model that shares no code with the server.
-// Times are in minutes from 09:00, and are close together so that many of them tie.
+// Random mornings at the desk, compared with a plain model that shares no code with the server, and
+// asks it nothing. Times are in minutes from 09:00, and are close together so that many of them
+// tie.
 import calls { Seen }
 import random
 import extra/data_table { Query }
 import server/scenarios { wait }
+import ../share/badges { Status }
 import ./cards
 import ./helpers { Center, at, open_center }
 import ./loan_list { ShownLoan }
 import ./lookup
+import ./losses
 import ./main { play }
+import ./overview
+import ./roster
+import ./security
 import ./timeline
 
 const forever = 99
 const earliest = -20
+const mornings = 20
 
-data Held { badge: Int, worker: Text, from: Int, to: Int }
+type Step =
+  | pass_time
+  | hand_out
+  | take_back
+  | lose
+  | lose_instead_of_return
+  | withdraw_loss
+  | clear
+  | withdraw_clearance
+  | add_missed
+  | correct
+  | correct_to_open
+  | undo_return
+  | strike_out
+  | swap
+  | mark_left
+  | mark_back
 
-data Model {
-  now: Int = 0,
-  loans: List<Held> = [],
-  lost: Map<Int, Int> = Map(),
-  cleared: Map<Int, Int> = Map(),
+// A step uses only the fields that it needs. `loan` and `other` are positions in the model's loans.
+data Action {
+  step: Step,
+  badge: Int,
+  worker: Text,
+  from: Int,
+  to: Int,
+  loan: Int,
+  other: Int,
+  was_returned: Bool,
 }
-
-type Step = pass_time | hand_out | take_back | lose | clear | add_missed | correct | strike_out
 
 test "the server saves just what's possible, and then answers as the model does" with scenarios {
   set_time_limit(5m)
-  seed = each(0..8)
+  seed = each(0..mornings)
   play(() => {
     center = open_center()
-    var model = Model {}, rng = random.new(seed)
-    for _ in 0..150 {
-      step = Step.all[rng.below(Step.all.size)]
-      if step is :lose | :strike_out and rng.below(4) > 0 { continue }  // Or nothing would be left.
-      from = model.now + 1 - rng.below(if rng.below(2) == 0 { 4 } else { -earliest })
-      drawn = Held {
-        badge: 1 + rng.below(4),
-        worker: ["A", "B", "C"][rng.below(3)],
-        from,
-        to: from + rng.below(6) - 1,
+    var model = Model {}
+    for action in morning(seed) {
+      if model.after(action) is some(next) {
+        perform(center, model, action)
+        model = next
+        compare_loans(center, model)
+      } else {
+        // A broken rule would refuse it too, but not in a clerk's words.
+        expect perform(center, model, action) fails e and e.kind is :invalid
       }
 
-      was_ready = ready_badges(center)
-      take_step(center, edit model, step, drawn)
-      for badge in ready_badges(center) {
-        expect model.may_offer(badge) and (was_ready.has(badge) or step is :clear)
-      }
+      compare_cards(center, model)
     }
 
-    for badge in 1..=4 { compare_history(center, model, badge) }
+    for badge in 1..=4 {
+      compare_lookups(center, model, badge)
+      compare_timeline(center, model, badge)
+    }
   })
 }
 
-fn take_step(center: Center, edit model: Model, step: Step, drawn: Held) {
-  Held { badge, worker, from, to } = drawn
-  open = model.loans.find_where(loan => loan.badge == badge and loan.to == forever)
-  status = center.status(badge)
-  var next = copy model, is_allowed = true, is_refused = false
-  match step {
-    :pass_time => {
-      wait(1m)
-      next.now += 1
-    }
-    :hand_out => {
-      next.loans.push(Held { ..drawn, to: forever })
-      is_allowed = status is :ready and from >= (model.cleared.get(badge) else earliest)
-      is_refused = center.hand_out(badge, worker, clock(from)) fails _
-    }
-    :take_back => {
-      if open is some(i) { next.loans[i].to = from } else { is_allowed = false }
-      is_refused = center.take_back(badge, clock(from)) fails _
-    }
-    :lose => {
-      if open is some(i) { next.loans[i].to = from }
-      next.lost[badge] = from
-      is_allowed = not model.lost.has(badge) and from <= model.now
-      is_refused = center.lose(badge, clock(from)) fails _
-    }
-    :clear => {
-      if status is not :to_clear { return }
-      next.cleared[badge] = model.now
-      center.clear(badge)
-      expect center.status(badge) is :ready
-    }
-    :add_missed => {
-      next.loans.push(drawn)
-      is_refused = center.add_missed(badge, worker, clock(from), clock(to)) fails _
-    }
-    :correct => {
-      i = model.loans.find_last_where(loan => loan.badge == badge) else return
-      seen = find_loan(center, model.loans[i])
-      next.loans[i] = drawn
-      if seen.value.outcome is :lost { next.lost[badge] = to }
-      is_allowed = drawn != model.loans[i]
-      is_refused = center.correct(seen, worker, clock(from), clock(to)) fails _
-    }
-    :strike_out => {
-      i = model.loans.find_last_where(loan => loan.badge == badge) else return
-      center.strike_out(find_loan(center, next.loans.remove(i)))
+test "the mornings have every step accepted, and refused if it can be" {
+  var outcomes = List<(Step, Bool)>()
+  for seed in 0..mornings {
+    var model = Model {}
+    for action in morning(seed) {
+      next = model.after(action)
+      outcomes.push((action.step, next is not none))
+      model = next else model
     }
   }
 
-  expect is_refused != (is_allowed and next.is_possible())
-  if not is_refused { model = next }
+  for step in Step.all {
+    expect outcomes.count(it => it == (step, true)) >= 10
+    expect step is :pass_time | :strike_out | :mark_back
+      or outcomes.count(it => it == (step, false)) >= 10
+  }
+}
+
+// Steps that take something out of use are rarer, or nothing would be left.
+table weight(step: Step) -> Int {
+  :lose or :lose_instead_of_return or :strike_out or :mark_left => 1
+  :hand_out or :take_back or :clear => 4
+  else                              => 2
+}
+
+fn morning(seed: Int) -> List<Action> {
+  steps = Step.all.flat_map(step => List.filled(weight(step), step))
+  var model = Model {}, rng = random.new(seed), actions = List<Action>()
+  for _ in 0..250 {
+    step = steps[rng.below(steps.size)]
+    needs_loan = step is :correct | :correct_to_open | :undo_return | :strike_out | :swap
+    if needs_loan and model.loans.is_empty() { continue }
+    from = model.now + 1 - rng.below(if rng.below(2) == 0 { 4 } else { -earliest })
+    action = Action {
+      step,
+      badge: 1 + rng.below(4),
+      worker: ["A", "B", "C"][rng.below(3)],
+      from,
+      to: from + rng.below(6) - 1,
+      loan: rng.below(max(model.loans.size, 1)),
+      other: rng.below(max(model.loans.size, 1)),
+      was_returned: rng.below(2) == 0,
+    }
+
+    model = model.after(action) else model
+    actions.push(action)
+  }
+
+  actions
+}
+
+// The model follows NOTES.md.
+
+data Held {
+  badge: Int,
+  worker: Text,
+  from: Int,
+  to: Int,
+  is_lost: Bool = false,
+  is_missed: Bool = false,
+  first_end: (Text, Int)? = none,
+}
+
+data Model {
+  now: Int = 0,
+  loans: List<Held> = [],  // in the order that they were entered
+  lost: Map<Int, Int> = Map(),
+  cleared: List<(Int, Int)> = [],  // a badge and a time
+  waiting: Set<Int> = Set(),
+  left: Set<Text> = Set(),
+}
+
+// This is none if the action has to be refused.
+fn Model.after(self, action: Action) -> Model? {
+  var next = copy self
+  if not next.apply(action) or not next.is_possible() { return none }
+  for edit loan in next.loans {
+    if loan.to < forever and loan.first_end is none { loan.first_end = (loan.worker, loan.to) }
+  }
+
+  next
+}
+
+fn Model.apply(edit self, action: Action) -> Bool {
+  Action { step, badge, worker, from, to, loan, other, was_returned } = action
+  (status, latest) = (@status(badge), @latest_loan(badge))
+  match step {
+    :pass_time => @now += 1
+    :hand_out => {
+      if status is not :ready or @was_cleared(badge, from + 1, forever) { return false }
+      @loans.push(Held { badge, worker, from, to: forever })
+    }
+    :take_back => {
+      if status is not :out { return false }
+      @loans[latest else panic("it's out")].to = from
+      @waiting.add(badge)
+    }
+    :lose | :lose_instead_of_return => {
+      if status is :lost or from > @now { return false }
+      if latest is some(i) and (status is :out or step is :lose_instead_of_return) {
+        @loans[i] = Held { ..@loans[i], to: from, is_lost: true }
+      }
+
+      @lost[badge] = from
+      @waiting.add(badge)
+    }
+    :withdraw_loss => {
+      if @lost.swap_remove(badge) is none { return false }
+      if @loans.find_where(it => it.badge == badge and it.is_lost) is some(i) {
+        @loans[i].is_lost = false
+        if not was_returned { @loans[i].to = forever }
+      }
+
+      @waiting.add(badge)
+    }
+    :clear => {
+      if not @needs_clearing(badge) { return false }
+      @cleared.push((badge, @now))
+      @waiting.swap_remove(badge)
+    }
+    :withdraw_clearance => {
+      if status is :out or @needs_clearing(badge) { return false }
+      _ = @cleared.remove(@cleared.find_last_where(it => it.0 == badge) else return false)
+      @waiting.add(badge)
+    }
+    :add_missed => {
+      @loans.push(Held { badge, worker, from, to, is_missed: true })
+      if status is :lost or not @was_cleared(badge, to + 1, forever) { @waiting.add(badge) }
+    }
+    :correct => return @correct(loan, Held { ..@loans[loan], worker, from, to })
+    :correct_to_open => return @correct(loan, Held { ..@loans[loan], worker, from, to: forever })
+    :undo_return => return @correct(loan, Held { ..@loans[loan], to: forever })
+    :strike_out => {
+      struck = @loans.remove(loan)
+      if struck.to == forever or @lost.has(struck.badge) { @waiting.add(struck.badge) }
+    }
+    :swap => {
+      (first, second) = (copy @loans[loan], copy @loans[other])
+      if first.worker == second.worker { return false }
+      @loans[loan].worker = second.worker
+      @loans[other].worker = first.worker
+      @waiting.add(first.badge)
+      @waiting.add(second.badge)
+    }
+    :mark_left => @left.add(worker)
+    :mark_back => @left.swap_remove(worker)
+  }
+
+  true
+}
+
+fn Model.correct(edit self, position: Int, take loan: Held) -> Bool {
+  (badge, was_open) = (loan.badge, @loans[position].to == forever)
+  if loan == @loans[position] or (loan.is_lost and loan.to == forever) { return false }
+  if loan.is_lost { @lost[badge] = loan.to }
+  if was_open or @lost.has(badge) or not @was_cleared(badge, loan.to + 1, forever) {
+    @waiting.add(badge)
+  }
+
+  @loans[position] = loan
+  true
 }
 
 fn Model.is_possible(self) -> Bool {
   for i, loan in @loans {
     if loan.from > min(loan.to, @now) or @now < loan.to < forever { return false }
     if loan.to > (@lost.get(loan.badge) else forever) { return false }
+    if loan.to == forever and not @may_be_open(loan) { return false }
     rivals = @loans[..i].filter(other => other.badge == loan.badge or other.worker == loan.worker)
     if rivals.any(other => other.from < loan.to and loan.from < other.to) { return false }
   }
@@ -117,49 +252,138 @@ fn Model.is_possible(self) -> Bool {
   true
 }
 
-fn Model.may_offer(self, badge: Int) -> Bool {
-  not @lost.has(badge)
-    and @loans.all(
-      loan => loan.badge != badge or (@cleared.get(badge) is some(cleared) and loan.to <= cleared)
-    )
+fn Model.may_be_open(self, loan: Held) -> Bool {
+  if loan.is_missed or @left.has(loan.worker) { return false }
+  (worker, end) = loan.first_end else return true
+  loan.worker == worker and loan.from <= end
 }
 
-fn compare_history(center: Center, model: Model, badge: Int) {
-  history = model.loans.filter(loan => loan.badge == badge).sorted_by(loan => (loan.from, loan.to))
+fn Model.status(self, badge: Int) -> Status {
+  if @lost.has(badge) { return :lost }
+  if @loans.any(loan => loan.badge == badge and loan.to == forever) { return :out }
+  if @waiting.has(badge) { :to_clear } else { :ready }
+}
+
+fn Model.needs_clearing(self, badge: Int) -> Bool {
+  @waiting.has(badge) and @status(badge) is not :out
+}
+
+// The brief's rule by times alone, as a second opinion on `waiting`.
+fn Model.may_offer(self, badge: Int) -> Bool {
+  not @lost.has(badge) and @history(badge).all(loan => @was_cleared(badge, loan.to, forever))
+}
+
+fn Model.was_cleared(self, badge: Int, from: Int, through: Int) -> Bool {
+  @cleared.any(it => it.0 == badge and from <= it.1 <= through)
+}
+
+fn Model.history(self, badge: Int) -> List<Held> {
+  @loans.filter(loan => loan.badge == badge).sorted_by(loan => (loan.from, loan.to))
+}
+
+fn Model.latest_loan(self, badge: Int) -> Int? {
+  history = @history(badge)
+  @loans.find_last_where(loan => loan == history.last())
+}
+
+// The rest talks to the server.
+
+fn perform(center: Center, model: Model, action: Action) {
+  Action { step, badge, worker, from, to, loan, other, was_returned } = action
+  match step {
+    :pass_time => wait(1m)
+    :hand_out => center.hand_out(badge, worker, clock(from))
+    :take_back => center.take_back(badge, clock(from))
+    :lose => center.lose(badge, clock(from))
+    :lose_instead_of_return => center.clerk.send(
+      Server.losses.report(center.seen(badge), moment(from), "", never_returned: true)
+    )
+    :withdraw_loss => center.withdraw_loss(badge, was_returned)
+    :clear => center.clear(badge)
+    :withdraw_clearance =>
+      center.officer.send(Server.security.withdraw_clearance(center.seen(badge), "Wrong row"))
+    :add_missed => center.add_missed(badge, worker, clock(from), clock(to))
+    :correct => center.correct(seen(center, loan), worker, clock(from), clock(to))
+    :correct_to_open => center.correct(seen(center, loan), worker, clock(from), none)
+    :undo_return => {
+      held = model.loans[loan]
+      center.correct(seen(center, loan), held.worker, clock(held.from), none)
+    }
+    :strike_out => center.strike_out(seen(center, loan))
+    :swap => center.swap(seen(center, loan), seen(center, other))
+    :mark_left | :mark_back => center.clerk.send(Server.roster.set_left(worker, step is :mark_left))
+  }
+}
+
+// Ids sort in the order that they were made.
+fn saved_loans(center: Center) -> List<ShownLoan> {
+  center.clerk.send(Server.loan_list.page(Query { page_size: 100 })).rows
+    .sorted_by(row => row.id[..])
+}
+
+fn seen(center: Center, position: Int) -> Seen<ShownLoan> { Seen.of(saved_loans(center)[position]) }
+
+fn compare_loans(center: Center, model: Model) {
+  saved = saved_loans(center)
+  expect saved.size == model.loans.size
+  for i, held in model.loans {
+    row = saved[i]
+    expect row.badge == held.badge and row.worker.staff_number == held.worker
+    expect row.out_at == moment(held.from)
+      and (row.ended_at else moment(forever)) == moment(held.to)
+    expect (row.outcome is :lost) == held.is_lost and row.was_missed == held.is_missed
+  }
+}
+
+fn compare_cards(center: Center, model: Model) {
+  shown = center.clerk.send(Server.cards.all())
+  expect shown.map(card => (card.status, card.needs_clearing))
+    == [1, 2, 3, 4].map(badge => (model.status(badge), model.needs_clearing(badge)))
+  for card in shown {
+    expect card.status is not :ready or model.may_offer(card.number)
+    expect card.last_holder?.staff_number == model.history(card.number).last()?.worker
+  }
+}
+
+fn compare_lookups(center: Center, model: Model, badge: Int) {
+  history = model.history(badge)
   for minute in earliest..=model.now {
     answer = center.officer.send(Server.lookup.who_held(badge, moment(minute)))
-    holder = if answer?.finding is some(:held(worker, _, _)) {
-      some(worker.staff_number)
+    finding = answer?.finding else panic("a badge was named")
+    if history.first_where(loan => loan.from <= minute < loan.to) is some(loan) {
+      expect finding is :held(worker, _, _) and worker.staff_number == loan.worker
+    } else if model.lost.get(badge) is some(since) and since <= minute {
+      expect finding == :lost(moment(since))
+    } else if history.last_where(it => it.to <= minute) is some(loan)
+        and not model.was_cleared(badge, loan.to + 1, minute) {
+      // lookup.tests settles what a clearance in the very minute of the return counts for.
+      if finding is :nobody and model.was_cleared(badge, loan.to, loan.to) { continue }
+      expect finding is :uncleared(worker, _) and worker.staff_number == loan.worker
     } else {
-      none
+      expect finding is :nobody
     }
-
-    expect holder == history.first_where(loan => loan.from <= minute < loan.to)?.worker
   }
+}
 
+fn compare_timeline(center: Center, model: Model, badge: Int) {
+  history = model.history(badge)
   events = center.officer.send(Server.timeline.of_badge(badge)).events
-  expect events.filter(it => it.kind is :handed_out).map(it => it.at)
-    == history.map(loan => moment(loan.from))
+  hand_outs = events.filter(it => it.kind is :handed_out)
+  expect hand_outs.map(it => it.at) == history.map(loan => moment(loan.from))
   expect events.first_where(it => it.kind is :lost)?.at
     == model.lost.get(badge).map(it => moment(it))
   expect events.count(it => it.kind is :lost) <= 1
-}
+  expect events.filter(it => it.kind is :cleared).map(it => it.at)
+    == model.cleared.filter(it => it.0 == badge).map(it => moment(it.1))
 
-fn ready_badges(center: Center) -> List<Int> {
-  center.clerk.send(Server.cards.all())
-    .filter(card => card.status is :ready)
-    .map(card => card.number)
-}
+  for i in 1..history.size {
+    (back, out) = (history[i - 1].to, history[i].from)
+    if model.was_cleared(badge, back + 1, out) { expect not hand_outs[i].is_lapse }
+    if not model.was_cleared(badge, back, out) { expect hand_outs[i].is_lapse }
+  }
 
-fn find_loan(center: Center, held: Held) -> Seen<ShownLoan> {
-  rows = center.clerk.send(Server.loan_list.page(Query { search: "{held.badge}" })).rows
-  Seen.of(
-    rows.first_where(
-      row => row.worker.staff_number == held.worker
-        and row.out_at == moment(held.from)
-        and (row.ended_at else moment(forever)) == moment(held.to)
-    ) else panic("the server doesn't have that loan")
-  )
+  lapses = center.officer.send(Server.overview.lapses()).filter(it => it.number == badge)
+  expect lapses.map(it => it.out_at) == hand_outs.filter(it => it.is_lapse).map(it => it.at)
 }
 
 fn moment(minute: Int) -> Moment { at(clock(minute)) }
