@@ -17,6 +17,10 @@ pub fn add(
   note: Str = "",
 ) {
   proved require if happened_at is some(at) { at <= tx.now }
+  claim db.log.count_in(:under(number)) == (old db.log).count_in(:under(number)) + 1
+  claim every other: Int {
+    db.log.count_in(:under(other)) >= (old db.log).count_in(:under(other))
+  }
 
   entry = Entry { kind, entered_at: tx.now, happened_at, loan, note: note.trim() }
   db.log.insert((number, tx.new_id()), Private(tx.user_id, entry))

@@ -125,6 +125,26 @@ pub State is saved_state.Stored {
     kept_no_way_round = tx.keeps_rule("changing a loan never makes its badge ready", no_way_round)
     proved require kept_no_way_round
 
+    // Or an officer could get a badge from one worker to the next alone.
+    only_losses = loans.all_changes(before.loans, (_, old_loan, new_loan) => {
+      (some(earlier), some(loan)) = (old_loan, new_loan) else return false
+      (earlier.worker, earlier.out_at) == (loan.worker, loan.out_at)
+        and (earlier.ending is :lost(_) or loan.ending is :lost(_))
+    }) and workers.all_changes(before.workers, (_, _, _) => false)
+
+    kept_duties = tx.keeps_rule(
+      "an officer doesn't do a clerk's work",
+      only_losses or tx.role != Role.officer.rank(),
+    )
+    proved require kept_duties
+
+    same_stock = badges.all_changes(before.badges, (_, earlier, _) => earlier is not none)
+    kept_stock = tx.keeps_rule(
+      "only a supervisor adds badges",
+      same_stock or tx.role >= Role.supervisor.rank(),
+    )
+    proved require kept_stock
+
     only_grows = log.all_old_rows(before.log, _ => false)
       and log.all_new_values(before.log, entry => entry.owner, author => author == tx.user_id)
     kept_log = tx.keeps_rule("the log is only added to, and in one's own name", only_grows)
@@ -138,7 +158,8 @@ pub State is saved_state.Stored {
         after.has_new_entry(before, new_loan?.badge else old_loan?.badge else return true)
       })
 
-    tx.guard_rule("every change to a badge or a loan is logged", is_logged)
+    kept_logged = tx.keeps_rule("every change to a badge or a loan is logged", is_logged)
+    proved require kept_logged
   }
 
   // A release also tests these on the rows that it starts with.

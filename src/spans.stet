@@ -36,8 +36,8 @@ pub fn spans_of(db: State, number: Int) -> List<Span> {
   spans
 }
 
-// For each loan, when the badge was cleared between it and the next. A clearance counts for only one
-// return, since a badge can be cleared, go out and come back within a minute.
+// For each loan, when the badge was cleared between it and the next. A clearance counts for only
+// one return, since a badge can be cleared, go out and come back within a minute.
 pub fn clearances_after(badge: Badge, history: [Loan]) -> List<Moment?> {
   var unused = copy badge.clearances, found = List<Moment?>()
   for i, loan in history {

@@ -232,6 +232,26 @@ test "changing a loan never makes its badge ready" {
     == "changing a loan never makes its badge ready"
 }
 
+test "an officer doesn't do a clerk's work" {
+  (open, rule) = (loan_of(1, "A", 2), "an officer doesn't do a clerk's work")
+  before = sample_with(waiting, open)
+  lost = Loan { ..open, ending: :lost(hour(4)) }
+  expect broken_from(before, :officer, db => db.save("first", lost)) is none
+  for loan in [loan_of(1, "A", 2, 4), Loan { ..lost, worker: "B" }] {
+    expect broken_from(before, :officer, db => db.save("first", loan)) == rule
+  }
+
+  expect broken_by(:officer, db => db.save("next", loan_of(2, "B", 5))) == rule
+  expect broken_by(:officer, db => db.loans.remove("first")) == rule
+  expect broken_by(:officer, db => db.workers.put("C", Worker { name: "Cy" })) == rule
+}
+
+test "only a supervisor adds badges" {
+  expect broken_by(:supervisor, db => db.badges.put(9, Badge {})) is none
+  expect broken_by(each(Role.clerk, Role.officer), db => db.badges.put(9, Badge {}))
+    == "only a supervisor adds badges"
+}
+
 test "the log is only added to, and in one's own name" {
   (role, rule) =
     (each(Role.officer, Role.supervisor), "the log is only added to, and in one's own name")

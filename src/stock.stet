@@ -29,8 +29,14 @@ export mutation add(
   }
 
   spec original = db.badges
+  spec original_log = db.log
   for number in first..=end {
     invariant every later in number..=end { identical(db.badges.row(later), original.row(later)) }
+    invariant every other: Int {
+      db.log.count_in(:under(other)) >= original_log.count_in(:under(other))
+        and (identical(db.badges.row(other), original.row(other))
+          or db.log.count_in(:under(other)) > original_log.count_in(:under(other)))
+    }
 
     if db.badges.has(number) { fail calls.invalid("Badge {number} is already in stock.") }
     db.badges.insert(number, Badge {})
