@@ -1,11 +1,12 @@
 // What happens at the desk. Each takes the time when it happened, or none for just now.
 import calls { Seen }
 import server/backend { Tx, User }
-import ../share/loans { Loan }
+import ../share/loans { Loan, minute_of }
 import ./access
 import ./cards { Card }
 import ./ledger
 import ./log
+import ./roles { Role }
 import ./state { State }
 
 export mutation hand_out(
@@ -16,6 +17,18 @@ export mutation hand_out(
   worker: Text,
   at: Moment?,
 ) {
+  // A server that refused everything would keep every rule, so this says just when it may refuse.
+  spec asked_at = minute_of(at else old tx.now)
+  claim succeeds
+    == (user.role != Role.officer.rank()
+      and asked_at <= old tx.now
+      and may_hand_out(old db, number, worker, asked_at))
+  claim if succeeds {
+    any id: Text {
+      db.loans.row(id) == Loan { badge: number, worker, out_at: asked_at }
+    }
+  }
+
   access.permit(user, :record)
   out_at = ledger.time_or_now(at, tx.now)
   if db.status(number) != :ready {
@@ -30,6 +43,16 @@ export mutation hand_out(
 
   change = ledger.add(edit db, edit tx, Loan { badge: number, worker, out_at })
   log.add(edit db, edit tx, number, :handed_out, happened_at: out_at, loan: change)
+}
+
+spec fn may_hand_out(db: State, number: Int, worker: Text, at: Moment) -> Bool {
+  db.may_offer(number)
+    and db.badges.row(number) is some(badge)
+    and badge.clearances.all(cleared => cleared <= at)
+    and db.workers.row(worker)?.has_left == false
+    and every id: Text {
+      if db.loans.row(id) is some(loan) and loan.worker == worker { loan.is_over_by(at) }
+    }
 }
 
 export mutation take_back(user: User, edit db: State, edit tx: Tx, seen: Seen<Card>, at: Moment?) {

@@ -9,6 +9,18 @@ import ./log
 import ./state { State }
 
 export mutation confirm_cleared(user: User, edit db: State, edit tx: Tx, seen: Seen<Card>) {
+  // One clearance is enough for a badge that isn't lost, and is back from all of its loans.
+  spec number = seen.value.number
+  spec is_back = every id: Text {
+    if (old db).loans.row(id) is some(loan) and loan.badge == number {
+      loan.ending is :returned(back) and back <= minute_of(old tx.now)
+    }
+  }
+
+  claim if succeeds and is_back and (old db).badges.row(number)?.lost_at is none {
+    db.may_offer(number)
+  }
+
   access.permit(user, :clear)
   card = cards.unchanged(db, seen)
   if not card.needs_clearing {
