@@ -27,6 +27,13 @@ pub fn Loan.ended_at(self) -> Moment? {
 
 // This is none if the loan has never ended.
 pub fn Loan.first_end(self) -> End? {
+  // Both the ledger and the rules call this, so a slip here would get past them both.
+  claim result == match (@end_before_changes, @ending) {
+    (some(end), _) => some(end)
+    (none, :returned(at) | :lost(at)) => some(End { worker: @worker, at })
+    (none, :still_out) => none
+  }
+
   if @end_before_changes is some(end) { return end }
   End { worker: @worker, at: try @ended_at() }
 }
