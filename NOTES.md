@@ -4,6 +4,7 @@
 - **Can a loss ever be taken back?** The brief says that a badge isn't offered once it's reported lost. A badge that's found again stays retired. But a report against the wrong number would waste a card and falsify its history, so an officer can withdraw one, with a reason. The badge then needs a new clearance.
 - **What if a late correction shows that a badge went out before it was cleared?** Refusing it would leave the wrong person on record. So it's saved, and the loan is flagged for the officer. A new loan that's *still out* is never accepted for an uncleared badge: get the card back, and add it as a missed loan.
 - **What if a loan has both the wrong worker and a mistaken return?** That can't be told from passing an uncleared badge on. So once a loan has ended, it can only be *still out* for the worker who had it then, and from no later than that end, however many corrections it takes. Correct it as a loan that's over, have the badge cleared, and hand it out.
+- **Should the officer be told when the worker is corrected on a loan that has never ended?** It's taken to be a typing mistake, so it's saved and logged, but not flagged. A clerk could use it to pass a badge on without entering its return.
 - **Can a clearance be backdated?** Not here. It counts from the minute when the officer confirms it.
 - **What about a broken card?** The brief has none. Report it lost, with a note.
 

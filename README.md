@@ -7,23 +7,41 @@ A mail center lends a small stock of numbered door badges to its holiday workers
 Open http://127.0.0.1:8081, and sign in as that supervisor. Add badges at the Desk, add some Workers, and invite clerks and an officer under Accounts. You need the officer, since a supervisor can't clear a badge. `stet run` prints each invitation instead of mailing it. It needs Node 22.15 or later, and the tests also use Chromium and Python.
 
 ## What's proved
-`stet prove` shows these, taking the store's library on trust. The first six hold for every mutation, and are also checked as each change is saved.
+`stet prove` shows these, taking the store's library and the server's clock on trust. They say nothing of a call that panics, which saves nothing.
+
+These hold for every mutation, including any that's added later, and are also checked as each change is saved (src/rules.stet).
 - A badge never has two holders at once, nor a worker two badges, at any time in the record.
-- A badge is only handed out if it's ready. Undoing a return doesn't count as handing it out.
-- Only an officer can clear a badge or take back a loss, and changing or striking out a loan never makes its badge ready.
-- No loan is saved with a time in the future, or with its end before its start.
-- The log is only added to, and only in one's own name.
+- No loan runs past its badge's loss, or names a badge or a worker that doesn't exist.
+- A badge is only handed out if it's ready, and not from before its latest clearance.
+- Once a loan has ended, no run of corrections can leave it still out with another worker, or starting after that end. A missed loan is never reopened.
+- After a return, a loss or a withdrawn loss, a badge isn't ready until an officer saves a new clearance, even if the last one was in the same minute. The same goes for a correction that leaves a return at or after the latest clearance.
+- Only an officer can clear a badge or take back a loss, and changing or striking out a loan never makes its badge ready. A clearance is dated when it's confirmed, and is never given while the badge is out.
+- Someone who is marked as having left gets no badge, and nobody is marked so while they hold one.
+- No loan, loss or clearance is given a time in the future, and no loan ends before it starts.
+- An officer can't change the list of workers, nor anything about a loan but an ending that is or was a loss. Only a supervisor adds badges.
+- Every change to a badge or a loan adds an entry to that badge's log. The log is only added to, and only in one's own name.
 - Badges and workers are never removed.
-- A badge is only ready if it isn't lost, and each of its loans was returned and has a clearance in that minute or later.
-- The search behind a lookup finds the saved loan that covers that time, and finds none only if there is none.
+
+A new release checks the first two on the rows that it starts with. The rest are about changes, so they don't vouch for what an earlier release saved. And if a loan has never ended, a clerk who corrects its worker is taken at their word.
+
+These are about particular calls, as far as what the server sends.
+- The desk is sent every badge. It's shown as ready exactly when it isn't lost, isn't waiting for a new clearance, and each of its loans was returned and then cleared. It's shown as lost exactly when it is, and otherwise as out exactly when a loan is open, with that loan's worker and time.
+- A lookup of a past or present minute names a holder exactly when a saved loan covers it, and gives that loan's worker and times. Only officers and supervisors get an answer, and they always do.
+- A hand-out is accepted exactly when a clerk or a supervisor enters it, the badge is ready, the time has come and isn't before a clearance, and the worker is listed, hasn't left and has had no badge since that time. It's saved as it was entered, to the minute.
+- A clearance that's accepted makes a badge ready, if it's back and isn't lost.
 - Only officers and supervisors can open an entry of the log.
 
 ## What's only tested
-- That every change to a badge or a loan gets an entry in the log. That's checked on every save too. What the entry says is only tested.
-- That a possible entry is accepted and saved as it was typed, and that nothing runs past a loss. src/model.tests compares random mornings with a plain model.
-- That a return needs a new clearance even if the last one was in the same minute.
-- Everything on the screens: the trays, the wording of an answer, what the record said before, timelines, the chart and missed clearances.
+src/model.tests takes every kind of step with loans, losses, clearances and leavers in random mornings, and compares the server with a plain model. That covers the first three.
+- That every other possible entry is accepted, and saved as it was typed.
+- That a badge only starts waiting for a clearance when NOTES.md says so.
+- What a lookup says when nobody had the badge, timelines, and which loans are flagged as having gone out uncleared.
+- What an entry of the log says, and what the record said before a correction.
+- That no reply tells a clerk what's in the log, or anyone but a supervisor an email address.
+- Everything that the page does with what it's sent, and the chart.
 - The rest of who may do what, clerks who save together, outdated screens, lost replies, crashes and restarts. test/full_season.py puts 9,000 loans through the built server.
+
+That only a supervisor can set someone else's name is checked on every save, and tested, but isn't proved.
 
 To run it all, use `stet prove --thorough` and `stet test --thorough --scripts`.
 
