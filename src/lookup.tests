@@ -1,6 +1,6 @@
 import test_tabs { BrowserTab, css }
 import server/scenarios { wait }
-import ./helpers { at, open_center, tab_in_new_york }
+import ./helpers { Center, at, open_center, tab_in_new_york }
 import ./main { play }
 import ./overview
 import ./timeline
@@ -112,5 +112,50 @@ test "one clearance doesn't count for two returns in the same minute" {
     expect center.officer.send(Server.lookup.who_held(1, at("09:30")))?.finding
         is some(:uncleared(worker, _))
       and worker.name == "Bo"
+  })
+}
+
+fn finding_at(center: Center, clock: Str) -> Finding? {
+  center.officer.send(Server.lookup.who_held(1, at(clock)))?.finding
+}
+
+test "a clearance that was saved before a return doesn't count, even once there's another" {
+  play(() => {
+    center = open_center()
+    center.lend(1, "A", "07:00", "08:00")
+    center.clear(1)
+    center.correct(center.loan(1, "A"), "A", "07:00", "09:00")
+    wait(1h)
+    center.add_missed(1, "B", "09:40", "09:50")
+    center.clear(1)
+
+    expect finding_at(center, "09:30") is some(:uncleared(worker, _)) and worker.name == "Ann"
+    expect center.officer.send(Server.overview.lapses()).map(it => it.worker.name) == ["Bo"]
+    expect center.officer.send(Server.timeline.of_badge(1)).events.map(it => it.kind)
+      == [:handed_out, :cleared, :returned, :handed_out, :returned, :cleared]
+  })
+}
+
+test "a clearance in the minute of a return still counts after the badge is lost" {
+  play(() => {
+    center = open_center()
+    center.lend(1, "A", "08:00", "09:00")
+    center.clear(1)
+    wait(1h)
+    center.lose(1)
+    expect finding_at(center, "09:30") == :nobody
+  })
+}
+
+test "a clearance after two returns in one minute is for the second" {
+  play(() => {
+    center = open_center()
+    center.lend(1, "A", "08:00", "09:00")
+    center.add_missed(1, "B", "09:00", "09:00")
+    center.clear(1)
+    wait(1h)
+    center.hand_out(1, "C")
+    expect center.officer.send(Server.overview.lapses()).map(it => it.worker.name) == ["Bo"]
+    expect finding_at(center, "09:30") == :nobody
   })
 }
