@@ -130,6 +130,9 @@ fn morning(seed: Int) -> List<Action> {
 
 // The model follows NOTES.md.
 
+// A minute, and the step that entered it, which says what came first within that minute.
+type Stamp = (Int, Int)
+
 data Held {
   badge: Int,
   worker: Text,
@@ -138,23 +141,26 @@ data Held {
   is_lost: Bool = false,
   is_missed: Bool = false,
   first_end: (Text, Int)? = none,
+  ended: Stamp = (forever, 0),
 }
 
 data Model {
   now: Int = 0,
+  steps: Int = 0,
   loans: List<Held> = [],  // in the order that they were entered
   lost: Map<Int, Int> = Map(),
-  cleared: List<(Int, Int)> = [],  // a badge and a time
+  cleared: List<(Int, Stamp)> = [],  // a badge, and when
   waiting: Set<Int> = Set(),
   left: Set<Text> = Set(),
 }
 
 // This is none if the action has to be refused.
 fn Model.after(self, action: Action) -> Model? {
-  var next = copy self
+  var next = Model { ..self, steps: @steps + 1 }
   if not next.apply(action) or not next.is_possible() { return none }
   for edit loan in next.loans {
     if loan.to < forever and loan.first_end is none { loan.first_end = (loan.worker, loan.to) }
+    if loan.to != loan.ended.0 { loan.ended = (loan.to, next.steps) }
   }
 
   next
@@ -194,7 +200,7 @@ fn Model.apply(edit self, action: Action) -> Bool {
     }
     :clear => {
       if not @needs_clearing(badge) { return false }
-      @cleared.push((badge, @now))
+      @cleared.push((badge, (@now, @steps)))
       @waiting.swap_remove(badge)
     }
     :withdraw_clearance => {
@@ -268,13 +274,17 @@ fn Model.needs_clearing(self, badge: Int) -> Bool {
   @waiting.has(badge) and @status(badge) is not :out
 }
 
-// The brief's rule by times alone, as a second opinion on `waiting`.
+// The brief's own rule, as a second opinion on `waiting`.
 fn Model.may_offer(self, badge: Int) -> Bool {
-  not @lost.has(badge) and @history(badge).all(loan => @was_cleared(badge, loan.to, forever))
+  not @lost.has(badge) and @history(badge).all(loan => @was_cleared_after(loan, (forever, 0)))
+}
+
+fn Model.was_cleared_after(self, loan: Held, before: Stamp) -> Bool {
+  @cleared.any(it => it.0 == loan.badge and loan.ended < it.1 < before)
 }
 
 fn Model.was_cleared(self, badge: Int, from: Int, through: Int) -> Bool {
-  @cleared.any(it => it.0 == badge and from <= it.1 <= through)
+  @cleared.any(it => it.0 == badge and from <= it.1.0 <= through)
 }
 
 fn Model.history(self, badge: Int) -> List<Held> {
@@ -355,9 +365,7 @@ fn compare_lookups(center: Center, model: Model, badge: Int) {
     } else if model.lost.get(badge) is some(since) and since <= minute {
       expect finding == :lost(moment(since))
     } else if history.last_where(it => it.to <= minute) is some(loan)
-        and not model.was_cleared(badge, loan.to + 1, minute) {
-      // lookup.tests settles what a clearance in the very minute of the return counts for.
-      if finding is :nobody and model.was_cleared(badge, loan.to, loan.to) { continue }
+        and not model.was_cleared_after(loan, (minute + 1, 0)) {
       expect finding is :uncleared(worker, _) and worker.staff_number == loan.worker
     } else {
       expect finding is :nobody
@@ -374,12 +382,20 @@ fn compare_timeline(center: Center, model: Model, badge: Int) {
     == model.lost.get(badge).map(it => moment(it))
   expect events.count(it => it.kind is :lost) <= 1
   expect events.filter(it => it.kind is :cleared).map(it => it.at)
-    == model.cleared.filter(it => it.0 == badge).map(it => moment(it.1))
+    == model.cleared.filter(it => it.0 == badge).map(it => moment(it.1.0))
 
   for i in 1..history.size {
-    (back, out) = (history[i - 1].to, history[i].from)
-    if model.was_cleared(badge, back + 1, out) { expect not hand_outs[i].is_lapse }
-    if not model.was_cleared(badge, back, out) { expect hand_outs[i].is_lapse }
+    // A clearance in the minute of a hand-out came first, unless that loan was already over.
+    too_late = [(history[i].from + 1, 0)] + history[i..].map(loan => loan.ended)
+    was_cleared = too_late.all(stamp => model.was_cleared_after(history[i - 1], stamp))
+    expect hand_outs[i].is_lapse == not was_cleared
+  }
+
+  // The order of the events says the same as their flags.
+  for i in 1..events.size {
+    if events[i].kind is :handed_out {
+      expect events[i].is_lapse == (events[i - 1].kind is not :cleared)
+    }
   }
 
   lapses = center.officer.send(Server.overview.lapses()).filter(it => it.number == badge)
