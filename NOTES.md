@@ -33,7 +33,7 @@ Each person has one role, and nobody sees anything without an invitation. Worker
 ## Other rules
 - Times are kept to the minute, and are shown and typed in the device's time zone.
 - A loan covers the minute when it began, but not the minute when it ended. A lookup of that last minute also names whoever gave the badge up.
-- In lookups, timelines and the list of missed clearances, a clearance counts for only one return, which may be in the same minute.
+- In lookups, timelines and the list of missed clearances, a clearance counts for the last return before it. Within a minute, that goes by which was saved first.
 - A new badge is ready without a clearance.
 - A hand-out can be backdated, but not to before the badge's latest clearance.
 - A loss ends the holder's loan, so they can be given another badge.

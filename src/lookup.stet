@@ -58,7 +58,7 @@ export query who_held(user: User, db: State, now: Now, badge: Int?, at: Moment?)
   Answer {
     number,
     at: minute,
-    finding: finding_for(db, number, minute),
+    finding: finding_for(user, db, number, minute),
     gave_it_up: ended_then.map(((_, loan)) => db.named(loan.worker)),
     revisions: revisions_of(user, db, number, minute),
   }
@@ -100,12 +100,12 @@ pub fn loan_at(db: State, number: Int, at: Moment) -> Loan? {
   none
 }
 
-fn finding_for(db: State, number: Int, at: Moment) -> Finding {
+fn finding_for(user: User, db: State, number: Int, at: Moment) -> Finding {
   if loan_at(db, number, at) is some(loan) {
     return :held(db.named(loan.worker), loan.out_at, loan.ended_at())
   }
 
-  for span in spans.spans_of(db, number) {
+  for span in spans.spans_of(user, db, number) {
     if at < span.from or (span.to is some(end) and end <= at) { continue }
     if span.status is :lost { return :lost(span.from) }
     if span.worker is some(worker) { return :uncleared(worker, span.from) }

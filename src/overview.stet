@@ -24,7 +24,7 @@ export query chart(user: User, db: State, now: Now, at: Moment?, zoom: Zoom) -> 
   lanes = db.badges.all().keys().map(number => Lane {
     number,
     holder: lookup.loan_at(db, number, minute).map(loan => db.named(loan.worker)),
-    spans: spans.spans_of(db, number)
+    spans: spans.spans_of(user, db, number)
       .filter(span => span.from <= minute + reach and (span.to else now) >= minute - reach),
   })
 
@@ -40,7 +40,7 @@ export query lapses(user: User, db: State) -> List<Lapse> {
   access.permit(user, :investigate)
   var found = List<Lapse>()
   for number in db.badges.all().keys() {
-    for i, span in spans.spans_of(db, number) {
+    for i, span in spans.spans_of(user, db, number) {
       if span.is_lapse and span.worker is some(worker) {
         found.push(Lapse { id: "{number}-{i}", number, worker, out_at: span.from })
       }

@@ -6,7 +6,7 @@ import ../share/workers { Named }
 import ./access
 import ./cards { Card }
 import ./log { SignedEntry }
-import ./spans
+import ./past { Past }
 import ./state { State }
 
 // `by`, `entered_at` and `note` are from the entry that made the event what it is now.
@@ -26,63 +26,30 @@ pub data Timeline { card: Card, events: List<Event> }
 export query of_badge(user: User, db: State, number: Int) -> Timeline {
   access.permit(user, :investigate)
   card = cards.card_of(db, number)
-  (entries, history) = (log.of_badge(user, db, number), db.history_of(number))
-  cleared_at = spans.clearances_after(db.badge(number), history.map(((_, loan)) => loan))
-  var events = List<Event>(), pending = entries_without_a_loan(card, entries)
-  for i, (id, loan) in history {
-    while pending.first() is some(next) and comes_before(next, id, loan) {
-      events.push(event_without_a_loan(card, pending.remove(0)))
-    }
-
-    is_lapse = i > 0 and cleared_at[i - 1] is none
-    events.append(
-      events_of_loan(
-        db.named(loan.worker),
-        loan,
-        entries.filter(it => it.entry.loan?.id == id),
-        is_lapse,
-      )
-    )
+  history = past.of_badge(user, db, number)
+  var events = List<Event>()
+  for i, (id, loan) in history.loans {
+    entries = history.entries.filter(it => it.entry.loan?.id == id)
+    events.append(history.clearances[i].map(it => event_from(it.signed, :cleared, it.at)))
+    events.append(events_of_loan(db.named(loan.worker), loan, entries, history.is_lapse(i)))
   }
 
-  for signed in pending { events.push(event_without_a_loan(card, signed)) }
+  events.append(events_after_loans(card, history))
 
   // The sort is stable, so events in the same minute stay as they were arranged above.
   Timeline { card, events: events.sorted_by(event => event.at) }
 }
 
-// The clearances that haven't been withdrawn, and the loss if it ended no loan.
-fn entries_without_a_loan(card: Card, entries: [SignedEntry]) -> List<SignedEntry> {
-  var standing = List<SignedEntry>()
-  for signed in entries {
-    match signed.entry.kind {
-      :cleared => standing.push(signed)
-      :lost if card.lost_by is none => standing.push(signed)
-      :clearance_withdrawn => drop_last(edit standing, :cleared)
-      :loss_withdrawn => drop_last(edit standing, :lost)
-      else => {}
-    }
+// The last clearances, and the loss if it ended no loan, in the order that they were entered.
+fn events_after_loans(card: Card, history: Past) -> List<Event> {
+  var last = history.clearances[history.loans.size].map(it => (copy it.signed, it.at))
+  if card.status is :lost and card.lost_by is none {
+    report = history.entries.last_where(it => it.entry.kind is :lost) else panic("a loss is logged")
+    last.push((report, card.since else panic("a loss has a time")))
   }
 
-  standing
-}
-
-fn drop_last(edit entries: List<SignedEntry>, kind: Kind) {
-  if entries.find_last_where(it => it.entry.kind == kind) is some(position) {
-    _ = entries.remove(position)
-  }
-}
-
-// If a loan began and ended in the minute of a clearance, whichever was entered first came first.
-fn comes_before(signed: SignedEntry, loan_id: Str, loan: Loan) -> Bool {
-  if signed.entry.kind is not :cleared { return false }
-  at = signed.entry.happened_at else return false
-  at < loan.out_at or (at == loan.out_at and (loan.ended_at() != at or signed.id < loan_id))
-}
-
-fn event_without_a_loan(card: Card, signed: SignedEntry) -> Event {
-  at = if signed.entry.kind is :lost { card.since } else { signed.entry.happened_at }
-  event_from(signed, signed.entry.kind, at else panic("a loss or a clearance has a time"))
+  last.sort_by(((signed, _)) => signed.id[..])
+  last.map(((signed, at)) => event_from(signed, signed.entry.kind, at))
 }
 
 // `entries` are those about this loan.

@@ -1,0 +1,67 @@
+// A badge's loans and clearances, in the order that they happened. Times are only kept to the
+// minute, so within one, the log says whether a clearance was saved before a return or after it.
+import server/backend { User }
+import ../share/loans { Loan }
+import ./log { SignedEntry }
+import ./state { State }
+
+pub type Past {
+  pub readonly loans: List<(Text, Loan)>,
+  pub readonly entries: List<SignedEntry>,
+  // By how many of the loans were over at the time, so this has one more item than `loans`.
+  pub readonly clearances: List<List<Clearance>>,
+}
+
+pub data Clearance { at: Moment, signed: SignedEntry }
+
+pub fn of_badge(user: User, db: State, number: Int) -> Past {
+  (loans, entries) = (db.history_of(number), log.of_badge(user, db, number))
+  ends = ends_of(loans, entries)
+  var clearances = List.filled(loans.size + 1, List<Clearance>())
+  for clearance in take standing_clearances(entries) {
+    latest =
+      ends.find_last_where(((at, id)) => (at, id[..]) < (clearance.at, clearance.signed.id[..]))
+    clearances[if latest is some(i) { i + 1 } else { 0 }].push(clearance)
+  }
+
+  Past { loans, entries, clearances }
+}
+
+// When the badge was first cleared between the loan at this position and the next.
+pub fn Past.cleared_after(self, position: Int) -> Moment? {
+  at = try @clearances[position + 1].map(clearance => clearance.at).min()
+  if @loans.get(position + 1) is some((_, next)) and next.out_at < at { return none }
+  at
+}
+
+// Whether the loan at this position began before the badge had been cleared.
+pub fn Past.is_lapse(self, position: Int) -> Bool {
+  position > 0 and @cleared_after(position - 1) is none
+}
+
+// When each loan ended, and the id of the entry that gave it that time. Only the last can be open.
+fn ends_of(loans: [(Text, Loan)], entries: [SignedEntry]) -> List<(Moment, Text)> {
+  var ended_by = Map<Text, Text>()
+  for signed in entries {
+    change = signed.entry.loan else continue
+    if change.before?.ended_at() != change.after?.ended_at() { ended_by[change.id] = signed.id }
+  }
+
+  loans.filter_map(((id, loan)) => {
+    (try loan.ended_at(), copy (ended_by.get(id) else panic("every change is logged")))
+  })
+}
+
+// Those that haven't been withdrawn.
+fn standing_clearances(entries: [SignedEntry]) -> List<Clearance> {
+  var standing = List<Clearance>()
+  for signed in entries {
+    match (signed.entry.kind, signed.entry.happened_at) {
+      (:cleared, at) => standing.push(Clearance { at: at else panic("it has a time"), signed })
+      (:clearance_withdrawn, _) => _ = standing.pop()
+      else => {}
+    }
+  }
+
+  standing
+}
