@@ -152,3 +152,15 @@ test "a badge's dialog says where it stands, and offers what that person may do"
     }
   })
 }
+
+test "a whole staff number picks its worker, and not one whose number is longer" with test_tabs {
+  play(() => {
+    center = open_center()
+    center.clerk.send(Server.roster.add("Zoe", "W1"))
+    center.clerk.send(Server.roster.add("Dan", "W10"))
+    tab = center.clerk.open_tab("/")
+    start_hand_out(tab, 1, "W1")
+    tab.click("Hand out badge 1")
+    expect center.card(1).last_holder?.name == "Zoe"
+  })
+}
