@@ -2,6 +2,7 @@
 import test_tabs { BrowserTab, css }
 import time
 import server/scenarios { becomes_true, wait }
+import ../share/workers { Named }
 import ./account { signed_in }
 import ./helpers { at, open_center, tab_in_new_york }
 import ./main { play }
@@ -163,4 +164,44 @@ test "a whole staff number picks its worker, and not one whose number is longer"
     tab.click("Hand out badge 1")
     expect center.card(1).last_holder?.name == "Zoe"
   })
+}
+
+// Each name or number here is part of another.
+const lookalikes: List<Named> = [
+  Named { name: "Joanna", staff_number: "21" },
+  Named { name: "Jo", staff_number: "121" },
+  Named { name: "Jo", staff_number: "W12" },
+  Named { name: "Marjorie", staff_number: "W1" },
+]
+
+test "Enter picks the worker who was meant or nobody, whoever else is listed or has a badge"
+    with test_tabs {
+  play(() => {
+    center = open_center()
+    for worker in lookalikes {
+      center.clerk.send(Server.roster.add(worker.name, worker.staff_number))
+    }
+
+    holder = lookalikes[each(0..lookalikes.size)]
+    center.hand_out(2, holder.staff_number)
+    tab = center.clerk.open_tab("/")
+    tab.click("Badge 1")
+    for meant in lookalikes {
+      for length in 2..=meant.name.size {
+        typed = meant.name.first_bytes(length)
+        picked = after_enter(tab, typed)
+        expect picked == typed or picked == meant.label()
+      }
+
+      for typed in [meant.staff_number, " {meant.staff_number.lower_ascii()} ", meant.label()] {
+        expect after_enter(tab, typed) == if meant == holder { typed } else { meant.label() }
+      }
+    }
+  })
+}
+
+fn after_enter(tab: BrowserTab, typed: Str) -> Text {
+  tab.type("Worker", typed)
+  tab.press("enter")
+  tab.value("Worker")
 }
