@@ -45,4 +45,5 @@ Each person has one role, and nobody sees anything without an invitation. Worker
 - A missed loan has to be over, and can't be reopened later.
 - Renaming a worker changes their past loans too, and isn't logged.
 - A worker's staff number is unique, whatever its case, and never changes. Someone who has left can still be named on a loan that's over.
+- In a form, Enter only picks a worker if what's typed is their whole staff number, or matches nobody else, even someone who has a badge or has left. Otherwise, choose from the list.
 - Badges are added up to 200 at a time. If one of the numbers is taken, none is added.

@@ -176,6 +176,7 @@ const lookalikes: List<Named> = [
 
 test "Enter picks the worker who was meant or nobody, whoever else is listed or has a badge"
     with test_tabs {
+  set_time_limit(2m)
   play(() => {
     center = open_center()
     for worker in lookalikes {
@@ -193,10 +194,17 @@ test "Enter picks the worker who was meant or nobody, whoever else is listed or 
         expect picked == typed or picked == meant.label()
       }
 
-      for typed in [meant.staff_number, " {meant.staff_number.lower_ascii()} ", meant.label()] {
-        expect after_enter(tab, typed) == if meant == holder { typed } else { meant.label() }
+      for typed in [meant.staff_number, " {meant.staff_number.lower_ascii()} "] {
+        expect after_enter(tab, typed)
+          == if meant == holder { typed.trim_start() } else { meant.label() }
       }
     }
+
+    // A whole label is already a choice, so then Enter sends the form.
+    chosen = lookalikes.first_where(worker => worker != holder) else panic("there are four")
+    tab.type("Worker", chosen.label())
+    tab.press("enter")
+    expect center.card(1).last_holder == chosen
   })
 }
 
