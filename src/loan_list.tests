@@ -99,3 +99,24 @@ test "a form that was opened before a return can't undo it" with test_tabs {
     expect center.status(2) is :to_clear
   })
 }
+
+fn find_and_tick(tab: BrowserTab, name: Str) {
+  tab.type("Search", name)
+  wait(2s)
+  tab.click(css("tbody input[type=checkbox]"))
+}
+
+test "two loans that are found by separate searches can be swapped" with test_tabs {
+  play(() => {
+    tab = busy_center().clerk.open_tab("/loans")
+    for name in ["bo", "cy"] { find_and_tick(tab, name) }
+    expect tab.is_visible("Swap workers")
+  })
+}
+
+test "a loan's box is named for the loan" with test_tabs {
+  play(() => {
+    tab = busy_center().clerk.open_tab("/loans?search=bo")
+    expect tab.name_of(css("tbody input[type=checkbox]")).contains("Bo's loan of badge 1")
+  })
+}
