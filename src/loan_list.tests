@@ -120,3 +120,34 @@ test "a loan's box is named for the loan" with test_tabs {
     expect tab.name_of(css("tbody input[type=checkbox]")).contains("Bo's loan of badge 1")
   })
 }
+
+test "the loans that are swapped are the two that were ticked, whatever the list shows meanwhile"
+    with test_tabs {
+  play(() => {
+    center = open_center()
+    center.hand_out(1, "A", "06:00")
+    center.hand_out(2, "B", "07:00")
+    tab = center.clerk.open_tab("/loans?page_size=1")
+    box = css("tbody input[type=checkbox]")
+    tab.click(box)
+    match each("page", "sort", "search", "new loan") {
+      "page" => tab.click("Next page")
+      "sort" => tab.click("Badge")
+      "search" => tab.type("Search", "ann")
+      else => {
+        center.hand_out(3, "C")
+        wait(2s)
+        tab.click("Page 3")
+      }
+    }
+
+    wait(2s)
+    expect not tab.is_checked(box) and not tab.is_visible("Swap workers")
+    tab.click(box)
+    tab.click("Swap workers")
+    tab.type("Reason", "Mixed up")
+    tab.click("Swap them")
+    expect center.card(1).last_holder?.name == "Bo" and center.card(2).last_holder?.name == "Ann"
+    expect not tab.is_checked(box)
+  })
+}
