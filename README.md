@@ -54,6 +54,7 @@ The page uses Stet's look, data table, dialog, combobox, toasts, tooltips and ic
 - zoomable, which would stretch the chart's labels. The chart changes its range of days instead.
 - tabs and menus in a badge's dialog. Tabs always have one open, and a form about a loss shouldn't open by itself. There are too few choices to hide in a menu.
 - the data table for the clearing queue and the accounts, which are short lists of things to act on.
+- the data table's selection, for two loans to swap. When a server does the paging, it only keeps the rows on the current page.
 
 ## Putting it online
 Stet's pages are experimental, and `stet doc KNOWN.pages` lists their known bugs.

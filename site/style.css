@@ -37,7 +37,8 @@
 .list small { white-space: normal }
 .list .tag { align-self: center; margin-inline-end: .25rem }
 .lines { display: grid }
-.row-buttons { display: flex; justify-content: end; gap: .25rem }
+.row-buttons { display: flex; align-items: center; justify-content: end; gap: .25rem }
+.row-buttons label { margin-inline-end: .5rem; font-size: .8125rem }
 
 /* Signing in */
 .lobby { max-width: 28rem; margin-inline: auto; padding: 12vh 1rem 2rem }

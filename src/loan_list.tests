@@ -17,7 +17,7 @@ fn busy_center() -> Center {
 
 fn rows(tab: BrowserTab) -> List<Text> {
   tab.texts(css("tbody tr"))
-    .map(row => row.replace(" Correct Strike out", "").replace("Mar 1, ", ""))
+    .map(row => row.replace(" Swap Correct Strike out", "").replace("Mar 1, ", ""))
 }
 
 test "loans are listed newest first, and can be searched, sorted, filtered and paged"
@@ -41,7 +41,8 @@ test "loans are listed newest first, and can be searched, sorted, filtered and p
 }
 
 fn swap_both(tab: BrowserTab) {
-  tab.click(css("thead input[type=checkbox]"))
+  tab.click("Swap Bo's loan of badge 1")
+  tab.click("Swap Cy's loan of badge 2")
   tab.click("Swap workers")
   tab.type("Reason", "Mixed up")
   tab.click("Swap them")
@@ -111,6 +112,10 @@ test "two loans that are found by separate searches can be swapped" with test_ta
     tab = busy_center().clerk.open_tab("/loans")
     for name in ["bo", "cy"] { find_and_tick(tab, name) }
     expect tab.is_visible("Swap workers")
+    tab.click("Swap Cy's loan of badge 2")
+    tab.click("Untick 1 loan")
+    find_and_tick(tab, "ann")
+    expect not tab.is_visible("Swap workers")
   })
 }
 

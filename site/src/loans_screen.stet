@@ -37,12 +37,19 @@ view LoansScreen(
     columns(),
     @query,
     default_sort: "-out_at",
-    selectable: @may_correct,
     server_total: @found.total,
     is_loading: @found.query != @query,
     on.query: (@search, @filter, @sort, @page, @page_size) = value.parts(),
   )
   var correcting: Correction? = none
+
+  // The table's own selection drops a row that leaves the page, and two loans may be far apart.
+  var ticked: List<ShownLoan> = []
+
+  fn set_ticked(loan: ShownLoan, is_ticked: Bool) {
+    @ticked.retain(other => other.id != loan.id)
+    if is_ticked { @ticked.push(loan) }
+  }
 
   <title>"Loans"</title>
   <header>
@@ -62,11 +69,14 @@ view LoansScreen(
       if field != "actions" {
         <LoanCell loan={loan} field={field}/>
       } else if @may_correct {
-        <LoanButtons loan={loan} on.pick={@correcting = value}/>
+        <LoanButtons loan={loan} is_ticked={@ticked.any(it => it.id == loan.id)} on.tick={set_ticked(loan, value)} on.pick={@correcting = value}/>
       }
     }
     view buttons() {
-      if @table.selected_rows() is [first, second] {
+      if not @ticked.is_empty() {
+        <button class="ghost" on.click={@ticked.clear()}>"Untick {@ticked.size.with_noun("loan", "loans")}"</button>
+      }
+      if @ticked is [first, second] {
         <button on.click={@correcting = :swap(first, second)}>"Swap workers"</button>
       }
     }
@@ -76,7 +86,7 @@ view LoansScreen(
       correction={correction}
       on.close={
         @correcting = none
-        @table.clear_selection()
+        @ticked.clear()
       }
     />
   }
@@ -90,7 +100,7 @@ fn columns() -> List<data_table.Column> {
     data_table.column("out_at", "From"),
     data_table.column("ended_at", "Until"),
     data_table.column("outcome", "Outcome", options: outcomes),
-    data_table.actions_column("Actions", width: 190),
+    data_table.actions_column("Actions", width: 270),
   ]
 }
 
@@ -118,10 +128,14 @@ view LoanCell(loan: ShownLoan, field: Str) {
   }
 }
 
-view LoanButtons(loan: ShownLoan, on.pick: Correction) {
+view LoanButtons(loan: ShownLoan, is_ticked: Bool, on.tick: Bool, on.pick: Correction) {
   which = "{loan.worker.name}'s loan of badge {loan.badge}"
 
   <div class="row-buttons">
+    <label>
+      <input type="checkbox" aria-label="Swap {which}" checked={is_ticked} on.change={on.tick(checked)}/>
+      "Swap"
+    </label>
     <button class="ghost small" aria-label="Correct {which}" on.click={on.pick(:correct(loan))}>
       "Correct"
     </button>
