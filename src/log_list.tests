@@ -30,3 +30,24 @@ test "the log keeps what was corrected or struck out, and can be searched"
     }
   })
 }
+
+test "a list refuses a search, a filter or an order that's longer than anyone needs"
+    with scenarios {
+  play(() => {
+    officer = open_center().officer
+    long = List.filled_by(1000, n => "kind:{n}").join(", ")
+    for query in [Query { search: long }, Query { filter: long }, Query { sort: long }] {
+      expect officer.send(Server.log_list.page(query)) fails e and e.kind is :invalid
+      expect officer.send(Server.loan_list.page(query)) fails e and e.kind is :invalid
+    }
+  })
+}
+
+test "the longest note can be searched for whole, with every kind ticked" with scenarios {
+  play(() => {
+    (center, note) = (open_center(), "📮".repeat(500))
+    center.lose(1, note: note)
+    query = Query { search: note, filter: Kind.all.map(kind => "kind:{kind.name}").join(",") }
+    expect center.officer.send(Server.log_list.page(query)).rows.map(row => row.kind) == [:lost]
+  })
+}
