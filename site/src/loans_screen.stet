@@ -69,12 +69,19 @@ view LoansScreen(
       if field != "actions" {
         <LoanCell loan={loan} field={field}/>
       } else if @may_correct {
-        <LoanButtons loan={loan} is_ticked={@ticked.any(it => it.id == loan.id)} on.tick={set_ticked(loan, value)} on.pick={@correcting = value}/>
+        <LoanButtons
+          loan={loan}
+          is_ticked={@ticked.any(it => it.id == loan.id)}
+          on.tick={set_ticked(loan, value)}
+          on.pick={@correcting = value}
+        />
       }
     }
     view buttons() {
       if not @ticked.is_empty() {
-        <button class="ghost" on.click={@ticked.clear()}>"Untick {@ticked.size.with_noun("loan", "loans")}"</button>
+        <button class="ghost" on.click={@ticked.clear()}>
+          "Untick {@ticked.size.with_noun("loan", "loans")}"
+        </button>
       }
       if @ticked is [first, second] {
         <button on.click={@correcting = :swap(first, second)}>"Swap workers"</button>
@@ -133,7 +140,12 @@ view LoanButtons(loan: ShownLoan, is_ticked: Bool, on.tick: Bool, on.pick: Corre
 
   <div class="row-buttons">
     <label>
-      <input type="checkbox" aria-label="Swap {which}" checked={is_ticked} on.change={on.tick(checked)}/>
+      <input
+        type="checkbox"
+        aria-label="Swap {which}"
+        checked={is_ticked}
+        on.change={on.tick(checked)}
+      />
       "Swap"
     </label>
     <button class="ghost small" aria-label="Correct {which}" on.click={on.pick(:correct(loan))}>
