@@ -5,6 +5,7 @@ import extra/data_table { Query, ServerPage }
 import server/backend { User }
 import ../share/loans { Loan }
 import ../share/workers { Named }
+import ./list_query { Asked }
 import ./state { State }
 
 pub type Outcome = still_out | returned | lost
@@ -38,12 +39,11 @@ pub fn shown(db: State, id: Str, loan: Loan) -> ShownLoan {
 }
 
 export query page(_user: User, db: State, query: Query) -> ServerPage<ShownLoan> {
-  (words, outcomes) = (query.search_words(), query.filter_values("outcome"))
+  Asked { words, ticked: outcomes, order } = list_query.read(query, "outcome", "-out_at")
   var found = db.loans.all().map(row => shown(db, row.key(), row.value()))
   found.retain(loan => words.all(word => loan.matches(word)))
   found.retain(loan => outcomes.is_empty() or outcomes.has(loan.outcome.name))
 
-  order = query.order("-out_at")
   found.sort_by(loan => loan.out_at)
   match order.field {
     "badge" => found.sort_by(loan => loan.badge)

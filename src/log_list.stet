@@ -5,6 +5,7 @@ import extra/data_table { Query, ServerPage }
 import server/backend { User }
 import ../share/entries { Kind }
 import ./access
+import ./list_query { Asked }
 import ./loan_list { ShownLoan }
 import ./log { SignedEntry }
 import ./state { State }
@@ -25,7 +26,7 @@ pub ShownEntry is fields.Fields
 
 export query page(user: User, db: State, query: Query) -> ServerPage<ShownEntry> {
   access.permit(user, :investigate)
-  (words, kinds) = (query.search_words(), query.filter_values("kind"))
+  Asked { words, ticked: kinds, .. } = list_query.read(query, "kind")
   var found = List<ShownEntry>()
   for row in db.log.all_by(it => it.order).reversed() {
     (number, id) = row.key()

@@ -4,6 +4,7 @@
 import cores
 import settings
 import system
+import extra/data_table { Query }
 import server/backend
 import server/built_page
 import server/compression
@@ -13,12 +14,18 @@ import server/http
 import server/private_rows
 import server/saved_state
 import ./access
+import ./list_query
 import ./people
 import ./routes
 import ./state { database }
 
 // Only access.entry can look inside the log. This doesn't cover a copy of what it returns.
 claim never uses private_rows.read_as except [access.entry]
+
+// A list's query is only taken apart where its length is tested.
+claim never uses Query.search_words except [list_query.read]
+claim never uses Query.filter_values except [list_query.read]
+claim never uses Query.orders except [list_query.read]
 
 fn main() {
   system.private_file_modes()  // so that this machine's other users can't read what it saves
