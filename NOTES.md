@@ -46,4 +46,5 @@ Each person has one role, and nobody sees anything without an invitation. Worker
 - Renaming a worker changes their past loans too, and isn't logged.
 - A worker's staff number is unique, whatever its case, and never changes. Someone who has left can still be named on a loan that's over.
 - In a form, Enter only picks a worker if what's typed is their whole staff number, or matches nobody else, even someone who has a badge or has left. Otherwise, choose from the list.
+- A search of the loans or the log is refused if it's over 4,000 bytes, with its filter and order.
 - Badges are added up to 200 at a time. If one of the numbers is taken, none is added.

@@ -1,11 +1,20 @@
 // What someone has asked to see of a long list.
+import calls
 import extra/data_table { Query, Sort }
+
+// Reading a query takes time that grows with the square of its length. This leaves room to search
+// for the longest note.
+const most_bytes = 4000
 
 pub data Asked { words: List<Text>, ticked: List<Text>, order: Sort }
 
 // `filtered` is the column that has a filter.
 pub fn read(query: Query, filtered: Str, default_sort: Str = "") -> Asked {
   claim succeeds == (query.search.size + query.filter.size + query.sort.size <= 4000)
+
+  if query.search.size + query.filter.size + query.sort.size > most_bytes {
+    fail calls.invalid("That search is too long.")
+  }
 
   Asked {
     words: query.search_words(),
