@@ -28,7 +28,9 @@ These are about particular calls, as far as what the server sends.
 - The desk is sent every badge. It's shown as ready exactly when it isn't lost, isn't waiting for a new clearance, and each of its loans was returned and then cleared. It's shown as lost exactly when it is, and otherwise as out exactly when a loan is open, with that loan's worker and time.
 - A lookup of a past or present minute names a holder exactly when a saved loan covers it, and gives that loan's worker and times. Only officers and supervisors get an answer, and they always do.
 - A hand-out is accepted exactly when a clerk or a supervisor enters it, the badge is ready, the time has come and isn't before a clearance, and the worker is listed, hasn't left and has had no badge since that time. It's saved as it was entered, to the minute.
-- A clearance that's accepted makes a badge ready, if it's back and isn't lost.
+- A return that's accepted ends that badge's open loan at the minute that was entered. A correction that's accepted gives its loan the worker and the times that were entered.
+- A report that's accepted leaves that badge lost, from the minute that was entered. No report, clearance or withdrawn clearance undoes a loss.
+- A clearance that's accepted makes a badge ready, if it's back and isn't lost. Once it's withdrawn, the badge isn't ready.
 - Only officers and supervisors can open an entry of the log.
 
 ## What's only tested

@@ -66,5 +66,8 @@ pub proof fn overlap_is_a_shared_moment(a: Loan, b: Loan, at: Moment) {
 pub fn minute_of(at: Moment) -> Moment {
   claim result <= at and at - result < 1m
 
+  // The earliest Moment that there is isn't a whole minute.
+  claim result.micros() % 60_000_000 == 0 or result.micros() == -(1 << 59)
+
   at.round_down(1m)
 }

@@ -46,6 +46,13 @@ export mutation correct(
   ended_at: Moment?,
   reason: Reason,
 ) {
+  claim if succeeds {
+    db.loans.row(seen.value.id) is some(row)
+      and row.worker == worker
+      and row.out_at == minute_of(out_at)
+      and row.ended_at() == ended_at.map(at => minute_of(at))
+  }
+
   access.permit(user, :record)
   saved = unchanged(db, seen)
   loan = Loan {

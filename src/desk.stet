@@ -56,6 +56,17 @@ spec fn may_hand_out(db: State, number: Int, worker: Text, at: Moment) -> Bool {
 }
 
 export mutation take_back(user: User, edit db: State, edit tx: Tx, seen: Seen<Card>, at: Moment?) {
+  claim if succeeds {
+    any id: Text {
+      (old db).loans.row(id) is some(open)
+        and open.badge == seen.value.number
+        and open.ending is :still_out
+        and db.loans.row(id) is some(saved)
+        and (saved.worker, saved.out_at) == (open.worker, open.out_at)
+        and saved.ending == :returned(minute_of(at else old tx.now))
+    }
+  }
+
   access.permit(user, :record)
   card = cards.unchanged(db, seen)
   (id, loan) =

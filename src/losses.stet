@@ -2,7 +2,7 @@
 import calls { Seen }
 import server/backend { Tx, User }
 import ../share/entries { Note, Reason }
-import ../share/loans { Loan }
+import ../share/loans { Loan, minute_of }
 import ./access
 import ./cards { Card }
 import ./ledger
@@ -20,6 +20,13 @@ export mutation report(
   note: Note,
   never_returned: Bool = false,
 ) {
+  // The rules only judge what's saved, so a report that saved no loss would keep them all.
+  claim if succeeds {
+    db.badges.row(seen.value.number)?.lost_at == minute_of(at else old tx.now)
+  }
+
+  claim if succeeds { db.keeps_losses_of(old db) }
+
   card = cards.unchanged(db, seen)
   if card.status is :lost {
     fail calls.invalid("Badge {card.number} is already reported lost.")

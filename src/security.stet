@@ -21,6 +21,9 @@ export mutation confirm_cleared(user: User, edit db: State, edit tx: Tx, seen: S
     db.may_offer(number)
   }
 
+  // The rules let an officer take back a loss, so they wouldn't notice if a clearance did.
+  claim if succeeds { db.keeps_losses_of(old db) }
+
   access.permit(user, :clear)
   card = cards.unchanged(db, seen)
   if not card.needs_clearing {
@@ -42,6 +45,10 @@ export mutation withdraw_clearance(
   seen: Seen<Card>,
   reason: Reason,
 ) {
+  claim if succeeds {
+    not db.may_offer(seen.value.number) and db.keeps_losses_of(old db)
+  }
+
   access.permit(user, :clear)
   card = cards.unchanged(db, seen)
   if card.cleared_at is none {

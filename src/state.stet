@@ -149,6 +149,12 @@ pub spec fn State.is_out(self, number: Int) -> Bool {
   }
 }
 
+pub spec fn State.keeps_losses_of(self, earlier: State) -> Bool {
+  every number: Int {
+    if earlier.badges.row(number)?.lost_at is some(at) { @badges.row(number)?.lost_at == at }
+  }
+}
+
 // This is none if there's no such badge.
 pub fn State.status(self, number: Int) -> Status? {
   spec is_lost = @badges.row(number)?.lost_at is not none
