@@ -12,7 +12,7 @@ Open http://127.0.0.1:8081, and sign in as that supervisor. Add badges at the De
 These hold for every mutation, including any that's added later, and are also checked as each change is saved (src/rules.stet).
 - A badge never has two holders at once, nor a worker two badges, at any time in the record.
 - No loan runs past its badge's loss, or names a badge or a worker that doesn't exist.
-- A badge is only handed out if it's ready, and not from before its latest clearance.
+- A badge is only handed out if it's ready, and not from before its latest clearance. A correction can then move its start earlier.
 - Once a loan has ended, no run of corrections can leave it still out with another worker, or starting after that end. A missed loan is never reopened.
 - After a return, a loss or a withdrawn loss, a badge isn't ready until an officer saves a new clearance, even if the last one was in the same minute. The same goes for a correction that leaves a return at or after the latest clearance.
 - Only an officer can clear a badge or take back a loss, and changing or striking out a loan never makes its badge ready. A clearance is dated when it's confirmed, and is never given while the badge is out.
@@ -22,7 +22,7 @@ These hold for every mutation, including any that's added later, and are also ch
 - Every change to a badge or a loan adds an entry to that badge's log. The log is only added to, and only in one's own name.
 - Badges and workers are never removed.
 
-A new release checks the first two on the rows that it starts with. The rest are about changes, so they don't vouch for what an earlier release saved. And if a loan has never ended, a clerk who corrects its worker is taken at their word.
+A new release checks the first two on the rows that it starts with. The rest are about changes, so they don't vouch for what an earlier release saved. And a clerk who strikes out a loan, or corrects the worker on one that has never ended, is taken at their word.
 
 These are about particular calls, as far as what the server sends.
 - The desk is sent every badge. It's shown as ready exactly when it isn't lost, isn't waiting for a new clearance, and each of its loans was returned and then cleared. It's shown as lost exactly when it is, and otherwise as out exactly when a loan is open, with that loan's worker and time.
@@ -32,10 +32,11 @@ These are about particular calls, as far as what the server sends.
 - A report that's accepted leaves that badge lost, from the minute that was entered. No report, clearance or withdrawn clearance undoes a loss.
 - A clearance that's accepted makes a badge ready, if it's back and isn't lost. Once it's withdrawn, the badge isn't ready.
 - Only officers and supervisors can open an entry of the log.
+- A list's search, filter and order are only read if they come to 4,000 bytes or less.
 
 ## What's only tested
 src/model.tests takes every kind of step with loans, losses, clearances and leavers in random mornings, and compares the server with a plain model. That covers the first three.
-- That every other possible entry is accepted, and saved as it was typed.
+- That every possible entry other than a hand-out is accepted, what the other entries save, and that none changes anything else.
 - That a badge only starts waiting for a clearance when NOTES.md says so.
 - What a lookup says when nobody had the badge, timelines, and which loans are flagged as having gone out uncleared.
 - What an entry of the log says, and what the record said before a correction.
@@ -48,7 +49,7 @@ That only a supervisor can set someone else's name is checked on every save, and
 To run it all, use `stet prove --thorough` and `stet test --thorough --scripts`.
 
 ## Finding your way
-Start with src/state.stet, which has the data, and src/rules.stet. Every change to a loan goes through src/ledger.stet, and src/access.stet says who may do what. The screens are in site/src/, and share/ has what both sides need. After changing a saved type, run `stet accept`. To get a picture of a screen with data in it, in tmp/screenshots:
+Start with src/state.stet, which has the data, and src/rules.stet. Every change to a loan goes through src/ledger.stet, src/past.stet puts a badge's history in order, and src/access.stet says who may do what. The screens are in site/src/, and share/ has what both sides need. After changing a saved type, run `stet accept`. To get a picture of a screen with data in it, in tmp/screenshots:
 
     echo 'busy_season().officer.open_tab("/lookup").screenshot("lookup")' | stet eval src/main.stet
 
