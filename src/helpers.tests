@@ -53,6 +53,10 @@ pub fn Center.lose(self, number: Int, clock: Str? = none, note: Str = "") {
   @clerk.send(Server.losses.report(@seen(number), clock.map(it => at(it)), note))
 }
 
+pub fn Center.lose_instead_of_return(self, number: Int, clock: Str) {
+  @clerk.send(Server.losses.report(@seen(number), at(clock), "", never_returned: true))
+}
+
 pub fn Center.lend(self, number: Int, worker: Str, from: Str, to: Str) {
   @hand_out(number, worker, from)
   @take_back(number, to)

@@ -1,7 +1,8 @@
 import test_tabs { css }
-import server/scenarios
+import server/scenarios { wait }
 import ./cards { trays }
-import ./helpers { open_center }
+import ./helpers { at, open_center }
+import ./lookup
 import ./main { play }
 
 with scenarios
@@ -102,5 +103,19 @@ test "a return that was really a loss is put right, though the worker has a new 
     tab.click("Ann lost it, and never returned it")
     tab.click("Report badge 1 lost")
     expect tab.texts(css(".badge-card.is-lost")) == ["1 Lost by Ann Mar 1, 7:30 AM"]
+  })
+}
+
+test "withdrawing a report that replaced a return brings back the return's time" {
+  play(() => {
+    center = open_center()
+    wait(9h)
+    center.lend(1, "A", "09:00", "12:00")
+    center.lose_instead_of_return(1, "15:00")
+    center.withdraw_loss(1, was_returned: true)
+    loan = center.loan(1, "A").value
+    expect loan.out_at == at("09:00") and loan.ended_at == at("12:00")
+    answer = center.officer.send(Server.lookup.who_held(1, at("13:00")))
+    expect answer?.finding is some(:uncleared(_, _)) and center.status(1) is :to_clear
   })
 }
