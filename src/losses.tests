@@ -1,8 +1,8 @@
 import test_tabs { css }
 import server/scenarios { wait }
 import ./cards { trays }
-import ./helpers { at, open_center }
-import ./lookup
+import ./helpers { Center, at, open_center }
+import ./lookup { Finding }
 import ./main { play }
 
 with scenarios
@@ -117,5 +117,39 @@ test "withdrawing a report that replaced a return brings back the return's time"
     expect loan.out_at == at("09:00") and loan.ended_at == at("12:00")
     answer = center.officer.send(Server.lookup.who_held(1, at("13:00")))
     expect answer?.finding is some(:uncleared(_, _)) and center.status(1) is :to_clear
+  })
+}
+
+// What a lookup says of badge 1, each half hour from 08:00 to 17:30.
+fn findings(center: Center) -> List<Finding?> {
+  List.filled_by(
+    20,
+    i => center.officer.send(Server.lookup.who_held(1, at("08:00") + 30m * i))?.finding,
+  )
+}
+
+test "once a mistaken report is withdrawn, every lookup says what it said before" {
+  set_time_limit(2m)
+  play(() => {
+    center = open_center()
+    wait(3h)
+    center.lend(1, "A", "09:00", "12:00")
+    match each("returned", "cleared in that minute", "moved", "undone") {
+      "cleared in that minute" => center.clear(1)
+      "moved" => center.correct(center.loan(1, "A"), "A", "09:00", "11:30")
+      "undone" => center.correct(center.loan(1, "A"), "A", "09:00", none)
+      else => {}
+    }
+
+    wait(6h)
+    (before, was_returned) = (findings(center), center.status(1) is not :out)
+    for lost_at in ["15:00", "11:00", "12:00"] {
+      for is_corrected in [false, true] {
+        center.lose_instead_of_return(1, lost_at)
+        if is_corrected { center.correct(center.loan(1, "A"), "A", "09:00", "16:00") }
+        center.withdraw_loss(1, was_returned)
+        expect findings(center) == before
+      }
+    }
   })
 }

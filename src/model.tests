@@ -10,7 +10,6 @@ import ./cards
 import ./helpers { Center, at, open_center }
 import ./loan_list { ShownLoan }
 import ./lookup
-import ./losses
 import ./main { play }
 import ./overview
 import ./roster
@@ -142,6 +141,7 @@ data Held {
   is_missed: Bool = false,
   first_end: (Text, Int)? = none,
   ended: Stamp = (forever, 0),
+  ended_before_loss: Stamp = (forever, 0),
 }
 
 data Model {
@@ -183,7 +183,12 @@ fn Model.apply(edit self, action: Action) -> Bool {
     :lose | :lose_instead_of_return => {
       if status is :lost or from > @now { return false }
       if latest is some(i) and (status is :out or step is :lose_instead_of_return) {
-        @loans[i] = Held { ..@loans[i], to: from, is_lost: true }
+        @loans[i] = Held {
+          ..@loans[i],
+          to: from,
+          is_lost: true,
+          ended_before_loss: @loans[i].ended,
+        }
       }
 
       @lost[badge] = from
@@ -193,7 +198,7 @@ fn Model.apply(edit self, action: Action) -> Bool {
       if @lost.swap_remove(badge) is none { return false }
       if @loans.find_where(it => it.badge == badge and it.is_lost) is some(i) {
         @loans[i].is_lost = false
-        if not was_returned { @loans[i].to = forever }
+        if was_returned { @bring_back_return(i) } else { @loans[i].to = forever }
       }
 
       @waiting.add(badge)
@@ -232,6 +237,13 @@ fn Model.apply(edit self, action: Action) -> Bool {
   }
 
   true
+}
+
+fn Model.bring_back_return(edit self, position: Int) {
+  at_loss = copy @loans[position]
+  ended = at_loss.ended_before_loss
+  @loans[position] = Held { ..at_loss, to: ended.0, ended }
+  if ended.0 == forever or not @is_possible() { @loans[position] = at_loss }
 }
 
 fn Model.correct(edit self, position: Int, take loan: Held) -> Bool {
@@ -305,9 +317,7 @@ fn perform(center: Center, model: Model, action: Action) {
     :hand_out => center.hand_out(badge, worker, clock(from))
     :take_back => center.take_back(badge, clock(from))
     :lose => center.lose(badge, clock(from))
-    :lose_instead_of_return => center.clerk.send(
-      Server.losses.report(center.seen(badge), moment(from), "", never_returned: true)
-    )
+    :lose_instead_of_return => center.lose_instead_of_return(badge, clock(from))
     :withdraw_loss => center.withdraw_loss(badge, was_returned)
     :clear => center.clear(badge)
     :withdraw_clearance =>
