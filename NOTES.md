@@ -35,7 +35,7 @@ Each person has one role, and nobody sees anything without an invitation. Worker
 - A hand-out can be backdated, but not to before the badge's latest clearance. That refusal points to missed loans.
 - A loss ends the holder's loan, so they can be given another badge. A broken card is reported lost.
 - A badge that's found again stays retired. But an officer can withdraw a mistaken report, with a reason, and the badge is offered again after a new clearance.
-- A report can say that the badge's last holder lost it, and that replaces their return. Withdrawing it doesn't bring back that return's time, so a clerk has to correct the loan.
+- A report can say that the badge's last holder lost it, and that replaces their return. Withdrawing it as returned brings that return back as it stood. If there was none, or later entries make its time impossible, the loan ends with a return at the loss's time. The form names the time, and no other is saved.
 - A lost badge also waits for the officer to clear it from the doors, and stays lost afterward.
 - A correction needs a reason. If it leaves the loan's return at or after the badge's latest clearance, the badge has to be cleared again. So does one whose loan is struck out while it's still out, one that's lost, and each of two whose workers are swapped. Striking out a loan leaves a ready badge ready.
 - A loan that has ended can only be reopened for the worker who had it then, and from no later than that end. Otherwise strike it out, and add a missed loan.

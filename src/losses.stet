@@ -43,7 +43,16 @@ export mutation report(
   log.add(edit db, edit tx, card.number, :lost, happened_at: lost_at, loan: change, note: note)
 }
 
-// If the report ended a loan, the worker either returned the badge at that time, or still has it.
+// When the badge came back, if its loss is withdrawn as a return. It's none if that ended no loan.
+export query return_time(user: User, db: State, number: Int) -> Moment? {
+  access.permit(user, :clear)
+  (id, loan) = try lost_loan(db, number)
+  time_of_return(user, db, id, loan)
+}
+
+// If the report ended a loan, the worker either returned the badge, or still has it. `named_at` is
+// the time that the form gave for that return, which a loan of another badge may since have
+// changed.
 export mutation withdraw(
   user: User,
   edit db: State,
@@ -51,6 +60,7 @@ export mutation withdraw(
   seen: Seen<Card>,
   reason: Reason,
   was_returned: Bool,
+  named_at: Moment? = none,
 ) {
   access.permit(user, :clear)
   card = cards.unchanged(db, seen)
@@ -60,17 +70,38 @@ export mutation withdraw(
 
   db.badges.put(card.number, Badge { ..db.badge(card.number), lost_at: none, needs_clearing: true })
   var change: LoanChange? = none
-  ended_by_it = db.history_of(card.number).first_where(((_, it)) => it.ending is :lost(_))
-  if ended_by_it is some((id, loan)) and loan.ending is :lost(at) {
+  if lost_loan(db, card.number) is some((id, loan)) {
     if loan.was_missed and not was_returned {
       fail calls.invalid("That was a missed loan, so it has to be over.")
     }
 
+    back_at = time_of_return(user, db, id, loan)
+    if was_returned and named_at is some(named) and named != back_at {
+      fail calls.invalid("The record has just changed, so the return would now be on {back_at}.")
+    }
+
     change = ledger.replace(edit db, tx, id, Loan {
       ..loan,
-      ending: if was_returned { :returned(at) } else { :still_out },
+      ending: if was_returned { :returned(back_at) } else { :still_out },
     })
   }
 
   log.add(edit db, edit tx, card.number, :loss_withdrawn, loan: change, note: reason)
+}
+
+fn lost_loan(db: State, number: Int) -> (Text, Loan)? {
+  db.history_of(number).first_where(((_, loan)) => loan.ending is :lost(_))
+}
+
+// That of the return which the report replaced, if it still fits the record, or else of the loss.
+fn time_of_return(user: User, db: State, id: Str, loan: Loan) -> Moment {
+  lost_at = loan.ended_at() else panic("it ended in a loss")
+  reported = log.of_badge(user, db, loan.badge).last_where(it => it.entry.kind is :lost)
+    else panic("a loss is logged")
+  some(:returned(back_at)) = reported.entry.loan?.before?.ending else return lost_at
+  restored = Loan { ..loan, ending: :returned(back_at) }
+  fits = loan.out_at <= back_at
+    and db.badge_clash(id, restored) is none
+    and db.worker_clash(id, restored) is none
+  if fits { back_at } else { lost_at }
 }

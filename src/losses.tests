@@ -1,4 +1,4 @@
-import test_tabs { css }
+import test_tabs { BrowserTab, css }
 import server/scenarios { wait }
 import ./cards { trays }
 import ./helpers { Center, at, open_center }
@@ -58,7 +58,7 @@ test "an officer withdraws a mistaken report, and says what really happened" wit
     center.lose(2)
     (number, choice, expected) = each(
       (1, "Ann still has it", ["3 4", "1", "", "2"]),
-      (1, "Ann returned it at that time", ["3 4", "", "1", "2"]),
+      (1, "Ann returned it Mar 1, 9:00 AM", ["3 4", "", "1", "2"]),
       (2, "", ["3 4", "", "2", "1"]),
     )
     tab = center.officer.open_tab("/")
@@ -151,5 +151,61 @@ test "once a mistaken report is withdrawn, every lookup says what it said before
         expect findings(center) == before
       }
     }
+  })
+}
+
+fn start_withdrawal(center: Center) -> BrowserTab {
+  tab = center.officer.open_tab("/")
+  tab.click("Badge 1")
+  tab.click("Withdraw the loss")
+  tab.type("Reason", "Wrong number")
+  tab
+}
+
+test "the form names the time that it saves, which is the loss's if the return no longer fits"
+    with test_tabs {
+  play(() => {
+    center = open_center()
+    wait(9h)
+    center.lend(1, "A", "09:00", "12:00")
+    (lost_at, since, named, saved) = each(
+      ("15:00", "nothing", "12:00 PM", "12:00"),
+      ("11:00", "nothing", "12:00 PM", "12:00"),
+      ("11:00", "a new badge", "11:00 AM", "11:00"),
+      ("11:00", "another holder", "11:00 AM", "11:00"),
+      ("15:00", "a later start", "3:00 PM", "15:00"),
+    )
+    center.lose_instead_of_return(1, lost_at)
+    match since {
+      "a new badge" => center.hand_out(2, "A", "11:30")
+      "another holder" => center.add_missed(1, "B", "11:00", "11:00")
+      "a later start" => center.correct(center.loan(1, "A"), "A", "12:01", "15:00")
+      else => {}
+    }
+
+    tab = start_withdrawal(center)
+    tab.click("Ann returned it Mar 1, {named}")
+    tab.click("Withdraw the report")
+    loan = center.loan(1, "A").value
+    expect loan.outcome is :returned and loan.ended_at == at(saved)
+  })
+}
+
+test "a time that the form didn't name isn't saved" with test_tabs {
+  play(() => {
+    center = open_center()
+    center.lend(1, "A", "05:00", "08:00")
+    center.lose_instead_of_return(1, "07:00")
+    tab = start_withdrawal(center)
+    tab.click("Ann returned it Mar 1, 8:00 AM")
+    tab.set_network(:late_request(2s))
+    tab.click("Withdraw the report")
+    center.hand_out(2, "A", "07:30")
+    tab.set_network(:ok)
+    wait(10s)
+    expect tab.has_text(css("dialog"), "the return would now be on Mar 1, 7:00 AM.")
+    expect center.status(1) is :lost and tab.is_checked("Ann returned it Mar 1, 7:00 AM")
+    tab.click("Withdraw the report")
+    expect center.loan(1, "A").value.ended_at == at("07:00")
   })
 }

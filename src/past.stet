@@ -42,9 +42,18 @@ pub fn Past.is_lapse(self, position: Int) -> Bool {
 // When each loan ended, and the id of the entry that gave it that time. Only the last can be open.
 fn ends_of(loans: [(Text, Loan)], entries: [SignedEntry]) -> List<(Moment, Text)> {
   var ended_by = Map<Text, Text>()
+
+  // A return that a report replaced gets its place back when the withdrawal brings back its time.
+  var replaced: (Moment?, Text?) = (none, none)
   for signed in entries {
     change = signed.entry.loan else continue
-    if change.before?.ended_at() != change.after?.ended_at() { ended_by[change.id] = signed.id }
+    (old_end, new_end) = (change.before?.ended_at(), change.after?.ended_at())
+    if signed.entry.kind is :lost { replaced = (old_end, ended_by.get(change.id)) }
+    if signed.entry.kind is :loss_withdrawn and replaced is (end, some(id)) and end == new_end {
+      ended_by[change.id] = id
+    } else if old_end != new_end {
+      ended_by[change.id] = signed.id
+    }
   }
 
   loans.filter_map(((id, loan)) => {

@@ -1,5 +1,6 @@
 // The forms that report a loss, and that take a report back.
 import calls
+import time
 import widgets/toasts
 import ../../src/cards { Card }
 import ../../src/losses
@@ -33,6 +34,7 @@ pub view LossForm(card: Card, on.close) {
 
 pub view WithdrawLossForm(card: Card, on.close) {
   live decision = calls.deciding_on(card)
+  live return_time = Server.losses.return_time(card.number)
 
   <form
     on.submit={
@@ -52,10 +54,13 @@ pub view WithdrawLossForm(card: Card, on.close) {
           <input type="radio" name="was_returned" value="false" required/>
           "{worker.name} still has it"
         </label>
-        <label>
-          <input type="radio" name="was_returned" value="true" required/>
-          "{worker.name} returned it at that time"
-        </label>
+        if @return_time is some(some(at)) {
+          <label>
+            <input type="radio" name="was_returned" value="true" required/>
+            "{worker.name} returned it {times.short(at)}"
+          </label>
+          <input type="hidden" name="named_at" form-value={time.format(at)}/>
+        }
       </fieldset>
     } else {
       <input type="hidden" name="was_returned" value="false"/>
