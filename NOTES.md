@@ -46,6 +46,7 @@ Each person has one role, and nobody sees anything without an invitation. Worker
 - When a correction, a swap, a strike-out or a missed loan changes who has a badge now, even to or from nobody, the Clearing screen lists it for an officer to check. There's a row for each badge in each such change in the whole log, oldest first. It stays, whatever happens to the loan, until it's marked checked, which changes no loan, clearance or status.
 - A rename shows in the worker's past loans too. Its entry in the log has their staff number and both names, and a search for either finds it. Saving the same name logs nothing.
 - A worker's staff number is unique, whatever its case, and never changes. Someone who has left can still be named on a loan that's over.
+- If someone else changes a badge or a loan while its dialog is open, the next press is refused. The dialog then shows it as it is now, and goes on from there. A step that no longer applies goes, and no other opens by itself. The dialog for a clearance or a loan that has gone closes.
 - In a form, Enter only picks a worker if what's typed is their whole staff number, or matches nobody else, even someone who has a badge or has left. Otherwise, choose from the list.
 - A search of the loans or the log is refused if it's over 4,000 bytes, with its filter and order.
 - Badges are added up to 200 at a time. If one of the numbers is taken, none is added.

@@ -55,13 +55,14 @@ test "a clerk can't tell what's written in the log" with scenarios {
 const not_for_clerks = """
   /_calls/* except /_calls/account/* /_calls/reset/* /_calls/session /_calls/sign_out
   /_calls/roster/* /_calls/cards/all /_calls/desk/* /_calls/losses/report
-  /_calls/loan_list/page /_calls/corrections/*
+  /_calls/loan_list/page /_calls/loan_list/find /_calls/corrections/*
   """
 
 const not_for_officers = """
   /_calls/* except /_calls/account/* /_calls/reset/* /_calls/session /_calls/sign_out
   /_calls/roster/list /_calls/cards/all /_calls/security/* /_calls/losses/*
-  /_calls/loan_list/page /_calls/lookup/* /_calls/timeline/* /_calls/overview/* /_calls/log_list/*
+  /_calls/loan_list/page /_calls/loan_list/find
+  /_calls/lookup/* /_calls/timeline/* /_calls/overview/* /_calls/log_list/*
   """
 
 // This is called twice, on one server. Its calls show the test how to make each export work.

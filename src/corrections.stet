@@ -105,7 +105,7 @@ fn unchanged(db: State, seen: Seen<ShownLoan>) -> Loan {
   loan = db.loan(seen.value.id)
   seen.check_unchanged(
     loan_list.shown(db, seen.value.id, loan),
-    message: "Someone else has just changed this loan. Cancel, and look at it again.",
+    message: "Someone else has just changed this loan. Look at it again.",
   )
   loan
 }

@@ -33,6 +33,7 @@ export mutation hand_out(
   out_at = ledger.time_or_now(at, tx.now)
   if db.status(number) != :ready {
     fail calls.invalid("{cards.card_of(db, number).summary()} Choose another.")
+      .with_code("changed_elsewhere")
   }
 
   if db.badge(number).clearances.max() is some(cleared_at) and out_at < cleared_at {

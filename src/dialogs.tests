@@ -26,7 +26,7 @@ test "a badge's dialog goes on from the badge as it is now" with test_tabs {
     center.lose(2, "07:00")
     (number, step, button, status) = each(
       (1, "Report lost", "Report badge 1 lost", Status.lost),
-      (2, "Withdraw the loss", "Withdraw the report", Status.out),
+      (2, "Withdraw the loss", "Withdraw the report", Status.to_clear),
     )
     tab = center.officer.open_tab("/")
     tab.click("Badge {number}")
@@ -34,7 +34,7 @@ test "a badge's dialog goes on from the badge as it is now" with test_tabs {
     if number == 1 {
       center.correct(center.loan(1, "A"), "C", "06:00", none)
     } else {
-      tab.click("Bo still has it")
+      tab.click("Bo returned it Mar 1, 7:00 AM")
       tab.type("Reason", "Wrong number")
       center.correct(center.loan(2, "B"), "C", "06:00", "07:00")
     }

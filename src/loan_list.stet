@@ -57,6 +57,11 @@ export query page(_user: User, db: State, query: Query) -> ServerPage<ShownLoan>
   query.page_of(found)
 }
 
+// This is none if the loan has been struck out.
+export query find(_user: User, db: State, id: Text) -> ShownLoan? {
+  shown(db, id, try db.loans.get(id))
+}
+
 // A number has to match whole, or badge 1 would bring up half of the staff numbers.
 pub fn ShownLoan.matches(self, word: Str) -> Bool {
   if word.to_int() is some(number) { return @badge == number or @worker.staff_number == word }

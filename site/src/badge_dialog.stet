@@ -1,5 +1,5 @@
 // What someone can do with a badge that they've picked at the desk.
-import calls
+import calls { CallError }
 import widgets/toasts
 import ../../share/badges { Status }
 import ../../src/access { Action }
@@ -27,40 +27,63 @@ fn steps_for(status: Status, may: [Action]) -> List<Step> {
   })
 }
 
-// `card` is as it was when it was picked, so that the server can tell if it has changed since.
-pub view BadgeDialog(card: Card, may: [Action], on.close) {
+// `card` is as it was when it was picked, or last refused as outdated, so that the server can tell
+// if it has changed since.
+pub view BadgeDialog(card: Card, may: [Action], on.close, on.refuse: CallError) {
   live steps = steps_for(card.status, may)
 
   // A form about a loss never opens by itself, where a stray Enter would send it.
   var chosen: Step? = @steps.first_where(step => step is :hand_out | :take_back)
 
+  // If that no longer applies, no form takes its place, where a second press would send it.
+  live current = @steps.first_where(step => step == @chosen)
+
   <FormDialog title="Badge {card.number}" detail={badge_card.describe(card)} on.close={on.close()}>
-    match @chosen {
-      some(:hand_out) => <HandOutForm card={card} on.close={on.close()}/>
-      some(:take_back) => <ReturnForm card={card} on.close={on.close()}/>
-      some(:report_loss) => <LossForm card={card} on.close={on.close()}/>
-      some(:withdraw_loss) => <WithdrawLossForm card={card} on.close={on.close()}/>
+    match @current {
+      some(:hand_out) => <HandOutForm
+        card={card}
+        on.close={on.close()}
+        on.refuse={await on.refuse(value)}
+      />
+      some(:take_back) => <ReturnForm
+        card={card}
+        on.close={on.close()}
+        on.refuse={await on.refuse(value)}
+      />
+      some(:report_loss) => <LossForm
+        card={card}
+        on.close={on.close()}
+        on.refuse={await on.refuse(value)}
+      />
+      some(:withdraw_loss) => <WithdrawLossForm
+        card={card}
+        on.close={on.close()}
+        on.refuse={await on.refuse(value)}
+      />
       none => {}
     }
     <div class="row other-steps">
-      for step in @steps.filter(it => it != @chosen) key step {
+      for step in @steps.filter(it => it != @current) key step {
         <button class="link" on.click={@chosen = step}>{step.title}</button>
       }
       if may.has(:record) and card.last_holder is not none {
         <a href="/loans?search={card.number}">"Correct a loan"</a>
       }
       if may.has(:investigate) { <a href="/badges/{card.number}">"See its timeline"</a> }
-      if @chosen is none {
+      if @current is none {
         <button class="end" autofocus on.click={on.close()}>"Close"</button>
       }
     </div>
   </FormDialog>
 }
 
-view HandOutForm(card: Card, on.close) {
+view HandOutForm(card: Card, on.close, on.refuse: CallError) {
   <form
     on.submit={
-      await Server.desk.hand_out(card.number, form) catch refusal { fail times.localized(refusal) }
+      await Server.desk.hand_out(card.number, form) catch refusal {
+        await on.refuse(refusal)
+        fail times.localized(refusal)
+      }
       toasts.show("Badge {card.number} handed out.", kind: :success)
       on.close()
     }
@@ -71,12 +94,13 @@ view HandOutForm(card: Card, on.close) {
   </form>
 }
 
-view ReturnForm(card: Card, on.close) {
+view ReturnForm(card: Card, on.close, on.refuse: CallError) {
   live decision = calls.deciding_on(card)
 
   <form
     on.submit={
       await Server.desk.take_back(@decision.seen, form) catch refusal {
+        await on.refuse(refusal)
         fail times.localized(refusal)
       }
       toasts.show("Badge {card.number} is back, and waiting to be cleared.", kind: :success)

@@ -1,5 +1,5 @@
 // The officer's queue of badges that may still open doors.
-import calls
+import calls { CallError }
 import icons { Icon }
 import widgets/relative_time { RelativeTime }
 import widgets/toasts
@@ -8,7 +8,7 @@ import ../../src/account
 import ../../src/cards { Card }
 import ../../src/security
 import ./badge_card { BadgeRow }
-import ./form_dialog { Buttons, FormDialog, ReasonField }
+import ./form_dialog { Buttons, FormDialog, ReasonField, is_outdated }
 import ./lapses { Lapses }
 import ./layout { Shell }
 import ./times
@@ -68,7 +68,15 @@ view ClearingScreen() at "/clearing" in Shell {
   </div>
   if @me.may.has(:investigate) { <Lapses/> }
   if @withdrawing is some(card) {
-    <WithdrawDialog card={card} on.close={@withdrawing = none}/>
+    <WithdrawDialog
+      card={card}
+      on.close={@withdrawing = none}
+      on.refuse={
+        if is_outdated(value) {
+          @withdrawing = @cleared.first_where(it => it.number == card.number)
+        }
+      }
+    />
   }
 }
 
@@ -102,7 +110,7 @@ view WaitingRow(card: Card, may: [Action]) {
   </BadgeRow>
 }
 
-view WithdrawDialog(card: Card, on.close) {
+view WithdrawDialog(card: Card, on.close, on.refuse: CallError) {
   live decision = calls.deciding_on(card)
 
   <FormDialog
@@ -112,7 +120,10 @@ view WithdrawDialog(card: Card, on.close) {
   >
     <form
       on.submit={
-        await Server.security.withdraw_clearance(@decision.seen, form)
+        await Server.security.withdraw_clearance(@decision.seen, form) catch refusal {
+          await on.refuse(refusal)
+          fail refusal
+        }
         on.close()
       }
     >

@@ -1,6 +1,6 @@
-// The forms that put the record right. Each has its loans as they were when it was opened, so that
-// the server can tell if someone else has changed them since.
-import calls
+// The forms that put the record right. Each has its loans as they were when it was opened, or last
+// refused as outdated, so that the server can tell if someone else has changed them since.
+import calls { CallError }
 import widgets/toasts
 import ../../src/corrections
 import ../../src/loan_list { ShownLoan }
@@ -15,12 +15,37 @@ pub type Correction =
   | strike_out(ShownLoan)
   | swap(ShownLoan, ShownLoan)
 
-pub view CorrectionDialog(correction: Correction, on.close) {
+// This is none if a loan has been struck out.
+pub fn Correction.up_to_date(self) -> Correction? {
+  match self {
+    :add_missed => :add_missed
+    :correct(loan) => :correct(try await Server.loan_list.find(loan.id))
+    :strike_out(loan) => :strike_out(try await Server.loan_list.find(loan.id))
+    :swap(first, second) =>
+      :swap(try await Server.loan_list.find(first.id), try await Server.loan_list.find(second.id))
+  }
+}
+
+pub view CorrectionDialog(correction: Correction, on.close, on.refuse: CallError) {
   match correction {
     :add_missed => <MissedLoanDialog on.close={on.close()}/>
-    :correct(loan) => <CorrectDialog key={loan.id} loan={loan} on.close={on.close()}/>
-    :strike_out(loan) => <StrikeOutDialog loan={loan} on.close={on.close()}/>
-    :swap(first, second) => <SwapDialog first={first} second={second} on.close={on.close()}/>
+    :correct(loan) => <CorrectDialog
+      key={loan.id}
+      loan={loan}
+      on.close={on.close()}
+      on.refuse={await on.refuse(value)}
+    />
+    :strike_out(loan) => <StrikeOutDialog
+      loan={loan}
+      on.close={on.close()}
+      on.refuse={await on.refuse(value)}
+    />
+    :swap(first, second) => <SwapDialog
+      first={first}
+      second={second}
+      on.close={on.close()}
+      on.refuse={await on.refuse(value)}
+    />
   }
 }
 
@@ -55,46 +80,57 @@ view MissedLoanDialog(on.close) {
   </FormDialog>
 }
 
-view CorrectDialog(loan: ShownLoan, on.close) {
+view CorrectDialog(loan: ShownLoan, on.close, on.refuse: CallError) {
   live decision = calls.deciding_on(loan)
-  var is_still_out = loan.outcome is :still_out
 
   <FormDialog title="Correct a loan" detail={describe(loan)} on.close={on.close()}>
     <form
       on.submit={
         await Server.corrections.correct(@decision.seen, form) catch refusal {
+          await on.refuse(refusal)
           fail times.localized(refusal)
         }
         say_saved()
         on.close()
       }
     >
-      <WorkerPicker initial={loan.worker}/>
-      <TimeField key={loan.id} label="Handed out at" name="out_at" initial={loan.out_at}/>
-      if loan.outcome is :returned and not loan.was_missed {
-        <label><input type="checkbox" checked={edit @is_still_out}/>"It hasn't come back"</label>
-      }
-      if not @is_still_out {
-        <TimeField
-          key={loan.id}
-          label={if loan.outcome is :lost { "Lost at" } else { "Returned at" }}
-          name="ended_at"
-          initial={loan.ended_at}
-        />
-      }
+      // A field starts over if someone else has changed it, so that saving doesn't undo their
+      // change.
+      <WorkerPicker key={loan.worker} initial={loan.worker}/>
+      <TimeField key={loan.out_at} label="Handed out at" name="out_at" initial={loan.out_at}/>
+      <EndingFields key={(loan.outcome, loan.ended_at)} loan={loan}/>
       <ReasonField/>
       <Buttons submit="Save the correction" on.cancel={on.close()}/>
     </form>
   </FormDialog>
 }
 
-view StrikeOutDialog(loan: ShownLoan, on.close) {
+view EndingFields(loan: ShownLoan) {
+  var is_still_out = loan.outcome is :still_out
+
+  if loan.outcome is :returned and not loan.was_missed {
+    <label><input type="checkbox" checked={edit @is_still_out}/>"It hasn't come back"</label>
+  }
+  if not @is_still_out {
+    <TimeField
+      key={loan.id}
+      label={if loan.outcome is :lost { "Lost at" } else { "Returned at" }}
+      name="ended_at"
+      initial={loan.ended_at}
+    />
+  }
+}
+
+view StrikeOutDialog(loan: ShownLoan, on.close, on.refuse: CallError) {
   live decision = calls.deciding_on(loan)
 
   <FormDialog title="Strike out a loan" detail={describe(loan)} on.close={on.close()}>
     <form
       on.submit={
-        await Server.corrections.strike_out(@decision.seen, form)
+        await Server.corrections.strike_out(@decision.seen, form) catch refusal {
+          await on.refuse(refusal)
+          fail times.localized(refusal)
+        }
         say_saved()
         on.close()
       }
@@ -106,7 +142,7 @@ view StrikeOutDialog(loan: ShownLoan, on.close) {
   </FormDialog>
 }
 
-view SwapDialog(first: ShownLoan, second: ShownLoan, on.close) {
+view SwapDialog(first: ShownLoan, second: ShownLoan, on.close, on.refuse: CallError) {
   live on_first = calls.deciding_on(first)
   live on_second = calls.deciding_on(second)
 
@@ -118,6 +154,7 @@ view SwapDialog(first: ShownLoan, second: ShownLoan, on.close) {
     <form
       on.submit={
         await Server.corrections.swap_workers(@on_first.seen, @on_second.seen, form) catch refusal {
+          await on.refuse(refusal)
           fail times.localized(refusal)
         }
         say_saved()

@@ -7,7 +7,7 @@ import ../../src/cards { Card }
 import ../../src/stock
 import ./badge_card { BadgeCard }
 import ./badge_dialog { BadgeDialog }
-import ./form_dialog { Buttons, FormDialog }
+import ./form_dialog { Buttons, FormDialog, is_outdated }
 import ./layout { Field, Shell }
 
 view DeskScreen(edit search: Text = "") at "/" in Shell {
@@ -42,7 +42,17 @@ view DeskScreen(edit search: Text = "") at "/" in Shell {
     </div>
   }
   if @picked is some(card) {
-    <BadgeDialog key={card.number} card={card} may={@me.may} on.close={@picked = none}/>
+    <BadgeDialog
+      key={card.number}
+      card={card}
+      may={@me.may}
+      on.close={@picked = none}
+      on.refuse={
+        if is_outdated(value) {
+          @picked = @all_cards.first_where(it => it.number == card.number)
+        }
+      }
+    />
   }
   if @is_adding { <StockDialog on.close={@is_adding = false}/> }
 }

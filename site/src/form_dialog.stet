@@ -1,6 +1,13 @@
 // The parts that every form in a dialog has.
+import calls { CallError }
 import widgets/dialog
 import ./layout { Field }
+
+// A dialog keeps its record as it was, so that nobody acts on a change that they haven't noticed.
+// Once a refusal has told them of one, its screen gives it the record as it is now.
+pub fn is_outdated(refusal: CallError) -> Bool {
+  refusal.code == "changed_elsewhere" or refusal.kind is :not_found
+}
 
 pub view FormDialog(title: Str, detail: Str, on.close, children: view()) {
   <dialog.Dialog class="form-dialog" aria-label={title} on.close={on.close()}>

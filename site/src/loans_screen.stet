@@ -3,6 +3,7 @@ import extra/data_table { DataTable, FilterOption, Query }
 import ../../src/account
 import ../../src/loan_list { Outcome, ShownLoan }
 import ./correction_dialogs { Correction, CorrectionDialog }
+import ./form_dialog { is_outdated }
 import ./layout { Shell }
 import ./times
 
@@ -94,6 +95,12 @@ view LoansScreen(
       on.close={
         @correcting = none
         @ticked.clear()
+      }
+      on.refuse={
+        if is_outdated(value) {
+          @correcting = await correction.up_to_date()
+          @ticked.clear()
+        }
       }
     />
   }

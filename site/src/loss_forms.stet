@@ -1,5 +1,5 @@
 // The forms that report a loss, and that take a report back.
-import calls
+import calls { CallError }
 import time
 import widgets/toasts
 import ../../src/cards { Card }
@@ -8,12 +8,13 @@ import ./form_dialog { Buttons, ReasonField }
 import ./layout { Field }
 import ./times { WhenField }
 
-pub view LossForm(card: Card, on.close) {
+pub view LossForm(card: Card, on.close, on.refuse: CallError) {
   live decision = calls.deciding_on(card)
 
   <form
     on.submit={
       await Server.losses.report(@decision.seen, form) catch refusal {
+        await on.refuse(refusal)
         fail times.localized(refusal)
       }
       toasts.show("Badge {card.number} is reported lost.", kind: :warning)
@@ -32,13 +33,14 @@ pub view LossForm(card: Card, on.close) {
   </form>
 }
 
-pub view WithdrawLossForm(card: Card, on.close) {
+pub view WithdrawLossForm(card: Card, on.close, on.refuse: CallError) {
   live decision = calls.deciding_on(card)
   live return_time = Server.losses.return_time(card.number)
 
   <form
     on.submit={
       await Server.losses.withdraw(@decision.seen, form) catch refusal {
+        await on.refuse(refusal)
         fail times.localized(refusal)
       }
       on.close()
