@@ -1,6 +1,10 @@
 import tasks
-import server/scenarios { anonymous, kill, start }
+import time
+import server/scenarios { anonymous, kill, start, wait }
+import ./corrections
 import ./helpers { at, open_center }
+import ./lookup
+import ./losses
 import ./main { play }
 import ./roster
 
@@ -87,5 +91,28 @@ test "a hand-out is saved once, through crashes, disk faults and a restart" {
     kill()
     start([])
     expect center.card(1).last_holder?.name == "Ann" and center.card(1).revision == 2
+  })
+}
+
+const too_old = "That's more than 180 days ago. Check the date."
+
+test "a time can be entered for 180 days, and can be kept and looked up after that" {
+  play(() => {
+    center = open_center()
+    wait(9h)
+    oldest = time.parse("2026-09-02T18:00:00Z") else panic("not a time")
+    for call in [
+      Server.desk.hand_out(1, "A", oldest - 1m),
+      Server.corrections.add_missed(1, "A", oldest - 1m, at("12:00"), "On paper"),
+      Server.losses.report(center.seen(2), oldest - 1m, ""),
+    ] {
+      expect center.clerk.send(call) fails e and e.message == too_old
+    }
+
+    center.clerk.send(Server.desk.hand_out(1, "A", oldest))
+    wait(7h)
+    center.clerk.send(Server.corrections.correct(center.loan(1, "A"), "B", oldest, none, "Misread"))
+    answer = center.officer.send(Server.lookup.who_held(1, oldest))
+    expect answer?.finding is some(:held(worker, _, _)) and worker.name == "Bo"
   })
 }
