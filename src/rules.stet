@@ -40,6 +40,20 @@ pub State is saved_state.Stored {
     kept_passed = tx.keeps_rule("no loss or clearance is in the future", have_passed)
     proved require kept_passed
 
+    // Withdrawing a loss gives its loan a return from the record, and not one that was typed.
+    are_recent = loans.all_changes(before.loans, (_, earlier, saved) => {
+      loan = saved else return true
+      is_withdrawal = earlier?.ending is some(:lost(_)) and loan.ending is :returned(_)
+      is_kept_or_recent(earlier?.out_at, loan.out_at, tx.now)
+        and (is_withdrawal or is_kept_or_recent(earlier?.ended_at(), loan.ended_at(), tx.now))
+    })
+      and badges.all_changes(before.badges, (_, earlier, badge) => {
+        is_kept_or_recent(earlier?.lost_at, badge?.lost_at, tx.now)
+      })
+
+    kept_recent = tx.keeps_rule("no new time is over 180 days old", are_recent)
+    proved require kept_recent
+
     // A mistaken return can be undone, but only for a loan that passed this rule when it began. The
     // badge is then with the worker who gave it up, in a loan that had begun by then.
     only_if_ready = loans.all_changes(before.loans, (_, old_loan, new_loan) => {
@@ -205,6 +219,11 @@ pub State is saved_state.Stored {
     checks.guard_rule("no stored loans clash", before.loans.size() > 0 or after.has_no_clashes())
     proved require if before.is_valid() and checks.have_passed() { after.is_valid() }
   }
+}
+
+fn is_kept_or_recent(earlier: Moment?, saved: Moment?, now: Moment) -> Bool {
+  at = saved else return true
+  earlier == at or minute_of(now) - at <= 24h * 180
 }
 
 fn State.was_ready_at(self, number: Int, at: Moment) -> Bool {

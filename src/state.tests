@@ -128,6 +128,19 @@ test "no loss or clearance is in the future" {
   }
 }
 
+test "no new time is over 180 days old" {
+  oldest = 20 - 24 * 180
+  (from, rule) =
+    each<(Int, Text?)>((oldest, none), (oldest - 1, "no new time is over 180 days old"))
+  expect broken_by_loan("next", loan_of(2, "B", from)) == rule
+  expect broken_by(:clerk, db => db.badges.put(2, Badge { ..waiting, lost_at: hour(from) })) == rule
+
+  long_out = sample_with(waiting, loan_of(1, "A", oldest - 9))
+  for loan in [loan_of(1, "A", from), loan_of(1, "A", oldest - 9, from)] {
+    expect broken_from(long_out, :clerk, db => db.save("first", loan)) == rule
+  }
+}
+
 test "only a ready badge is handed out" {
   expect broken_by_loan("next", loan_of(2, "B", 5)) is none
   expect broken_by_loan("next", loan_of(each(1, 3), "B", 5)) == "only a ready badge is handed out"
