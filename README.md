@@ -1,6 +1,8 @@
 # Badge desk
 
-A mail center lends a small stock of numbered door badges to its holiday workers. Clerks record hand-outs, returns and losses, at the time or hours later, and correct their mistakes. A security officer confirms that each returned badge is cleared from the doors, and can ask who had any badge at any minute, what the record said before it was corrected, and who changed it. [NOTES.md](NOTES.md) has the rules, the roles and the open questions.
+A mail center lends a small stock of numbered door badges to its holiday workers. Clerks record hand-outs, returns and losses, at the time or hours later, and correct their mistakes. A security officer confirms that each returned badge is cleared from the doors, and can ask who had any badge at any minute, what the record said before it was corrected, and who changed it. [NOTES.md](NOTES.md) has the rules and the roles.
+
+A time that's entered for a loan or a loss can be at most 180 days before the current minute, which catches a mistyped year. There's no such limit on a lookup, or on a time that a correction leaves unchanged.
 
     ADMIN_EMAIL=you@example.com ADMIN_PASSWORD=a-long-password stet run --watch
 
@@ -18,6 +20,7 @@ These hold for every mutation, including any that's added later, and are also ch
 - Only an officer can clear a badge or take back a loss, and changing or striking out a loan never makes its badge ready. A clearance is dated when it's confirmed, and is never given while the badge is out.
 - Someone who is marked as having left gets no badge, and nobody is marked so while they hold one.
 - No loan, loss or clearance is given a time in the future, and no loan ends before it starts.
+- No loan or loss is given a new time that's over 180 days old, apart from the return that takes a withdrawn loss's place.
 - An officer can't change the list of workers, nor anything about a loan but an ending that is or was a loss. Only a supervisor adds badges.
 - Every change to a badge or a loan adds an entry to that badge's log. The log is only added to, and only in one's own name.
 - Badges and workers are never removed.
@@ -27,7 +30,7 @@ A new release checks the first two on the rows that it starts with. The rest are
 These are about particular calls, as far as what the server sends.
 - The desk is sent every badge. It's shown as ready exactly when it isn't lost, isn't waiting for a new clearance, and each of its loans was returned and then cleared. It's shown as lost exactly when it is, and otherwise as out exactly when a loan is open, with that loan's worker and time.
 - A lookup of a past or present minute names a holder exactly when a saved loan covers it, and gives that loan's worker and times. Only officers and supervisors get an answer, and they always do.
-- A hand-out is accepted exactly when a clerk or a supervisor enters it, the badge is ready, the time has come and isn't before a clearance, and the worker is listed, hasn't left and has had no badge since that time. It's saved as it was entered, to the minute.
+- A hand-out is accepted exactly when a clerk or a supervisor enters it, the badge is ready, the time is within the last 180 days and isn't before a clearance, and the worker is listed, hasn't left and has had no badge since that time. It's saved as it was entered, to the minute.
 - A return that's accepted ends that badge's open loan at the minute that was entered. A correction that's accepted gives its loan the worker and the times that were entered.
 - A report that's accepted leaves that badge lost, from the minute that was entered. No report, clearance or withdrawn clearance undoes a loss.
 - A clearance that's accepted makes a badge ready, if it's back and isn't lost. Once it's withdrawn, the badge isn't ready.

@@ -126,8 +126,8 @@ test "a hand-out is saved once, whatever the network does" with test_tabs {
 test "a time from another season shows its year" with test_tabs {
   play(() => {
     center = open_center()
-    center.clerk.send(Server.desk.hand_out(1, "A", time.parse("2025-12-20T08:00:00Z")))
-    expect center.clerk.open_tab("/").is_visible("Dec 20, 2025, 8:00 AM")
+    center.clerk.send(Server.desk.hand_out(1, "A", time.parse("2026-10-20T08:00:00Z")))
+    expect center.clerk.open_tab("/").is_visible("Oct 20, 2026, 8:00 AM")
   })
 }
 

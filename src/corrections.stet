@@ -26,8 +26,8 @@ export mutation add_missed(
   loan = Loan {
     badge: number,
     worker,
-    out_at: minute_of(out_at),
-    ending: :returned(minute_of(ended_at)),
+    out_at: ledger.time_or_now(out_at, tx.now),
+    ending: :returned(ledger.time_or_now(ended_at, tx.now)),
     was_missed: true,
   }
 
@@ -58,8 +58,8 @@ export mutation correct(
   loan = Loan {
     ..saved,
     worker,
-    out_at: minute_of(out_at),
-    ending: corrected_ending(saved, ended_at),
+    out_at: ledger.corrected_time(out_at, saved.out_at, tx.now),
+    ending: corrected_ending(saved, ended_at, tx.now),
   }
 
   if loan == saved { fail calls.invalid("That's what the record already says.") }
@@ -110,11 +110,11 @@ fn unchanged(db: State, seen: Seen<ShownLoan>) -> Loan {
   loan
 }
 
-fn corrected_ending(saved: Loan, ended_at: Moment?) -> Ending {
-  match (saved.ending, ended_at) {
-    (:lost(_), some(at)) => :lost(minute_of(at))
+fn corrected_ending(saved: Loan, ended_at: Moment?, now: Moment) -> Ending {
+  match (saved.ending, ended_at.map(at => ledger.corrected_time(at, saved.ended_at(), now))) {
+    (:lost(_), some(at)) => :lost(at)
     (:lost(_), none) => fail calls.invalid("Only a security officer can withdraw a loss.")
-    (_, some(at)) => :returned(minute_of(at))
+    (_, some(at)) => :returned(at)
     (_, none) if saved.was_missed => fail calls.invalid("A missed loan has to be over.")
     (_, none) => :still_out
   }

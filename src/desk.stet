@@ -22,6 +22,7 @@ export mutation hand_out(
   claim succeeds
     == (user.role != Role.officer.rank()
       and asked_at <= old tx.now
+      and minute_of(old tx.now) - asked_at <= 24h * 180
       and may_hand_out(old db, number, worker, asked_at))
   claim if succeeds {
     any id: Text {

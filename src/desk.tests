@@ -116,3 +116,31 @@ test "a time can be entered for 180 days, and can be kept and looked up after th
     expect answer?.finding is some(:held(worker, _, _)) and worker.name == "Bo"
   })
 }
+
+test "each of an old loan's times can be kept or brought back, but not changed to another old one" {
+  play(() => {
+    center = open_center()
+    (out_at, back_at, lost_at) =
+      (at("09:00") - 24h * 180, at("09:10") - 24h * 180, at("09:20") - 24h * 180)
+    center.clerk.send(Server.corrections.add_missed(1, "A", out_at, back_at, "On paper"))
+    center.clerk.send(Server.losses.report(center.seen(1), lost_at, "", never_returned: true))
+    center.clerk.send(Server.desk.hand_out(2, "C", out_at))
+    wait(1h)
+
+    loan = center.loan(1, "A")
+    for call in [
+      Server.corrections.correct(loan, "A", out_at + 1m, lost_at, "Misread"),
+      Server.corrections.correct(loan, "A", out_at, out_at, "Misread"),
+      Server.desk.take_back(center.seen(2), back_at),
+    ] {
+      expect center.clerk.send(call) fails e and e.message == too_old
+    }
+
+    center.clerk.send(Server.corrections.correct(loan, "B", out_at, lost_at, "Misread"))
+    center.withdraw_loss(1, was_returned: true)
+    expect center.loan(1, "B").value.ended_at == back_at
+    center.clerk.send(
+      Server.corrections.correct(center.loan(1, "B"), "B", out_at, at("08:00"), "Misread")
+    )
+  })
+}

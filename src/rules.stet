@@ -47,8 +47,10 @@ pub State is saved_state.Stored {
       is_kept_or_recent(earlier?.out_at, loan.out_at, tx.now)
         and (is_withdrawal or is_kept_or_recent(earlier?.ended_at(), loan.ended_at(), tx.now))
     })
-      and badges.all_changes(before.badges, (_, earlier, badge) => {
-        is_kept_or_recent(earlier?.lost_at, badge?.lost_at, tx.now)
+      and badges.all_changes(before.badges, (number, earlier, badge) => {
+        lost_at = badge?.lost_at else return true
+        is_kept_or_recent(earlier?.lost_at, lost_at, tx.now)
+          or before.history_of(number).any(((_, loan)) => loan.ending == :lost(lost_at))
       })
 
     kept_recent = tx.keeps_rule("no new time is over 180 days old", are_recent)

@@ -6,6 +6,7 @@ from contextlib import contextmanager
 from datetime import date, timedelta
 
 BADGES, DAYS = 100, 90
+FIRST_DAY = date.today() - timedelta(days=DAYS + 2)
 URL = os.environ["URL"]
 browser = urllib.request.build_opener(
     urllib.request.HTTPCookieProcessor(), urllib.request.ProxyHandler({})
@@ -47,7 +48,7 @@ def server(data):
 
 
 def at(day, hour):
-    return f"{date(2024, 10, 15) + timedelta(days=day)}T{hour:02}:00:00Z"
+    return f"{FIRST_DAY + timedelta(days=day)}T{hour:02}:00:00Z"
 
 
 def worker_for(badge, day):
