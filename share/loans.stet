@@ -18,6 +18,11 @@ pub data Loan {
 
 pub fn Loan.is_open(self) -> Bool { @ending is :still_out }
 
+// Who has the badge now, by this loan.
+pub fn Loan.holder(self) -> Text? {
+  if @is_open() { @worker } else { none }
+}
+
 pub fn Loan.ended_at(self) -> Moment? {
   match @ending {
     :still_out => none

@@ -61,7 +61,7 @@ const not_for_clerks = """
 const not_for_officers = """
   /_calls/* except /_calls/account/* /_calls/reset/* /_calls/session /_calls/sign_out
   /_calls/roster/list /_calls/cards/all /_calls/security/* /_calls/losses/*
-  /_calls/loan_list/page /_calls/loan_list/find
+  /_calls/loan_list/page /_calls/loan_list/find /_calls/checks/*
   /_calls/lookup/* /_calls/timeline/* /_calls/overview/* /_calls/log_list/*
   """
 

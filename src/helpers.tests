@@ -7,6 +7,7 @@ import server/scenarios { TestClient }
 import ../share/badges { Status }
 import ./account { sign_in_by_form, signed_in }
 import ./cards { Card }
+import ./checks
 import ./desk
 import ./people { invited }
 import ./roster
@@ -86,6 +87,11 @@ pub fn Center.swap(self, first: Seen<ShownLoan>, second: Seen<ShownLoan>) {
 
 pub fn Center.withdraw_loss(self, number: Int, was_returned: Bool = false) {
   @officer.send(Server.losses.withdraw(@seen(number), "Wrong number", was_returned))
+}
+
+pub fn Center.to_check(self) -> List<Text> {
+  @officer.send(Server.checks.list())
+    .map(row => "{row.badge}: {row.from?.name else "nobody"} to {row.to?.name else "nobody"}")
 }
 
 pub fn tab_in_new_york(name: Str, address: Str) -> BrowserTab {

@@ -7,6 +7,7 @@ import extra/data_table { Query }
 import server/scenarios { wait }
 import ../share/badges { Status }
 import ./cards
+import ./checks
 import ./helpers { Center, at, open_center }
 import ./loan_list { ShownLoan }
 import ./lookup
@@ -67,6 +68,7 @@ test "the server saves just what's possible, and then answers as the model does"
       }
 
       compare_cards(center, model)
+      compare_checks(center, model)
     }
 
     for badge in 1..=4 {
@@ -152,6 +154,7 @@ data Model {
   cleared: List<(Int, Stamp)> = [],  // a badge, and when
   waiting: Set<Int> = Set(),
   left: Set<Text> = Set(),
+  to_check: List<(Int, Text?, Text?)> = [],  // a badge, and its holder before and after
 }
 
 // This is none if the action has to be refused.
@@ -163,7 +166,22 @@ fn Model.after(self, action: Action) -> Model? {
     if loan.to != loan.ended.0 { loan.ended = (loan.to, next.steps) }
   }
 
+  for badge in @corrected_badges(action) {
+    if @holder(badge) != next.holder(badge) {
+      next.to_check.push((badge, @holder(badge), next.holder(badge)))
+    }
+  }
+
   next
+}
+
+fn Model.corrected_badges(self, action: Action) -> Set<Int> {
+  match action.step {
+    :add_missed => Set.of([action.badge])
+    :correct | :correct_to_open | :undo_return | :strike_out => Set.of([@loans[action.loan].badge])
+    :swap => Set.of([@loans[action.loan].badge, @loans[action.other].badge])
+    else => Set()
+  }
 }
 
 fn Model.apply(edit self, action: Action) -> Bool {
@@ -282,6 +300,10 @@ fn Model.status(self, badge: Int) -> Status {
   if @waiting.has(badge) { :to_clear } else { :ready }
 }
 
+fn Model.holder(self, badge: Int) -> Text? {
+  @loans.first_where(loan => loan.badge == badge and loan.from <= @now < loan.to)?.worker
+}
+
 fn Model.needs_clearing(self, badge: Int) -> Bool {
   @waiting.has(badge) and @status(badge) is not :out
 }
@@ -363,6 +385,12 @@ fn compare_cards(center: Center, model: Model) {
     expect card.status is not :ready or model.may_offer(card.number)
     expect card.last_holder?.staff_number == model.history(card.number).last()?.worker
   }
+}
+
+fn compare_checks(center: Center, model: Model) {
+  rows = center.officer.send(Server.checks.list())
+  expect rows.map(row => (row.badge, row.from?.staff_number, row.to?.staff_number))
+    == model.to_check
 }
 
 fn compare_lookups(center: Center, model: Model, badge: Int) {

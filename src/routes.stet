@@ -4,6 +4,7 @@ import server/http
 import ./account
 import ./account_mail
 import ./cards
+import ./checks
 import ./corrections
 import ./desk
 import ./loan_list
@@ -29,6 +30,7 @@ pub fn config() -> http.Config {
 pub fn add(edit router: backend.Router) {
   account.add_routes(edit router)
   cards.add_routes(edit router)
+  checks.add_routes(edit router)
   corrections.add_routes(edit router)
   desk.add_routes(edit router)
   loan_list.add_routes(edit router)

@@ -39,12 +39,20 @@ pub LoanIndexes is store.Indexes<Text, Loan> {
 // `before` is none for a new loan, and `after` for one that's struck out.
 pub data LoanChange { id: Text, before: Loan?, after: Loan? }
 
+// Who had the badge by this loan just before the change was saved, and just after.
+pub fn LoanChange.holders(self) -> (Text?, Text?) { (@before?.holder(), @after?.holder()) }
+
 pub data Entry {
   kind: Kind,
   entered_at: Moment,
   happened_at: Moment?,  // This is none for a correction.
   loan: LoanChange?,
   note: Text,
+}
+
+pub fn Entry.needs_check(self) -> Bool {
+  (from, to) = @loan?.holders() else return false
+  from != to and @kind is not :handed_out | :returned | :lost | :loss_withdrawn
 }
 
 pub data LogIndexes { order: store.Index<Text> }

@@ -9,6 +9,7 @@ import ../../src/cards { Card }
 import ../../src/security
 import ./badge_card { BadgeRow }
 import ./form_dialog { Buttons, FormDialog, ReasonField, is_outdated }
+import ./holder_changes { HolderChanges }
 import ./lapses { Lapses }
 import ./layout { Shell }
 import ./times
@@ -66,7 +67,10 @@ view ClearingScreen() at "/clearing" in Shell {
       </ul>
     </section>
   </div>
-  if @me.may.has(:investigate) { <Lapses/> }
+  if @me.may.has(:investigate) {
+    <HolderChanges/>
+    <Lapses/>
+  }
   if @withdrawing is some(card) {
     <WithdrawDialog
       card={card}
