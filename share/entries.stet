@@ -11,6 +11,7 @@ pub table Kind        | title: Str {
   struck_out          | "Loan struck out"
   clearance_withdrawn | "Clearance withdrawn"
   loss_withdrawn      | "Loss withdrawn"
+  checked             | "Change checked"
 }
 
 pub type Note = Text where it.char_count() <= 500, "Keep the note to 500 characters."

@@ -4,7 +4,6 @@ import calls
 import server/backend { User }
 import server/private_rows { Private }
 import ./roles { Role }
-import ./state { Entry }
 
 pub type Action = record | clear | investigate | manage
 
@@ -35,7 +34,7 @@ pub fn permit(user: User, action: Action) {
 }
 
 // The only way to look inside an entry of the log.
-pub fn entry(user: User, stored: Private<Entry>) -> Entry {
+pub fn entry<T: Copy + Owned>(user: User, stored: Private<T>) -> T {
   claim succeeds == (user.role == Role.officer.rank() or user.role >= Role.supervisor.rank())
 
   permit(user, :investigate)

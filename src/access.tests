@@ -96,10 +96,12 @@ fn use_a_badge(center: Center, name: Str) {
   center.officer.send(Server.security.withdraw_clearance(center.seen(number), name))
   center.lose(number)
   center.officer.send(Server.losses.withdraw(center.seen(number), name, false))
+  center.correct(center.loan(number, worker), worker, "07:00", none)
   center.correct(center.loan(number, worker), worker, "07:00", "08:00")
   center.clerk.send(Server.roster.add(name, "{worker}-2"))
   center.add_missed(number, "{worker}-2", "05:00", "06:00")
   (first, second) = (center.loan(number, worker), center.loan(number, "{worker}-2"))
   center.clerk.send(Server.corrections.swap_workers(first, second, name))
   center.strike_out(center.loan(number, worker))
+  center.mark_checked(0)
 }

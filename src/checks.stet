@@ -1,12 +1,14 @@
 // A correction can pass on an uncleared badge, so an officer checks each one that changes who has a
 // badge now. The list is read from the log, so nothing that later happens to a loan can change it.
+import calls
 import fields
-import server/backend { User }
+import server/backend { Tx, User }
+import server/private_rows { Private }
 import ../share/entries { Kind }
 import ../share/workers { Named }
 import ./access
 import ./log { SignedEntry }
-import ./state { State }
+import ./state { Check, Entry, State }
 
 // `id` is that of its entry in the log. `from` and `to` are none for nobody.
 pub data HolderChange {
@@ -25,20 +27,34 @@ pub HolderChange is fields.Fields
 // Oldest first.
 export query list(user: User, db: State) -> List<HolderChange> {
   access.permit(user, :investigate)
-  rows = db.log.all().to_list().filter_map(((key, stored)) => {
-    if not access.entry(user, stored).needs_check() { return none }
-    some(shown(db, key.0, log.open(user, db, key.1, stored)))
-  })
-
-  rows.sorted_by(row => row.id[..])
+  db.log.all()
+    .to_list()
+    .filter(((key, stored)) => is_listed(user, db, key, stored))
+    .map(((key, stored)) => shown(user, db, key, stored))
+    .sorted_by(row => row.id[..])
 }
 
-fn shown(db: State, badge: Int, signed: SignedEntry) -> HolderChange {
-  SignedEntry { id, by, entry } = signed
+export mutation mark(user: User, edit db: State, edit tx: Tx, number: Int, id: Text) {
+  access.permit(user, :clear)
+  key = (number, id)
+  if not (db.log.get(key) is some(stored) and is_listed(user, db, key, stored)) {
+    fail calls.invalid("That isn't on the list. Someone else may have just checked it.")
+  }
+
+  check = Check { id: tx.new_id(), entered_at: tx.now }
+  db.checks.insert(key, Private(tx.user_id, check))
+}
+
+fn is_listed(user: User, db: State, key: (Int, Text), stored: Private<Entry>) -> Bool {
+  access.entry(user, stored).needs_check() and not db.checks.has(key)
+}
+
+pub fn shown(user: User, db: State, key: (Int, Text), stored: Private<Entry>) -> HolderChange {
+  SignedEntry { id, by, entry } = log.open(user, db, key.1, stored)
   (from, to) = entry.loan?.holders() else panic("it changed a loan")
   HolderChange {
     id,
-    badge,
+    badge: key.0,
     from: from.map(worker => db.named(worker)),
     to: to.map(worker => db.named(worker)),
     kind: entry.kind,

@@ -1,11 +1,15 @@
+import tasks
 import test_tabs { css }
-import server/scenarios { wait }
+import extra/data_table { Query }
+import server/scenarios { kill, start, wait }
 import ./helpers { open_center }
+import ./log_list
 import ./main { play }
+import ./people { invited }
 
 with scenarios
 
-test "a correction that changes the holder is listed, and stays after the return" with test_tabs {
+test "a correction that changes the holder is listed, until an officer marks it" with test_tabs {
   play(() => {
     center = open_center()
     center.hand_out(1, "A")
@@ -16,12 +20,37 @@ test "a correction that changes the holder is listed, and stays after the return
     center.correct(center.loan(1, "B"), "A", "17:00", none)
     center.take_back(1)
 
-    expect center.boss.open_tab("/clearing").texts(css(".to-check tbody tr")) == [
+    watching = center.boss.open_tab("/clearing")
+    expect watching.count(css(".to-check tbody button")) == 0
+    expect watching.texts(css(".to-check tbody tr")) == [
       "1 From Ann (A) to Bo (B) Loan corrected “Misread” cleo Mar 1, 6:00 PM",
       "1 From Bo (B) to Ann (A) Loan corrected “Misread” cleo Mar 1, 6:00 PM",
     ]
     expect center.clerk.open_tab("/clearing").count(css(".to-check")) == 0
     expect center.clerk.send(Server.checks.list()) fails e and e.kind is :forbidden
+    marking = Server.checks.mark(1, center.boss.send(Server.checks.list())[0].id)
+    for other in [center.clerk, center.boss] {
+      expect other.send(marking) fails e and e.kind is :forbidden
+    }
+
+    (card, loan) = (center.card(1), center.loan(1, "A"))
+    tab = center.officer.open_tab("/clearing")
+    wait(5m)
+    tab.click("Mark checked: badge 1. From Ann (A) to Bo (B)")
+    expect tab.texts(css(".to-check tbody strong")) == ["From Bo (B) to Ann (A)"]
+    expect center.card(1) == card and card.status is :to_clear
+    expect center.loan(1, "A").value == loan.value
+
+    tab.click("Confirm cleared: badge 1")
+    tab.visit("/log")
+    expect tab.texts(css("tbody strong"))[..3]
+      == ["Cleared from the doors", "Change checked", "Returned"]
+    for query in ["search=otto+bo+1", "filter=kind:checked"] {
+      tab.visit("/log?{query}")
+      expect tab.texts(css("tbody tr")) == [
+        "Change checked 1 From Ann (A) to Bo (B) Loan corrected by cleo, Mar 1, 6:00 PM otto Mar 1, 6:05 PM",
+      ]
+    }
   })
 }
 
@@ -51,5 +80,25 @@ test "a swap of two loans of one badge adds one row, and a loss or its withdrawa
     center.lose(1)
     center.withdraw_loss(1)
     expect center.to_check() == ["1: Ann to Bo"]
+  })
+}
+
+test "of two officers who mark a row together, one is logged, and that outlasts a restart" {
+  play(() => {
+    center = open_center()
+    officers = [copy center.officer, invited("olga", :officer).0]
+    center.hand_out(1, "A")
+    center.strike_out(center.loan(1, "A"))
+    id = copy center.officer.send(Server.checks.list())[0].id
+    simulate(only: [], () => {
+      replies = tasks.map_index(2, i => officers[i].post_call(Server.checks.mark(1, id)))
+      expect replies.count(reply => reply.status() == 200) == 1
+      expect replies.count(reply => reply.contains("may have just checked it")) == 1
+    })
+
+    kill()
+    start([])
+    expect center.to_check().is_empty()
+    expect center.officer.send(Server.log_list.page(Query { filter: "kind:checked" })).total == 1
   })
 }

@@ -94,6 +94,11 @@ pub fn Center.to_check(self) -> List<Text> {
     .map(row => "{row.badge}: {row.from?.name else "nobody"} to {row.to?.name else "nobody"}")
 }
 
+pub fn Center.mark_checked(self, position: Int) {
+  row = copy @officer.send(Server.checks.list())[position]
+  @officer.send(Server.checks.mark(row.badge, row.id))
+}
+
 pub fn tab_in_new_york(name: Str, address: Str) -> BrowserTab {
   tab = open_blank_tab(browser: name)
   tab.set_time_zone("America/New_York")

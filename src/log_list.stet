@@ -3,12 +3,15 @@ import fields
 import text_search
 import extra/data_table { Query, ServerPage }
 import server/backend { User }
+import server/private_rows { Private }
 import ../share/entries { Kind }
 import ./access
+import ./account
+import ./checks { HolderChange }
 import ./list_query { Asked }
 import ./loan_list { ShownLoan }
 import ./log { SignedEntry }
-import ./state { State }
+import ./state { Check, State }
 
 pub data ShownEntry {
   key id: Text,
@@ -16,10 +19,11 @@ pub data ShownEntry {
   kind: Kind,
   by: Text,
   entered_at: Moment,
-  happened_at: Moment?,
-  before: ShownLoan?,
-  after: ShownLoan?,
-  note: Text,
+  happened_at: Moment? = none,
+  before: ShownLoan? = none,
+  after: ShownLoan? = none,
+  note: Text = "",
+  checked: HolderChange? = none,
 }
 
 pub ShownEntry is fields.Fields
@@ -30,12 +34,13 @@ export query page(user: User, db: State, query: Query) -> ServerPage<ShownEntry>
   var found = List<ShownEntry>()
   for row in db.log.all_by(it => it.order).reversed() {
     (number, id) = row.key()
-    line = shown(db, number, log.open(user, db, id, row.value()))
-    if (kinds.is_empty() or kinds.has(line.kind.name)) and words.all(word => line.matches(word)) {
-      found.push(line)
-    }
+    found.push(shown(db, number, log.open(user, db, id, row.value())))
   }
 
+  for row in db.checks.all() { found.push(shown_check(user, db, row.key(), row.value())) }
+  found.retain(line => kinds.is_empty() or kinds.has(line.kind.name))
+  found.retain(line => words.all(word => line.matches(word)))
+  found.sort_with((line, other) => line.id > other.id)
   query.page_of(found)
 }
 
@@ -55,9 +60,25 @@ fn shown(db: State, badge: Int, signed: SignedEntry) -> ShownEntry {
   }
 }
 
+fn shown_check(user: User, db: State, key: (Int, Text), stored: Private<Check>) -> ShownEntry {
+  Check { id, entered_at } = access.entry(user, stored)
+  ShownEntry {
+    id,
+    badge: key.0,
+    kind: :checked,
+    by: account.name_of(db, stored.owner),
+    entered_at,
+    checked: checks.shown(user, db, key, db.log.get(key) else panic("only an entry is checked")),
+  }
+}
+
 fn ShownEntry.matches(self, word: Str) -> Bool {
   if @before is some(loan) and loan.matches(word) { return true }
   if @after is some(loan) and loan.matches(word) { return true }
   if word.to_int() is some(number) { return @badge == number }
+  for holder in [@checked?.from, @checked?.to] {
+    if holder is some(worker) and text_search.contains(worker.label(), word) { return true }
+  }
+
   text_search.contains(@by, word) or text_search.contains(@note, word)
 }

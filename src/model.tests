@@ -10,6 +10,7 @@ import ./cards
 import ./checks
 import ./helpers { Center, at, open_center }
 import ./loan_list { ShownLoan }
+import ./log_list
 import ./lookup
 import ./main { play }
 import ./overview
@@ -38,6 +39,7 @@ type Step =
   | swap
   | mark_left
   | mark_back
+  | mark_checked
 
 // A step uses only the fields that it needs. `loan` and `other` are positions in the model's loans.
 data Action {
@@ -98,7 +100,7 @@ test "the mornings have every step accepted, and refused if it can be" {
 
 // Steps that take something out of use are rarer, or nothing would be left.
 table weight(step: Step) -> Int {
-  :lose or :lose_instead_of_return or :strike_out or :mark_left => 1
+  :lose or :lose_instead_of_return or :strike_out or :mark_left or :mark_checked => 1
   :hand_out or :take_back or :clear => 4
   else                              => 2
 }
@@ -252,6 +254,8 @@ fn Model.apply(edit self, action: Action) -> Bool {
     }
     :mark_left => @left.add(worker)
     :mark_back => @left.swap_remove(worker)
+    :mark_checked =>
+      _ = @to_check.remove(@to_check.find_where(it => it.0 == badge) else return false)
   }
 
   true
@@ -354,6 +358,12 @@ fn perform(center: Center, model: Model, action: Action) {
     :strike_out => center.strike_out(seen(center, loan))
     :swap => center.swap(seen(center, loan), seen(center, other))
     :mark_left | :mark_back => center.clerk.send(Server.roster.set_left(worker, step is :mark_left))
+    :mark_checked => if model.to_check.find_where(it => it.0 == badge) is some(position) {
+      center.mark_checked(position)
+    } else {
+      entries = center.officer.send(Server.log_list.page(Query { search: "{badge}" })).rows
+      center.officer.send(Server.checks.mark(badge, entries[0].id))
+    }
   }
 }
 

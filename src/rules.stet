@@ -9,7 +9,7 @@ pub State is saved_state.Stored {
   staff_role = Role.supervisor.rank()  // The lowest rank for an export that takes `Staff`.
 
   fn rules(before: State, after: State, edit tx: saved_state.Tx) {
-    State { names, badges, workers, loans, log } = after
+    State { names, badges, workers, loans, log, checks } = after
 
     only_own_name = names.all_changes(before.names, (member_id, _, _) => member_id == tx.user_id)
     tx.guard_rule(
@@ -163,6 +163,8 @@ pub State is saved_state.Stored {
 
     only_grows = log.all_old_rows(before.log, _ => false)
       and log.all_new_values(before.log, entry => entry.owner, author => author == tx.user_id)
+      and checks.all_old_rows(before.checks, _ => false)
+      and checks.all_new_values(before.checks, entry => entry.owner, author => author == tx.user_id)
     kept_log = tx.keeps_rule("the log is only added to, and in one's own name", only_grows)
     proved require kept_log
 
@@ -176,6 +178,13 @@ pub State is saved_state.Stored {
 
     kept_logged = tx.keeps_rule("every change to a badge or a loan is logged", is_logged)
     proved require kept_logged
+
+    by_officer = checks.all_changes(before.checks, (key, _, _) => {
+      tx.role == Role.officer.rank() and before.log.has(key)
+    })
+
+    kept_checks = tx.keeps_rule("only an officer checks an entry, and only afterward", by_officer)
+    proved require kept_checks
   }
 
   // A release also tests these on the rows that it starts with.

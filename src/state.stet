@@ -55,6 +55,9 @@ pub fn Entry.needs_check(self) -> Bool {
   from != to and @kind is not :handed_out | :returned | :lost | :loss_withdrawn
 }
 
+// An officer's check of an entry. `id` gives it its own place in the log's order.
+pub data Check { id: Text, entered_at: Moment }
+
 pub data LogIndexes { order: store.Index<Text> }
 
 pub LogIndexes is store.Indexes<(Int, Text), Private<Entry>> {
@@ -70,6 +73,9 @@ pub type State {
   pub loans: store.Table<Text, Loan, store.InMemory, LoanIndexes> = store.Table(),
   // By badge, and then by an id that sorts after earlier ones. An entry's owner is who made it.
   pub log: store.Table<(Int, Text), Private<Entry>, store.InMemory, LogIndexes> = store.Table(),
+  // By the key of the entry that was checked. These are shown in the log, but are kept apart since
+  // they don't change a badge, and so mustn't outdate anyone's screen.
+  pub checks: store.Table<(Int, Text), Private<Check>> = store.Table(),
 }
 
 pub State is store.Tables

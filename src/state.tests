@@ -286,3 +286,25 @@ test "every change to a badge or a loan is logged" {
 
   expect broken == "every change to a badge or a loan is logged"
 }
+
+fn check_by(author: Str) -> Private<Check> {
+  Private(author, Check { id: "new", entered_at: hour(20) })
+}
+
+test "only an officer checks an entry, and only afterward" {
+  rule = "only an officer checks an entry, and only afterward"
+  expect broken_by(:officer, db => db.checks.put((1, "old"), check_by("me"))) is none
+  expect broken_by(:officer, db => db.checks.put((1, "new"), check_by("me"))) == rule
+  expect broken_by(
+    each(Role.clerk, Role.supervisor),
+    db => db.checks.put((1, "old"), check_by("me")),
+  ) == rule
+}
+
+test "a check is for good, and in one's own name" {
+  rule = "the log is only added to, and in one's own name"
+  expect broken_by(:officer, db => db.checks.put((1, "old"), check_by("someone else"))) == rule
+  var checked = sample()
+  checked.checks.put((1, "old"), check_by("me"))
+  expect broken_from(checked, :officer, db => db.checks.remove((1, "old"))) == rule
+}

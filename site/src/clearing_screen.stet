@@ -68,7 +68,7 @@ view ClearingScreen() at "/clearing" in Shell {
     </section>
   </div>
   if @me.may.has(:investigate) {
-    <HolderChanges/>
+    <HolderChanges may_check={@me.may.has(:clear)}/>
     <Lapses/>
   }
   if @withdrawing is some(card) {

@@ -3,6 +3,7 @@ import extra/data_table { DataTable, FilterOption, Query }
 import ../../share/entries { Kind }
 import ../../src/loan_list { ShownLoan }
 import ../../src/log_list { ShownEntry }
+import ./holder_changes
 import ./layout { Shell }
 import ./times
 
@@ -78,6 +79,12 @@ view Details(entry: ShownEntry) {
       <span>{describe(loan)}</span>
     } else if entry.kind is :lost and entry.happened_at is some(at) {
       <span>"Missing since {times.short(at)}"</span>
+    }
+    if entry.checked is some(change) {
+      <span>{holder_changes.describe(change)}</span>
+      <small class="muted">
+        "{change.kind.title} by {change.by}, {times.short(change.entered_at)}"
+      </small>
     }
     if not entry.note.is_empty() { <small>"“{entry.note}”"</small> }
   </div>
