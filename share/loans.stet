@@ -10,11 +10,11 @@ pub data Loan {
   worker: Text,  // their staff number
   out_at: Moment,
   ending: Ending = :still_out,
-  // It was entered as a correction once it was over, so the desk never offered the badge for it.
+  // It was entered as a correction, so the desk never offered the badge for it.
   was_missed: Bool = false,
   // How it first ended, if it has been changed since then.
   end_before_changes: End? = none,
-} where not was_missed or ending is not :still_out
+}
 
 pub fn Loan.is_open(self) -> Bool { @ending is :still_out }
 

@@ -10,8 +10,8 @@ import ./loan_list { ShownLoan }
 import ./log
 import ./state { State }
 
-// For a loan that was over before anyone entered it. The badge needn't have been ready, since this
-// only says what happened.
+// For a loan that wasn't entered when it began. The badge needn't have been ready, since this only
+// says what happened. `ended_at` is none if the worker still has it.
 export mutation add_missed(
   user: User,
   edit db: State,
@@ -19,7 +19,7 @@ export mutation add_missed(
   number: Int,
   worker: Text,
   out_at: Moment,
-  ended_at: Moment,
+  ended_at: Moment?,
   reason: Reason,
 ) {
   access.permit(user, :record)
@@ -27,7 +27,11 @@ export mutation add_missed(
     badge: number,
     worker,
     out_at: ledger.time_or_now(out_at, tx.now),
-    ending: :returned(ledger.time_or_now(ended_at, tx.now)),
+    ending: if ended_at is some(at) {
+      :returned(ledger.time_or_now(at, tx.now))
+    } else {
+      :still_out
+    },
     was_missed: true,
   }
 
@@ -115,7 +119,6 @@ fn corrected_ending(saved: Loan, ended_at: Moment?, now: Moment) -> Ending {
     (:lost(_), some(at)) => :lost(at)
     (:lost(_), none) => fail calls.invalid("Only a security officer can withdraw a loss.")
     (_, some(at)) => :returned(at)
-    (_, none) if saved.was_missed => fail calls.invalid("A missed loan has to be over.")
     (_, none) => :still_out
   }
 }

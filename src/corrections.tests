@@ -1,9 +1,13 @@
 import tasks
+import test_tabs { css }
 import server/scenarios { wait }
 import ./helpers { at, open_center }
 import ./main { play }
 import ./desk
+import ./lookup
 import ./losses
+import ./overview
+import ./roster
 
 with scenarios
 
@@ -24,13 +28,81 @@ test "a missed loan fits in a gap, but not over anyone else's" {
   })
 }
 
-test "a missed loan is no way to hand out an uncleared badge" {
+test "a badge that went out before its clearance is entered as a missed loan, and flagged"
+    with test_tabs {
+  play(() => {
+    center = open_center()
+    wait(6h)
+    center.lend(1, "A", "09:00", "12:00")
+    center.clear(1)
+    wait(1h)
+    expect center.hand_out(1, "B", "13:00") fails e and e.message.contains("add a missed loan")
+
+    tab = center.clerk.open_tab("/loans")
+    tab.click("Add a missed loan")
+    tab.type(css("dialog [name=worker]"), "Bo (B)")
+    tab.type("Badge number", "1")
+    tab.type("Handed out at", "2027-03-01T13:00")
+    tab.click("It hasn't come back")
+    tab.type("Reason", "On paper")
+    tab.click("Add the loan")
+    tab.click("Desk")
+    expect tab.texts(css(".badge-card.is-out")) == ["1 Bo Mar 1, 1:00 PM"]
+    tab.close()
+    answer = center.officer.send(Server.lookup.who_held(1, at("14:00")))
+    expect answer?.finding is some(:held(worker, _, _)) and worker.name == "Bo"
+    expect center.officer.send(Server.overview.lapses()).map(it => it.out_at) == [at("13:00")]
+    expect center.to_check() == ["1: nobody to Bo"]
+
+    wait(1h)
+    center.take_back(1, "14:30")
+    expect center.status(1) is :to_clear and center.to_check() == ["1: nobody to Bo"]
+  })
+}
+
+test "a missed loan can't be still out over another loan, a loss or a leaver" {
+  play(() => {
+    center = open_center()
+    wait(9h)
+    center.lend(1, "A", "09:00", "12:00")
+    center.hand_out(2, "B", "10:00")
+    center.lose(3, "16:00")
+    center.clerk.send(Server.roster.set_left("C", true))
+    for (number, worker, from, reason) in [
+      (1, "A", "11:59", "two holders at once"),
+      (1, "B", "13:00", "two badges at once"),
+      (3, "A", "13:00", "has been lost since"),
+      (4, "C", "13:00", "marked as having left"),
+    ] {
+      expect center.add_missed(number, worker, from, none) fails e and e.message.contains(reason)
+    }
+
+    expect center.to_check().is_empty()
+    center.add_missed(4, "A", "12:00", none)
+    expect center.to_check() == ["4: nobody to Ann"]
+    expect center.officer.send(Server.overview.lapses()).is_empty()
+  })
+}
+
+test "a missed loan is reopened like any other, and so only for its own worker" with test_tabs {
   play(() => {
     center = open_center()
     center.lend(1, "A", "05:00", "06:00")
     center.add_missed(1, "B", "07:00", "08:00")
-    expect center.correct(center.loan(1, "B"), "B", "07:00", none) fails e
-      and e.message == "A missed loan has to be over."
+    for (worker, from) in [("C", "07:00"), ("B", "08:01")] {
+      expect center.correct(center.loan(1, "B"), worker, from, none) fails e
+        and e.message.contains("Bo gave up badge 1")
+    }
+
+    tab = center.clerk.open_tab("/loans")
+    tab.click("Correct Bo's loan of badge 1")
+    tab.click("It hasn't come back")
+    tab.type("Reason", "Wrong card")
+    tab.click("Save the correction")
+    expect center.status(1) is :out and center.to_check() == ["1: nobody to Bo"]
+    center.lose(1)
+    center.withdraw_loss(1)
+    expect center.status(1) is :out
   })
 }
 
@@ -189,12 +261,13 @@ test "a correction doesn't overwrite one that it hasn't seen" {
 test "of two clerks who fill the same gap together, one succeeds" {
   play(() => {
     center = open_center()
+    ended_at = each<Moment?>(at("07:00"), none)
     simulate(only: [], () => {
       clerks = [(copy center.clerk, "A"), (copy center.boss, "B")]
       replies = tasks.map_index(
         2,
         i => clerks[i].0.post_call(
-          Server.corrections.add_missed(1, clerks[i].1, at("06:00"), at("07:00"), "On paper")
+          Server.corrections.add_missed(1, clerks[i].1, at("06:00"), ended_at, "On paper")
         ),
       )
       expect replies.count(reply => reply.status() == 200) == 1

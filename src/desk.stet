@@ -39,7 +39,7 @@ export mutation hand_out(
 
   if db.badge(number).clearances.max() is some(cleared_at) and out_at < cleared_at {
     fail calls.invalid(
-      "Badge {number} wasn't cleared until {cleared_at}, so it can't be handed out before then."
+      "Badge {number} wasn't cleared until {cleared_at}, so it can't be handed out before then. If it really was, add a missed loan under Loans."
     )
   }
 

@@ -69,8 +69,10 @@ pub fn Center.loan(self, number: Int, worker: Str) -> Seen<ShownLoan> {
   Seen.of(rows.first_where(row => row.worker.staff_number == worker) else panic("no such loan"))
 }
 
-pub fn Center.add_missed(self, number: Int, worker: Str, from: Str, to: Str) {
-  @clerk.send(Server.corrections.add_missed(number, worker, at(from), at(to), "On paper"))
+pub fn Center.add_missed(self, number: Int, worker: Str, from: Str, to: Str?) {
+  @clerk.send(
+    Server.corrections.add_missed(number, worker, at(from), to.map(it => at(it)), "On paper")
+  )
 }
 
 pub fn Center.correct(self, seen: Seen<ShownLoan>, worker: Str, from: Str, to: Str?) {

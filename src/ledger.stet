@@ -98,7 +98,7 @@ fn in_place_of(db: State, before: Loan, changed: Loan) -> Loan {
     if changed.worker != end.worker or changed.out_at > end.at {
       entered = "{db.worker(end.worker).name} gave up badge {before.badge} on {end.at}."
       fail calls.invalid(
-        "It was entered that {entered} That can be undone, but a new loan needs a clearance and a hand-out."
+        "It was entered that {entered} That can be undone, but for a different loan, strike this one out and add a missed loan."
       )
     }
   }

@@ -71,10 +71,6 @@ export mutation withdraw(
   db.badges.put(card.number, Badge { ..db.badge(card.number), lost_at: none, needs_clearing: true })
   var change: LoanChange? = none
   if lost_loan(db, card.number) is some((id, loan)) {
-    if loan.was_missed and not was_returned {
-      fail calls.invalid("That was a missed loan, so it has to be over.")
-    }
-
     back_at = time_of_return(user, db, id, loan)
     if was_returned and named_at is some(named) and named != back_at {
       fail calls.invalid("The record has just changed, so the return would now be on {back_at}.")

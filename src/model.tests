@@ -32,6 +32,7 @@ type Step =
   | clear
   | withdraw_clearance
   | add_missed
+  | add_missed_still_out
   | correct
   | correct_to_open
   | undo_return
@@ -100,9 +101,10 @@ test "the mornings have every step accepted, and refused if it can be" {
 
 // Steps that take something out of use are rarer, or nothing would be left.
 table weight(step: Step) -> Int {
-  :lose or :lose_instead_of_return or :strike_out or :mark_left or :mark_checked => 1
-  :hand_out or :take_back or :clear => 4
-  else                              => 2
+  :lose or :lose_instead_of_return or :strike_out or :mark_left => 1
+  :add_missed_still_out or :mark_checked => 1
+  :hand_out or :take_back or :clear      => 4
+  else                                   => 2
 }
 
 fn morning(seed: Int) -> List<Action> {
@@ -179,7 +181,7 @@ fn Model.after(self, action: Action) -> Model? {
 
 fn Model.corrected_badges(self, action: Action) -> Set<Int> {
   match action.step {
-    :add_missed => Set.of([action.badge])
+    :add_missed | :add_missed_still_out => Set.of([action.badge])
     :correct | :correct_to_open | :undo_return | :strike_out => Set.of([@loans[action.loan].badge])
     :swap => Set.of([@loans[action.loan].badge, @loans[action.other].badge])
     else => Set()
@@ -237,6 +239,7 @@ fn Model.apply(edit self, action: Action) -> Bool {
       @loans.push(Held { badge, worker, from, to, is_missed: true })
       if status is :lost or not @was_cleared(badge, to + 1, forever) { @waiting.add(badge) }
     }
+    :add_missed_still_out => @loans.push(Held { badge, worker, from, to: forever, is_missed: true })
     :correct => return @correct(loan, Held { ..@loans[loan], worker, from, to })
     :correct_to_open => return @correct(loan, Held { ..@loans[loan], worker, from, to: forever })
     :undo_return => return @correct(loan, Held { ..@loans[loan], to: forever })
@@ -293,7 +296,7 @@ fn Model.is_possible(self) -> Bool {
 }
 
 fn Model.may_be_open(self, loan: Held) -> Bool {
-  if loan.is_missed or @left.has(loan.worker) { return false }
+  if @left.has(loan.worker) { return false }
   (worker, end) = loan.first_end else return true
   loan.worker == worker and loan.from <= end
 }
@@ -349,6 +352,7 @@ fn perform(center: Center, model: Model, action: Action) {
     :withdraw_clearance =>
       center.officer.send(Server.security.withdraw_clearance(center.seen(badge), "Wrong row"))
     :add_missed => center.add_missed(badge, worker, clock(from), clock(to))
+    :add_missed_still_out => center.add_missed(badge, worker, clock(from), none)
     :correct => center.correct(seen(center, loan), worker, clock(from), clock(to))
     :correct_to_open => center.correct(seen(center, loan), worker, clock(from), none)
     :undo_return => {

@@ -56,17 +56,17 @@ pub State is saved_state.Stored {
     kept_recent = tx.keeps_rule("no new time is over 180 days old", are_recent)
     proved require kept_recent
 
-    // A mistaken return can be undone, but only for a loan that passed this rule when it began. The
-    // badge is then with the worker who gave it up, in a loan that had begun by then.
+    // A missed loan isn't a hand-out, and nor is undoing a mistaken return. After that, the badge
+    // is with the worker who gave it up, in a loan that had begun by then.
     only_if_ready = loans.all_changes(before.loans, (_, old_loan, new_loan) => {
       loan = new_loan else return true
       if not loan.is_open() { return true }
-      earlier = old_loan else return before.was_ready_at(loan.badge, loan.out_at)
+      earlier = old_loan else return loan.was_missed or before.was_ready_at(loan.badge, loan.out_at)
       if earlier.first_end() is some(end) and (loan.worker != end.worker or end.at < loan.out_at) {
         return false
       }
 
-      not earlier.was_missed and earlier.badge == loan.badge
+      earlier.badge == loan.badge
     })
 
     kept_ready = tx.keeps_rule("only a ready badge is handed out", only_if_ready)

@@ -147,6 +147,16 @@ test "only a ready badge is handed out" {
   expect broken_by_loan("first", loan_of(3, "B", 5)) == "only a ready badge is handed out"
 }
 
+test "a missed loan that's still out needs no clearance, but obeys the other rules" {
+  (loan, rule) = each<(Loan, Text?)>(
+    (loan_of(1, "B", 5), none),
+    (loan_of(1, "B", 3), "a badge never has two holders at once"),
+    (loan_of(2, "A", 3), "a worker never has two badges at once"),
+    (loan_of(3, "B", 0), "no loan runs past its badge's loss"),
+  )
+  expect broken_by_loan("next", Loan { ..loan, was_missed: true }) == rule
+}
+
 test "a hand-out isn't dated before the badge was cleared" {
   cleared = sample_with(Badge { clearances: [hour(6)] }, loan_of(1, "A", 2, 4))
   expect broken_from(cleared, :clerk, db => db.loans.put("next", loan_of(1, "B", 6))) is none

@@ -58,9 +58,11 @@ fn say_saved() {
 }
 
 view MissedLoanDialog(on.close) {
+  var is_still_out = false
+
   <FormDialog
     title="A missed loan"
-    detail="For a badge that went out and came back, and was never entered."
+    detail="For a badge that went out and was never entered, even if it hadn't been cleared."
     on.close={on.close()}
   >
     <form
@@ -73,7 +75,8 @@ view MissedLoanDialog(on.close) {
       <WorkerPicker/>
       <Field label="Badge number" name="number" inputmode="numeric" required/>
       <TimeField label="Handed out at" name="out_at"/>
-      <TimeField label="Returned at" name="ended_at"/>
+      <label><input type="checkbox" checked={edit @is_still_out}/>"It hasn't come back"</label>
+      if not @is_still_out { <TimeField label="Returned at" name="ended_at"/> }
       <ReasonField/>
       <Buttons submit="Add the loan" on.cancel={on.close()}/>
     </form>
@@ -108,7 +111,7 @@ view CorrectDialog(loan: ShownLoan, on.close, on.refuse: CallError) {
 view EndingFields(loan: ShownLoan) {
   var is_still_out = loan.outcome is :still_out
 
-  if loan.outcome is :returned and not loan.was_missed {
+  if loan.outcome is :returned {
     <label><input type="checkbox" checked={edit @is_still_out}/>"It hasn't come back"</label>
   }
   if not @is_still_out {
