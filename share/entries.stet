@@ -12,6 +12,7 @@ pub table Kind        | title: Str {
   clearance_withdrawn | "Clearance withdrawn"
   loss_withdrawn      | "Loss withdrawn"
   checked             | "Change checked"
+  renamed             | "Worker renamed"
 }
 
 pub type Note = Text where it.char_count() <= 500, "Keep the note to 500 characters."

@@ -11,11 +11,13 @@ import ./checks { HolderChange }
 import ./list_query { Asked }
 import ./loan_list { ShownLoan }
 import ./log { SignedEntry }
-import ./state { Check, State }
+import ./state { Check, Rename, State }
+
+pub data Renamed { staff_number: Text, from: Text, to: Text }
 
 pub data ShownEntry {
   key id: Text,
-  badge: Int,
+  badge: Int?,  // This is none for a rename.
   kind: Kind,
   by: Text,
   entered_at: Moment,
@@ -24,6 +26,7 @@ pub data ShownEntry {
   after: ShownLoan? = none,
   note: Text = "",
   checked: HolderChange? = none,
+  renamed: Renamed? = none,
 }
 
 pub ShownEntry is fields.Fields
@@ -38,6 +41,7 @@ export query page(user: User, db: State, query: Query) -> ServerPage<ShownEntry>
   }
 
   for row in db.checks.all() { found.push(shown_check(user, db, row.key(), row.value())) }
+  for row in db.renames.all() { found.push(shown_rename(user, db, row.key(), row.value())) }
   found.retain(line => kinds.is_empty() or kinds.has(line.kind.name))
   found.retain(line => words.all(word => line.matches(word)))
   found.sort_with((line, other) => line.id > other.id)
@@ -72,13 +76,33 @@ fn shown_check(user: User, db: State, key: (Int, Text), stored: Private<Check>) 
   }
 }
 
+fn shown_rename(user: User, db: State, key: (Text, Text), stored: Private<Rename>) -> ShownEntry {
+  Rename { from, to, entered_at } = access.entry(user, stored)
+  ShownEntry {
+    id: key.1,
+    badge: none,
+    kind: :renamed,
+    by: account.name_of(db, stored.owner),
+    entered_at,
+    renamed: Renamed { staff_number: key.0, from, to },
+  }
+}
+
 fn ShownEntry.matches(self, word: Str) -> Bool {
   if @before is some(loan) and loan.matches(word) { return true }
   if @after is some(loan) and loan.matches(word) { return true }
+  if @renamed is some(worker) and worker.matches(word) { return true }
   if word.to_int() is some(number) { return @badge == number }
   for holder in [@checked?.from, @checked?.to] {
     if holder is some(worker) and text_search.contains(worker.label(), word) { return true }
   }
 
   text_search.contains(@by, word) or text_search.contains(@note, word)
+}
+
+// A name may have digits in it. As for a loan, a number has to be the whole staff number.
+fn Renamed.matches(self, word: Str) -> Bool {
+  if text_search.contains(@from, word) or text_search.contains(@to, word) { return true }
+  if word.to_int() is not none { return @staff_number == word }
+  text_search.contains("({@staff_number})", word)
 }

@@ -1,10 +1,11 @@
 // The holiday workers who can be given a badge.
 import calls { Edit }
 import fields
-import server/backend { User }
+import server/backend { Tx, User }
+import server/private_rows { Private }
 import ../share/workers { StaffNumber, WorkerName }
 import ./access
-import ./state { State, Worker }
+import ./state { Rename, State, Worker }
 
 pub data ListedWorker { key staff_number: Text, name: WorkerName, has_left: Bool, badge: Int? }
 
@@ -32,13 +33,19 @@ export mutation add(user: User, edit db: State, name: WorkerName, staff_number: 
 export mutation rename(
   user: User,
   edit db: State,
+  edit tx: Tx,
   staff_number: Text,
   name: Edit<WorkerName>,
 ) -> WorkerName {
   access.permit(user, :record)
-  var worker = db.worker(staff_number)
-  worker.name = name.over(worker.name).trim()
-  db.workers.put(staff_number, worker)
+  saved = db.worker(staff_number)
+  worker = Worker { ..saved, name: name.over(saved.name).trim() }
+  if worker.name != saved.name {
+    db.workers.put(staff_number, worker)
+    entry = Rename { from: saved.name, to: worker.name, entered_at: tx.now }
+    db.renames.insert((staff_number, tx.new_id()), Private(tx.user_id, entry))
+  }
+
   worker.name
 }
 

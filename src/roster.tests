@@ -1,9 +1,17 @@
-import test_tabs { css }
-import server/scenarios
+import test_tabs { BrowserTab, css }
+import extra/data_table { Query }
+import server/scenarios { wait }
 import ./helpers { at, open_center }
+import ./log_list
 import ./main { play }
 import ./people { invited }
 import ./losses
+
+fn rename_by_form(tab: BrowserTab, from: Str, to: Str) {
+  tab.click("Rename {from}")
+  tab.type("New name", to)
+  tab.click("Save")
+}
 
 test "a clerk adds workers, renames one and marks one as having left" with scenarios, test_tabs {
   play(() => {
@@ -17,9 +25,7 @@ test "a clerk adds workers, renames one and marks one as having left" with scena
 
     expect tab.is_visible("Bo already has that staff number.")
     expect tab.texts(css("tbody tr > :nth-child(2)")) == ["W2", "W1"]
-    tab.click("Rename Ann")
-    tab.type("New name", "Zoe")
-    tab.click("Save")
+    rename_by_form(tab, "Ann", "Zoe")
     tab.click("Mark as left: Bo")
     expect tab.texts(css("tbody tr > :first-child")) == ["Bo Left", "Zoe"]
   })
@@ -52,5 +58,42 @@ test "no correction, swap or withdrawn loss gives a badge to someone who has lef
     // Her past can still be put right.
     center.add_missed(3, "A", "04:00", "05:00")
     center.correct(open, "A", "06:00", "07:00")
+  })
+}
+
+test "a rename is logged once, in its place, and is found by either name"
+    with scenarios, test_tabs {
+  play(() => {
+    center = open_center()
+    center.hand_out(1, "B")
+    workers = center.clerk.open_tab("/workers")
+    wait(5m)
+    rename_by_form(workers, "Bo", "Robert")
+    for same in ["Robert", " Robert "] { rename_by_form(workers, "Robert", same) }
+    center.take_back(1)
+    expect center.loan(1, "B").value.worker.name == "Robert"
+
+    tab = center.officer.open_tab("/log")
+    expect tab.texts(css("tbody strong"))[..3] == ["Returned", "Worker renamed", "Handed out"]
+    for query in ["search=bo", "search=robert&filter=kind:renamed", "filter=kind:renamed"] {
+      tab.visit("/log?{query}")
+      expect tab.texts(css("tbody tr"))
+        == ["Worker renamed Bo (B) was renamed Robert cleo Mar 1, 9:05 AM"]
+    }
+  })
+}
+
+test "each rename keeps its own two names, whatever is in them" with scenarios, test_tabs {
+  play(() => {
+    center = open_center()
+    tab = center.clerk.open_tab("/workers")
+    rename_by_form(tab, "Bo", "Temp 12")
+    rename_by_form(tab, "Temp 12", "Zoë O'Neil")
+    for (search, found) in [
+      ("Bo", 1), ("Temp 12", 2), ("Zoë O'Neil", 1), ("zoe", 1), ("Ann", 0), ("3", 0),
+    ] {
+      query = Query { search, filter: "kind:renamed" }
+      expect center.officer.send(Server.log_list.page(query)).total == found
+    }
   })
 }

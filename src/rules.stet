@@ -9,7 +9,7 @@ pub State is saved_state.Stored {
   staff_role = Role.supervisor.rank()  // The lowest rank for an export that takes `Staff`.
 
   fn rules(before: State, after: State, edit tx: saved_state.Tx) {
-    State { names, badges, workers, loans, log, checks } = after
+    State { names, badges, workers, loans, log, checks, renames } = after
 
     only_own_name = names.all_changes(before.names, (member_id, _, _) => member_id == tx.user_id)
     tx.guard_rule(
@@ -161,10 +161,9 @@ pub State is saved_state.Stored {
     )
     proved require kept_stock
 
-    only_grows = log.all_old_rows(before.log, _ => false)
-      and log.all_new_values(before.log, entry => entry.owner, author => author == tx.user_id)
-      and checks.all_old_rows(before.checks, _ => false)
-      and checks.all_new_values(before.checks, entry => entry.owner, author => author == tx.user_id)
+    only_grows = is_only_added_to(before.log, log, tx.user_id)
+      and is_only_added_to(before.checks, checks, tx.user_id)
+      and is_only_added_to(before.renames, renames, tx.user_id)
     kept_log = tx.keeps_rule("the log is only added to, and in one's own name", only_grows)
     proved require kept_log
 
@@ -178,6 +177,15 @@ pub State is saved_state.Stored {
 
     kept_logged = tx.keeps_rule("every change to a badge or a loan is logged", is_logged)
     proved require kept_logged
+
+    names_logged = workers.all_changes(before.workers, (staff_number, old_worker, new_worker) => {
+      (some(earlier), some(worker)) = (old_worker, new_worker) else return true
+      worker.name == earlier.name
+        or renames.count_under(staff_number) > before.renames.count_under(staff_number)
+    })
+
+    kept_names = tx.keeps_rule("every rename is logged", names_logged)
+    proved require kept_names
 
     by_officer = checks.all_changes(before.checks, (key, _, _) => {
       tx.role == Role.officer.rank() and before.log.has(key)
@@ -253,6 +261,14 @@ fn State.calls_for_clearance(self, earlier: Loan?, saved: Loan?) -> Bool {
     and loan.ended_at() is some(end)
     and @badges.get(loan.badge) is some(badge)
     and badge.clearances.all(cleared => cleared <= end)
+}
+
+fn is_only_added_to<K: store.SavedKey, T: Copy + Owned + Equal, By: store.Indexes<K, Private<T>>>(
+  before: store.Table<K, Private<T>, store.InMemory, By>,
+  after: store.Table<K, Private<T>, store.InMemory, By>,
+  user_id: Str,
+) -> Bool {
+  after.all_changes(before, (_, earlier, entry) => earlier is none and entry?.owner == user_id)
 }
 
 fn State.has_new_entry(self, before: State, number: Int) -> Bool {

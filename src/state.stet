@@ -58,6 +58,8 @@ pub fn Entry.needs_check(self) -> Bool {
 // An officer's check of an entry. `id` gives it its own place in the log's order.
 pub data Check { id: Text, entered_at: Moment }
 
+pub data Rename { from: Text, to: Text, entered_at: Moment }
+
 pub data LogIndexes { order: store.Index<Text> }
 
 pub LogIndexes is store.Indexes<(Int, Text), Private<Entry>> {
@@ -76,6 +78,8 @@ pub type State {
   // By the key of the entry that was checked. These are shown in the log, but are kept apart since
   // they don't change a badge, and so mustn't outdate anyone's screen.
   pub checks: store.Table<(Int, Text), Private<Check>> = store.Table(),
+  // The log's entries about workers, by staff number and then id.
+  pub renames: store.Table<(Text, Text), Private<Rename>> = store.Table(),
 }
 
 pub State is store.Tables

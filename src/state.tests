@@ -189,7 +189,7 @@ test "someone who has left holds no badge" {
   (gone, rule) = (Worker { name: "Bo", has_left: true }, "someone who has left holds no badge")
   holding = sample_with(Badge {}, loan_of(1, "B", 2))
   expect broken_from(holding, :clerk, db => db.workers.put("B", gone)) == rule
-  expect broken_by(:clerk, db => db.workers.put("A", gone)) is none
+  expect broken_by(:clerk, db => db.workers.put("A", Worker { ..gone, name: "Ann" })) is none
 
   var left = sample()
   left.workers.put("B", gone)
@@ -317,4 +317,24 @@ test "a check is for good, and in one's own name" {
   var checked = sample()
   checked.checks.put((1, "old"), check_by("me"))
   expect broken_from(checked, :officer, db => db.checks.remove((1, "old"))) == rule
+}
+
+test "every rename is logged, for good and in one's own name" {
+  (rename, rule) = (
+    Rename { from: "Bo", to: "Rob", entered_at: hour(20) },
+    "the log is only added to, and in one's own name",
+  )
+  (staff_number, author, broken) = each<(Text, Text, Text?)>(
+    ("B", "me", none),
+    ("A", "me", "every rename is logged"),
+    ("B", "someone else", rule),
+  )
+  expect broken == broken_by(:clerk, db => {
+    db.workers.put("B", Worker { name: "Rob" })
+    db.renames.put((staff_number, "new"), Private(author, rename))
+  })
+
+  var renamed = sample()
+  renamed.renames.put(("B", "old"), Private("me", rename))
+  expect broken_from(renamed, :supervisor, db => db.renames.remove(("B", "old"))) == rule
 }

@@ -43,13 +43,17 @@ view LogScreen(
   <title>"Log"</title>
   <hgroup>
     <h1>"Log"</h1>
-    <p>"Everything that was entered about a badge, newest first. Nobody can change it."</p>
+    <p>
+      "Everything that was entered about a badge, and each worker's change of name, newest first. Nobody can change it."
+    </p>
   </hgroup>
   <DataTable table={@table} label="Entries" empty="Nothing has been entered yet.">
     view cell(entry, field) {
       match field {
         "kind" => <strong>{entry.kind.title}</strong>
-        "badge" => <a class="tag" href="/badges/{entry.badge}">"{entry.badge}"</a>
+        "badge" => if entry.badge is some(number) {
+          <a class="tag" href="/badges/{number}">"{number}"</a>
+        }
         "by" => <div class="lines">
           {entry.by}<small class="muted">{times.short(entry.entered_at)}</small>
         </div>
@@ -85,6 +89,9 @@ view Details(entry: ShownEntry) {
       <small class="muted">
         "{change.kind.title} by {change.by}, {times.short(change.entered_at)}"
       </small>
+    }
+    if entry.renamed is some(worker) {
+      <span>"{worker.from} ({worker.staff_number}) was renamed {worker.to}"</span>
     }
     if not entry.note.is_empty() { <small>"“{entry.note}”"</small> }
   </div>

@@ -80,7 +80,7 @@ view RenameDialog(worker: ListedWorker, on.close) {
 
   <FormDialog
     title="Rename worker {worker.staff_number}"
-    detail="Their past loans will show the new name too."
+    detail="Their past loans will show the new name too, and the log will have both."
     on.close={on.close()}
   >
     <form
