@@ -1,6 +1,6 @@
 # Badge desk
 
-A mail center lends a small stock of numbered door badges to its holiday workers. Clerks record hand-outs, returns and losses, at the time or hours later, and correct their mistakes. A security officer confirms that each returned badge is cleared from the doors, and can ask who had any badge at any minute, what the record said before it was corrected, and who changed it. [NOTES.md](NOTES.md) has the rules and the roles.
+A mail center lends a small stock of numbered door badges to its holiday workers. Clerks record hand-outs, returns and losses, at the time or hours later, and correct their mistakes. A security officer confirms that each returned badge is cleared from the doors, checks each correction that changes who has a badge, and can ask who had any badge at any minute, what the record said before it was corrected, and who changed it. [NOTES.md](NOTES.md) has the rules and the roles.
 
 A time that's entered for a loan or a loss can be at most 180 days before the current minute, which catches a mistyped year. There's no such limit on a lookup, or on a time that a correction leaves unchanged.
 
@@ -14,15 +14,16 @@ Open http://127.0.0.1:8081, and sign in as that supervisor. Add badges at the De
 These hold for every mutation, including any that's added later, and are also checked as each change is saved (src/rules.stet).
 - A badge never has two holders at once, nor a worker two badges, at any time in the record.
 - No loan runs past its badge's loss, or names a badge or a worker that doesn't exist.
-- A badge is only handed out if it's ready, and not from before its latest clearance. A correction can then move its start earlier.
-- Once a loan has ended, no run of corrections can leave it still out with another worker, or starting after that end. A missed loan is never reopened.
+- A badge is only handed out if it's ready, and not from before its latest clearance. A correction can then move its start earlier, and a missed loan needs no clearance.
+- Once a loan has ended, no run of corrections can leave it still out with another worker, or starting after that end.
+- Whenever who has a badge now changes, a new entry in its log has just that change. Unless it's a hand-out, a return, a loss or its withdrawal, that entry is one to check. Only an officer can mark it checked.
 - After a return, a loss or a withdrawn loss, a badge isn't ready until an officer saves a new clearance, even if the last one was in the same minute. The same goes for a correction that leaves a return at or after the latest clearance.
 - Only an officer can clear a badge or take back a loss, and changing or striking out a loan never makes its badge ready. A clearance is dated when it's confirmed, and is never given while the badge is out.
 - Someone who is marked as having left gets no badge, and nobody is marked so while they hold one.
 - No loan, loss or clearance is given a time in the future, and no loan ends before it starts.
 - No loan or loss is given a new time that's over 180 days old, apart from the return that takes a withdrawn loss's place.
 - An officer can't change the list of workers, nor anything about a loan but an ending that is or was a loss. Only a supervisor adds badges.
-- Every change to a badge or a loan adds an entry to that badge's log. The log is only added to, and only in one's own name.
+- Every change to a badge or a loan adds an entry to that badge's log, and every rename adds one for that worker. The log, with its renames and checks, is only added to, and only in one's own name.
 - Badges and workers are never removed.
 
 A new release checks the first two on the rows that it starts with. The rest are about changes, so they don't vouch for what an earlier release saved. And a clerk who strikes out a loan, or corrects the worker on one that has never ended, is taken at their word.
@@ -31,6 +32,8 @@ These are about particular calls, as far as what the server sends.
 - The desk is sent every badge. It's shown as ready exactly when it isn't lost, isn't waiting for a new clearance, and each of its loans was returned and then cleared. It's shown as lost exactly when it is, and otherwise as out exactly when a loan is open, with that loan's worker and time.
 - A lookup of a past or present minute names a holder exactly when a saved loan covers it, and gives that loan's worker and times. Only officers and supervisors get an answer, and they always do.
 - A hand-out is accepted exactly when a clerk or a supervisor enters it, the badge is ready, the time is within the last 180 days and isn't before a clearance, and the worker is listed, hasn't left and has had no badge since that time. It's saved as it was entered, to the minute.
+- A missed loan that's still out is accepted exactly when a clerk or a supervisor enters it, the time is within the last 180 days, the badge is in stock and isn't lost, the worker is listed and hasn't left, and neither has had a loan since that time. Any missed loan is saved as it was entered, and makes no badge ready.
+- Officers and supervisors, and nobody else, get the list to check. It has a row for every entry that's to be checked and hasn't been, with its badge and the holder before and after. Marking a row marks no other, and changes no loan or badge.
 - A return that's accepted ends that badge's open loan at the minute that was entered. A correction that's accepted gives its loan the worker and the times that were entered.
 - A report that's accepted leaves that badge lost, from the minute that was entered. No report, clearance or withdrawn clearance undoes a loss.
 - A clearance that's accepted makes a badge ready, if it's back and isn't lost. Once it's withdrawn, the badge isn't ready.
@@ -38,11 +41,13 @@ These are about particular calls, as far as what the server sends.
 - A list's search, filter and order are only read if they come to 4,000 bytes or less.
 
 ## What's only tested
-src/model.tests takes every kind of step with loans, losses, clearances and leavers in random mornings, and compares the server with a plain model. That covers the first three.
-- That every possible entry other than a hand-out is accepted, what the other entries save, and that none changes anything else.
+src/model.tests takes every kind of step with loans, losses, clearances, checks and leavers in random mornings, and compares the server with a plain model. That covers the first five.
+- That every possible entry other than a hand-out or a missed loan that's still out is accepted, what the other entries save, and that none changes anything else.
 - That a badge only starts waiting for a clearance when NOTES.md says so.
 - What a lookup says when nobody had the badge, timelines, and which loans are flagged as having gone out uncleared.
-- What an entry of the log says, and what the record said before a correction.
+- Which time a withdrawn loss brings back.
+- That the list to check has no other rows, and is in order.
+- The rest of what an entry of the log says, including a rename's names, and what the record said before a correction.
 - That no reply tells a clerk what's in the log, or anyone but a supervisor an email address.
 - Everything that the page does with what it's sent, and the chart.
 - The rest of who may do what, clerks who save together, outdated screens, lost replies, crashes and restarts. test/full_season.py puts 9,000 loans through the built server.

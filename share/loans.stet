@@ -20,6 +20,12 @@ pub fn Loan.is_open(self) -> Bool { @ending is :still_out }
 
 // Who has the badge now, by this loan.
 pub fn Loan.holder(self) -> Text? {
+  claim every now: Moment {
+    if @out_at <= now and (@ended_at() else now) <= now {
+      result == if @covers(now) { some(@worker) } else { none }
+    }
+  }
+
   if @is_open() { @worker } else { none }
 }
 

@@ -8,7 +8,8 @@ import ../share/entries { Kind }
 import ../share/workers { Named }
 import ./access
 import ./log { SignedEntry }
-import ./state { Check, Entry, State }
+import ./roles { Role }
+import ./state { Check, Entry, State, unsealed }
 
 // `id` is that of its entry in the log. `from` and `to` are none for nobody.
 pub data HolderChange {
@@ -26,15 +27,47 @@ pub HolderChange is fields.Fields
 
 // Oldest first.
 export query list(user: User, db: State) -> List<HolderChange> {
+  claim succeeds == may_see(user)
+  claim if succeeds {
+    every key: (Int, Text) {
+      if db.log.row(key) is some(stored) and db.checks.row(key) is none {
+        entry = unsealed(stored)
+        not entry.needs_check() or any row in result { row.shows(key, entry) }
+      }
+    }
+  }
+
   access.permit(user, :investigate)
-  db.log.all()
-    .to_list()
-    .filter(((key, stored)) => is_listed(user, db, key, stored))
-    .map(((key, stored)) => shown(user, db, key, stored))
-    .sorted_by(row => row.id[..])
+  entries = db.log.all().to_list()
+  var rows = List<HolderChange>()
+  for done, (key, stored) in entries {
+    invariant every i in 0..done {
+      if unsealed(entries[i].1).needs_check() and db.checks.row(entries[i].0) is none {
+        any row in rows { row.shows(entries[i].0, unsealed(entries[i].1)) }
+      }
+    }
+
+    if is_listed(user, db, key, stored) { rows.push(shown(user, db, key, stored)) }
+  }
+
+  rows.sort_by(row => row.id[..])
+  rows
+}
+
+spec fn may_see(user: User) -> Bool {
+  user.role == Role.officer.rank() or user.role >= Role.supervisor.rank()
+}
+
+spec fn HolderChange.shows(self, key: (Int, Text), entry: Entry) -> Bool {
+  (@badge, @id) == key
+    and @from?.staff_number == entry.loan?.before?.holder()
+    and @to?.staff_number == entry.loan?.after?.holder()
 }
 
 export mutation mark(user: User, edit db: State, edit tx: Tx, number: Int, id: Text) {
+  claim identical(db.loans, old db.loans) and identical(db.badges, old db.badges)
+  claim db.checks.differs_only_at(old db.checks, (number, id))
+
   access.permit(user, :clear)
   key = (number, id)
   if not (db.log.get(key) is some(stored) and is_listed(user, db, key, stored)) {
@@ -50,6 +83,9 @@ fn is_listed(user: User, db: State, key: (Int, Text), stored: Private<Entry>) ->
 }
 
 pub fn shown(user: User, db: State, key: (Int, Text), stored: Private<Entry>) -> HolderChange {
+  claim succeeds == may_see(user)
+  claim if succeeds { result.shows(key, unsealed(stored)) }
+
   SignedEntry { id, by, entry } = log.open(user, db, key.1, stored)
   (from, to) = entry.loan?.holders() else panic("it changed a loan")
   HolderChange {

@@ -8,6 +8,7 @@ import ./access
 import ./ledger
 import ./loan_list { ShownLoan }
 import ./log
+import ./roles { Role }
 import ./state { State }
 
 // For a loan that wasn't entered when it began. The badge needn't have been ready, since this only
@@ -22,6 +23,30 @@ export mutation add_missed(
   ended_at: Moment?,
   reason: Reason,
 ) {
+  // Nothing is said here of clearances, since they make no difference.
+  spec from = minute_of(out_at)
+  claim if ended_at is none {
+    succeeds
+      == (user.role != Role.officer.rank()
+        and from <= old tx.now
+        and minute_of(old tx.now) - from <= 24h * 180
+        and may_be_out(old db, number, worker, from))
+  }
+
+  claim if succeeds {
+    any id: Text {
+      db.loans.row(id) is some(row)
+        and (row.badge, row.worker, row.out_at) == (number, worker, from)
+        and row.ended_at() == ended_at.map(at => minute_of(at))
+    }
+  }
+
+  claim if succeeds {
+    every badge: Int {
+      if db.may_offer(badge) { (old db).may_offer(badge) }
+    }
+  }
+
   access.permit(user, :record)
   loan = Loan {
     badge: number,
@@ -37,6 +62,17 @@ export mutation add_missed(
 
   change = ledger.add(edit db, edit tx, loan)
   log.add(edit db, edit tx, number, :missed_loan, loan: change, note: reason)
+}
+
+spec fn may_be_out(db: State, number: Int, worker: Text, from: Moment) -> Bool {
+  db.badges.row(number) is some(badge)
+    and badge.lost_at is none
+    and db.workers.row(worker)?.has_left == false
+    and every id: Text {
+      if db.loans.row(id) is some(loan) and (loan.badge == number or loan.worker == worker) {
+        loan.is_over_by(from)
+      }
+    }
 }
 
 // `ended_at` is none if the worker still has the badge.

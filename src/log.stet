@@ -5,7 +5,7 @@ import server/private_rows { Private }
 import ../share/entries { Kind }
 import ./access
 import ./account
-import ./state { Entry, LoanChange, State }
+import ./state { Entry, LoanChange, State, unsealed }
 
 pub fn add(
   edit db: State,
@@ -20,6 +20,18 @@ pub fn add(
   claim db.log.count_in(:under(number)) == (old db.log).count_in(:under(number)) + 1
   claim every other: Int {
     db.log.count_in(:under(other)) >= (old db.log).count_in(:under(other))
+  }
+
+  claim every key: (Int, Text) {
+    if (old db.log).row(key) is some(stored) { identical(db.log.row(key), some(stored)) }
+  }
+
+  claim any key: (Int, Text) {
+    key.0 == number
+      and (old db.log).row(key) is none
+      and db.log.row(key) is some(stored)
+      and unsealed(stored).kind == kind
+      and identical(unsealed(stored).loan, loan)
   }
 
   entry = Entry { kind, entered_at: tx.now, happened_at, loan, note: note.trim() }

@@ -19,8 +19,9 @@ import ./people
 import ./routes
 import ./state { database }
 
-// Only access.entry can look inside the log. This doesn't cover a copy of what it returns.
-claim never uses private_rows.read_as except [access.entry]
+// Only access.entry and one of the store's rules can look inside the log. This doesn't cover a copy
+// of what access.entry returns.
+claim never uses private_rows.read_as except [access.entry, state.State.rules]
 
 // A list's query is only taken apart where its length is tested.
 claim never uses Query.search_words except [list_query.read]

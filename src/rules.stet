@@ -187,6 +187,16 @@ pub State is saved_state.Stored {
     kept_names = tx.keeps_rule("every rename is logged", names_logged)
     proved require kept_names
 
+    // checks.stet claims that such an entry is on the list until it's checked.
+    on_record = loans.all_changes(before.loans, (id, earlier, loan) => {
+      number = loan?.badge else earlier?.badge else return true
+      earlier?.holder() == loan?.holder()
+        or after.accounts_for(before, number, LoanChange { id, before: earlier, after: loan })
+    })
+
+    kept_holders = tx.keeps_rule("a correction of who has a badge is left to check", on_record)
+    proved require kept_holders
+
     by_officer = checks.all_changes(before.checks, (key, _, _) => {
       tx.role == Role.officer.rank() and before.log.has(key)
     })
@@ -273,6 +283,38 @@ fn is_only_added_to<K: store.SavedKey, T: Copy + Owned + Equal, By: store.Indexe
 
 fn State.has_new_entry(self, before: State, number: Int) -> Bool {
   @log.count_under(number) > before.log.count_under(number)
+}
+
+// Whether a new entry in the badge's log accounts for the change.
+fn State.accounts_for(self, before: State, number: Int, change: LoanChange) -> Bool {
+  claim result or every key: (Int, Text) {
+    if key.0 == number and before.log.row(key) is none and @log.row(key) is some(stored) {
+      not unsealed(stored).accounts_for(change)
+    }
+  }
+
+  @log.all().under(number).keys().any(key => {
+    not before.log.has(key)
+      and @log.get(key) is some(stored)
+      and unsealed(stored).accounts_for(change)
+  })
+}
+
+// It has just that change, and either is for an officer to check or says what ordinary step it was.
+fn Entry.accounts_for(self, change: LoanChange) -> Bool {
+  @loan == change and (@needs_check() or is_ordinary(@kind, change))
+}
+
+// A correction can't get by under another kind's name.
+fn is_ordinary(kind: Kind, change: LoanChange) -> Bool {
+  loan = change.after else return false
+  earlier = change.before else return kind is :handed_out and not loan.was_missed
+  (earlier.worker, earlier.out_at) == (loan.worker, loan.out_at) and match kind {
+    :returned => loan.ending is :returned(_)
+    :lost => loan.ending is :lost(_)
+    :loss_withdrawn => earlier.ending is :lost(_)
+    else => false
+  }
 }
 
 fn Badge.is_no_readier_than(self, earlier: Badge) -> Bool {

@@ -50,6 +50,11 @@ pub data Entry {
   note: Text,
 }
 
+// This is for the rules and for claims. main.stet keeps other code from using it.
+pub fn unsealed(stored: Private<Entry>) -> Entry {
+  stored.read(private_rows.read_as(stored.owner)) else panic("that reader is the entry's own")
+}
+
 pub fn Entry.needs_check(self) -> Bool {
   (from, to) = @loan?.holders() else return false
   from != to and @kind is not :handed_out | :returned | :lost | :loss_withdrawn

@@ -46,6 +46,25 @@ fn broken_by(role: Role, make_edit: fn(edit State)) -> Text? {
 }
 
 fn broken_from(before: State, role: Role, make_edit: fn(edit State)) -> Text? {
+  broken_with_blank_entries(before, role, db => {
+    make_edit(edit db)
+    for id in ["first", "next"] {
+      db.log_change(:corrected, LoanChange {
+        id,
+        before: before.loans.get(id),
+        after: db.loans.get(id),
+      })
+    }
+  })
+}
+
+fn State.log_change(edit self, kind: Kind, change: LoanChange) {
+  number = change.after?.badge else change.before?.badge else return
+  entry = Entry { kind, entered_at: hour(20), happened_at: none, loan: change, note: "" }
+  @log.insert((number, change.id), Private("me", entry))
+}
+
+fn broken_with_blank_entries(before: State, role: Role, make_edit: fn(edit State)) -> Text? {
   var after = copy before, tx = saved_state.fake_tx("me", hour(20), role.rank())
   for number in [1, 2, 3, 9] { after.log.insert((number, "new"), entry_by("me")) }
   make_edit(edit after)
@@ -285,7 +304,7 @@ test "the log is only added to, and in one's own name" {
 
 test "every change to a badge or a loan is logged" {
   is_loan = each(true, false)
-  broken = broken_by(:clerk, db => {
+  broken = broken_with_blank_entries(sample(), :clerk, db => {
     db.log.remove((2, "new"))
     if is_loan {
       db.loans.put("next", loan_of(2, "B", 5))
@@ -337,4 +356,39 @@ test "every rename is logged, for good and in one's own name" {
   var renamed = sample()
   renamed.renames.put(("B", "old"), Private("me", rename))
   expect broken_from(renamed, :supervisor, db => db.renames.remove(("B", "old"))) == rule
+}
+
+test "a change of holder is left to check, unless it's logged as the ordinary step that it is" {
+  open = loan_of(2, "B", 5)
+  lost = Loan { ..open, ending: :lost(hour(6)) }
+  (earlier, saved, step) = each<(Loan?, Loan?, Kind?)>(
+    (none, open, :handed_out),
+    (open, loan_of(2, "B", 5, 6), :returned),
+    (open, lost, :lost),
+    (lost, Loan { ..open, end_before_changes: lost.first_end() }, :loss_withdrawn),
+    (loan_of(2, "B", 5, 6), Loan { ..open, end_before_changes: lost.first_end() }, none),
+    (none, Loan { ..open, was_missed: true }, none),
+    (open, loan_of(2, "A", 5), none),
+    (open, loan_of(2, "A", 5, 6), none),
+    (open, none, none),
+  )
+  change = LoanChange { id: "next", before: earlier, after: saved }
+  var before = sample()
+  if earlier is some(loan) { before.loans.put("next", loan) }
+  for kind in Kind.all {
+    for logged in [change, LoanChange { ..change, id: "another" }] {
+      broken = broken_with_blank_entries(before, :clerk, db => {
+        db.badges.put(2, waiting)
+        if saved is some(loan) { db.loans.put("next", loan) } else { db.loans.remove("next") }
+        db.log_change(kind, logged)
+      })
+
+      is_disguised = kind is :handed_out | :returned | :lost | :loss_withdrawn and kind != step
+      if is_disguised or logged != change {
+        expect broken == "a correction of who has a badge is left to check"
+      } else {
+        expect broken is none
+      }
+    }
+  }
 }
