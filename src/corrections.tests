@@ -43,8 +43,12 @@ test "a badge that went out before its clearance is entered as a missed loan, an
     tab.type(css("dialog [name=worker]"), "Bo (B)")
     tab.type("Badge number", "1")
     tab.type("Handed out at", "2027-03-01T13:00")
-    tab.click("It hasn't come back")
     tab.type("Reason", "On paper")
+    tab.click("Add the loan")
+
+    // A return that's left blank doesn't mean that it's still out.
+    expect center.status(1) is :ready
+    tab.click("It hasn't come back")
     tab.click("Add the loan")
     tab.click("Desk")
     expect tab.texts(css(".badge-card.is-out")) == ["1 Bo Mar 1, 1:00 PM"]

@@ -80,3 +80,9 @@ with tempfile.TemporaryDirectory() as folder:
         assert [lane["holder"]["staff_number"] for lane in lanes] == [
             worker_for(badge, 40) for badge in range(1, BADGES + 1)
         ]
+
+        assert timed("checks/list") == []
+        for badge in range(1, BADGES + 1):
+            call("corrections/add_missed", number=badge, worker=worker_for(badge, DAYS),
+                 out_at=at(DAYS, 8), reason="Still out")
+        assert [row["badge"] for row in timed("checks/list")] == list(range(1, BADGES + 1))
