@@ -98,7 +98,8 @@ view LoansScreen(
       }
       on.refuse={
         if is_outdated(value) {
-          @correcting = await correction.up_to_date()
+          current = await correction.up_to_date()
+          if @correcting is not none { @correcting = current }
           @ticked.clear()
         }
       }
