@@ -49,4 +49,5 @@ Each person has one role, and nobody sees anything without an invitation. Worker
 - If someone else changes a badge or a loan while its dialog is open, the next press is refused. The dialog then shows it as it is now, and goes on from there. A step that no longer applies goes, and no other opens by itself. The dialog for a clearance or a loan that has gone closes.
 - In a form, Enter only picks a worker if what's typed is their whole staff number, or matches nobody else, even someone who has a badge or has left. Otherwise, choose from the list.
 - A search of the loans or the log is refused if it's over 4,000 bytes, with its filter and order.
+- Records that an earlier release saved aren't repaired.
 - Badges are added up to 200 at a time. If one of the numbers is taken, none is added.

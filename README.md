@@ -26,7 +26,7 @@ These hold for every mutation, including any that's added later, and are also ch
 - Every change to a badge or a loan adds an entry to that badge's log, and every rename adds one for that worker. The log, with its renames and checks, is only added to, and only in one's own name.
 - Badges and workers are never removed.
 
-A new release checks the first two on the rows that it starts with. The rest are about changes, so they don't vouch for what an earlier release saved. And a clerk who strikes out a loan, or corrects the worker on one that has never ended, is taken at their word.
+A new release checks the first two on the rows that it starts with. The rest are about changes, so they don't vouch for what an earlier release saved. And a clerk who adds a missed loan, strikes one out, or corrects the worker on one that has never ended, is taken at their word: an officer's check comes afterward.
 
 These are about particular calls, as far as what the server sends.
 - The desk is sent every badge. It's shown as ready exactly when it isn't lost, isn't waiting for a new clearance, and each of its loans was returned and then cleared. It's shown as lost exactly when it is, and otherwise as out exactly when a loan is open, with that loan's worker and time.
@@ -57,7 +57,7 @@ That only a supervisor can set someone else's name is checked on every save, and
 To run it all, use `stet prove --thorough` and `stet test --thorough --scripts`.
 
 ## Finding your way
-Start with src/state.stet, which has the data, and src/rules.stet. Every change to a loan goes through src/ledger.stet, src/past.stet puts a badge's history in order, and src/access.stet says who may do what. The screens are in site/src/, and share/ has what both sides need. After changing a saved type, run `stet accept`. To get a picture of a screen with data in it, in tmp/screenshots:
+Start with src/state.stet, which has the data, and src/rules.stet. Every change to a loan goes through src/ledger.stet, src/past.stet puts a badge's history in order, src/checks.stet has the officer's list to check, and src/access.stet says who may do what. The screens are in site/src/, and share/ has what both sides need. After changing a saved type, run `stet accept`. To get a picture of a screen with data in it, in tmp/screenshots:
 
     echo 'busy_season().officer.open_tab("/lookup").screenshot("lookup")' | stet eval src/main.stet
 
@@ -73,6 +73,6 @@ Stet's pages are experimental, and `stet doc KNOWN.pages` lists their known bugs
 For a hosting service, run `stet release --verify --target x86_64-linux-gnu` and then `stet deploy docker`, which adds a Dockerfile and out/backup. Ship everything in out/, and give it these settings. `stet doc DEPLOY BACKUPS` has the rest.
 - HOST=0.0.0.0 serves other machines, and PORT is 8080 by default. HOSTS lists the names that people call it by, separated by commas, such as notes.example.com or a router's nas.lan or nas.fritz.box. The server refuses any other, apart from an address or a local name such as localhost.
 - STET_BEHIND_PROXY=https says that a proxy in front of it handles TLS. With no proxy, as on a local network, set it to `none`. Passwords and cookies then travel unencrypted.
-- DATA is the folder that it saves in, which has to be on a disk that lasts. After the first start, set DATA_THERE=1, so that it won't start empty if that disk is missing. Back it up with `out/backup --from FOLDER --to NEW_FOLDER`, and never with cp.
+- DATA is the folder that it saves in, which has to be on a disk that lasts. After the first start, set DATA_THERE=1, so that it won't start empty if that disk is missing. Back it up with `out/backup --from FOLDER --to NEW_FOLDER`, and never with cp. Do that before an upgrade too, since an earlier release may not open what a later one has saved.
 - ADMIN_EMAIL and ADMIN_PASSWORD add a supervisor. Use an address that's yours, since its mail can reset the password. If no supervisor can sign in, a new address adds another. Supervisors can demote or disable each other, and one could invite a second account of their own as an officer.
 - SMTP is the mail relay's HOST:PORT, and SMTP_LOGIN is user:password@HOST if it needs a login. MAIL_FROM is the sender's address, and SITE_URL is where a mail's links lead.
