@@ -1,7 +1,7 @@
 # Notes
 
 ## Open questions
-None.
+- Should a lost badge that opens a door after it was cleared wait to be cleared again? The ticket only sends a ready badge back, so today it doesn't, and its swipe is just on the list to review.
 
 ## Rules that always hold
 1. A badge never has two holders at once, at any time in its history.
@@ -9,11 +9,15 @@ None.
 3. A badge is only offered, and can only be handed out, if nobody has it, it was cleared after its latest return, and it isn't reported lost. A clearance that was saved before the return doesn't count, even in the same minute. Undoing a return or a loss only gives it back to the worker who gave it up. A missed loan says what already happened, so it needs no clearance, but rules 1, 2 and 4 hold for it too.
 4. Only a security officer can make a used badge ready. Nothing that a clerk or a supervisor enters, corrects or strikes out does that. So passing a badge on takes two roles, which needn't be two people.
 5. Nothing is recorded as happening in the future.
-6. Every change to a badge or a loan, every rename and every officer's check goes in the log, in the name of whoever made it. Nobody can edit or remove what's in the log.
+6. Every change to a badge or a loan, every rename, and every officer's check, import and review goes in the log, in the name of whoever made it. Nobody can edit or remove what's in the log.
 7. Badges and workers are never removed, so old records can always be read.
 8. Someone who is marked as having left gets no badge, even by a missed loan, a correction, a swap or a withdrawn loss, and can't be marked so while they hold one.
 9. No loan runs past its badge's loss.
 10. Who has a badge now never changes, except by a hand-out, a return, a loss or its withdrawal, without a row on the list to check. Only an officer can take a row off.
+11. A swipe is off the list to review only if its finding is the one that an officer last reviewed or, if it was never reviewed, it's with the same worker as when it was imported.
+12. No badge is offered if it has a swipe later than its latest clearance, or a swipe and no clearance.
+13. An import saves everything or nothing. It makes no badge ready, and changes no loan, clearance or lookup's answer. A review changes no loan or badge.
+14. Swipes are never edited or removed.
 
 Each person has one role, and nobody sees anything without an invitation. Workers don't sign in.
 
@@ -23,7 +27,8 @@ Each person has one role, and nobody sees anything without an invitation. Worker
 | Report a loss | yes | yes | yes |
 | Hand out, take back, correct loans, and keep the list of workers | yes | | yes |
 | Confirm or withdraw a clearance, withdraw a loss, and mark a change of holder checked | | yes | |
-| Look up a holder, and see timelines, the list to check and the log, with its notes and reasons | | yes | yes |
+| Import the door log, and review swipes | | yes | |
+| Look up a holder, and see timelines, swipes, the list to check and the log, with its notes and reasons | | yes | yes |
 | Add badges, invite people and give roles | | | yes |
 
 ## Other rules
@@ -44,10 +49,23 @@ Each person has one role, and nobody sees anything without an invitation. Worker
 - A missed loan needs a reason. It can be still out, whether or not the badge was cleared, unless the badge is lost or the worker has left. It can be reopened like any other loan.
 - A loan that a correction or a missed loan shows to have begun before its badge was cleared is saved, and flagged as a missed clearance.
 - When a correction, a swap, a strike-out or a missed loan changes who has a badge now, even to or from nobody, the Clearing screen lists it for an officer to check. There's a row for each badge in each such change in the whole log, oldest first. It stays, whatever happens to the loan, until it's marked checked, which changes no loan, clearance or status.
+- The number beside Clearing counts the badges that wait to be cleared, and the rows to check too for those who may see them. The number beside Doors counts the swipes to review.
 - A rename shows in the worker's past loans too. Its entry in the log has their staff number and both names, and a search for either finds it. Saving the same name logs nothing.
 - A worker's staff number is unique, whatever its case, and never changes. Someone who has left can still be named on a loan that's over.
 - If someone else changes a badge or a loan while its dialog is open, the next press is refused. The dialog then shows it as it is now, and goes on from there. A step that no longer applies goes, and no other opens by itself. The dialog for a clearance or a loan that has gone closes.
 - In a form, Enter only picks a worker if what's typed is their whole staff number, or matches nobody else, even someone who has a badge or has left. Otherwise, choose from the list.
-- A search of the loans or the log is refused if it's over 4,000 bytes, with its filter and order.
+- A search of the loans, the swipes or the log is refused if it's over 4,000 bytes, with its filter and order.
 - Records that an earlier release saved aren't repaired.
 - Badges are added up to 200 at a time. If one of the numbers is taken, none is added.
+
+### The door log
+- A file is CSV, of up to 1,000,000 bytes and 5,000 rows under its header, counting those that are skipped. The header names `badge`, `time` and `door` once each, in any order and case. Other columns, blank lines and spaces around cells are ignored.
+- A row whose badge isn't in stock is skipped, whatever else it says. 007 is badge 7. But a quote that's left open is refused in any row, since it could hide the rows after it.
+- A time is like `2027-03-01 09:05`, perhaps with seconds, a T for the space, or a Z or an offset. Without Z or an offset it's in the device's zone, and is bad if the clocks showed it twice or never, or the zone is unknown. It's also bad if its minute is in the future, or over 180 days old. A door has 1 to 100 characters, in UTF-8.
+- One bad row refuses the file, and the first is named by its line, counting blank ones.
+- The same badge, minute and door, in any case, is one swipe, within a file or across files, and keeps the door's first spelling. An import shows and logs how many rows were added, repeated and skipped, even if none was added.
+- A swipe's finding is what a lookup of its minute says now: with a worker, returned by a worker and not cleared, lost, or at the desk. But in the minute of a return, a badge that's neither held nor lost is with whoever last returned it.
+- A swipe that's with a worker when it's imported has that finding accepted, and any other has none. It's to be reviewed exactly when its finding isn't the one last accepted, going by the kind and the worker alone. Its row also shows its finding when it was last reviewed, or else imported, if that differs.
+- Swipes are listed newest first. A search looks at the badge, the door and the workers that a row names, and a number has to match whole.
+- A review is of one swipe that's to be reviewed, or all of one badge's, and needs a note. It accepts the findings shown, and no swipe that the form doesn't show. If one has changed, or someone else has reviewed it, the press is refused and the form shows the same swipes as they are now. The next press leaves out any that no longer need a review.
+- When an import adds a swipe of a ready badge in or after the minute of its latest clearance, or of one that was never cleared, the badge waits to be cleared, and that's logged. The Desk and Clearing say that it opened a door, but not which or when, until it's cleared or has a newer return. They say so again if that clearance is withdrawn.
