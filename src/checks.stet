@@ -54,6 +54,14 @@ export query list(user: User, db: State) -> List<HolderChange> {
   rows
 }
 
+// The menu asks for this after every save, so it doesn't walk the log.
+export query count(user: User, db: State) -> Int {
+  claim succeeds == may_see(user)
+
+  access.permit(user, :investigate)
+  db.log.all_by(it => it.to_check).keys().count(key => not db.checks.has(key))
+}
+
 spec fn may_see(user: User) -> Bool {
   user.role == Role.officer.rank() or user.role >= Role.supervisor.rank()
 }

@@ -102,3 +102,18 @@ test "of two officers who mark a row together, one is logged, and that outlasts 
     expect center.officer.send(Server.log_list.page(Query { filter: "kind:checked" })).total == 1
   })
 }
+
+test "the number beside Clearing has the rows to check, for those who may see them" with test_tabs {
+  play(() => {
+    center = open_center()
+    tabs = [center.officer, center.boss, center.clerk].map(person => person.open_tab("/"))
+    center.lose(2)
+    center.add_missed(3, "C", "08:30", none)
+    wait(3s)
+    expect tabs.flat_map(tab => tab.texts(css("nav .count"))) == ["2", "2", "1"]
+
+    center.mark_checked(0)
+    wait(3s)
+    expect tabs.flat_map(tab => tab.texts(css("nav .count"))) == ["1", "1", "1"]
+  })
+}

@@ -405,6 +405,7 @@ fn compare_checks(center: Center, model: Model) {
   rows = center.officer.send(Server.checks.list())
   expect rows.map(row => (row.badge, row.from?.staff_number, row.to?.staff_number))
     == model.to_check
+  expect center.officer.send(Server.checks.count()) == model.to_check.size
 }
 
 fn compare_lookups(center: Center, model: Model, badge: Int) {

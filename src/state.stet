@@ -65,10 +65,13 @@ pub data Check { id: Text, entered_at: Moment }
 
 pub data Rename { from: Text, to: Text, entered_at: Moment }
 
-pub data LogIndexes { order: store.Index<Text> }
+pub data LogIndexes { order: store.Index<Text>, to_check: store.Index<Text> }
 
 pub LogIndexes is store.Indexes<(Int, Text), Private<Entry>> {
-  fn add_keys(edit self, key: (Int, Text), _entry: Private<Entry>) { @order.add(key.1) }
+  fn add_keys(edit self, key: (Int, Text), stored: Private<Entry>) {
+    @order.add(key.1)
+    if stored.read_for_index(@to_check).needs_check() { @to_check.add(key.1) }
+  }
 }
 
 pub type State {

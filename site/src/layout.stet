@@ -6,6 +6,7 @@ import widgets/toasts
 import widgets/tooltips
 import ../../src/account
 import ../../src/cards
+import ../../src/checks
 import ./sign_in { SignInAgain }
 
 // Goes around every screen.
@@ -44,7 +45,11 @@ pub view Shell(children: view()) in Layout {
         </a>
         <a href="/clearing" aria-current={if is_at("clearing") { "page" }}>
           <Icon name={icons.shield_check}/>"Clearing"
-          if @waiting > 0 { <span class="count is-to_clear">"{@waiting}"</span> }
+          if @me.may.has(:investigate) {
+            <CountWithChecks waiting={@waiting}/>
+          } else {
+            <Count count={@waiting}/>
+          }
         </a>
         <a href="/loans" aria-current={if is_at("loans") { "page" }}>
           <Icon name={icons.arrow_left_right}/>"Loans"
@@ -83,6 +88,19 @@ pub view Shell(children: view()) in Layout {
     </header>
     <main class="flow">children()</main>
   </div>
+}
+
+// A clerk is refused this query, so it's in a view that they don't draw.
+view CountWithChecks(waiting: Int) {
+  live to_check = Server.checks.count()
+
+  <Count count={waiting + (@to_check else 0)}/>
+}
+
+view Count(count: Int) {
+  if count > 0 {
+    <span class="count is-to_clear">{count.with_commas()}</span>
+  }
 }
 
 fn is_at(section: Str) -> Bool { (router.segments().first() else "") == section }
