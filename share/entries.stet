@@ -13,6 +13,7 @@ pub table Kind        | title: Str {
   loss_withdrawn      | "Loss withdrawn"
   checked             | "Change checked"
   renamed             | "Worker renamed"
+  imported | "Door log imported"
 }
 
 pub type Note = Text where it.char_count() <= 500, "Keep the note to 500 characters."

@@ -3,12 +3,14 @@ import calls { Seen }
 import test_tabs { BrowserTab, open_blank_tab }
 import time
 import extra/data_table { Query }
-import server/scenarios { TestClient }
+import server/scenarios { TestClient, wait }
 import ../share/badges { Status }
+import ../share/swipes { RowCounts }
 import ./account { sign_in_by_form, signed_in }
 import ./cards { Card }
 import ./checks
 import ./desk
+import ./door_import
 import ./people { invited }
 import ./roster
 import ./stock
@@ -99,6 +101,43 @@ pub fn Center.to_check(self) -> List<Text> {
 pub fn Center.mark_checked(self, position: Int) {
   row = copy @officer.send(Server.checks.list())[position]
   @officer.send(Server.checks.mark(row.badge, row.id))
+}
+
+// Ann had badge 1 from 09:00 to 12:00, and it was cleared at 15:00. Bo had badge 2 from 10:00 until
+// he lost it at 14:00. It's now 18:00.
+pub fn door_center() -> Center {
+  center = open_center()
+  wait(6h)
+  center.lend(1, "A", "09:00", "12:00")
+  center.clear(1)
+  center.hand_out(2, "B", "10:00")
+  center.lose(2, "14:00")
+  wait(3h)
+  center
+}
+
+pub const mixed_file = """
+  Time,Door,Badge,Reader
+  2027-03-01 08:59:59,Dock,1,r1
+  2027-03-01 09:00,Dock,001,r1
+  2027-03-01 09:00:40, dock ,1,r2
+  2027-03-01 12:00:30,"Hall, east",1,r3
+  2027-03-01 12:01,Dock,1,r1
+  2027-03-01T15:00+01:00,Dock,2,r1
+  2027-03-01 10:00,Dock,5001,r1
+  yesterday,,P-77,r1
+  """
+
+pub fn upload(text: Str) -> calls.Upload<1_000_000> {
+  calls.Upload { client_file_name: "doors.csv", client_content_type: "text/csv", bytes: text.bytes }
+}
+
+pub fn Center.import_file(self, text: Str) -> RowCounts {
+  @officer.send(Server.door_import.add_file(upload(text), "UTC"))
+}
+
+pub fn Center.swipe(self, number: Int, clock: Str, door: Str = "Dock") {
+  _ = @import_file("badge,time,door\n{number},{at(clock)},{door}")
 }
 
 pub fn tab_in_new_york(name: Str, address: Str) -> BrowserTab {

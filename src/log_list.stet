@@ -5,19 +5,20 @@ import extra/data_table { Query, ServerPage }
 import server/backend { User }
 import server/private_rows { Private }
 import ../share/entries { Kind }
+import ../share/swipes { RowCounts }
 import ./access
 import ./account
 import ./checks { HolderChange }
 import ./list_query { Asked }
 import ./loan_list { ShownLoan }
 import ./log { SignedEntry }
-import ./state { Check, Rename, State }
+import ./state { Check, Import, Rename, State }
 
 pub data Renamed { staff_number: Text, from: Text, to: Text }
 
 pub data ShownEntry {
   key id: Text,
-  badge: Int?,  // This is none for a rename.
+  badge: Int?,  // This is none for a rename or an import.
   kind: Kind,
   by: Text,
   entered_at: Moment,
@@ -27,6 +28,7 @@ pub data ShownEntry {
   note: Text = "",
   checked: HolderChange? = none,
   renamed: Renamed? = none,
+  imported: RowCounts? = none,
 }
 
 pub ShownEntry is fields.Fields
@@ -42,6 +44,7 @@ export query page(user: User, db: State, query: Query) -> ServerPage<ShownEntry>
 
   for row in db.checks.all() { found.push(shown_check(user, db, row.key(), row.value())) }
   for row in db.renames.all() { found.push(shown_rename(user, db, row.key(), row.value())) }
+  for row in db.imports.all() { found.push(shown_import(user, db, row.key(), row.value())) }
   found.retain(line => kinds.is_empty() or kinds.has(line.kind.name))
   found.retain(line => words.all(word => line.matches(word)))
   found.sort_with((line, other) => line.id > other.id)
@@ -86,6 +89,12 @@ fn shown_rename(user: User, db: State, key: (Text, Text), stored: Private<Rename
     entered_at,
     renamed: Renamed { staff_number: key.0, from, to },
   }
+}
+
+fn shown_import(user: User, db: State, id: Str, stored: Private<Import>) -> ShownEntry {
+  Import { counts, entered_at } = access.entry(user, stored)
+  by = account.name_of(db, stored.owner)
+  ShownEntry { id, badge: none, kind: :imported, by, entered_at, imported: counts }
 }
 
 fn ShownEntry.matches(self, word: Str) -> Bool {

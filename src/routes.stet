@@ -7,6 +7,7 @@ import ./cards
 import ./checks
 import ./corrections
 import ./desk
+import ./door_import
 import ./loan_list
 import ./log_list
 import ./lookup
@@ -33,6 +34,7 @@ pub fn add(edit router: backend.Router) {
   checks.add_routes(edit router)
   corrections.add_routes(edit router)
   desk.add_routes(edit router)
+  door_import.add_routes(edit router)
   loan_list.add_routes(edit router)
   log_list.add_routes(edit router)
   lookup.add_routes(edit router)

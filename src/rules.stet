@@ -9,7 +9,7 @@ pub State is saved_state.Stored {
   staff_role = Role.supervisor.rank()  // The lowest rank for an export that takes `Staff`.
 
   fn rules(before: State, after: State, edit tx: saved_state.Tx) {
-    State { names, badges, workers, loans, log, checks, renames } = after
+    State { names, badges, workers, loans, log, checks, renames, swipes, imports } = after
 
     only_own_name = names.all_changes(before.names, (member_id, _, _) => member_id == tx.user_id)
     tx.guard_rule(
@@ -164,6 +164,7 @@ pub State is saved_state.Stored {
     only_grows = is_only_added_to(before.log, log, tx.user_id)
       and is_only_added_to(before.checks, checks, tx.user_id)
       and is_only_added_to(before.renames, renames, tx.user_id)
+      and is_only_added_to(before.imports, imports, tx.user_id)
     kept_log = tx.keeps_rule("the log is only added to, and in one's own name", only_grows)
     proved require kept_log
 
@@ -203,6 +204,25 @@ pub State is saved_state.Stored {
 
     kept_checks = tx.keeps_rule("only an officer checks an entry, and only afterward", by_officer)
     proved require kept_checks
+
+    are_fixed = swipes.all_changes(before.swipes, (_, earlier, _) => earlier is none)
+    kept_swipes = tx.keeps_rule("a swipe is never edited or removed", are_fixed)
+    proved require kept_swipes
+
+    are_imported = swipes.all_changes(before.swipes, (_, earlier, _) => {
+      earlier is not none
+        or (tx.role == Role.officer.rank() and imports.size() > before.imports.size())
+    })
+
+    kept_imports = tx.keeps_rule("only an officer imports swipes, and that's logged", are_imported)
+    proved require kept_imports
+
+    are_timely = swipes.all_changes(before.swipes, (key, earlier, _) => {
+      earlier is not none or (key.1 <= tx.now and is_kept_or_recent(none, key.1, tx.now))
+    })
+
+    kept_timely = tx.keeps_rule("a new swipe is from the last 180 days", are_timely)
+    proved require kept_timely
   }
 
   // A release also tests these on the rows that it starts with.

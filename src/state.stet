@@ -9,6 +9,7 @@ import server/store
 import ../share/badges { Status }
 import ../share/entries { Kind }
 import ../share/loans { Loan, minute_of }
+import ../share/swipes { RowCounts }
 import ../share/workers { Named, WorkerName }
 import ./readiness
 import ./roles { Role }
@@ -65,6 +66,17 @@ pub data Check { id: Text, entered_at: Moment }
 
 pub data Rename { from: Text, to: Text, entered_at: Moment }
 
+// Where the record puts a badge in the minute of a swipe. A worker goes by their staff number, so
+// that a rename changes no finding.
+pub type Finding = held(Text) | uncleared(Text) | lost | at_desk
+
+// The badge, the minute, and the door without its case.
+pub type SwipeKey = (Int, Moment, Text)
+
+pub data Swipe { door: Text, imported_as: Finding }
+
+pub data Import { counts: RowCounts, entered_at: Moment }
+
 pub data LogIndexes { order: store.Index<Text>, to_check: store.Index<Text> }
 
 pub LogIndexes is store.Indexes<(Int, Text), Private<Entry>> {
@@ -88,6 +100,9 @@ pub type State {
   pub checks: store.Table<(Int, Text), Private<Check>> = store.Table(),
   // The log's entries about workers, by staff number and then id.
   pub renames: store.Table<(Text, Text), Private<Rename>> = store.Table(),
+  pub swipes: store.Table<SwipeKey, Swipe> = store.Table(),
+  // The log's entries about files of swipes, by id.
+  pub imports: store.Table<Text, Private<Import>> = store.Table(),
 }
 
 pub State is store.Tables

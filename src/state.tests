@@ -392,3 +392,49 @@ test "a change of holder is left to check, unless it's logged as the ordinary st
     }
   }
 }
+
+const dock = Swipe { door: "Dock", imported_as: :at_desk }
+
+fn import_by(author: Str) -> Private<Import> {
+  Private(author, Import {
+    counts: RowCounts { added: 1, repeated: 0, skipped: 0 },
+    entered_at: hour(20),
+  })
+}
+
+fn State.import_swipe(edit self, number: Int, at: Moment) {
+  @swipes.put((number, at, "dock"), dock)
+  @imports.put("new", import_by("me"))
+}
+
+test "only an officer imports swipes, and that's logged in their own name" {
+  rule = "only an officer imports swipes, and that's logged"
+  expect broken_by(:officer, db => db.import_swipe(1, hour(1))) is none
+  expect broken_by(each(Role.clerk, Role.supervisor), db => db.import_swipe(1, hour(1))) == rule
+  expect broken_by(:officer, db => db.swipes.put((1, hour(1), "dock"), dock)) == rule
+  expect broken_by(:officer, db => db.imports.put("new", import_by("someone else")))
+    == "the log is only added to, and in one's own name"
+}
+
+test "a new swipe is from the last 180 days" {
+  oldest = hour(20 - 24 * 180)
+  for at in [oldest, hour(20)] {
+    expect broken_by(:officer, db => db.import_swipe(1, at)) is none
+  }
+
+  for at in [oldest - 1m, hour(20) + 1m] {
+    expect broken_by(:officer, db => db.import_swipe(1, at))
+      == "a new swipe is from the last 180 days"
+  }
+}
+
+test "a swipe is never edited or removed" {
+  key: SwipeKey = (1, hour(1), "dock")
+  rule = "a swipe is never edited or removed"
+  var before = sample()
+  before.swipes.put(key, dock)
+  expect broken_from(before, :officer, db => db.swipes.remove(key)) == rule
+  for edited in [Swipe { ..dock, door: "DOCK" }, Swipe { ..dock, imported_as: :held("A") }] {
+    expect broken_from(before, :officer, db => db.swipes.put(key, edited)) == rule
+  }
+}

@@ -44,7 +44,7 @@ view LogScreen(
   <hgroup>
     <h1>"Log"</h1>
     <p>
-      "Everything that was entered about a badge, and each worker's change of name, newest first. Nobody can change it."
+      "Everything that was entered about a badge, each worker's change of name and each import of the door log, newest first. Nobody can change it."
     </p>
   </hgroup>
   <DataTable table={@table} label="Entries" empty="Nothing has been entered yet.">
@@ -93,6 +93,7 @@ view Details(entry: ShownEntry) {
     if entry.renamed is some(worker) {
       <span>"{worker.from} ({worker.staff_number}) was renamed {worker.to}"</span>
     }
+    if entry.imported is some(counts) { <span>{counts.summary()}</span> }
     if not entry.note.is_empty() { <small>"“{entry.note}”"</small> }
   </div>
 }

@@ -1,0 +1,78 @@
+import tasks
+import test_tabs { css }
+import extra/data_table { Query }
+import server/scenarios { kill, start }
+import ./helpers { Center, door_center, mixed_file, upload }
+import ./log_list
+import ./main { play }
+import ./people { invited }
+
+with scenarios
+
+test "an import counts its rows and logs that, and the same file again adds nothing"
+    with test_tabs {
+  play(() => {
+    center = door_center()
+    expect center.import_file(mixed_file) == RowCounts { added: 5, repeated: 1, skipped: 2 }
+    kill()
+    start([])
+    expect center.import_file("\u{feff}{mixed_file.replace("\n", "\r\n")}")
+      == RowCounts { added: 0, repeated: 6, skipped: 2 }
+    expect center.officer.open_tab("/log?filter=kind:imported").texts(css("tbody tr")) == [
+      "Door log imported 0 added, 6 repeated and 2 skipped otto Mar 1, 6:00 PM",
+      "Door log imported 5 added, 1 repeated and 2 skipped otto Mar 1, 6:00 PM",
+    ]
+  })
+}
+
+test "a swipe is its badge, its minute and its door in any case" {
+  play(() => {
+    file = """
+      badge,time,door
+      1,2027-03-01 10:00,Entrée
+      1,2027-03-01 11:00+01:00,ENTRÉE
+      1,2027-03-01 10:00,Entree
+      1,2027-03-01 10:01,Entrée
+      2,2027-03-01 10:00,Entrée
+      """
+    expect door_center().import_file(file) == RowCounts { added: 4, repeated: 1, skipped: 0 }
+  })
+}
+
+test "a file with a bad row saves and logs nothing" {
+  play(() => {
+    center = door_center()
+    good = "badge,time,door\n3,2027-03-01 11:00,Dock\n"
+    logged = center.officer.send(Server.log_list.page(Query {})).total
+    for bad in [
+      "2027-03-01 18:01,A", "2026-09-02 17:59,A", "2027-02-30 10:00,A", "2027-03-01 10:00,",
+    ] {
+      expect center.import_file("{good}4,{bad}") fails e and e.message.starts_with("Line 3: ")
+    }
+
+    expect center.officer.send(Server.log_list.page(Query {})).total == logged
+    expect center.status(3) is :ready
+    expect center.import_file("{good}4,2027-03-01 18:00:59,A\n4,2026-09-02 18:00,A").added == 3
+  })
+}
+
+test "only an officer imports" {
+  play(() => {
+    center = door_center()
+    for other in [center.clerk, center.boss] {
+      expect other.send(Server.door_import.add_file(upload(mixed_file), "UTC")) fails e
+        and e.kind is :forbidden
+    }
+  })
+}
+
+test "two officers who import one file together add each swipe once" {
+  play(() => {
+    center = door_center()
+    centers = [copy center, Center { ..center, officer: invited("olga", :officer).0 }]
+    simulate(only: [], () => {
+      replies = tasks.map_index(2, i => centers[i].import_file(mixed_file))
+      expect replies.map(counts => counts.added).sorted() == [0, 5]
+    })
+  })
+}

@@ -1,0 +1,21 @@
+// Where the record puts a badge in the minute of a swipe. It's worked out each time that it's asked
+// for, so no correction can leave it behind.
+import ./past { Past }
+import ./state { Finding }
+
+// This is a lookup's answer, apart from the minute of a return. A badge may have thousands of
+// swipes, so it takes a past that has been read once, and doesn't walk that.
+pub fn finding_at(history: Past, lost_at: Moment?, at: Moment) -> Finding {
+  begun = history.loans.partition_point(((_, loan)) => loan.out_at <= at)
+  is_lost = lost_at is some(since) and since <= at
+  if begun == 0 { return if is_lost { :lost } else { :at_desk } }
+
+  loan = history.loans[begun - 1].1
+  if loan.covers(at) { return :held(loan.worker) }
+  if is_lost { return :lost }
+
+  // Whoever returned it may have used it on their way to the desk.
+  if loan.ending == :returned(at) { return :held(loan.worker) }
+  is_cleared = history.cleared_after(begun - 1) is some(cleared) and cleared <= at
+  if is_cleared { :at_desk } else { :uncleared(loan.worker) }
+}
