@@ -4,13 +4,14 @@ import server/two_worlds
 import ./account { signed_in }
 import ./main { play }
 import ./people { invited }
-import ./helpers { Center, open_center }
+import ./helpers { Center, open_center, upload }
 import ./cards
 import ./stock
 import ./roster
 import ./security
 import ./losses
 import ./corrections
+import ./door_import
 
 // This finds each export by itself, and fails if a role can use one that isn't listed for it below.
 // Everyone works on the same badges, so all of the data is shared.
@@ -46,6 +47,22 @@ test "a clerk can't tell what's written in the log" with scenarios {
       outsiders: [center.clerk, anonymous()],
       () => center.officer.post_call(Server.losses.report(seen, none, "stolen")),
       () => center.officer.post_call(Server.losses.report(seen, none, "broken")),
+    )
+    use_a_badge(center, "dee")
+  })
+}
+
+test "a clerk can't tell which doors a badge opened, when, or how often" with scenarios {
+  set_time_limit(5m)
+  two_worlds.run(play, worlds => {
+    center = open_center()
+    once = upload("badge,time,door\n1,2027-03-01 07:00,Dock")
+    twice = upload("badge,time,door\n1,2027-03-01 08:00,Hall\n1,2027-03-01 08:30,Yard")
+    _ = worlds.secretly_either(
+      owner: center.officer,
+      outsiders: [center.clerk, anonymous()],
+      () => center.officer.post_call(Server.door_import.add_file(once, "UTC")),
+      () => center.officer.post_call(Server.door_import.add_file(twice, "UTC")),
     )
     use_a_badge(center, "dee")
   })

@@ -3,6 +3,7 @@ import calls { Seen }
 import server/backend { User }
 import ../share/badges { Status }
 import ../share/workers { Named }
+import ./readiness
 import ./state { State }
 
 pub data Card {
@@ -12,6 +13,7 @@ pub data Card {
   lost_by: Named?,      // This is none if it went missing from the desk.
   since: Moment?,       // when it was cleared, handed out, returned or lost
   needs_clearing: Bool,
+  opened_door: Bool,  // That's why it waits. Clerks get this too, so it doesn't say when.
   cleared_at: Moment?,  // This is none once it has been out again, or needs another clearance.
   revision: Int,        // This goes up with every entry about the badge.
 }
@@ -58,6 +60,9 @@ pub fn card_of(db: State, number: Int) -> Card {
   }
 
   needs_clearing = status is :to_clear or (status is :lost and badge.needs_clearing)
+  opened_door = status is :to_clear
+    and badge.opened_door_after == badge.clearances.size
+    and history.all(loan => readiness.was_cleared_after(badge, loan))
   Card {
     number,
     status,
@@ -68,10 +73,11 @@ pub fn card_of(db: State, number: Int) -> Card {
     since: match status {
       :ready => badge.clearances.max()
       :out => latest?.out_at
-      :to_clear => latest?.ended_at()
+      :to_clear => if opened_door { none } else { latest?.ended_at() }
       :lost => badge.lost_at
     },
     needs_clearing,
+    opened_door,
     cleared_at: if needs_clearing or status is :out { none } else { badge.clearances.max() },
     revision: db.log.count_under(number),
   }
@@ -88,6 +94,7 @@ pub fn Card.summary(self) -> Text {
   match @status {
     :ready => "Badge {@number} is ready to hand out."
     :out => "Badge {@number} is with {@last_holder?.name else "someone"}."
+    :to_clear if @opened_door => "Badge {@number} opened a door, and is waiting to be cleared."
     :to_clear => "Badge {@number} is back, and is waiting to be cleared."
     :lost => "Badge {@number} has been reported lost."
   }

@@ -223,6 +223,13 @@ pub State is saved_state.Stored {
 
     kept_timely = tx.keeps_rule("a new swipe is from the last 180 days", are_timely)
     proved require kept_timely
+
+    sends_back = swipes.all_changes(before.swipes, (key, earlier, _) => {
+      earlier is not none or after.is_waiting(key.0) or not before.was_ready_at(key.0, key.1)
+    })
+
+    kept_back = tx.keeps_rule("a ready badge that opened a door needs a new clearance", sends_back)
+    proved require kept_back
   }
 
   // A release also tests these on the rows that it starts with.
@@ -276,9 +283,9 @@ fn is_kept_or_recent(earlier: Moment?, saved: Moment?, now: Moment) -> Bool {
 }
 
 fn State.was_ready_at(self, number: Int, at: Moment) -> Bool {
-  @status(number) == :ready
-    and @badges.get(number) is some(badge)
+  @badges.get(number) is some(badge)
     and badge.clearances.all(cleared => cleared <= at)
+    and @status(number) == :ready
 }
 
 // A loan of a badge that doesn't exist is left to the invariants, which refuse it.

@@ -24,6 +24,8 @@ pub data Badge {
   // Only a new clearance turns this off. Times alone wouldn't do, since a clerk can change those.
   needs_clearing: Bool = false,
   lost_at: Moment? = none,
+  // How many clearances it had when an import last found that it still opened doors.
+  opened_door_after: Int? = none,
 }
 
 pub data Worker { name: WorkerName, has_left: Bool = false }
@@ -171,8 +173,22 @@ pub fn State.last_loan_past(self, number: Int, at: Moment) -> Loan? {
   history.filter(loan => not loan.is_over_by(at)).max_by(loan => loan.out_at)
 }
 
-// The brief's rule, over all of the saved loans. A clearance in the minute of a return only counts
-// if it was saved afterward, since rules.stet has every return set `needs_clearing`.
+pub fn State.last_swipe_at(self, number: Int) -> Moment? {
+  claim every key: SwipeKey {
+    if key.0 == number and @swipes.row(key) is not none { result is some(last) and key.1 <= last }
+  }
+
+  claim if result is some(last) {
+    any key: SwipeKey {
+      key.0 == number and key.1 == last and @swipes.row(key) is not none
+    }
+  }
+
+  @swipes.all().under(number).reversed().limit(1).keys().first().map(key => key.1)
+}
+
+// The brief's rule, over all of the saved loans and swipes. A clearance in the minute of a return
+// only counts if it was saved afterward, since rules.stet has every return set `needs_clearing`.
 pub spec fn State.may_offer(self, number: Int) -> Bool {
   @badges.row(number) is some(saved)
     and saved.lost_at is none
@@ -180,6 +196,11 @@ pub spec fn State.may_offer(self, number: Int) -> Bool {
     and every id: Text {
       if @loans.row(id) is some(loan) and loan.badge == number {
         loan.ending is :returned(back) and any cleared in saved.clearances { back <= cleared }
+      }
+    }
+    and every key: SwipeKey {
+      if key.0 == number and @swipes.row(key) is not none {
+        any cleared in saved.clearances { key.1 <= cleared }
       }
     }
 }
@@ -205,7 +226,7 @@ pub fn State.status(self, number: Int) -> Status? {
   claim if result is some(status) { (status is :out) == (@is_out(number) and not is_lost) }
 
   history = @loans.all_with_key(it => it.badge, number).values()
-  readiness.status_of(try @badges.get(number), history)
+  readiness.status_of(try @badges.get(number), history, @last_swipe_at(number))
 }
 
 // Another loan of the same badge that overlaps this one, whose id is `id`.

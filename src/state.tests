@@ -438,3 +438,11 @@ test "a swipe is never edited or removed" {
     expect broken_from(before, :officer, db => db.swipes.put(key, edited)) == rule
   }
 }
+
+test "a ready badge that opened a door needs a new clearance" {
+  rule = "a ready badge that opened a door needs a new clearance"
+  ready = sample_with(Badge { clearances: [hour(6)] }, loan_of(1, "A", 2, 4))
+  expect broken_from(ready, :officer, db => db.import_swipe(1, hour(6) - 1m)) is none
+  expect broken_from(ready, :officer, db => db.import_swipe(1, hour(6))) == rule
+  expect broken_by(:officer, db => db.import_swipe(2, hour(1))) == rule
+}

@@ -11,7 +11,9 @@ pub view BadgeCard(card: Card, on.open) {
   >
     <strong>"{card.number}"</strong>
     <span>{caption(card)}</span>
-    <small>{card.since.map(at => times.short(at)) else "Never used"}</small>
+    if not card.opened_door {
+      <small>{card.since.map(at => times.short(at)) else "Never used"}</small>
+    }
   </button>
 }
 
@@ -34,7 +36,7 @@ fn caption(card: Card) -> Text {
   match card.status {
     :ready => if card.since is none { "New" } else { "Cleared" }
     :out => name
-    :to_clear => "From {name}"
+    :to_clear => if card.opened_door { "Opened a door" } else { "From {name}" }
     :lost => if card.lost_by is some(worker) { "Lost by {worker.name}" } else { "Lost at the desk" }
   }
 }
@@ -45,6 +47,7 @@ pub fn describe(card: Card) -> Text {
     (:ready, none) => "New, and ready to hand out."
     (:ready, some(when)) => "Cleared {when}, and ready to hand out."
     (:out, some(when)) => "With {name} since {when}."
+    (:to_clear, _) if card.opened_door => "Opened a door, and waiting to be cleared."
     (:to_clear, some(when)) => "Returned by {name} {when}, and waiting to be cleared."
     (:lost, some(when)) => "Lost {when}. It won't be offered again."
     (status, none) => "{status.title}."

@@ -93,6 +93,7 @@ view WaitingRow(card: Card, may: [Action]) {
         (:lost, _) => <strong class="danger">
           {card.lost_by.map(it => "Lost by {it.label()}") else "Lost at the desk"}
         </strong>
+        _ if card.opened_door => <strong class="warning">"Opened a door"</strong>
         (_, some(holder)) => "Returned by {holder.label()}"
         (_, none) => "Its record was corrected"
       }

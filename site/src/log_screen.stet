@@ -83,6 +83,8 @@ view Details(entry: ShownEntry) {
       <span>{describe(loan)}</span>
     } else if entry.kind is :lost and entry.happened_at is some(at) {
       <span>"Missing since {times.short(at)}"</span>
+    } else if entry.kind is :opened_door and entry.happened_at is some(at) {
+      <span>"Swiped {times.short(at)}, so it has to be cleared"</span>
     }
     if entry.checked is some(change) {
       <span>{holder_changes.describe(change)}</span>
