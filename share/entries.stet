@@ -13,8 +13,8 @@ pub table Kind        | title: Str {
   loss_withdrawn      | "Loss withdrawn"
   checked             | "Change checked"
   renamed             | "Worker renamed"
-  imported | "Door log imported"
-  opened_door | "Opened a door"
+  imported            | "Door log imported"
+  opened_door         | "Opened a door"
 }
 
 pub type Note = Text where it.char_count() <= 500, "Keep the note to 500 characters."

@@ -6,3 +6,13 @@ pub data RowCounts { added: Int, repeated: Int, skipped: Int }
 pub fn RowCounts.summary(self) -> Text {
   "{@added.with_commas()} added, {@repeated.with_commas()} repeated and {@skipped.with_commas()} skipped"
 }
+
+// Where the record puts a badge in the minute of a swipe. A worker goes by their staff number, so
+// that a rename changes no finding.
+pub type Finding = held(Text) | uncleared(Text) | lost | at_desk
+
+// Which swipes are listed.
+pub table Scope | title: Str {
+  to_review     | "To review"
+  every_swipe   | "All swipes"
+}

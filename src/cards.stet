@@ -13,7 +13,7 @@ pub data Card {
   lost_by: Named?,      // This is none if it went missing from the desk.
   since: Moment?,       // when it was cleared, handed out, returned or lost
   needs_clearing: Bool,
-  opened_door: Bool,  // That's why it waits. Clerks get this too, so it doesn't say when.
+  opened_door: Bool,    // That's why it waits. Clerks get this too, so it doesn't say when.
   cleared_at: Moment?,  // This is none once it has been out again, or needs another clearance.
   revision: Int,        // This goes up with every entry about the badge.
 }

@@ -1,14 +1,32 @@
 // Where the record puts a badge in the minute of a swipe. It's worked out each time that it's asked
 // for, so no correction can leave it behind.
+import server/backend { User }
+import ../share/swipes { Finding }
 import ./past { Past }
-import ./state { Finding }
+import ./state { State, Swipe, SwipeKey }
+
+pub data Judged { key: SwipeKey, swipe: Swipe, finding: Finding }
+
+pub fn Judged.needs_review(self) -> Bool { @swipe.needs_review(@finding) }
+
+// Each of a badge's swipes with its finding, oldest first.
+pub fn of_badge(user: User, db: State, number: Int) -> List<Judged> {
+  if db.swipes.count_under(number) == 0 { return [] }
+  (badge, history) = (db.badge(number), past.of_badge(user, db, number))
+  db.swipes.all().under(number).map(row => {
+    key = row.key()
+    Judged { finding: finding_at(history, badge.lost_at, key.1), key, swipe: row.value() }
+  })
+}
 
 // This is a lookup's answer, apart from the minute of a return. A badge may have thousands of
 // swipes, so it takes a past that has been read once, and doesn't walk that.
 pub fn finding_at(history: Past, lost_at: Moment?, at: Moment) -> Finding {
   begun = history.loans.partition_point(((_, loan)) => loan.out_at <= at)
   is_lost = lost_at is some(since) and since <= at
-  if begun == 0 { return if is_lost { :lost } else { :at_desk } }
+  if begun == 0 {
+    return if is_lost { :lost } else { :at_desk }
+  }
 
   loan = history.loans[begun - 1].1
   if loan.covers(at) { return :held(loan.worker) }

@@ -19,6 +19,7 @@ import ./roster
 import ./security
 import ./state { database }
 import ./stock
+import ./swipe_list
 import ./timeline
 
 pub fn config() -> http.Config {
@@ -45,6 +46,7 @@ pub fn add(edit router: backend.Router) {
   roster.add_routes(edit router)
   security.add_routes(edit router)
   stock.add_routes(edit router)
+  swipe_list.add_routes(edit router)
   timeline.add_routes(edit router)
   backend.add_sign_out(edit router, database)
   router.background(() => account_mail.send_links(database))

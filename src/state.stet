@@ -9,7 +9,7 @@ import server/store
 import ../share/badges { Status }
 import ../share/entries { Kind }
 import ../share/loans { Loan, minute_of }
-import ../share/swipes { RowCounts }
+import ../share/swipes { Finding, RowCounts }
 import ../share/workers { Named, WorkerName }
 import ./readiness
 import ./roles { Role }
@@ -68,14 +68,15 @@ pub data Check { id: Text, entered_at: Moment }
 
 pub data Rename { from: Text, to: Text, entered_at: Moment }
 
-// Where the record puts a badge in the minute of a swipe. A worker goes by their staff number, so
-// that a rename changes no finding.
-pub type Finding = held(Text) | uncleared(Text) | lost | at_desk
-
 // The badge, the minute, and the door without its case.
 pub type SwipeKey = (Int, Moment, Text)
 
 pub data Swipe { door: Text, imported_as: Finding }
+
+// `finding` is what the record says of it now.
+pub fn Swipe.needs_review(self, finding: Finding) -> Bool {
+  finding != @imported_as or finding is not :held(_)
+}
 
 pub data Import { counts: RowCounts, entered_at: Moment }
 

@@ -4,6 +4,7 @@ import site
 import ./account_screen
 import ./clearing_screen
 import ./desk_screen
+import ./doors_screen
 import ./layout { Layout }
 import ./loans_screen
 import ./log_screen

@@ -7,6 +7,7 @@ import widgets/tooltips
 import ../../src/account
 import ../../src/cards
 import ../../src/checks
+import ../../src/swipe_list
 import ./sign_in { SignInAgain }
 
 // Goes around every screen.
@@ -58,6 +59,9 @@ pub view Shell(children: view()) in Layout {
           <Icon name={icons.users}/>"Workers"
         </a>
         if @me.may.has(:investigate) {
+          <a href="/doors" aria-current={if is_at("doors") { "page" }}>
+            <Icon name={icons.door_open}/>"Doors"<SwipeCount/>
+          </a>
           <a href="/lookup" aria-current={if is_at("lookup") { "page" }}>
             <Icon name={icons.search}/>"Look up"
           </a>
@@ -90,11 +94,17 @@ pub view Shell(children: view()) in Layout {
   </div>
 }
 
-// A clerk is refused this query, so it's in a view that they don't draw.
+// A clerk is refused these queries, so each is in a view that they don't draw.
 view CountWithChecks(waiting: Int) {
   live to_check = Server.checks.count()
 
   <Count count={waiting + (@to_check else 0)}/>
+}
+
+view SwipeCount() {
+  live to_review = Server.swipe_list.count()
+
+  <Count count={@to_review else 0}/>
 }
 
 view Count(count: Int) {

@@ -1,0 +1,84 @@
+// The swipes with their findings, newest first, a page at a time.
+import fields
+import text_search
+import extra/data_table { Query, ServerPage }
+import server/backend { User }
+import ../share/swipes { Finding, Scope }
+import ../share/workers { Named }
+import ./access
+import ./findings { Judged }
+import ./list_query
+import ./state { State }
+
+pub data NamedFinding { found: Finding, worker: Named? }
+
+pub data ShownSwipe {
+  key id: Text,
+  badge: Int,
+  at: Moment,
+  door: Text,
+  finding: NamedFinding,
+  was: NamedFinding?,  // when it was last reviewed, or else imported, if that differs
+  needs_review: Bool,
+}
+
+pub ShownSwipe is fields.Fields
+
+export query page(user: User, db: State, query: Query, scope: Scope) -> ServerPage<ShownSwipe> {
+  access.permit(user, :investigate)
+  words = list_query.read(query, "").words
+  var found = List<Judged>()
+  for number in db.badges.all().keys() {
+    var swipes = findings.of_badge(user, db, number)
+    swipes.retain(it => scope is :every_swipe or it.needs_review())
+    swipes.retain(it => words.all(word => matches(db, it, word)))
+    found.append(swipes)
+  }
+
+  found.sort_with((one, other) => one.key.1 > other.key.1)
+  ServerPage { rows, total, .. } = query.page_of(found)
+  ServerPage { rows: rows.map(it => shown(db, it)), total, query }
+}
+
+// How many are to be reviewed.
+export query count(user: User, db: State) -> Int {
+  access.permit(user, :investigate)
+  db.badges.all().keys().sum(number => {
+    findings.of_badge(user, db, number).count(it => it.needs_review())
+  })
+}
+
+pub fn shown(db: State, judged: Judged) -> ShownSwipe {
+  Judged { key, swipe, finding } = judged
+  was = swipe.imported_as
+  ShownSwipe {
+    id: "{key.0} {key.1} {key.2}",
+    badge: key.0,
+    at: key.1,
+    door: swipe.door,
+    finding: named(db, finding),
+    was: if was == finding { none } else { named(db, was) },
+    needs_review: judged.needs_review(),
+  }
+}
+
+fn named(db: State, found: Finding) -> NamedFinding {
+  worker = if found is :held(who) | :uncleared(who) { some(db.named(who)) } else { none }
+  NamedFinding { found, worker }
+}
+
+// A number has to match whole, or badge 1 would bring up Dock 12.
+fn matches(db: State, judged: Judged, word: Str) -> Bool {
+  if word.to_int() == judged.key.0 or has_word(judged.swipe.door, word) { return true }
+  [judged.finding, judged.swipe.imported_as].any(finding => {
+    named(db, finding).worker is some(worker) and has_word(worker.label(), word)
+  })
+}
+
+fn has_word(text: Str, word: Str) -> Bool {
+  if not word.bytes.all(c => c.is_digit()) { return text_search.contains(text, word) }
+  text_search.find_all(text, word).any(span => {
+    text.bytes[..span.start].last()?.is_digit() != true
+      and text.bytes.get(span.end)?.is_digit() != true
+  })
+}
