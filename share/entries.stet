@@ -15,6 +15,7 @@ pub table Kind        | title: Str {
   renamed             | "Worker renamed"
   imported            | "Door log imported"
   opened_door         | "Opened a door"
+  reviewed            | "Swipes reviewed"
 }
 
 pub type Note = Text where it.char_count() <= 500, "Keep the note to 500 characters."

@@ -80,7 +80,7 @@ const not_for_officers = """
   /_calls/roster/list /_calls/cards/all /_calls/security/* /_calls/losses/*
   /_calls/loan_list/page /_calls/loan_list/find /_calls/checks/*
   /_calls/lookup/* /_calls/timeline/* /_calls/overview/* /_calls/log_list/*
-  /_calls/door_import/* /_calls/swipe_list/*
+  /_calls/door_import/* /_calls/swipe_list/* /_calls/reviews/*
   """
 
 // This is called twice, on one server. Its calls show the test how to make each export work.
@@ -122,5 +122,6 @@ fn use_a_badge(center: Center, name: Str) {
   center.clerk.send(Server.corrections.swap_workers(first, second, name))
   center.strike_out(center.loan(number, worker))
   center.mark_checked(0)
-  center.swipe(number, "04:00", name)
+  center.swipe(number, "04:00")
+  center.review(number, "04:00", :at_desk)
 }

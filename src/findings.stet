@@ -1,9 +1,9 @@
 // Where the record puts a badge in the minute of a swipe. It's worked out each time that it's asked
 // for, so no correction can leave it behind.
 import server/backend { User }
-import ../share/swipes { Finding }
+import ../share/swipes { Finding, SwipeKey }
 import ./past { Past }
-import ./state { State, Swipe, SwipeKey }
+import ./state { State, Swipe }
 
 pub data Judged { key: SwipeKey, swipe: Swipe, finding: Finding }
 

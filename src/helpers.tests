@@ -5,13 +5,14 @@ import time
 import extra/data_table { Query }
 import server/scenarios { TestClient, wait }
 import ../share/badges { Status }
-import ../share/swipes { RowCounts }
+import ../share/swipes { Finding, RowCounts }
 import ./account { sign_in_by_form, signed_in }
 import ./cards { Card }
 import ./checks
 import ./desk
 import ./door_import
 import ./people { invited }
+import ./reviews
 import ./roster
 import ./stock
 import ./security
@@ -138,6 +139,10 @@ pub fn Center.import_file(self, text: Str) -> RowCounts {
 
 pub fn Center.swipe(self, number: Int, clock: Str, door: Str = "Dock") {
   _ = @import_file("badge,time,door\n{number},{at(clock)},{door}")
+}
+
+pub fn Center.review(self, number: Int, clock: Str, finding: Finding) {
+  @officer.send(Server.reviews.accept(number, [((number, at(clock), "dock"), finding)], "Seen"))
 }
 
 pub fn tab_in_new_york(name: Str, address: Str) -> BrowserTab {

@@ -12,9 +12,11 @@ import ./checks { HolderChange }
 import ./list_query { Asked }
 import ./loan_list { ShownLoan }
 import ./log { SignedEntry }
-import ./state { Check, Import, Rename, State }
+import ./state { Check, Import, Rename, Review, State }
 
 pub data Renamed { staff_number: Text, from: Text, to: Text }
+
+pub data Reviewed { count: Int, from: Moment, to: Moment }
 
 pub data ShownEntry {
   key id: Text,
@@ -29,6 +31,7 @@ pub data ShownEntry {
   checked: HolderChange? = none,
   renamed: Renamed? = none,
   imported: RowCounts? = none,
+  reviewed: Reviewed? = none,
 }
 
 pub ShownEntry is fields.Fields
@@ -45,6 +48,7 @@ export query page(user: User, db: State, query: Query) -> ServerPage<ShownEntry>
   for row in db.checks.all() { found.push(shown_check(user, db, row.key(), row.value())) }
   for row in db.renames.all() { found.push(shown_rename(user, db, row.key(), row.value())) }
   for row in db.imports.all() { found.push(shown_import(user, db, row.key(), row.value())) }
+  for row in db.reviews.all() { found.push(shown_review(user, db, row.key(), row.value())) }
   found.retain(line => kinds.is_empty() or kinds.has(line.kind.name))
   found.retain(line => words.all(word => line.matches(word)))
   found.sort_with((line, other) => line.id > other.id)
@@ -95,6 +99,19 @@ fn shown_import(user: User, db: State, id: Str, stored: Private<Import>) -> Show
   Import { counts, entered_at } = access.entry(user, stored)
   by = account.name_of(db, stored.owner)
   ShownEntry { id, badge: none, kind: :imported, by, entered_at, imported: counts }
+}
+
+fn shown_review(user: User, db: State, key: (Int, Text), stored: Private<Review>) -> ShownEntry {
+  Review { count, from, to, note, entered_at } = access.entry(user, stored)
+  ShownEntry {
+    id: key.1,
+    badge: key.0,
+    kind: :reviewed,
+    by: account.name_of(db, stored.owner),
+    entered_at,
+    note,
+    reviewed: Reviewed { count, from, to },
+  }
 }
 
 fn ShownEntry.matches(self, word: Str) -> Bool {

@@ -15,6 +15,7 @@ import ./losses
 import ./overview
 import ./people
 import ./reset
+import ./reviews
 import ./roster
 import ./security
 import ./state { database }
@@ -48,6 +49,10 @@ pub fn add(edit router: backend.Router) {
   stock.add_routes(edit router)
   swipe_list.add_routes(edit router)
   timeline.add_routes(edit router)
+
+  // A review names each of its swipes, and one badge may have tens of thousands.
+  router.with(http.Options { max_body: 24 << 20 }, group => reviews.add_routes(edit group))
+
   backend.add_sign_out(edit router, database)
   router.background(() => account_mail.send_links(database))
 }

@@ -9,7 +9,7 @@ pub State is saved_state.Stored {
   staff_role = Role.supervisor.rank()  // The lowest rank for an export that takes `Staff`.
 
   fn rules(before: State, after: State, edit tx: saved_state.Tx) {
-    State { names, badges, workers, loans, log, checks, renames, swipes, imports } = after
+    State { names, badges, workers, loans, log, checks, renames, swipes, imports, reviews } = after
 
     only_own_name = names.all_changes(before.names, (member_id, _, _) => member_id == tx.user_id)
     tx.guard_rule(
@@ -165,6 +165,7 @@ pub State is saved_state.Stored {
       and is_only_added_to(before.checks, checks, tx.user_id)
       and is_only_added_to(before.renames, renames, tx.user_id)
       and is_only_added_to(before.imports, imports, tx.user_id)
+      and is_only_added_to(before.reviews, reviews, tx.user_id)
     kept_log = tx.keeps_rule("the log is only added to, and in one's own name", only_grows)
     proved require kept_log
 
@@ -205,7 +206,12 @@ pub State is saved_state.Stored {
     kept_checks = tx.keeps_rule("only an officer checks an entry, and only afterward", by_officer)
     proved require kept_checks
 
-    are_fixed = swipes.all_changes(before.swipes, (_, earlier, _) => earlier is none)
+    are_fixed = swipes.all_changes(before.swipes, (_, old_swipe, saved) => {
+      earlier = old_swipe else return true
+      saved is some(swipe)
+        and (swipe.door, swipe.imported_as) == (earlier.door, earlier.imported_as)
+    })
+
     kept_swipes = tx.keeps_rule("a swipe is never edited or removed", are_fixed)
     proved require kept_swipes
 
@@ -230,6 +236,16 @@ pub State is saved_state.Stored {
 
     kept_back = tx.keeps_rule("a ready badge that opened a door needs a new clearance", sends_back)
     proved require kept_back
+
+    are_reviewed = swipes.all_changes(before.swipes, (key, earlier, swipe) => {
+      if earlier?.reviewed_as == swipe?.reviewed_as { return true }
+      swipe?.reviewed_as is not none
+        and tx.role == Role.officer.rank()
+        and reviews.count_under(key.0) > before.reviews.count_under(key.0)
+    })
+
+    kept_reviews = tx.keeps_rule("only an officer reviews a swipe, and that's logged", are_reviewed)
+    proved require kept_reviews
   }
 
   // A release also tests these on the rows that it starts with.

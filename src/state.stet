@@ -9,7 +9,7 @@ import server/store
 import ../share/badges { Status }
 import ../share/entries { Kind }
 import ../share/loans { Loan, minute_of }
-import ../share/swipes { Finding, RowCounts }
+import ../share/swipes { Finding, RowCounts, SwipeKey }
 import ../share/workers { Named, WorkerName }
 import ./readiness
 import ./roles { Role }
@@ -68,17 +68,20 @@ pub data Check { id: Text, entered_at: Moment }
 
 pub data Rename { from: Text, to: Text, entered_at: Moment }
 
-// The badge, the minute, and the door without its case.
-pub type SwipeKey = (Int, Moment, Text)
+pub data Swipe { door: Text, imported_as: Finding, reviewed_as: Finding? = none }
 
-pub data Swipe { door: Text, imported_as: Finding }
+pub fn Swipe.earlier_finding(self) -> Finding { @reviewed_as else @imported_as }
 
 // `finding` is what the record says of it now.
 pub fn Swipe.needs_review(self, finding: Finding) -> Bool {
+  if @reviewed_as is some(accepted) { return finding != accepted }
   finding != @imported_as or finding is not :held(_)
 }
 
 pub data Import { counts: RowCounts, entered_at: Moment }
+
+// `from` and `to` are the times of its first and last swipes.
+pub data Review { count: Int, from: Moment, to: Moment, note: Text, entered_at: Moment }
 
 pub data LogIndexes { order: store.Index<Text>, to_check: store.Index<Text> }
 
@@ -106,6 +109,8 @@ pub type State {
   pub swipes: store.Table<SwipeKey, Swipe> = store.Table(),
   // The log's entries about files of swipes, by id.
   pub imports: store.Table<Text, Private<Import>> = store.Table(),
+  // By badge and then id. Like checks, these are shown in the log, and change no badge.
+  pub reviews: store.Table<(Int, Text), Private<Review>> = store.Table(),
 }
 
 pub State is store.Tables

@@ -446,3 +446,22 @@ test "a ready badge that opened a door needs a new clearance" {
   expect broken_from(ready, :officer, db => db.import_swipe(1, hour(6))) == rule
   expect broken_by(:officer, db => db.import_swipe(2, hour(1))) == rule
 }
+
+test "only an officer reviews a swipe, and that's logged in their own name" {
+  key: SwipeKey = (1, hour(1), "dock")
+  review = Review { count: 1, from: hour(1), to: hour(1), note: "Seen", entered_at: hour(20) }
+  rule = "only an officer reviews a swipe, and that's logged"
+  (role, number, author, reviewed_as, broken) = each<(Role, Int, Text, Finding?, Text?)>(
+    (:officer, 1, "me", :lost, none),
+    (:supervisor, 1, "me", :lost, rule),
+    (:officer, 2, "me", :lost, rule),
+    (:officer, 1, "me", none, rule),
+    (:officer, 1, "someone else", :lost, "the log is only added to, and in one's own name"),
+  )
+  var before = sample()
+  before.swipes.put(key, Swipe { ..dock, reviewed_as: :at_desk })
+  expect broken == broken_from(before, role, db => {
+    db.swipes.put(key, Swipe { ..dock, reviewed_as })
+    db.reviews.put((number, "new"), Private(author, review))
+  })
+}

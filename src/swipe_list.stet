@@ -3,7 +3,7 @@ import fields
 import text_search
 import extra/data_table { Query, ServerPage }
 import server/backend { User }
-import ../share/swipes { Finding, Scope }
+import ../share/swipes { Finding, Scope, SwipeKey }
 import ../share/workers { Named }
 import ./access
 import ./findings { Judged }
@@ -14,6 +14,7 @@ pub data NamedFinding { found: Finding, worker: Named? }
 
 pub data ShownSwipe {
   key id: Text,
+  saved_key: SwipeKey,
   badge: Int,
   at: Moment,
   door: Text,
@@ -48,11 +49,20 @@ export query count(user: User, db: State) -> Int {
   })
 }
 
-pub fn shown(db: State, judged: Judged) -> ShownSwipe {
+// This has no pages, since a review can be of all of them.
+export query of_badge(user: User, db: State, number: Int, scope: Scope) -> List<ShownSwipe> {
+  access.permit(user, :investigate)
+  var swipes = findings.of_badge(user, db, number)
+  swipes.retain(it => scope is :every_swipe or it.needs_review())
+  swipes.reversed().map(it => shown(db, it))
+}
+
+fn shown(db: State, judged: Judged) -> ShownSwipe {
   Judged { key, swipe, finding } = judged
-  was = swipe.imported_as
+  was = swipe.earlier_finding()
   ShownSwipe {
     id: "{key.0} {key.1} {key.2}",
+    saved_key: key,
     badge: key.0,
     at: key.1,
     door: swipe.door,
@@ -70,7 +80,7 @@ fn named(db: State, found: Finding) -> NamedFinding {
 // A number has to match whole, or badge 1 would bring up Dock 12.
 fn matches(db: State, judged: Judged, word: Str) -> Bool {
   if word.to_int() == judged.key.0 or has_word(judged.swipe.door, word) { return true }
-  [judged.finding, judged.swipe.imported_as].any(finding => {
+  [judged.finding, judged.swipe.earlier_finding()].any(finding => {
     named(db, finding).worker is some(worker) and has_word(worker.label(), word)
   })
 }

@@ -27,11 +27,11 @@ test "the screen opens on the swipes to review, newest first, and can show all" 
     expect not watching.is_visible("Import a CSV file")
     watching.click("All swipes")
     expect watching.texts(css("tbody tr")) == [
-      "2 Mar 1, 2:00 PM Dock Lost",
-      "1 Mar 1, 12:01 PM Dock Returned by Ann (A), and not cleared",
+      "2 Mar 1, 2:00 PM Dock Lost To review",
+      "1 Mar 1, 12:01 PM Dock Returned by Ann (A), and not cleared To review",
       "1 Mar 1, 12:00 PM Hall, east With Ann (A)",
       "1 Mar 1, 9:00 AM Dock With Ann (A)",
-      "1 Mar 1, 8:59 AM Dock At the desk",
+      "1 Mar 1, 8:59 AM Dock At the desk To review",
     ]
     watching.type(css("input[type=search]"), "hall")
     wait(1s)
@@ -82,7 +82,8 @@ test "a correction puts a swipe on the list, and correcting it back takes it off
     expect tab.is_visible("There's nothing to review.")
     center.correct(center.loan(1, "A"), "C", "09:00", "12:00")
     wait(3s)
-    expect tab.texts(css("tbody tr")) == ["1 Mar 1, 10:00 AM Dock With Cy (C) Was: With Ann (A)"]
+    expect tab.texts(css("tbody tr"))
+      == ["1 Mar 1, 10:00 AM Dock With Cy (C) Was: With Ann (A) To review"]
     center.correct(center.loan(1, "C"), "A", "09:00", "12:00")
     wait(3s)
     expect tab.is_visible("There's nothing to review.")

@@ -6,8 +6,10 @@ import extra/data_table { DataTable, Query }
 import ../../share/swipes { Scope }
 import ../../src/account
 import ../../src/door_import
-import ../../src/swipe_list
+import ../../src/swipe_list { ShownSwipe }
+import ./form_dialog { is_outdated }
 import ./layout { Shell }
+import ./review_dialog { Picked, ReviewDialog }
 import ./swipe_finding { SwipeFinding }
 import ./times
 
@@ -35,6 +37,7 @@ view DoorsScreen(
     on.query: (@search, @page, @page_size) = (value.search, value.page, value.page_size),
   )
   var outcome: Text? = none
+  var reviewing: Picked? = none
 
   action import_file(file: File) {
     overlap if running
@@ -92,10 +95,50 @@ view DoorsScreen(
         "badge" => <a class="tag" href="/badges/{swipe.badge}">"{swipe.badge}"</a>
         "at" => "{times.short(swipe.at)}"
         "door" => "{swipe.door}"
-        else => <SwipeFinding swipe={swipe}/>
+        "finding" => <SwipeFinding swipe={swipe}/>
+        else => if swipe.needs_review and @is_officer {
+          // A list that comes late mustn't replace a form that has been opened since.
+          <ReviewButtons swipe={swipe} on.pick={if @reviewing is none { @reviewing = value }}/>
+        } else if swipe.needs_review {
+          <span class="badge warning">"To review"</span>
+        }
       }
     }
   </DataTable>
+  if @reviewing is some(picked) {
+    <ReviewDialog
+      key={picked.badge}
+      picked={picked}
+      on.close={@reviewing = none}
+      on.refuse={
+        if is_outdated(value) {
+          current = await picked.up_to_date()
+          if @reviewing == picked { @reviewing = current }
+        }
+      }
+    />
+  }
+}
+
+view ReviewButtons(swipe: ShownSwipe, on.pick: Picked) {
+  <div class="row-buttons">
+    <button
+      class="small"
+      aria-label="Review badge {swipe.badge} at {swipe.door}, {times.short(swipe.at)}"
+      on.click={on.pick(Picked { badge: swipe.badge, swipes: [swipe] })}
+    >
+      "Review"
+    </button>
+    <button
+      class="ghost small"
+      on.click={
+        picked = await review_dialog.all_of(swipe.badge)
+        await on.pick(picked)
+      }
+    >
+      "Review all of badge {swipe.badge}"
+    </button>
+  </div>
 }
 
 fn columns() -> List<data_table.Column> {
@@ -103,6 +146,7 @@ fn columns() -> List<data_table.Column> {
     data_table.column("badge", "Badge", sortable: false),
     data_table.column("at", "Time", sortable: false),
     data_table.column("door", "Door", sortable: false, cell_class: "wrap"),
-    data_table.column("finding", "Finding", sortable: false, cell_class: "wrap"),
+    data_table.column("finding", "Finding", sortable: false, cell_class: "wrap", has_data: false),
+    data_table.actions_column("Actions", width: 270),
   ]
 }

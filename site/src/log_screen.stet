@@ -96,6 +96,14 @@ view Details(entry: ShownEntry) {
       <span>"{worker.from} ({worker.staff_number}) was renamed {worker.to}"</span>
     }
     if entry.imported is some(counts) { <span>{counts.summary()}</span> }
+    if entry.reviewed is some(swipes) {
+      when = if swipes.from == swipes.to {
+        times.short(swipes.from)
+      } else {
+        times.period(swipes.from, swipes.to)
+      }
+      <span>"{swipes.count.with_noun("swipe", "swipes")}, {when}"</span>
+    }
     if not entry.note.is_empty() { <small>"“{entry.note}”"</small> }
   </div>
 }
