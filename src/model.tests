@@ -6,6 +6,7 @@ import random
 import extra/data_table { Query }
 import server/scenarios { wait }
 import ../share/badges { Status }
+import ../share/swipes { Finding }
 import ./cards
 import ./checks
 import ./helpers { Center, at, open_center }
@@ -16,6 +17,7 @@ import ./main { play }
 import ./overview
 import ./roster
 import ./security
+import ./swipe_list
 import ./timeline
 
 const forever = 99
@@ -41,6 +43,8 @@ type Step =
   | mark_left
   | mark_back
   | mark_checked
+  | import_swipe
+  | review
 
 // A step uses only the fields that it needs. `loan` and `other` are positions in the model's loans.
 data Action {
@@ -72,6 +76,7 @@ test "the server saves just what's possible, and then answers as the model does"
 
       compare_cards(center, model)
       compare_checks(center, model)
+      compare_swipes(center, model)
     }
 
     for badge in 1..=4 {
@@ -103,14 +108,14 @@ test "the mornings have every step accepted, and refused if it can be" {
 table weight(step: Step) -> Int {
   :lose or :lose_instead_of_return or :strike_out or :mark_left => 1
   :add_missed_still_out or :mark_checked => 1
-  :hand_out or :take_back or :clear      => 4
+  :hand_out or :take_back or :clear or :import_swipe => 4
   else                                   => 2
 }
 
 fn morning(seed: Int) -> List<Action> {
   steps = Step.all.flat_map(step => List.filled(weight(step), step))
   var model = Model {}, rng = random.new(seed), actions = List<Action>()
-  for _ in 0..250 {
+  for _ in 0..290 {
     step = steps[rng.below(steps.size)]
     needs_loan = step is :correct | :correct_to_open | :undo_return | :strike_out | :swap
     if needs_loan and model.loans.is_empty() { continue }
@@ -150,6 +155,9 @@ data Held {
   ended_before_loss: Stamp = (forever, 0),
 }
 
+// `was` is its finding when it was last reviewed, or else imported.
+data Swiped { badge: Int, minute: Int, was: Finding, accepted: Finding? }
+
 data Model {
   now: Int = 0,
   steps: Int = 0,
@@ -159,6 +167,7 @@ data Model {
   waiting: Set<Int> = Set(),
   left: Set<Text> = Set(),
   to_check: List<(Int, Text?, Text?)> = [],  // a badge, and its holder before and after
+  swipes: List<Swiped> = [],
 }
 
 // This is none if the action has to be refused.
@@ -259,9 +268,47 @@ fn Model.apply(edit self, action: Action) -> Bool {
     :mark_back => @left.swap_remove(worker)
     :mark_checked =>
       _ = @to_check.remove(@to_check.find_where(it => it.0 == badge) else return false)
+    :import_swipe => return @import_swipe(badge, from)
+    :review => {
+      i = @first_to_review(badge) else return false
+      finding = @finding(badge, @swipes[i].minute)
+      @swipes[i] = Swiped { ..@swipes[i], was: finding, accepted: finding }
+    }
   }
 
   true
+}
+
+fn Model.import_swipe(edit self, badge: Int, minute: Int) -> Bool {
+  if minute > @now { return false }
+  if @swipes.any(it => it.badge == badge and it.minute == minute) { return true }
+  was = @finding(badge, minute)
+  @swipes.push(Swiped { badge, minute, was, accepted: if was is :held(_) { was } else { none } })
+  if @status(badge) is :ready and not @was_cleared(badge, minute + 1, forever) {
+    @waiting.add(badge)
+  }
+
+  true
+}
+
+fn Model.finding(self, badge: Int, minute: Int) -> Finding {
+  history = @history(badge)
+  if history.first_where(it => it.from <= minute < it.to) is some(loan) {
+    return :held(loan.worker)
+  }
+
+  if (@lost.get(badge) else forever) <= minute { return :lost }
+  returned = history.last_where(it => it.to <= minute) else return :at_desk
+  if returned.to == minute { return :held(returned.worker) }
+  if @was_cleared_after(returned, (minute + 1, 0)) { :at_desk } else { :uncleared(returned.worker) }
+}
+
+fn Model.needs_review(self, swipe: Swiped) -> Bool {
+  swipe.accepted != @finding(swipe.badge, swipe.minute)
+}
+
+fn Model.first_to_review(self, badge: Int) -> Int? {
+  @swipes.find_where(it => it.badge == badge and @needs_review(it))
 }
 
 fn Model.bring_back_return(edit self, position: Int) {
@@ -317,7 +364,9 @@ fn Model.needs_clearing(self, badge: Int) -> Bool {
 
 // The brief's own rule, as a second opinion on `waiting`.
 fn Model.may_offer(self, badge: Int) -> Bool {
-  not @lost.has(badge) and @history(badge).all(loan => @was_cleared_after(loan, (forever, 0)))
+  not @lost.has(badge)
+    and @history(badge).all(loan => @was_cleared_after(loan, (forever, 0)))
+    and @swipes.all(it => it.badge != badge or @was_cleared(badge, it.minute, forever))
 }
 
 fn Model.was_cleared_after(self, loan: Held, before: Stamp) -> Bool {
@@ -368,6 +417,11 @@ fn perform(center: Center, model: Model, action: Action) {
       entries = center.officer.send(Server.log_list.page(Query { search: "{badge}" })).rows
       center.officer.send(Server.checks.mark(badge, entries[0].id))
     }
+    :import_swipe => center.swipe(badge, clock(from))
+    :review => {
+      minute = model.first_to_review(badge).map(i => model.swipes[i].minute) else from
+      center.review(badge, clock(minute), model.finding(badge, minute))
+    }
   }
 }
 
@@ -406,6 +460,19 @@ fn compare_checks(center: Center, model: Model) {
   expect rows.map(row => (row.badge, row.from?.staff_number, row.to?.staff_number))
     == model.to_check
   expect center.officer.send(Server.checks.count()) == model.to_check.size
+}
+
+fn compare_swipes(center: Center, model: Model) {
+  rows = center.officer.send(Server.swipe_list.page(Query { page_size: 100 }, :every_swipe)).rows
+  expect rows.size == model.swipes.size
+  for i, swipe in model.swipes.sorted_by(it => (-it.minute, it.badge)) {
+    (row, finding) = (rows[i], model.finding(swipe.badge, swipe.minute))
+    expect (row.badge, row.at, row.finding.found) == (swipe.badge, moment(swipe.minute), finding)
+    expect row.was?.found == if swipe.was == finding { none } else { some(swipe.was) }
+    expect row.needs_review == model.needs_review(swipe)
+  }
+
+  expect center.officer.send(Server.swipe_list.count()) == rows.count(row => row.needs_review)
 }
 
 fn compare_lookups(center: Center, model: Model, badge: Int) {

@@ -24,7 +24,7 @@ export mutation accept(
   (badge, history) = (db.badge(number), past.of_badge(user, db, number))
   for (key, finding) in shown {
     if key.0 != number { fail calls.invalid("Review one badge's swipes at a time.") }
-    swipe = db.swipes.get(key) else fail calls.not_found("There's no such swipe.")
+    swipe = db.swipes.get(key) else fail calls.invalid("There's no such swipe.")
     if finding != findings.finding_at(history, badge.lost_at, key.1) {
       fail outdated("A finding has just changed, so nothing was reviewed. Look again.")
     }
