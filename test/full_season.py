@@ -1,6 +1,6 @@
 #!/usr/bin/env python3
 """Puts a whole season through the built server, restarts it, and reads each screen's data back."""
-import json, os, subprocess, tempfile, time, urllib.error, urllib.request, uuid
+import json, os, re, subprocess, tempfile, time, urllib.error, urllib.request, uuid
 from concurrent.futures import ThreadPoolExecutor
 from contextlib import contextmanager
 from datetime import date, timedelta
@@ -8,16 +8,25 @@ from datetime import date, timedelta
 BADGES, DAYS = 100, 90
 FIRST_DAY = date.today() - timedelta(days=DAYS + 2)
 URL = os.environ["URL"]
-browser = urllib.request.build_opener(
-    urllib.request.HTTPCookieProcessor(), urllib.request.ProxyHandler({})
-)
 
 
-def call(export, **arguments):
-    headers = {"content-type": "application/json", "origin": URL, "idempotency-key": str(uuid.uuid4())}
-    request = urllib.request.Request(f"{URL}/_calls/{export}", json.dumps(arguments).encode(), headers)
+def new_browser():
+    return urllib.request.build_opener(urllib.request.HTTPCookieProcessor(), urllib.request.ProxyHandler({}))
+
+
+supervisor, officer = new_browser(), new_browser()
+
+
+def call(export, by=supervisor, csv=None, **arguments):
+    body, kind = json.dumps(arguments), "application/json"
+    if csv:
+        part = "--boundary\r\ncontent-disposition: form-data; name="
+        body = f'{part}"arguments"\r\n\r\n{body}\r\n{part}"file"; filename="a.csv"\r\n\r\n{csv}\r\n--boundary--\r\n'
+        kind = "multipart/form-data; boundary=boundary"
+    headers = {"content-type": kind, "origin": URL, "idempotency-key": str(uuid.uuid4())}
+    request = urllib.request.Request(f"{URL}/_calls/{export}", body.encode(), headers)
     try:
-        return json.load(browser.open(request, timeout=60))
+        return json.load(by.open(request, timeout=60))
     except urllib.error.HTTPError as refusal:
         raise SystemExit(f"{export}: {refusal.code} {refusal.read().decode()}")
 
@@ -31,12 +40,13 @@ def timed(export, **arguments):
 
 @contextmanager
 def server(data):
-    settings = {"DATA": data, "ADMIN_EMAIL": "admin@example.com", "ADMIN_PASSWORD": "a-password"}
-    process = subprocess.Popen([os.environ["PROGRAM"]], env=os.environ | settings, stderr=subprocess.DEVNULL)
+    settings = {"DATA": data, "ADMIN_EMAIL": "admin@example.com", "ADMIN_PASSWORD": "a-password", "SMTP": "log"}
+    with open(f"{data}.log", "w") as log:
+        process = subprocess.Popen([os.environ["PROGRAM"]], env=os.environ | settings, stdout=log, stderr=log)
     try:
         for _ in range(300):
             try:
-                browser.open(f"{URL}/healthz", timeout=5)
+                supervisor.open(f"{URL}/healthz", timeout=5)
                 break
             except OSError:
                 time.sleep(0.1)
@@ -47,8 +57,19 @@ def server(data):
         process.wait()
 
 
-def at(day, hour):
-    return f"{FIRST_DAY + timedelta(days=day)}T{hour:02}:00:00Z"
+def sign_in_officer(log_path):
+    call("people/invite", name="Otto", email="otto@example.com", role="officer")
+    for _ in range(300):
+        with open(log_path) as log:
+            if link := re.search(r"/reset#([\w.-]+)", log.read()):
+                break
+        time.sleep(0.1)
+    call("reset/set_password", by=officer, code=link[1], password="a-password")
+    call("account/sign_in", by=officer, email="otto@example.com", password="a-password")
+
+
+def at(day, hour, minute=0):
+    return f"{FIRST_DAY + timedelta(days=day)}T{hour:02}:{minute:02}:00Z"
 
 
 def worker_for(badge, day):
@@ -59,6 +80,15 @@ def lend_every_day(badge):
     for day in range(DAYS):
         call("corrections/add_missed", number=badge, worker=worker_for(badge, day),
              out_at=at(day, 8), ended_at=at(day, 17), reason="From the paper register")
+
+
+def import_swipes(swipes):
+    """Each file is as large as one may be, in rows and in bytes, and so is each door's name."""
+    for start in range(0, len(swipes), 5000):
+        rows = [f"{badge},{when},{door:.<100}\n" for badge, when, door in swipes[start:start + 5000]]
+        csv = ("badge,time,door\n" + "".join(rows)).ljust(1_000_000)
+        counts = timed("door_import/add_file", by=officer, csv=csv, file=1, zone_name="UTC")
+        assert counts == {"added": 5000, "repeated": 0, "skipped": 0}
 
 
 with tempfile.TemporaryDirectory() as folder:
@@ -86,3 +116,23 @@ with tempfile.TemporaryDirectory() as folder:
             call("corrections/add_missed", number=badge, worker=worker_for(badge, DAYS),
                  out_at=at(DAYS, 8), reason="Still out")
         assert [row["badge"] for row in timed("checks/list")] == list(range(1, BADGES + 1))
+        assert timed("checks/count") == BADGES
+
+        # Two in every five of these 50,000 swipes come after that day's return.
+        sign_in_officer(f"{folder}/data.log")
+        import_swipes([(badge, at(day, hour), f"Door {hour}h")
+                       for day in range(50) for badge in range(1, BADGES + 1) for hour in range(12, 22)])
+        assert timed("swipe_list/count") == 20_000
+        assert timed("swipe_list/page", query={}, scope="to_review")["total"] == 20_000
+        assert timed("swipe_list/page", query={}, scope="every_swipe")["rows"][0]["badge"] == 1
+        assert timed("swipe_list/page", query={"search": "worker door 21h"}, scope="every_swipe")["total"] == 5000
+        assert len(timed("cards/all")) == BADGES
+
+        # One review can take in as many again.
+        import_swipes([(7, at(day, hour, minute), door) for door in ["Dock", "Hall", "Yard", "Gate"]
+                       for day in range(50) for hour in range(18, 23) for minute in range(50)])
+        rows = timed("swipe_list/of_badge", number=7, scope="to_review")
+        assert len(rows) == 50_200
+        shown = [(row["saved_key"], row["finding"]["found"]) for row in rows]
+        timed("reviews/accept", by=officer, number=7, shown=shown, note="A faulty reader")
+        assert timed("swipe_list/count") == 19_800
