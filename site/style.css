@@ -15,6 +15,11 @@
   background-repeat: no-repeat;
 }
 .shell > header { border-top: 5px solid transparent; background-origin: border-box }
+/* In a narrow window, a menu that has Doors only fits as words. */
+@media (48rem < width < 76rem) {
+  nav:has([href="/doors"]) { min-width: 0; overflow-x: auto }
+  nav:has([href="/doors"]) svg, nav:has([href="/doors"]) + .row .wide-only { display: none }
+}
 .me {
   display: flex;
   align-items: center;
@@ -37,6 +42,7 @@
 .list small { white-space: normal }
 .list .tag { align-self: center; margin-inline-end: .25rem }
 .lines { display: grid }
+.door { overflow-wrap: anywhere }
 .row-buttons { display: flex; align-items: center; justify-content: end; gap: .25rem }
 .row-buttons label { margin-inline-end: .5rem; font-size: .8125rem }
 

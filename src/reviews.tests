@@ -76,7 +76,7 @@ test "a form that's outdated shows its own swipes as they are, and reviews no ot
     center = door_center()
     for clock in ["10:00", "12:30", "13:30"] { center.swipe(1, clock) }
     tab = center.officer.open_tab("/doors")
-    tab.click(css("tbody tr:first-child button", text: "Review all of badge 1"))
+    tab.click(css("tbody tr:first-child button", text: "All of badge 1"))
     tab.type("Note", " ")
     tab.click("Review 2 swipes")
     expect tab.is_visible("Write a note, in up to 500 characters.")
@@ -103,7 +103,7 @@ test "a form leaves out the swipes that someone else has reviewed" with test_tab
     center = door_center()
     for clock in ["15:00", "16:00"] { center.swipe(2, clock) }
     tab = center.officer.open_tab("/doors")
-    tab.click(css("tbody tr:first-child button", text: "Review all of badge 2"))
+    tab.click(css("tbody tr:first-child button", text: "All of badge 2"))
     tab.type("Note", "Called the police")
     for (clock, button) in [("15:00", "Review 2 swipes"), ("16:00", "Review 1 swipe")] {
       center.review(2, clock, :lost)

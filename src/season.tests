@@ -46,6 +46,14 @@ pub fn busy_season() -> Center {
   for number in [4, 8, 11] { center.take_back(number) }
   center.add_missed(3, staff_number(13), "06:00", "08:30")
   wait(25m)
+  _ = center.import_file("""
+    badge,time,door
+    1,2027-03-01 10:15,Sorting hall
+    2,2027-03-01 19:02,Loading dock 4
+    3,2027-03-01 07:40,Sorting hall
+    5,2027-03-04 15:20,"Registered mail cage, east"
+    14,2027-03-04 02:47,Staff entrance
+    """)
   center
 }
 

@@ -94,7 +94,7 @@ view DoorsScreen(
       match field {
         "badge" => <a class="tag" href="/badges/{swipe.badge}">"{swipe.badge}"</a>
         "at" => "{times.short(swipe.at)}"
-        "door" => "{swipe.door}"
+        "door" => <span class="door">{swipe.door}</span>
         "finding" => <SwipeFinding swipe={swipe}/>
         else => if swipe.needs_review and @is_officer {
           // A list that comes late mustn't replace a form that has been opened since.
@@ -131,12 +131,13 @@ view ReviewButtons(swipe: ShownSwipe, on.pick: Picked) {
     </button>
     <button
       class="ghost small"
+      aria-label="Review all of badge {swipe.badge}"
       on.click={
         picked = await review_dialog.all_of(swipe.badge)
         await on.pick(picked)
       }
     >
-      "Review all of badge {swipe.badge}"
+      "All of badge {swipe.badge}"
     </button>
   </div>
 }
@@ -147,6 +148,6 @@ fn columns() -> List<data_table.Column> {
     data_table.column("at", "Time", sortable: false),
     data_table.column("door", "Door", sortable: false, cell_class: "wrap"),
     data_table.column("finding", "Finding", sortable: false, cell_class: "wrap", has_data: false),
-    data_table.actions_column("Actions", width: 270),
+    data_table.actions_column("Actions", width: 230),
   ]
 }

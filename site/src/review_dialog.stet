@@ -37,10 +37,12 @@ pub view ReviewDialog(picked: Picked, on.close, on.refuse: CallError) {
     detail="A review accepts these findings. It changes no loan or badge."
     on.close={on.close()}
   >
-    <data_table.Table table={@table} label="Swipes to review" cards={false}>
+    <data_table.Table table={@table} label="Swipes to review" cards={false} style.max-height="40vh">
       view cell(swipe, field) {
         if field == "at" {
-          <div class="lines">{times.short(swipe.at)}<small class="muted">{swipe.door}</small></div>
+          <div class="lines">
+            {times.short(swipe.at)}<small class="muted door">{swipe.door}</small>
+          </div>
         } else {
           <SwipeFinding swipe={swipe}/>
           if not swipe.needs_review { <span class="badge">"Already accepted"</span> }
