@@ -4,6 +4,7 @@ import csv
 import time
 import unicode
 import zone { Zone }
+import ../share/loans { minute_of }
 import ./ledger
 
 const most_rows = 5000
@@ -20,6 +21,10 @@ data Columns { badge: Int, time: Int, door: Int }
 
 // `device_zone` is none if it isn't known.
 pub fn read(bytes: [u8], stock: Set<Int>, device_zone: Zone?, now: Moment) -> DoorFile {
+  claim if succeeds {
+    every row in result.rows { is_timely(row.at, now) }
+  }
+
   // Odd bytes or quotes in a cell that's ignored mustn't refuse the file.
   leniency = csv.Leniency { quotes: :allow_stray, trim_around_quotes: true }
   (text, is_garbled) = (csv.repair(bytes.utf8_lossy(), ',', leniency), bytes.utf8() is none)
@@ -52,6 +57,10 @@ pub fn read(bytes: [u8], stock: Set<Int>, device_zone: Zone?, now: Moment) -> Do
   }
 
   file
+}
+
+pub spec fn is_timely(at: Moment, now: Moment) -> Bool {
+  at <= now and minute_of(now) - at <= 24h * 180
 }
 
 fn bad_line(line: Int, why: Str) -> CallError { calls.invalid("Line {line}: {why}") }

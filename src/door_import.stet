@@ -4,7 +4,7 @@ import tzdata
 import unicode
 import server/backend { Tx, User }
 import server/private_rows { Private }
-import ../share/swipes { RowCounts }
+import ../share/swipes { RowCounts, SwipeKey }
 import ./access
 import ./door_file { Row }
 import ./findings
@@ -20,15 +20,36 @@ export mutation add_file(
   file: calls.Upload<1_000_000>,
   zone_name: Text?,
 ) -> RowCounts {
+  claim identical(db.loans, old db.loans)
+  claim every number: Int {
+    if db.may_offer(number) { (old db).may_offer(number) }
+  }
+
+  claim every number: Int {
+    (badge, earlier) = (db.badges.row(number), (old db).badges.row(number))
+    badge?.clearances == earlier?.clearances and badge?.lost_at == earlier?.lost_at
+  }
+
   access.permit(user, :clear)
   stock = Set.of(db.badges.all().keys())
   device_zone = if zone_name is some(name) { tzdata.load(name) } else { none }
   found = door_file.read(file.bytes, stock, device_zone, tx.now)
 
   var by_badge = Map<Int, List<Row>>()
-  for row in found.rows { by_badge.get_or_insert(row.badge, []).push(row) }
+  for row in found.rows {
+    invariant every _, rows in by_badge { are_timely(rows, tx.now) }
+
+    by_badge.get_or_insert(row.badge, []).push(row)
+  }
+
+  spec original = db
   saved_before = db.swipes.size()
-  for number, rows in by_badge { add_swipes(user, edit db, edit tx, number, rows) }
+  for number, rows in by_badge {
+    invariant only_adds_swipes(original, db, tx.now) and only_sends_back(original, db)
+    invariant sends_back_all(original, db)
+
+    add_swipes(user, edit db, edit tx, number, rows)
+  }
 
   added = db.swipes.size() - saved_before
   counts = RowCounts { added, repeated: found.rows.size - added, skipped: found.skipped }
@@ -37,10 +58,22 @@ export mutation add_file(
 }
 
 fn add_swipes(user: User, edit db: State, edit tx: Tx, number: Int, rows: [Row]) {
+  proved require are_timely(rows, tx.now)
+  claim only_adds_swipes(old db, db, tx.now) and only_sends_back(old db, db)
+  claim sends_back_all(old db, db)
+
   (badge, history) = (db.badge(number), past.of_badge(user, db, number))
   was_ready = db.status(number) == :ready
   var last_added: Moment? = none
+  spec original = db
   for row in rows {
+    invariant only_adds_swipes(original, db, tx.now) and (last_added else tx.now) <= tx.now
+    invariant every other: SwipeKey {
+      if original.swipes.row(other) is none and db.swipes.row(other) is not none {
+        other.0 == number and last_added is some(last) and other.1 <= last
+      }
+    }
+
     key = (number, row.at, unicode.name_key(row.door))
     if db.swipes.has(key) { continue }
     imported_as = findings.finding_at(history, badge.lost_at, row.at)
@@ -53,5 +86,41 @@ fn add_swipes(user: User, edit db: State, edit tx: Tx, number: Int, rows: [Row])
     opened_door_after = badge.clearances.size
     db.badges.put(number, Badge { ..badge, needs_clearing: true, opened_door_after })
     log.add(edit db, edit tx, number, :opened_door, happened_at: at)
+  }
+}
+
+spec fn are_timely(rows: [Row], now: Moment) -> Bool {
+  every row in rows { door_file.is_timely(row.at, now) }
+}
+
+spec fn only_adds_swipes(before: State, after: State, now: Moment) -> Bool {
+  every key: SwipeKey {
+    match (before.swipes.row(key), after.swipes.row(key)) {
+      (none, some(added)) => added.reviewed_as is none and door_file.is_timely(key.1, now)
+      (earlier, saved) => identical(earlier, saved)
+    }
+  }
+}
+
+// The only change to a badge is that it waits to be cleared, and that's logged.
+spec fn only_sends_back(before: State, after: State) -> Bool {
+  every number: Int {
+    (earlier, saved) = (before.badges.row(number), after.badges.row(number))
+    new_entries = after.log.count_in(:under(number)) - before.log.count_in(:under(number))
+    new_entries >= 0
+      and (saved?.clearances, saved?.lost_at) == (earlier?.clearances, earlier?.lost_at)
+      and (identical(saved, earlier) or (saved?.needs_clearing == true and new_entries > 0))
+  }
+}
+
+// A ready badge with a new swipe is sent back, unless it was cleared in a later minute.
+spec fn sends_back_all(before: State, after: State) -> Bool {
+  every key: SwipeKey {
+    if before.swipes.row(key) is none
+        and after.swipes.row(key) is not none
+        and before.may_offer(key.0) {
+      after.badges.row(key.0) is some(badge)
+        and (badge.needs_clearing or any cleared in badge.clearances { key.1 < cleared })
+    }
   }
 }

@@ -15,6 +15,10 @@ pub type Past {
 pub data Clearance { at: Moment, signed: SignedEntry }
 
 pub fn of_badge(user: User, db: State, number: Int) -> Past {
+  claim if succeeds {
+    every pair in result.loans { db.loans.row(pair.0) == pair.1 and pair.1.badge == number }
+  }
+
   (loans, entries) = (db.history_of(number), log.of_badge(user, db, number))
   ends = ends_of(loans, entries)
   var clearances = List.filled(loans.size + 1, List<Clearance>())

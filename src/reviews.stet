@@ -17,12 +17,28 @@ export mutation accept(
   shown: List<(SwipeKey, Finding)>,
   note: ReviewNote,
 ) {
+  claim identical(db.loans, old db.loans) and identical(db.badges, old db.badges)
+  claim if succeeds {
+    every pair in shown { db.swipes.row(pair.0)?.reviewed_as == pair.1 }
+  }
+
+  claim every key: SwipeKey {
+    db.swipes.row(key) == (old db).swipes.row(key) or any pair in shown { pair.0 == key }
+  }
+
   access.permit(user, :clear)
   times = shown.map(((key, _)) => key.1)
   (some(from), some(to)) =
     (times.min(), times.max()) else fail calls.invalid("There's nothing to review.")
   (badge, history) = (db.badge(number), past.of_badge(user, db, number))
+  spec original = db.swipes
   for (key, finding) in shown {
+    invariant every other: SwipeKey {
+      (earlier, saved) = (original.row(other), db.swipes.row(other))
+      (saved?.door, saved?.imported_as) == (earlier?.door, earlier?.imported_as)
+        and (saved == earlier or (other.0 == number and saved?.reviewed_as is not none))
+    }
+
     if key.0 != number { fail calls.invalid("Review one badge's swipes at a time.") }
     swipe = db.swipes.get(key) else fail calls.invalid("There's no such swipe.")
     if finding != findings.finding_at(history, badge.lost_at, key.1) {

@@ -3,6 +3,7 @@ import calls { Seen }
 import server/backend { Tx, User }
 import ../share/entries { Reason }
 import ../share/loans { minute_of }
+import ../share/swipes { SwipeKey }
 import ./access
 import ./cards { Card }
 import ./log
@@ -17,7 +18,15 @@ export mutation confirm_cleared(user: User, edit db: State, edit tx: Tx, seen: S
     }
   }
 
-  claim if succeeds and is_back and (old db).badges.row(number)?.lost_at is none {
+  // That's only false if the clock has been set back.
+  spec swipes_are_past = every key: SwipeKey {
+    if key.0 == number and (old db).swipes.row(key) is not none { key.1 <= minute_of(old tx.now) }
+  }
+
+  claim if succeeds
+      and is_back
+      and swipes_are_past
+      and (old db).badges.row(number)?.lost_at is none {
     db.may_offer(number)
   }
 

@@ -28,14 +28,8 @@ pub ShownSwipe is fields.Fields
 export query page(user: User, db: State, query: Query, scope: Scope) -> ServerPage<ShownSwipe> {
   access.permit(user, :investigate)
   words = list_query.read(query, "").words
-  var found = List<Judged>()
-  for number in db.badges.all().keys() {
-    var swipes = findings.of_badge(user, db, number)
-    swipes.retain(it => scope is :every_swipe or it.needs_review())
-    swipes.retain(it => words.all(word => matches(db, it, word)))
-    found.append(swipes)
-  }
-
+  var found = listed(user, db, db.badges.all().keys(), scope)
+  found.retain(it => words.all(word => matches(db, it, word)))
   found.sort_with((one, other) => one.key.1 > other.key.1)
   ServerPage { rows, total, .. } = query.page_of(found)
   ServerPage { rows: rows.map(it => shown(db, it)), total, query }
@@ -52,9 +46,42 @@ export query count(user: User, db: State) -> Int {
 // This has no pages, since a review can be of all of them.
 export query of_badge(user: User, db: State, number: Int, scope: Scope) -> List<ShownSwipe> {
   access.permit(user, :investigate)
-  var swipes = findings.of_badge(user, db, number)
-  swipes.retain(it => scope is :every_swipe or it.needs_review())
-  swipes.reversed().map(it => shown(db, it))
+  listed(user, db, [number], scope).reversed().map(it => shown(db, it))
+}
+
+fn listed(user: User, db: State, numbers: [Int], scope: Scope) -> List<Judged> {
+  claim if succeeds {
+    every key: SwipeKey {
+      if numbers.has(key.0) and not may_be_left_off(db, key) {
+        any judged in result { judged.key == key }
+      }
+    }
+  }
+
+  var found = List<Judged>()
+  for done, number in numbers {
+    invariant every key: SwipeKey {
+      if numbers[..done].has(key.0) and not may_be_left_off(db, key) {
+        any judged in found { judged.key == key }
+      }
+    }
+
+    var swipes = findings.of_badge(user, db, number)
+    swipes.retain(it => scope is :every_swipe or it.needs_review())
+    found.append(swipes)
+  }
+
+  found
+}
+
+// Only while the record bears out what an officer last reviewed, or else the worker that it was
+// with when it was imported.
+spec fn may_be_left_off(db: State, key: SwipeKey) -> Bool {
+  swipe = db.swipes.row(key) else return true
+  match swipe.reviewed_as {
+    some(reviewed) => findings.is_borne_out(db, key, reviewed)
+    none => swipe.imported_as is :held(_) and findings.is_borne_out(db, key, swipe.imported_as)
+  }
 }
 
 fn shown(db: State, judged: Judged) -> ShownSwipe {
