@@ -33,6 +33,10 @@ export mutation confirm_cleared(user: User, edit db: State, edit tx: Tx, seen: S
   // The rules let an officer take back a loss, so they wouldn't notice if a clearance did.
   claim if succeeds { db.keeps_losses_of(old db) }
 
+  // It changes just that badge, and never one that's out.
+  claim db.badges.differs_only_at(old db.badges, number)
+  claim if succeeds { (old db).status(number) != :out }
+
   access.permit(user, :clear)
   card = cards.unchanged(db, seen)
   if not card.needs_clearing {
