@@ -2,12 +2,13 @@ import tasks
 import test_tabs { css }
 import extra/data_table { Query }
 import server/scenarios { kill, start, wait }
-import ./helpers { Center, at, door_center, mixed_file, upload }
+import ./helpers { Center, at, door_center, mixed_file, open_center, upload }
 import ./log_list
 import ./lookup
 import ./main { play }
 import ./people { invited }
 import ./security
+import ./swipe_list
 
 with scenarios
 
@@ -143,5 +144,21 @@ test "a badge says that it opened a door until it's cleared, or has a newer retu
     expect center.card(1).opened_door
     center.add_missed(1, "C", "15:10", "16:00")
     expect not center.card(1).opened_door and center.card(1).since == at("16:00")
+  })
+}
+
+test "an import is saved whole and once, through crashes, disk faults and a restart" {
+  set_time_limit(2m)
+  play(() => {
+    center = open_center()
+    same_call = center.officer.with_header("idempotency-key", "first")
+    file = upload("badge,time,door\n3,2027-03-01 07:00,Dock\n4,2027-03-01 08:00,Dock")
+    _ = simulate(() => same_call.post_call(Server.door_import.add_file(file, "UTC")))
+    expect same_call.send(Server.door_import.add_file(file, "UTC")).added == 2
+    kill()
+    start([])
+    expect center.officer.send(Server.swipe_list.count()) == 2
+    expect center.card(3).opened_door and center.card(4).opened_door
+    expect center.officer.send(Server.log_list.page(Query { filter: "kind:imported" })).total == 1
   })
 }
