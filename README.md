@@ -1,8 +1,8 @@
 # Badge desk
 
-A mail center lends a small stock of numbered door badges to its holiday workers. Clerks record hand-outs, returns and losses, at the time or hours later, and correct their mistakes. A security officer confirms that each returned badge is cleared from the doors, checks each correction that changes who has a badge, and can ask who had any badge at any minute, what the record said before it was corrected, and who changed it. [NOTES.md](NOTES.md) has the rules and the roles.
+A mail center lends a small stock of numbered door badges to its holiday workers. Clerks record hand-outs, returns and losses, at the time or hours later, and correct their mistakes. A security officer confirms that each returned badge is cleared from the doors, checks each correction that changes who has a badge, and can ask who had any badge at any minute, what the record said before it was corrected, and who changed it. On the Doors screen, the officer imports the door system's log as a CSV file, and reviews each swipe that the record doesn't explain. [NOTES.md](NOTES.md) has the rules and the roles.
 
-A time that's entered for a loan or a loss can be at most 180 days before the current minute, which catches a mistyped year. There's no such limit on a lookup, or on a time that a correction leaves unchanged.
+A time that's entered for a loan or a loss, or imported for a swipe, can be at most 180 days before the current minute, which catches a mistyped year. There's no such limit on a lookup, or on a time that a correction leaves unchanged.
 
     ADMIN_EMAIL=you@example.com ADMIN_PASSWORD=a-long-password stet run --watch
 
@@ -23,45 +23,53 @@ These hold for every mutation, including any that's added later, and are also ch
 - No loan, loss or clearance is given a time in the future, and no loan ends before it starts.
 - No loan or loss is given a new time that's over 180 days old, apart from the return that takes a withdrawn loss's place.
 - An officer can't change the list of workers, nor anything about a loan but an ending that is or was a loss. Only a supervisor adds badges.
-- Every change to a badge or a loan adds an entry to that badge's log, and every rename adds one for that worker. The log, with its renames and checks, is only added to, and only in one's own name.
+- Every change to a badge or a loan adds an entry to that badge's log, and every rename adds one for that worker. The log, with its renames, checks, imports and reviews, is only added to, and only in one's own name.
 - Badges and workers are never removed.
+- Only an officer adds or reviews a swipe, and that adds to the log. A new swipe is from the last 180 days. None is removed, and nothing in one changes but the finding that was last reviewed.
+- A ready badge that gets a swipe in or after the minute of its latest clearance, or that gets one and was never cleared, waits for a new clearance.
 
 A new release checks the first two on the rows that it starts with. The rest are about changes, so they don't vouch for what an earlier release saved. And a clerk who adds a missed loan, strikes one out, or corrects the worker on one that has never ended, is taken at their word: an officer's check comes afterward.
 
 These are about particular calls, as far as what the server sends.
-- The desk is sent every badge. It's shown as ready exactly when it isn't lost, isn't waiting for a new clearance, and each of its loans was returned and then cleared. It's shown as lost exactly when it is, and otherwise as out exactly when a loan is open, with that loan's worker and time.
+- The desk is sent every badge. It's shown as ready exactly when it isn't lost, isn't waiting for a new clearance, each of its loans was returned and then cleared, and each of its swipes has a clearance in that minute or later. It's shown as lost exactly when it is, and otherwise as out exactly when a loan is open, with that loan's worker and time.
 - A lookup of a past or present minute names a holder exactly when a saved loan covers it, and gives that loan's worker and times. Only officers and supervisors get an answer, and they always do.
 - A hand-out is accepted exactly when a clerk or a supervisor enters it, the badge is ready, the time is within the last 180 days and isn't before a clearance, and the worker is listed, hasn't left and has had no badge since that time. It's saved as it was entered, to the minute.
 - A missed loan that's still out is accepted exactly when a clerk or a supervisor enters it, the time is within the last 180 days, the badge is in stock and isn't lost, the worker is listed and hasn't left, and neither has had a loan since that time. Any missed loan is saved as it was entered, and makes no badge ready.
 - Officers and supervisors, and nobody else, get the list to check. It has a row for every entry that's to be checked and hasn't been, with its badge and the holder before and after. Marking a row marks no other, and changes no loan or badge.
 - A return that's accepted ends that badge's open loan at the minute that was entered. A correction that's accepted gives its loan the worker and the times that were entered.
 - A report that's accepted leaves that badge lost, from the minute that was entered. No report, clearance or withdrawn clearance undoes a loss.
-- A clearance that's accepted makes a badge ready, if it's back and isn't lost. Once it's withdrawn, the badge isn't ready.
+- A clearance that's accepted makes a badge ready, if it's back, isn't lost, and has no return or swipe that's later by the clock. Once it's withdrawn, the badge isn't ready.
+- An import changes no loan, loss or clearance, and makes no badge ready.
+- Before a search and paging, a swipe of a badge in stock is only left off the list to review if the record still bears out the finding that was last reviewed or, if there's none, the worker that it was with when imported. For a worker, that means that their loan covers the minute or was returned in it. For any other finding it only means that the badge was lost by then, or wasn't, as the finding says.
+- A review that's accepted saves the findings that it was sent, for those swipes and no others, and changes no loan or badge.
 - Only officers and supervisors can open an entry of the log.
 - A list's search, filter and order are only read if they come to 4,000 bytes or less.
 
 ## What's only tested
-src/model.tests takes every kind of step with loans, losses, clearances, checks and leavers in random mornings, and compares the server with a plain model. That covers the first five.
+src/model.tests takes every kind of step with loans, losses, clearances, checks, swipes, reviews and leavers in random mornings, and compares the server with a plain model. That covers the first six.
 - That every possible entry other than a hand-out or a missed loan that's still out is accepted, what the other entries save, and that none changes anything else.
 - That a badge only starts waiting for a clearance when NOTES.md says so.
 - What a lookup says when nobody had the badge, timelines, and which loans are flagged as having gone out uncleared.
 - Which time a withdrawn loss brings back.
 - That the list to check has no other rows, and is in order.
+- The rest of a swipe's finding, when it's imported and afterward: that no holder is missed, who had returned the badge, and whether it was cleared. Also that the list to review has no other rows and is in order, and the counts for the menu.
+- Reading a file of swipes, its counts, and that a refused one saves nothing. Searching swipes, that an outdated review is refused, and when a badge says that it opened a door.
 - The rest of what an entry of the log says, including a rename's names, and what the record said before a correction.
-- That no reply tells a clerk what's in the log, or anyone but a supervisor an email address.
+- That no reply tells a clerk what's in the log or in a swipe, or anyone but a supervisor an email address.
 - Everything that the page does with what it's sent, and the chart.
-- The rest of who may do what, clerks who save together, outdated screens, lost replies, crashes and restarts. test/full_season.py puts 9,000 loans through the built server.
+- The rest of who may do what, clerks who save together, outdated screens, lost replies, crashes and restarts. test/full_season.py puts 9,000 loans and 100,000 swipes through the built server.
 
 That only a supervisor can set someone else's name is checked on every save, and tested, but isn't proved.
 
 To run it all, use `stet prove --thorough` and `stet test --thorough --scripts`.
 
 ## Finding your way
-Start with src/state.stet, which has the data, and src/rules.stet. Every change to a loan goes through src/ledger.stet, src/past.stet puts a badge's history in order, src/checks.stet has the officer's list to check, and src/access.stet says who may do what. The screens are in site/src/, and share/ has what both sides need. After changing a saved type, run `stet accept`. To get a picture of a screen with data in it, in tmp/screenshots:
+Start with src/state.stet, which has the data, and src/rules.stet. Every change to a loan goes through src/ledger.stet, src/past.stet puts a badge's history in order, src/checks.stet has the officer's list to check, src/findings.stet checks swipes against the record, and src/access.stet says who may do what. The screens are in site/src/, and share/ has what both sides need. After changing a saved type, run `stet accept`. To get a picture of a screen with data in it, in tmp/screenshots:
 
     echo 'busy_season().officer.open_tab("/lookup").screenshot("lookup")' | stet eval src/main.stet
 
-The page uses Stet's look, data table, dialog, combobox, toasts, tooltips and icons. It leaves out:
+The page uses Stet's look, data table, dialog, combobox, toasts, tooltips, uploads and icons. It leaves out:
+- the uploads' drop zone. An import can't be undone, so a stray drop or paste shouldn't start one.
 - zoomable, which would stretch the chart's labels. The chart changes its range of days instead.
 - tabs and menus in a badge's dialog. Tabs always have one open, and a form about a loss shouldn't open by itself. There are too few choices to hide in a menu.
 - the data table for the clearing queue and the accounts, which are short lists of things to act on.
