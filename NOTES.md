@@ -1,7 +1,7 @@
 # Notes
 
 ## Open questions
-- Should a lost badge that opens a door after it was cleared wait to be cleared again? The ticket only sends a ready badge back, so today it doesn't, and its swipe is just on the list to review.
+- Should a clerk see a badge's last door? The ticket doesn't say who gets that line, and a clerk may not see swipes, so today only officers and supervisors do.
 
 ## Rules that always hold
 1. A badge never has two holders at once, at any time in its history.
@@ -16,8 +16,9 @@
 10. Who has a badge now never changes, except by a hand-out, a return, a loss or its withdrawal, without a row on the list to check. Only an officer can take a row off.
 11. A swipe is off the list to review only if its finding is the one that an officer last reviewed or, if it was never reviewed, it's with the same worker as when it was imported.
 12. No badge is offered if it has a swipe later than its latest clearance, or a swipe and no clearance.
-13. An import saves everything or nothing. It makes no badge ready, and changes no loan, clearance or lookup's answer. A review changes no loan or badge.
+13. An import saves everything or nothing. It makes no badge ready, never undoes a loss or changes its time, and changes no loan, clearance or lookup's answer. A review changes no loan or badge.
 14. Swipes are never edited or removed.
+15. A badge's last door is only ever a saved swipe of that badge, and no saved swipe of it is later.
 
 Each person has one role, and nobody sees anything without an invitation. Workers don't sign in.
 
@@ -28,7 +29,7 @@ Each person has one role, and nobody sees anything without an invitation. Worker
 | Hand out, take back, correct loans, and keep the list of workers | yes | | yes |
 | Confirm or withdraw a clearance, withdraw a loss, and mark a change of holder checked | | yes | |
 | Import the door log, and review swipes | | yes | |
-| Look up a holder, and see timelines, swipes, the list to check and the log, with its notes and reasons | | yes | yes |
+| Look up a holder, and see timelines, swipes, last doors, the list to check and the log, with its notes and reasons | | yes | yes |
 | Add badges, invite people and give roles | | | yes |
 
 ## Other rules
@@ -52,7 +53,7 @@ Each person has one role, and nobody sees anything without an invitation. Worker
 - The number beside Clearing counts the badges that wait to be cleared, and the rows to check too for those who may see them. The number beside Doors counts the swipes to review.
 - A rename shows in the worker's past loans too. Its entry in the log has their staff number and both names, and a search for either finds it. Saving the same name logs nothing.
 - A worker's staff number is unique, whatever its case, and never changes. Someone who has left can still be named on a loan that's over.
-- If someone else changes a badge or a loan while its dialog is open, the next press is refused. The dialog then shows it as it is now, and goes on from there. A step that no longer applies goes, and no other opens by itself. The dialog for a clearance or a loan that has gone closes.
+- If someone else changes a badge or a loan while its dialog is open, the next press is refused, unless it was an import that changed nothing in the dialog but its last door, as one that sends a lost badge back to be cleared does. After a refusal the dialog shows it as it is now, and goes on from there. A step that no longer applies goes, and no other opens by itself. The dialog for a clearance or a loan that has gone closes.
 - In a form, Enter only picks a worker if what's typed is their whole staff number, or matches nobody else, even someone who has a badge or has left. Otherwise, choose from the list.
 - A search of the loans, the swipes or the log is refused if it's over 4,000 bytes, with its filter and order.
 - Records that an earlier release saved aren't repaired.
@@ -69,3 +70,6 @@ Each person has one role, and nobody sees anything without an invitation. Worker
 - Swipes are listed newest first. A search looks at the badge, the door and the workers that a row names, and a number has to match whole.
 - A review is of one swipe that's to be reviewed, or all of one badge's, and needs a note. It accepts the findings shown, and no swipe that the form doesn't show. If one has changed, or someone else has reviewed it, the press is refused and the form shows the same swipes as they are now. The next press leaves out any that no longer need a review. One press can send 24 MiB, which is over 50,000 swipes.
 - When an import adds a swipe of a ready badge in or after the minute of its latest clearance, or of one that was never cleared, the badge waits to be cleared, and that's logged. The Desk and Clearing say that it opened a door, but not which or when, until it's cleared or has a newer return. They say so again if that clearance is withdrawn.
+- The same goes for a lost badge that isn't already waiting. It stays lost, which is all that the Desk says, and Clearing says both that it's lost and that it opened a door. A badge that's reported lost after it was sent back is just listed as lost. Earlier imports aren't gone over again.
+- At the Desk, the dialog of a badge that's out or lost has a line with its latest swipe by time, reviewed or not, like "Last door: Dock, Mar 1, 1:59 PM". Within a minute, that's the door that's first in the alphabet, ignoring case and accents. The line is fetched whenever the dialog opens, and follows changes while it's open.
+- For a badge that's out, only swipes in or after the minute when its loan began count for that line. For a lost one they all do, and the line ends "(after it was lost)" if that swipe's finding is lost. With none that counts, it says "No door on record".
