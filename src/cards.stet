@@ -60,9 +60,12 @@ pub fn card_of(db: State, number: Int) -> Card {
   }
 
   needs_clearing = status is :to_clear or (status is :lost and badge.needs_clearing)
-  opened_door = status is :to_clear
-    and badge.opened_door_after == badge.clearances.size
-    and history.all(loan => readiness.was_cleared_after(badge, loan))
+  opened_door = badge.opened_door_after == badge.clearances.size and match status {
+    :to_clear => history.all(loan => readiness.was_cleared_after(badge, loan))
+    :lost => badge.opened_door_while_lost
+    :ready | :out => false
+  }
+
   Card {
     number,
     status,

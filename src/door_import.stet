@@ -63,7 +63,8 @@ fn add_swipes(user: User, edit db: State, edit tx: Tx, number: Int, rows: [Row])
   claim sends_back_all(old db, db)
 
   (badge, history) = (db.badge(number), past.of_badge(user, db, number))
-  was_ready = db.status(number) == :ready
+  is_lost = badge.lost_at is not none
+  was_thought_safe = if is_lost { not badge.needs_clearing } else { db.status(number) == :ready }
   var last_added: Moment? = none
   spec original = db
   for row in rows {
@@ -82,9 +83,16 @@ fn add_swipes(user: User, edit db: State, edit tx: Tx, number: Int, rows: [Row])
   }
 
   // Nobody can tell whether a swipe in the minute of a clearance came before it.
-  if was_ready and last_added is some(at) and badge.clearances.all(cleared => cleared <= at) {
-    opened_door_after = badge.clearances.size
-    db.badges.put(number, Badge { ..badge, needs_clearing: true, opened_door_after })
+  if was_thought_safe
+      and last_added is some(at)
+      and badge.clearances.all(cleared => cleared <= at) {
+    db.badges.put(number, Badge {
+      ..badge,
+      needs_clearing: true,
+      opened_door_after: badge.clearances.size,
+      opened_door_while_lost: is_lost,
+    })
+
     log.add(edit db, edit tx, number, :opened_door, happened_at: at)
   }
 }
@@ -113,12 +121,12 @@ spec fn only_sends_back(before: State, after: State) -> Bool {
   }
 }
 
-// A ready badge with a new swipe is sent back, unless it was cleared in a later minute.
+// A ready or lost badge with a new swipe is sent back, unless it was cleared in a later minute.
 spec fn sends_back_all(before: State, after: State) -> Bool {
   every key: SwipeKey {
     if before.swipes.row(key) is none
         and after.swipes.row(key) is not none
-        and before.may_offer(key.0) {
+        and (before.may_offer(key.0) or before.badges.row(key.0)?.lost_at is not none) {
       after.badges.row(key.0) is some(badge)
         and (badge.needs_clearing or any cleared in badge.clearances { key.1 < cleared })
     }

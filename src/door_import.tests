@@ -115,10 +115,9 @@ test "a ready badge that opened a door since it was cleared has to be cleared ag
   })
 }
 
-test "a swipe leaves a badge that's out, waiting or lost just as it was" {
+test "a swipe leaves a badge that's out, or already waiting, just as it was" {
   play(() => {
     center = door_center()
-    center.clear(2)
     center.hand_out(3, "C", "16:00")
     center.lend(4, "A", "16:00", "17:00")
     for number in 2..=4 {
@@ -129,6 +128,64 @@ test "a swipe leaves a badge that's out, waiting or lost just as it was" {
 
     center.strike_out(center.loan(3, "C"))
     expect center.status(3) is :to_clear
+  })
+}
+
+test "a lost badge that opened a door since it was cleared has to be cleared again" with test_tabs {
+  play(() => {
+    center = door_center()
+    center.clear(2)
+    wait(1h)
+    center.swipe(2, "17:59")
+    tab = center.officer.open_tab("/clearing")
+    expect tab.is_visible("Nothing is waiting.")
+
+    center.swipe(2, "18:00")
+    wait(3s)
+    expect tab.texts(css(".waiting li"))
+      == ["2 Lost by Bo (B) · Opened a door Mar 1, 2:00 PM · 5 hours ago Confirm cleared"]
+    expect tab.texts(css(`nav [href="/clearing"] .count`)) == ["1"]
+    expect center.clerk.open_tab("/").texts(css(".badge-card.is-lost"))
+      == ["2 Lost by Bo Mar 1, 2:00 PM"]
+
+    tab.click("Confirm cleared: badge 2")
+    center.swipe(2, "18:00")
+    card = center.card(2)
+    expect (card.status, card.since) == (:lost, at("14:00"))
+    expect not card.needs_clearing and not card.opened_door
+    expect center.officer.open_tab("/log?filter=kind:opened_door").texts(css("tbody tr"))
+      == ["Opened a door 2 Swiped Mar 1, 6:00 PM, so it has to be cleared otto Mar 1, 7:00 PM"]
+  })
+}
+
+test "a lost badge that's already waiting is listed as before, and nothing is logged"
+    with test_tabs {
+  play(() => {
+    center = door_center()
+    center.swipe(2, "16:00")
+    expect center.officer.open_tab("/clearing").texts(css(".waiting li"))
+      == ["2 Lost by Bo (B) Mar 1, 2:00 PM · 4 hours ago Confirm cleared"]
+    expect center.officer.send(Server.log_list.page(Query { filter: "kind:opened_door" })).total
+      == 0
+  })
+}
+
+test "a lost badge only says that it opened a door if it was sent back after the report" {
+  play(() => {
+    center = door_center()
+    center.swipe(1, "16:00")
+    center.lose(1, "13:00")
+    expect not center.card(1).opened_door
+    center.clear(1)
+    center.swipe(1, "18:00")
+    expect center.card(1).opened_door
+    center.clear(1)
+    center.officer.send(Server.security.withdraw_clearance(center.seen(1), "Wrong row"))
+    expect center.card(1).opened_door
+    center.withdraw_loss(1)
+    expect center.card(1).opened_door and center.status(1) is :to_clear
+    center.lose(1)
+    expect not center.card(1).opened_door
   })
 }
 

@@ -68,7 +68,13 @@ export mutation withdraw(
     fail calls.invalid("Badge {card.number} isn't reported lost.")
   }
 
-  db.badges.put(card.number, Badge { ..db.badge(card.number), lost_at: none, needs_clearing: true })
+  db.badges.put(card.number, Badge {
+    ..db.badge(card.number),
+    lost_at: none,
+    needs_clearing: true,
+    opened_door_while_lost: false,
+  })
+
   var change: LoanChange? = none
   if lost_loan(db, card.number) is some((id, loan)) {
     back_at = time_of_return(user, db, id, loan)

@@ -284,7 +284,7 @@ fn Model.import_swipe(edit self, badge: Int, minute: Int) -> Bool {
   if @swipes.any(it => it.badge == badge and it.minute == minute) { return true }
   was = @finding(badge, minute)
   @swipes.push(Swiped { badge, minute, was, accepted: if was is :held(_) { was } else { none } })
-  if @status(badge) is :ready and not @was_cleared(badge, minute + 1, forever) {
+  if @status(badge) is :ready | :lost and not @was_cleared(badge, minute + 1, forever) {
     @waiting.add(badge)
   }
 

@@ -237,6 +237,18 @@ pub State is saved_state.Stored {
     kept_back = tx.keeps_rule("a ready badge that opened a door needs a new clearance", sends_back)
     proved require kept_back
 
+    sends_lost_back = swipes.all_changes(before.swipes, (key, earlier, _) => {
+      badge = before.badges.get(key.0) else return true
+      earlier is not none
+        or badge.lost_at is none
+        or after.is_waiting(key.0)
+        or badge.clearances.any(cleared => key.1 < cleared)
+    })
+
+    kept_lost_back =
+      tx.keeps_rule("a lost badge that opened a door needs a new clearance", sends_lost_back)
+    proved require kept_lost_back
+
     are_reviewed = swipes.all_changes(before.swipes, (key, earlier, swipe) => {
       if earlier?.reviewed_as == swipe?.reviewed_as { return true }
       swipe?.reviewed_as is not none

@@ -26,6 +26,8 @@ pub data Badge {
   lost_at: Moment? = none,
   // How many clearances it had when an import last found that it still opened doors.
   opened_door_after: Int? = none,
+  // Whether that import came after the report of its present loss.
+  opened_door_while_lost: Bool = false,
 }
 
 pub data Worker { name: WorkerName, has_left: Bool = false }

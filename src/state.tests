@@ -447,6 +447,14 @@ test "a ready badge that opened a door needs a new clearance" {
   expect broken_by(:officer, db => db.import_swipe(2, hour(1))) == rule
 }
 
+test "a lost badge that opened a door needs a new clearance" {
+  rule = "a lost badge that opened a door needs a new clearance"
+  lost = sample_with(Badge { clearances: [hour(6)], lost_at: hour(5) }, loan_of(1, "A", 2, 4))
+  expect broken_from(lost, :officer, db => db.import_swipe(1, hour(6) - 1m)) is none
+  expect broken_from(lost, :officer, db => db.import_swipe(1, hour(6))) == rule
+  expect broken_by(:officer, db => db.import_swipe(3, hour(6))) is none
+}
+
 test "only an officer reviews a swipe, and that's logged in their own name" {
   key: SwipeKey = (1, hour(1), "dock")
   review = Review { count: 1, from: hour(1), to: hour(1), note: "Seen", entered_at: hour(20) }

@@ -11,7 +11,7 @@ pub view BadgeCard(card: Card, on.open) {
   >
     <strong>"{card.number}"</strong>
     <span>{caption(card)}</span>
-    if not card.opened_door {
+    if card.status is :lost or not card.opened_door {
       <small>{card.since.map(at => times.short(at)) else "Never used"}</small>
     }
   </button>

@@ -92,6 +92,7 @@ view WaitingRow(card: Card, may: [Action]) {
       match (card.status, card.last_holder) {
         (:lost, _) => <strong class="danger">
           {card.lost_by.map(it => "Lost by {it.label()}") else "Lost at the desk"}
+          if card.opened_door { " · Opened a door" }
         </strong>
         _ if card.opened_door => <strong class="warning">"Opened a door"</strong>
         (_, some(holder)) => "Returned by {holder.label()}"
