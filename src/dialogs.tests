@@ -4,7 +4,8 @@ import test_tabs { BrowserTab, css }
 import server/scenarios { wait }
 import ../share/badges { Status }
 import ./cards
-import ./helpers { Center, at, open_center }
+import ./helpers { Center, at, door_center, open_center }
+import ./losses
 import ./main { play }
 
 with scenarios
@@ -43,6 +44,41 @@ test "a badge's dialog goes on from the badge as it is now" with test_tabs {
     expect tab.has_text(css("dialog"), "Cy")
     tab.click(button)
     expect center.status(number) == status and tab.count(css("dialog")) == 0
+  })
+}
+
+test "an import that sends a lost badge back doesn't outdate its dialog, or hide another change"
+    with test_tabs {
+  set_time_limit(2m)
+  play(() => {
+    center = door_center()
+    center.clear(2)
+    tab = center.officer.open_tab("/")
+    tab.click("Badge 2")
+    tab.click("Withdraw the loss")
+    tab.click("Bo still has it")
+    tab.type("Reason", "Wrong number")
+    (is_imported, is_corrected) = each((true, false), (true, true), (false, true))
+    if is_imported { center.swipe(2, "18:00") }
+    if is_corrected {
+      center.correct(center.loan(2, "B"), "B", "10:30", "14:00")
+      expect_refused(center, tab, "Withdraw the report", "Someone else has just changed this.")
+    }
+
+    wait(each(0s, 3s))
+    tab.click("Withdraw the report")
+    expect center.status(2) is :out and tab.count(css("dialog")) == 0
+  })
+}
+
+test "an import that sends a lost badge back doesn't hide a change that came before it" {
+  play(() => {
+    center = door_center()
+    seen = center.seen(2)
+    center.clear(2)
+    center.swipe(2, "18:00")
+    expect center.officer.send(Server.losses.withdraw(seen, "Wrong number", false)) fails e
+      and e.code == "changed_elsewhere"
   })
 }
 

@@ -63,7 +63,7 @@ export mutation withdraw(
   named_at: Moment? = none,
 ) {
   access.permit(user, :clear)
-  card = cards.unchanged(db, seen)
+  card = unchanged_or_sent_back(user, db, seen)
   if card.status is not :lost {
     fail calls.invalid("Badge {card.number} isn't reported lost.")
   }
@@ -89,6 +89,16 @@ export mutation withdraw(
   }
 
   log.add(edit db, edit tx, card.number, :loss_withdrawn, loan: change, note: reason)
+}
+
+// A lost badge's dialog doesn't show that an import has sent it back to be cleared, and a
+// withdrawal does that anyway. So that change alone doesn't outdate the dialog.
+fn unchanged_or_sent_back(user: User, db: State, seen: Seen<Card>) -> Card {
+  card = cards.card_of(db, seen.value.number)
+  was_only_sent_back = card.status is :lost
+    and seen.value.revision == card.revision - 1
+    and log.of_badge(user, db, card.number).last()?.entry.kind == :opened_door
+  if was_only_sent_back { card } else { cards.unchanged(db, seen) }
 }
 
 fn lost_loan(db: State, number: Int) -> (Text, Loan)? {
