@@ -43,6 +43,7 @@
 .list .tag { align-self: center; margin-inline-end: .25rem }
 .lines { display: grid }
 .door { overflow-wrap: anywhere }
+.last-door { min-height: 1lh } /* so that the buttons stay put when it arrives */
 .row-buttons { display: flex; align-items: center; justify-content: end; gap: .25rem }
 .row-buttons label { margin-inline-end: .5rem; font-size: .8125rem }
 

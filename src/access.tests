@@ -80,7 +80,7 @@ const not_for_officers = """
   /_calls/roster/list /_calls/cards/all /_calls/security/* /_calls/losses/*
   /_calls/loan_list/page /_calls/loan_list/find /_calls/checks/*
   /_calls/lookup/* /_calls/timeline/* /_calls/overview/* /_calls/log_list/*
-  /_calls/door_import/* /_calls/swipe_list/* /_calls/reviews/*
+  /_calls/door_import/* /_calls/swipe_list/* /_calls/reviews/* /_calls/last_door/*
   """
 
 // This is called twice, on one server. Its calls show the test how to make each export work.

@@ -8,6 +8,7 @@ import ./checks
 import ./corrections
 import ./desk
 import ./door_import
+import ./last_door
 import ./loan_list
 import ./log_list
 import ./lookup
@@ -37,6 +38,7 @@ pub fn add(edit router: backend.Router) {
   corrections.add_routes(edit router)
   desk.add_routes(edit router)
   door_import.add_routes(edit router)
+  last_door.add_routes(edit router)
   loan_list.add_routes(edit router)
   log_list.add_routes(edit router)
   lookup.add_routes(edit router)

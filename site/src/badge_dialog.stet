@@ -5,6 +5,7 @@ import ../../share/badges { Status }
 import ../../src/access { Action }
 import ../../src/cards { Card }
 import ../../src/desk
+import ../../src/last_door
 import ./badge_card
 import ./form_dialog { Buttons, FormDialog }
 import ./loss_forms { LossForm, WithdrawLossForm }
@@ -39,6 +40,7 @@ pub view BadgeDialog(card: Card, may: [Action], on.close, on.refuse: CallError) 
   live current = @steps.first_where(step => step == @chosen)
 
   <FormDialog title="Badge {card.number}" detail={badge_card.describe(card)} on.close={on.close()}>
+    if may.has(:investigate) and card.status is :out | :lost { <LastDoorLine number={card.number}/> }
     match @current {
       some(:hand_out) => <HandOutForm
         card={card}
@@ -75,6 +77,22 @@ pub view BadgeDialog(card: Card, may: [Action], on.close, on.refuse: CallError) 
       }
     </div>
   </FormDialog>
+}
+
+// A clerk is refused this query, so it's in a view that they don't draw.
+view LastDoorLine(number: Int) {
+  live found = Server.last_door.of_badge(number)
+
+  <p class="last-door door">
+    match @found {
+      some(:swiped(swipe)) => {
+        "Last door: {swipe.door}, {times.short(swipe.at)}"
+        if swipe.was_lost { " (after it was lost)" }
+      }
+      some(:none_on_record) => "No door on record"
+      some(:not_shown) | none => {}
+    }
+  </p>
 }
 
 view HandOutForm(card: Card, on.close, on.refuse: CallError) {
