@@ -10,6 +10,7 @@ import ../share/swipes { Finding }
 import ./cards
 import ./checks
 import ./helpers { Center, at, open_center }
+import ./last_door { LastDoor, LastSwipe }
 import ./loan_list { ShownLoan }
 import ./log_list
 import ./lookup
@@ -77,6 +78,7 @@ test "the server saves just what's possible, and then answers as the model does"
       compare_cards(center, model)
       compare_checks(center, model)
       compare_swipes(center, model)
+      compare_last_doors(center, model)
     }
 
     for badge in 1..=4 {
@@ -303,6 +305,22 @@ fn Model.finding(self, badge: Int, minute: Int) -> Finding {
   if @was_cleared_after(returned, (minute + 1, 0)) { :at_desk } else { :uncleared(returned.worker) }
 }
 
+fn Model.last_door(self, badge: Int) -> LastDoor {
+  from = match @status(badge) {
+    :out => @loans[@latest_loan(badge) else panic("it's out")].from
+    :lost => earliest
+    :ready | :to_clear => return :not_shown
+  }
+
+  counted = @swipes.filter(it => it.badge == badge and it.minute >= from)
+  minute = counted.map(it => it.minute).max() else return :none_on_record
+  :swiped(LastSwipe {
+    door: "Dock",
+    at: moment(minute),
+    was_lost: @finding(badge, minute) is :lost,
+  })
+}
+
 fn Model.needs_review(self, swipe: Swiped) -> Bool {
   swipe.accepted != @finding(swipe.badge, swipe.minute)
 }
@@ -473,6 +491,12 @@ fn compare_swipes(center: Center, model: Model) {
   }
 
   expect center.officer.send(Server.swipe_list.count()) == rows.count(row => row.needs_review)
+}
+
+fn compare_last_doors(center: Center, model: Model) {
+  for badge in 1..=4 {
+    expect center.officer.send(Server.last_door.of_badge(badge)) == model.last_door(badge)
+  }
 }
 
 fn compare_lookups(center: Center, model: Model, badge: Int) {
