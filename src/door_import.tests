@@ -143,7 +143,7 @@ test "a lost badge that opened a door since it was cleared has to be cleared aga
     center.swipe(2, "18:00")
     wait(3s)
     expect tab.texts(css(".waiting li"))
-      == ["2 Lost by Bo (B) · Opened a door Mar 1, 2:00 PM · 5 hours ago Confirm cleared"]
+      == ["2 Lost by Bo (B) Mar 1, 2:00 PM · 5 hours ago Opened a door Confirm cleared"]
     expect tab.texts(css(`nav [href="/clearing"] .count`)) == ["1"]
     expect center.clerk.open_tab("/").texts(css(".badge-card.is-lost"))
       == ["2 Lost by Bo Mar 1, 2:00 PM"]

@@ -40,7 +40,9 @@ pub view BadgeDialog(card: Card, may: [Action], on.close, on.refuse: CallError) 
   live current = @steps.first_where(step => step == @chosen)
 
   <FormDialog title="Badge {card.number}" detail={badge_card.describe(card)} on.close={on.close()}>
-    if may.has(:investigate) and card.status is :out | :lost { <LastDoorLine number={card.number}/> }
+    if may.has(:investigate) and card.status is :out | :lost {
+      <LastDoorLine number={card.number}/>
+    }
     match @current {
       some(:hand_out) => <HandOutForm
         card={card}

@@ -92,7 +92,6 @@ view WaitingRow(card: Card, may: [Action]) {
       match (card.status, card.last_holder) {
         (:lost, _) => <strong class="danger">
           {card.lost_by.map(it => "Lost by {it.label()}") else "Lost at the desk"}
-          if card.opened_door { " · Opened a door" }
         </strong>
         _ if card.opened_door => <strong class="warning">"Opened a door"</strong>
         (_, some(holder)) => "Returned by {holder.label()}"
@@ -100,6 +99,10 @@ view WaitingRow(card: Card, may: [Action]) {
       }
       if card.since is some(at) {
         <small>"{times.short(at)} · " <RelativeTime at={at} is_past={true}/></small>
+      }
+      // This comes last, or the time of the loss would read as that of the swipe.
+      if card.status is :lost and card.opened_door {
+        <strong class="warning">"Opened a door"</strong>
       }
     </div>
     if may.has(:clear) {
