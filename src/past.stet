@@ -3,6 +3,7 @@
 import server/backend { User }
 import ../share/loans { Loan }
 import ./log { SignedEntry }
+import ./roles { Role }
 import ./state { State }
 
 pub type Past {
@@ -15,6 +16,7 @@ pub type Past {
 pub data Clearance { at: Moment, signed: SignedEntry }
 
 pub fn of_badge(user: User, db: State, number: Int) -> Past {
+  claim if user.role == Role.officer.rank() or user.role >= Role.supervisor.rank() { succeeds }
   claim if succeeds {
     every pair in result.loans { db.loans.row(pair.0) == pair.1 and pair.1.badge == number }
   }

@@ -152,6 +152,11 @@ pub fn State.history_of(self, number: Int) -> List<(Text, Loan)> {
 }
 
 pub fn State.open_loan_of(self, number: Int) -> (Text, Loan)? {
+  claim (result is none) == not @is_out(number)
+  claim if result is some((id, loan)) {
+    @loans.row(id) == loan and loan.badge == number and loan.is_open()
+  }
+
   for id in @loans.all_with_key(it => it.badge, number).keys() {
     if @loans.get(id) is some(loan) and loan.is_open() { return (id, loan) }
   }
