@@ -136,3 +136,17 @@ with tempfile.TemporaryDirectory() as folder:
         shown = [(row["saved_key"], row["finding"]["found"]) for row in rows]
         timed("reviews/accept", by=officer, number=7, shown=shown, note="A faulty reader")
         assert timed("swipe_list/count") == 19_800
+
+        # A lost badge that has been cleared opens a whole file's doors in one minute.
+        def card():
+            return call("cards/all")[6]
+
+        assert timed("last_door/of_badge", number=7) == "none_on_record"
+        call("losses/report", seen=card(), note="")
+        call("security/confirm_cleared", by=officer, seen=card())
+        seen = card()
+        import_swipes([(7, seen["cleared_at"], f"Door {n:04}") for n in reversed(range(5000))])
+        assert card()["opened_door"] and card()["since"] == seen["since"]
+        last = timed("last_door/of_badge", number=7)["swiped"]
+        assert last == {"door": f"{'Door 0000':.<100}", "at": seen["cleared_at"], "was_lost": True}
+        timed("losses/withdraw", by=officer, seen=seen, reason="Wrong number", was_returned=False)
