@@ -53,7 +53,8 @@ Each person has one role, and nobody sees anything without an invitation. Worker
 - The number beside Clearing counts the badges that wait to be cleared, and the rows to check too for those who may see them. The number beside Doors counts the swipes to review.
 - A rename shows in the worker's past loans too. Its entry in the log has their staff number and both names, and a search for either finds it. Saving the same name logs nothing.
 - A worker's staff number is unique, whatever its case, and never changes. Someone who has left can still be named on a loan that's over.
-- If someone else changes a badge or a loan while its dialog is open, the next press is refused, unless it was an import that changed nothing in the dialog but its last door, as one that sends a lost badge back to be cleared does. After a refusal the dialog shows it as it is now, and goes on from there. A step that no longer applies goes, and no other opens by itself. The dialog for a clearance or a loan that has gone closes.
+- If someone else changes a badge or a loan while its dialog is open, the next press is refused. The dialog then shows it as it is now, and goes on from there. A step that no longer applies goes, and no other opens by itself. The dialog for a clearance or a loan that has gone closes.
+- But at the Desk, no import outdates the dialog of a badge that's out or lost, even one that sends it back to be cleared, since only its last door changes there.
 - In a form, Enter only picks a worker if what's typed is their whole staff number, or matches nobody else, even someone who has a badge or has left. Otherwise, choose from the list.
 - A search of the loans, the swipes or the log is refused if it's over 4,000 bytes, with its filter and order.
 - Records that an earlier release saved aren't repaired.

@@ -1,6 +1,6 @@
 # Badge desk
 
-A mail center lends a small stock of numbered door badges to its holiday workers. Clerks record hand-outs, returns and losses, at the time or hours later, and correct their mistakes. A security officer confirms that each returned badge is cleared from the doors, checks each correction that changes who has a badge, and can ask who had any badge at any minute, what the record said before it was corrected, and who changed it. On the Doors screen, the officer imports the door system's log as a CSV file, and reviews each swipe that the record doesn't explain. [NOTES.md](NOTES.md) has the rules and the roles.
+A mail center lends a small stock of numbered door badges to its holiday workers. Clerks record hand-outs, returns and losses, at the time or hours later, and correct their mistakes. A security officer confirms that each returned badge is cleared from the doors, checks each correction that changes who has a badge, and can ask who had any badge at any minute, what the record said before it was corrected, and who changed it. On the Doors screen, the officer imports the door system's log as a CSV file, and reviews each swipe that the record doesn't explain. At the Desk, officers and supervisors see where a badge that's out or lost was last used. [NOTES.md](NOTES.md) has the rules and the roles.
 
 A time that's entered for a loan or a loss, or imported for a swipe, can be at most 180 days before the current minute, which catches a mistyped year. There's no such limit on a lookup, or on a time that a correction leaves unchanged.
 
@@ -26,7 +26,7 @@ These hold for every mutation, including any that's added later, and are also ch
 - Every change to a badge or a loan adds an entry to that badge's log, and every rename adds one for that worker. The log, with its renames, checks, imports and reviews, is only added to, and only in one's own name.
 - Badges and workers are never removed.
 - Only an officer adds or reviews a swipe, and that adds to the log. A new swipe is from the last 180 days. None is removed, and nothing in one changes but the finding that was last reviewed.
-- A ready badge that gets a swipe in or after the minute of its latest clearance, or that gets one and was never cleared, waits for a new clearance.
+- A ready or lost badge that gets a swipe in or after the minute of its latest clearance, or that gets one and was never cleared, waits for a new clearance.
 
 A new release checks the first two on the rows that it starts with. The rest are about changes, so they don't vouch for what an earlier release saved. And a clerk who adds a missed loan, strikes one out, or corrects the worker on one that has never ended, is taken at their word: an officer's check comes afterward.
 
@@ -40,31 +40,34 @@ These are about particular calls, as far as what the server sends.
 - A report that's accepted leaves that badge lost, from the minute that was entered. No report, clearance or withdrawn clearance undoes a loss.
 - A clearance that's accepted makes a badge ready, if it's back, isn't lost, and has no return or swipe that's later by the clock. Once it's withdrawn, the badge isn't ready.
 - An import changes no loan, loss or clearance, and makes no badge ready.
+- A badge's last door is always a saved swipe of that badge, and no saved swipe of it is later. Officers and supervisors, and nobody else, get that line, exactly when the badge is out or lost. It has no door exactly when there's no swipe or, for a badge that's out, none since its loan began. It only says "after it was lost" if the badge was lost by then.
 - Before a search and paging, a swipe of a badge in stock is only left off the list to review if the record still bears out the finding that was last reviewed or, if there's none, the worker that it was with when imported. For a worker, that means that their loan covers the minute or was returned in it. For any other finding it only means that the badge was lost by then, or wasn't, as the finding says.
 - A review that's accepted saves the findings that it was sent, for those swipes and no others, and changes no loan or badge.
 - Only officers and supervisors can open an entry of the log.
 - A list's search, filter and order are only read if they come to 4,000 bytes or less.
 
 ## What's only tested
-src/model.tests takes every kind of step with loans, losses, clearances, checks, swipes, reviews and leavers in random mornings, and compares the server with a plain model. That covers the first six.
+src/model.tests takes every kind of step with loans, losses, clearances, checks, swipes, reviews and leavers in random mornings, and compares the server with a plain model. That covers the first seven.
 - That every possible entry other than a hand-out or a missed loan that's still out is accepted, what the other entries save, and that none changes anything else.
 - That a badge only starts waiting for a clearance when NOTES.md says so.
 - What a lookup says when nobody had the badge, timelines, and which loans are flagged as having gone out uncleared.
 - Which time a withdrawn loss brings back.
 - That the list to check has no other rows, and is in order.
 - The rest of a swipe's finding, when it's imported and afterward: that no holder is missed, who had returned the badge, and whether it was cleared. Also that the list to review has no other rows and is in order, and the counts for the menu.
+- That a last door says "after it was lost" whenever it should.
+- Which of one minute's doors is the last door, and that an import doesn't outdate the dialog of a badge that's out or lost.
 - Reading a file of swipes, its counts, and that a refused one saves nothing. Searching swipes, that an outdated review is refused, and when a badge says that it opened a door.
 - The rest of what an entry of the log says, including a rename's names, and what the record said before a correction.
 - That no reply tells a clerk what's in the log or in a swipe, or anyone but a supervisor an email address.
 - Everything that the page does with what it's sent, and the chart.
-- The rest of who may do what, clerks who save together, outdated screens, lost replies, crashes and restarts. test/full_season.py puts 9,000 loans and 100,000 swipes through the built server.
+- The rest of who may do what, clerks who save together, outdated screens, lost replies, crashes and restarts. test/full_season.py puts 9,000 loans and 105,000 swipes through the built server.
 
 That only a supervisor can set someone else's name is checked on every save, and tested, but isn't proved.
 
 To run it all, use `stet prove --thorough` and `stet test --thorough --scripts`.
 
 ## Finding your way
-Start with src/state.stet, which has the data, and src/rules.stet. Every change to a loan goes through src/ledger.stet, src/past.stet puts a badge's history in order, src/checks.stet has the officer's list to check, src/findings.stet checks swipes against the record, and src/access.stet says who may do what. The screens are in site/src/, and share/ has what both sides need. After changing a saved type, run `stet accept`. To get a picture of a screen with data in it, in tmp/screenshots:
+Start with src/state.stet, which has the data, and src/rules.stet. Every change to a loan goes through src/ledger.stet, src/past.stet puts a badge's history in order, src/checks.stet has the officer's list to check, src/findings.stet checks swipes against the record, src/last_door.stet finds where a badge was last used, and src/access.stet says who may do what. The screens are in site/src/, and share/ has what both sides need. After changing a saved type, run `stet accept`. To get a picture of a screen with data in it, in tmp/screenshots:
 
     echo 'busy_season().officer.open_tab("/lookup").screenshot("lookup")' | stet eval src/main.stet
 
