@@ -15,41 +15,45 @@ These hold for every mutation, including any that's added later, and are also ch
 - A badge never has two holders at once, nor a worker two badges, at any time in the record.
 - No loan runs past its badge's loss, or names a badge or a worker that doesn't exist.
 - A badge is only handed out if it's ready, and not from before its latest clearance. A correction can then move its start earlier, and a missed loan needs no clearance.
-- Once a loan has ended, no run of corrections can leave it still out with another worker, or starting after that end.
+- A loan that has ended can only be reopened for the worker who had it then, and from no later than that end, however many corrections come between.
 - Whenever who has a badge now changes, a new entry in its log has just that change. Unless it's a hand-out, a return, a loss or its withdrawal, that entry is one to check. Only an officer can mark it checked.
 - After a return, a loss or a withdrawn loss, a badge isn't ready until an officer saves a new clearance, even if the last one was in the same minute. The same goes for a correction that leaves a return at or after the latest clearance.
 - Only an officer can clear a badge or take back a loss, and changing or striking out a loan never makes its badge ready. A clearance is dated when it's confirmed, and is never given while the badge is out.
-- Someone who is marked as having left gets no badge, and nobody is marked so while they hold one.
+- Someone who is marked as having left gets no badge, and nobody is marked so while they hold one. They can still be named on a loan that's over.
 - No loan, loss or clearance is given a time in the future, and no loan ends before it starts.
 - No loan or loss is given a new time that's over 180 days old, apart from the return that takes a withdrawn loss's place.
-- An officer can't change the list of workers, nor anything about a loan but an ending that is or was a loss. Only a supervisor adds badges.
-- Every change to a badge or a loan adds an entry to that badge's log, and every rename adds one for that worker. The log, with its renames, checks, imports and reviews, is only added to, and only in one's own name.
+- An officer can't change the list of workers. All that they can change in a loan is its ending, and only to or from a loss. Only a supervisor adds badges.
+- Every change to a badge or a loan adds an entry to that badge's log, and every rename adds one for that worker. The log, with its renames, checks, imports and reviews, is only added to, and only under one's own account. It shows that account's name, which two accounts can share.
 - Badges and workers are never removed.
 - Only an officer adds or reviews a swipe, and that adds to the log. A new swipe is from the last 180 days. None is removed, and nothing in one changes but the finding that was last reviewed.
-- A ready or lost badge that gets a swipe in or after the minute of its latest clearance, or that gets one and was never cleared, waits for a new clearance.
+- When a new swipe of a ready or lost badge is saved, the badge waits for a new clearance, unless it was cleared in a later minute than the swipe.
 
-A new release checks the first two on the rows that it starts with. The rest are about changes, so they don't vouch for what an earlier release saved. And a clerk who adds a missed loan, strikes one out, or corrects the worker on one that has never ended, is taken at their word: an officer's check comes afterward.
+A new release checks the first two on the rows that it starts with. The rest are about changes, so they don't vouch for what an earlier release saved. And a clerk who adds a missed loan, or corrects or strikes out any loan, is taken at their word. An officer is only asked to check that afterward if it changed who has a badge now.
 
-These are about particular calls, as far as what the server sends.
-- The desk is sent every badge. It's shown as ready exactly when it isn't lost, isn't waiting for a new clearance, each of its loans was returned and then cleared, and each of its swipes has a clearance in that minute or later. It's shown as lost exactly when it is, and otherwise as out exactly when a loan is open, with that loan's worker and time.
+These are about particular calls. They cover what the server saves and sends, and not what the page shows.
+- The desk is sent every badge. One is ready exactly when it isn't lost or waiting for a new clearance, all of its loans were returned, and it has a clearance in or after the minute of each return and swipe.
+- The desk is told that a badge is lost exactly when it is. Any other is out exactly when it has an open loan, and comes with that loan's worker and time.
 - A lookup of a past or present minute names a holder exactly when a saved loan covers it, and gives that loan's worker and times. Only officers and supervisors get an answer, and they always do.
 - A hand-out is accepted exactly when a clerk or a supervisor enters it, the badge is ready, the time is within the last 180 days and isn't before a clearance, and the worker is listed, hasn't left and has had no badge since that time. It's saved as it was entered, to the minute.
 - A missed loan that's still out is accepted exactly when a clerk or a supervisor enters it, the time is within the last 180 days, the badge is in stock and isn't lost, the worker is listed and hasn't left, and neither has had a loan since that time. Any missed loan is saved as it was entered, and makes no badge ready.
 - Officers and supervisors, and nobody else, get the list to check. It has a row for every entry that's to be checked and hasn't been, with its badge and the holder before and after. Marking a row marks no other, and changes no loan or badge.
 - A return that's accepted ends that badge's open loan at the minute that was entered. A correction that's accepted gives its loan the worker and the times that were entered.
 - A report that's accepted leaves that badge lost, from the minute that was entered. No report, clearance or withdrawn clearance undoes a loss.
-- A clearance that's accepted makes a badge ready, if it's back, isn't lost, and has no return or swipe that's later by the clock. Once it's withdrawn, the badge isn't ready.
+- A clearance that's accepted makes a badge ready if it's back and isn't lost, unless the server's clock has been set back to before one of its returns or swipes. Once the clearance is withdrawn, the badge isn't ready.
 - An import changes no loan, loss or clearance, and makes no badge ready.
-- A badge's last door is always a saved swipe of that badge, and no saved swipe of it is later. Officers and supervisors, and nobody else, get that line, exactly when the badge is out or lost. It has no door exactly when there's no swipe or, for a badge that's out, none since its loan began. It only says "after it was lost" if the badge was lost by then.
-- Before a search and paging, a swipe of a badge in stock is only left off the list to review if the record still bears out the finding that was last reviewed or, if there's none, the worker that it was with when imported. For a worker, that means that their loan covers the minute or was returned in it. For any other finding it only means that the badge was lost by then, or wasn't, as the finding says.
+- A badge's last door is always a saved swipe of that badge, and no saved swipe of it is later. It's only marked "after it was lost" if the badge was lost by then.
+- Officers and supervisors, and nobody else, get a last door for each badge that's out or lost, and for no other. It's "No door on record" exactly when the badge has no swipe or, if it's out, none since its loan began.
+- A swipe is only left off the list to review if an officer has reviewed it, or it was with a worker when it was imported. The record also has to still agree: that worker had the badge or returned it in that minute, or for any other finding, the badge was lost or not as the finding says. Searching and paging that list are only tested.
 - A review that's accepted saves the findings that it was sent, for those swipes and no others, and changes no loan or badge.
 - Only officers and supervisors can open an entry of the log.
 - A list's search, filter and order are only read if they come to 4,000 bytes or less.
 
+The rules about swipes start from those that were saved. That an import saves every swipe in its file is only tested, and [REVIEWS.md](REVIEWS.md) has files where it doesn't.
+
 ## What's only tested
-src/model.tests takes every kind of step with loans, losses, clearances, checks, swipes, reviews and leavers in random mornings, and compares the server with a plain model. That covers the first seven.
+src/model.tests takes every kind of step with loans, losses, clearances, checks, swipes, reviews and leavers in random mornings, and compares the server with a plain model. That covers the first seven items here.
 - That every possible entry other than a hand-out or a missed loan that's still out is accepted, what the other entries save, and that none changes anything else.
-- That a badge only starts waiting for a clearance when NOTES.md says so.
+- That Clearing lists every badge that waits for a clearance, including a lost one, and that a badge only starts waiting when NOTES.md says so.
 - What a lookup says when nobody had the badge, timelines, and which loans are flagged as having gone out uncleared.
 - Which time a withdrawn loss brings back.
 - That the list to check has no other rows, and is in order.
