@@ -50,3 +50,36 @@ I saw each of these. They follow the notes or could be meant, but could hurt som
 7. **A loss hides that a badge opened a door.** If an import sends badge 4 back and it's then reported lost, Clearing says just "Lost at the desk".
 8. **Clerks get no last door,** though they work the Desk. This is the open question in NOTES.md.
 9. **On the days when the clocks change, a typed time can be an hour off.** In New York, changing a return from the second 1:45 AM on Nov 1 to 1:50 unticks "After the clocks went back", so it moves 55 minutes earlier. A return at 2:30 AM on Mar 14, which never came, is saved as 3:30 with no word.
+
+## 2027-01-08, second review, at 37e3891
+There are two more bugs, and neither gets an unsafe badge offered. The code hasn't changed since the review above, so I looked where that one didn't.
+
+### What I tried
+- **Upgrades:** data from four earlier releases (0ae24b2, 997d071, d697b24 and f8d8057), with about 5,000 random steps before and after. Every loan and status came through, the log kept its length, and lookups agreed with the chart. Going back to f8d8057 is refused.
+- **The built page in Chromium:** double clicks and taps, rows that move under the pointer, typing in the worker and time fields, odd addresses, Back, a zone that skips midnight, and a role or session that ends while a dialog is open.
+- **Accounts:** repeated and disabled invitations, two supervisors who demote each other at once, and changes to ADMIN_EMAIL.
+- **Size and storage:** 200 badges, 1,000 workers, 36,000 loans and 360,000 swipes. The slowest screen, the four-week chart, took 2.3 s. A second server on the same data is refused, and a data file that's cut short is refused or loses nothing.
+- **Not tried:** Docker, `out/backup` and the `--verify` of a release, which need tools that this copy of Stet lacks. The release itself builds.
+
+### Bugs
+Cases start as above, from `door_center()` with Cy holding badge 3 since 16:00, unless they say otherwise.
+
+1. **A mistaken clearance can't be withdrawn once an import has shown it to be mistaken.**
+   - Input: import a swipe of badge 1 at 16:00. The officer realizes that they confirmed the wrong row at 15:00, and goes to withdraw that clearance.
+   - Right answer: it's withdrawn. NOTES.md says "An officer can withdraw a clearance until the badge goes out again", and badge 1 hasn't gone out. A lookup of 16:00 then says "Nobody, but it hadn't been cleared", and the swipe's finding is "Returned by Ann (A), and not cleared". That's what happens if the withdrawal comes before the import.
+   - Clearing has no Withdraw button for it, and the server says "There's no clearance to withdraw." Clearing it again and withdrawing takes back only the newer one. So the timeline keeps "3:00 PM Cleared from the doors", the lookup says just "Nobody", and the swipe is "At the desk". Neither of those two names Ann, whose access it still had.
+   - The withdrawal is also refused if badge 1 is reported lost at the desk, with no import.
+2. **The Desk's search doesn't find a lost badge by its worker.**
+   - Input: type `Bo` in the search, which asks for a "Badge number or worker".
+   - Right answer: badge 2, whose card says "Lost by Bo". A worker's name finds their badge if it's out or waiting to be cleared.
+   - The Lost tray says "None of these match", as if Bo had lost nothing. His staff number doesn't find it either.
+
+### For the owner to decide
+I saw each of these. They could be meant, but could hurt someone.
+
+1. **After a strike-out, Clearing describes a return that was already cleared.** Hand badge 1 to Bo from 17:00, and strike that out. Its row says "Returned by Ann (A), Mar 1, 12:00 PM", so an officer who removed Ann's access at 15:00 may just confirm it, and leave any that Bo was given. Only the separate list to check names Bo.
+2. **A missed loan takes a badge that opened a door off the clearing queue, with no flag.** Import a swipe of badge 1 at 16:00, so that it waits. At 18:30, add a missed loan to Bo from 18:30 that's still out. It isn't under "Went out before being cleared" or flagged in its timeline, and its row to check says nothing of the door. Should it count as a missed clearance?
+3. **Changes of role aren't in the log.** A supervisor makes Cleo an officer, she clears badge 3, and they make her a clerk again. The log has her taking it back, clearing it and handing it out, and nothing says who allowed that.
+4. **A disabled supervisor's invitations still work.** Sue invites a second address as a supervisor, and is then disabled. Its link still sets a password, and gives that role. Accounts lists the invitation, but not who sent it.
+5. **"Confirm cleared" takes one press, in a list that moves.** With several badges waiting, point at the fourth row's button while another officer clears the first. A press within 0.6 s of the move is stopped, but one after 0.8 s clears the next badge, which is then offered. The toast does name that badge.
+6. **The digits of a staff number find a worker on some screens only.** Hand badge 4 to Di (H-2041), and import a swipe of it. `2041` finds her at the Desk and on Doors, but finds nothing in Loans or the log.
