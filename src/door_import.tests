@@ -59,6 +59,56 @@ test "a file with a bad row saves and logs nothing" {
   })
 }
 
+test "a line that ends inside quotes, or has a cell too many, refuses the file at that line" {
+  play(() => {
+    center = door_center()
+    (open_quote, extra_cell) = (
+      "That isn't valid CSV: a quote isn't closed.",
+      "It has 4 cells, but the header has 3. A cell with a comma in it needs quotes.",
+    )
+    two_stray_quotes = """
+      badge,time,door,note
+      5001,2027-03-01 17:50,Dock,"tailgated
+      1,2027-03-01 17:55,Hall,
+      5002,2027-03-01 17:56,Gate,gap of 2"
+      """
+    later_quoted_cell = """
+      badge,time,door
+      1,2027-03-01 17:00,"Dock
+      1,2027-03-01 17:01,Gate
+      1,2027-03-01 17:02,"Hall, east"
+      """
+    (file, why) = each(
+      (two_stray_quotes, open_quote),
+      (later_quoted_cell, open_quote),
+      ("door,badge,time\nHall, east,1,2027-03-01 17:55", extra_cell),
+      ("badge,time,door\n1,2027-03-01 17:55,Hall,", extra_cell),
+    )
+    logged = center.officer.send(Server.log_list.page(Query {})).total
+    expect center.import_file(file) fails e and e.message == "Line 2: {why}"
+    expect center.officer.send(Server.log_list.page(Query {})).total == logged
+    expect center.officer.send(Server.swipe_list.page(Query {}, :every_swipe)).total == 0
+  })
+}
+
+test "short rows, commas within quotes and a quote in an unquoted cell are all read" {
+  play(() => {
+    center = door_center()
+    center.hand_out(3, "C", "16:00")
+    file = [
+      "badge,time,door,note",
+      `5001,2027-03-01 17:50,Dock,gap of 2"`,
+      "",
+      `1,2027-03-01 17:55,"Hall, east","said ""hi"""`,
+      "3,2027-03-01 17:56,Gate",
+    ].join("\n")
+    expect center.import_file(file) == RowCounts { added: 2, repeated: 0, skipped: 1 }
+    expect center.officer.send(Server.swipe_list.of_badge(1, :every_swipe)).map(it => it.door)
+      == ["Hall, east"]
+    expect center.status(1) is :to_clear
+  })
+}
+
 test "only an officer imports" {
   play(() => {
     center = door_center()
