@@ -128,6 +128,53 @@ test "a file has up to 5,000 rows, counting those that are skipped" {
   expect refusal_of(full + "9,,") == "Line 7502: A file can have up to 5,000 rows."
 }
 
+table Cell | written: Str {
+  plain    | "Dock"
+  comma    | ` "Hall, east" `
+  doubled  | `"said ""hi"""`
+  inches   | `gap of 2"`
+  nickname | `"Al" Jones`
+}
+
+// A line under the header `badge,time,door,note`. `cells` follow its time, and then perhaps one
+// more, whose quote is left open.
+type Drawn = blank | empty_cell | row(is_in_stock: Bool, cells: Cells, is_left_open: Bool)
+type Cells = List<Cell> where 1 <= it.size <= 3
+
+fn Drawn.written(self) -> Text {
+  :row(is_in_stock, cells, is_left_open) = self else return if self is :blank { " " } else { `""` }
+  start = "{if is_in_stock { 1 } else { 9 }},2027-03-01 10:00,"
+  start + cells.map(it => it.written).join(",") + if is_left_open { `,"ajar` } else { "" }
+}
+
+test "each line that isn't blank is counted once, or else the first bad one is named" (
+  drawn: List<Drawn>,
+) {
+  lines = drawn.map(it => it.written())
+  ending = each("\n", "\r\n", "\r")
+
+  // Each bad line is taken out in turn, until the file is accepted.
+  var kept = List<Text>()
+  for i, line in drawn {
+    if line is :row(_, cells, is_left_open) and (is_left_open or cells.size > 2) {
+      why = if is_left_open { "a quote isn't closed" } else { "It has 5 cells" }
+      expect refusal_of(with_header(kept + lines[i..], ending)) is some(refusal)
+        and refusal.starts_with("Line {kept.size + 2}: ")
+        and refusal.contains(why)
+    } else {
+      kept.push(lines[i])
+    }
+  }
+
+  file = read_in("UTC", with_header(kept, ending))
+  expect file.rows.size == kept.count(line => line.starts_with("1,"))
+  expect file.rows.size + file.skipped == kept.count(line => not line.is_blank())
+}
+
+fn with_header(lines: [Text], ending: Str) -> Text {
+  "badge,time,door,note{ending}{lines.join(ending)}"
+}
+
 test "a damaged file is read or refused, and never panics" (damage: List<(u8, u8)>) {
   var bytes = with_third_line("2027-03-01 10:00:30+01:00").into_bytes()
   for (position, byte) in damage { bytes[Int(position) % bytes.size] = byte }
