@@ -19,6 +19,7 @@
 13. An import saves everything or nothing. It makes no badge ready, never undoes a loss or changes its time, and changes no loan, clearance or lookup's answer. A review changes no loan or badge.
 14. Swipes are never edited or removed.
 15. A badge's last door is only ever a saved swipe of that badge, and no saved swipe of it is later.
+16. In a file that's accepted, every line under the header that isn't blank is counted once, as added, repeated or skipped.
 
 Each person has one role, and nobody sees anything without an invitation. Workers don't sign in.
 
@@ -61,8 +62,8 @@ Each person has one role, and nobody sees anything without an invitation. Worker
 - Badges are added up to 200 at a time. If one of the numbers is taken, none is added.
 
 ### The door log
-- A file is CSV, of up to 1,000,000 bytes and 5,000 rows under its header, counting those that are skipped. The header names `badge`, `time` and `door` once each, in any order and case. Other columns, blank lines and spaces around cells are ignored.
-- A row whose badge isn't in stock is skipped, whatever else it says. 007 is badge 7. But a quote that's left open is refused in any row, since it could hide the rows after it.
+- README.md has a file's limits. Its header names `badge`, `time` and `door` once each, in any order and case. Other columns, blank lines and spaces around cells are ignored. A line of just `""` or commas isn't blank.
+- A row whose badge isn't in stock is skipped, whatever its time and door. 007 is badge 7.
 - A time is like `2027-03-01 09:05`, perhaps with seconds, a T for the space, or a Z or an offset. Without Z or an offset it's in the device's zone, and is bad if the clocks showed it twice or never, or the zone is unknown. It's also bad if its minute is in the future, or over 180 days old. A door has 1 to 100 characters, in UTF-8.
 - One bad row refuses the file, and the first is named by its line, counting blank ones.
 - The same badge, minute and door, in any case, is one swipe, within a file or across files, and keeps the door's first spelling. An import shows and logs how many rows were added, repeated and skipped, even if none was added.

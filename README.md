@@ -4,6 +4,8 @@ A mail center lends a small stock of numbered door badges to its holiday workers
 
 A time that's entered for a loan or a loss, or imported for a swipe, can be at most 180 days before the current minute, which catches a mistyped year. There's no such limit on a lookup, or on a time that a correction leaves unchanged.
 
+A file of swipes can have up to 1,000,000 bytes, and 5,000 rows under its header, counting those that are skipped. A row is one line, so no cell can have a line break. A line that ends inside a quoted cell, or has more cells than the header, even empty ones, refuses the file, whatever its badge. The refusal names that line and says why. A row can be shorter than the header, a quoted cell can have commas, and an unquoted one can have a quote inside it.
+
     ADMIN_EMAIL=you@example.com ADMIN_PASSWORD=a-long-password stet run --watch
 
 Open http://127.0.0.1:8081, and sign in as that supervisor. Add badges at the Desk, add some Workers, and invite clerks and an officer under Accounts. You need the officer, since a supervisor can't clear a badge. `stet run` prints each invitation instead of mailing it. It needs Node 22.15 or later, and the tests also use Chromium and Python.
@@ -48,7 +50,7 @@ These are about particular calls. They cover what the server saves and sends, an
 - Only officers and supervisors can open an entry of the log.
 - A list's search, filter and order are only read if they come to 4,000 bytes or less.
 
-The rules about swipes start from those that were saved. That an import saves every swipe in its file is only tested, and [REVIEWS.md](REVIEWS.md) has files where it doesn't.
+The rules about swipes start from those that were saved. That an import saves every swipe in its file is only tested.
 
 ## What's only tested
 src/model.tests takes every kind of step with loans, losses, clearances, checks, swipes, reviews and leavers in random mornings, and compares the server with a plain model. That covers the first seven items here.

@@ -19,35 +19,46 @@ pub data DoorFile { rows: List<Row> = [], skipped: Int = 0 }
 // Where each cell is in a row.
 data Columns { badge: Int, time: Int, door: Int }
 
+// `number` counts blank lines too.
+data Line { number: Int, text: Text }
+
 // `device_zone` is none if it isn't known.
 pub fn read(bytes: [u8], stock: Set<Int>, device_zone: Zone?, now: Moment) -> DoorFile {
   claim if succeeds {
     every row in result.rows { is_timely(row.at, now) }
   }
 
-  // Odd bytes or quotes in a cell that's ignored mustn't refuse the file.
-  leniency = csv.Leniency { quotes: :allow_stray, trim_around_quotes: true }
-  (text, is_garbled) = (csv.repair(bytes.utf8_lossy(), ',', leniency), bytes.utf8() is none)
-  var reader = csv.reader(text, ','), file = DoorFile {}
-  if not next_row(edit reader) { fail calls.invalid("That file is empty.") }
+  // Odd bytes in a cell that's ignored mustn't refuse the file.
+  (lines, is_garbled) = (filled_lines(bytes), bytes.utf8() is none)
+  header = lines.first() else fail calls.invalid("That file is empty.")
+  names = header.cells().map(name => name.lower_ascii())
   columns = Columns {
-    badge: column(reader, "badge"),
-    time: column(reader, "time"),
-    door: column(reader, "door"),
+    badge: column(header, names, "badge"),
+    time: column(header, names, "time"),
+    door: column(header, names, "door"),
   }
 
-  while next_row(edit reader) {
-    if file.rows.size + file.skipped == most_rows {
-      fail bad_line(reader.line, "A file can have up to {most_rows.with_commas()} rows.")
+  var file = DoorFile {}
+  for done, line in lines[1..] {
+    if done == most_rows {
+      fail line.bad("A file can have up to {most_rows.with_commas()} rows.")
     }
 
-    if cell(reader, columns.badge).parse_digits(10) is some(badge) and stock.has(badge) {
+    // Its cells may be in the wrong columns, so its badge can't be trusted either.
+    cells = line.cells()
+    if cells.size > names.size {
+      fail line.bad(
+        "It has {cells.size} cells, but the header has {names.size}. A cell with a comma in it needs quotes."
+      )
+    }
+
+    if cell(cells, columns.badge).parse_digits(10) is some(badge) and stock.has(badge) {
       row = Row {
         badge,
-        at: ledger.time_or_now(read_time(cell(reader, columns.time), device_zone), now),
-        door: read_door(cell(reader, columns.door), is_garbled),
+        at: ledger.time_or_now(read_time(cell(cells, columns.time), device_zone), now),
+        door: read_door(cell(cells, columns.door), is_garbled),
       } catch refusal {
-        fail bad_line(reader.line, refusal.message)
+        fail line.bad(refusal.message)
       }
 
       file.rows.push(row)
@@ -63,29 +74,49 @@ pub spec fn is_timely(at: Moment, now: Moment) -> Bool {
   at <= now and minute_of(now) - at <= 24h * 180
 }
 
-fn bad_line(line: Int, why: Str) -> CallError { calls.invalid("Line {line}: {why}") }
-
-// Moves past blank lines, and returns false at the end of the file.
-fn next_row(edit reader: csv.Reader) -> Bool {
-  loop {
-    has_row = reader.next() catch error {
-      fail bad_line(error.line, "That isn't valid CSV: {error.kind.message()}.")
-    }
-
-    if not has_row or reader.row.size > 1 or not cell(reader, 0).is_empty() { return has_row }
+// The lines that aren't blank. They all end in LF or CR LF, or else all in CR, as on an old Mac.
+fn filled_lines(bytes: [u8]) -> List<Line> {
+  whole = bytes.utf8_lossy().replace("\r\r\n", "\n").replace("\r\n", "\n")
+  unmarked = whole.strip_prefix("\u{feff}") else whole
+  text = unmarked.strip_suffix("\r") else unmarked
+  ending: u8 = if text.cut('\n').0.has('\r') { '\r' } else { '\n' }
+  var lines = List<Line>(), number = 0
+  for line in text.split(ending) {
+    number += 1
+    if not unicode.trim(line).is_empty() { lines.push(Line { number, text: line }) }
   }
+
+  lines
+}
+
+fn Line.bad(self, why: Str) -> CallError { calls.invalid("Line {@number}: {why}") }
+
+// Each line is read by itself, so that no quote can hide the lines after it.
+fn Line.cells(self) -> List<Text> {
+  // An editor shows the other kind of line ending as a break too.
+  unbroken = @text.cut('\r').0.cut('\n').0
+  leniency = csv.Leniency { quotes: :allow_stray, trim_around_quotes: true }
+  rows = csv.rows(csv.repair(unbroken, ',', leniency), ',') catch error {
+    fail @not_csv(error.kind)
+  }
+
+  if unbroken.size < @text.size { fail @not_csv(:bare_cr) }
+  rows.flat_map(row => row.map(it => Text(unicode.trim(it))))
+}
+
+fn Line.not_csv(self, kind: csv.ErrorKind) -> CallError {
+  @bad("That isn't valid CSV: {kind.message()}.")
 }
 
 // A row that's too short has blanks at its end.
-fn cell(reader: csv.Reader, position: Int) -> Str { unicode.trim(reader.row.get(position) else "") }
+fn cell(cells: [Text], position: Int) -> Str { cells.get(position) else "" }
 
-fn column(header: csv.Reader, name: Str) -> Int {
-  names = header.row.map(it => unicode.trim(it).lower_ascii())
+fn column(header: Line, names: [Text], name: Str) -> Int {
   if names.count(it => it == name) > 1 {
-    fail bad_line(header.line, "The header has more than one {name} column.")
+    fail header.bad("The header has more than one {name} column.")
   }
 
-  names.find(name) else fail bad_line(header.line, "The header has no {name} column.")
+  names.find(name) else fail header.bad("The header has no {name} column.")
 }
 
 fn read_time(text: Str, device_zone: Zone?) -> Moment {

@@ -22,7 +22,7 @@ test "columns come in any order and case, and what doesn't matter is ignored" {
     "",
     ` "Hall, east" ,O"Brien, 2027-03-01 09:05:59 ,, 000000000000000000000004 `,
     " \t",
-    `Dock,"Al" Jones,2027-03-01T09:06,,1,more`,
+    `Dock,"Al" Jones,2027-03-01T09:06,,1`,
   ]
   expect read_in("UTC", lines.join(each("\n", "\r\n", "\r"))) == DoorFile {
     rows: [
@@ -33,15 +33,7 @@ test "columns come in any order and case, and what doesn't matter is ignored" {
 }
 
 test "a row whose badge isn't in stock is skipped, whatever else it says" {
-  row = each(
-    "5,yesterday,",
-    "P-77",
-    "0,,,,,",
-    ",,",
-    "-1,x,y",
-    "1.0,x,y",
-    "18446744073709551617,x,y",
-  )
+  row = each("5,yesterday,", "P-77", "0,,", ",,", "-1,x,y", "1.0,x,y", "18446744073709551617,x,y")
   expect read_in("UTC", "badge,time,door\n{row}") == DoorFile { skipped: 1 }
 }
 
@@ -106,13 +98,33 @@ test "bytes that aren't UTF-8 only matter in a swipe's door" {
 }
 
 test "lines are counted as an editor shows them" {
-  expect refusal_of("\nbadge,time,door\n\n9,\"two\nlines\",\n1,2027-03-01 10:00")
+  expect refusal_of("\nbadge,time,door\n\n9,x,\n \n1,2027-03-01 10:00")
     == "Line 6: A door has to have 1 to 100 characters."
 }
 
 test "an open quote can't hide the rows after it" {
   expect refusal_of("badge,time,door\n9,\"x\n1,2027-03-01 10:00,Dock\n") is some(refusal)
     and refusal.starts_with("Line 2: That isn't valid CSV")
+}
+
+test "a cell can't have a line break of any kind, even in the header" {
+  (ending, inner) = (each("\n", "\r\n", "\r\r\n", "\r"), each("\n", "\r\n", "\r"))
+  expect refusal_of("badge,time,door{ending}9,x{ending}9,\"two{inner}lines\",{ending}")
+    == "Line 3: That isn't valid CSV: a quote isn't closed."
+  expect refusal_of("badge,time,door,\"two{inner}lines\"{ending}9,x")
+    == "Line 1: That isn't valid CSV: a quote isn't closed."
+}
+
+test "a CR alone only ends a line if every line ends that way" {
+  rest = each("\n9,a\r9,b\n", "\r9,a\n9,b\r", "\r9,a\r\n9,b\r", "\n\r9,a\n")
+  expect refusal_of("badge,time,door{rest}")
+    == "Line 2: That isn't valid CSV: a CR isn't followed by an LF."
+  expect read_in("UTC", "badge,time,door\r\n9,a\r") == DoorFile { skipped: 1 }
+}
+
+test "a row can't have more cells than the header, even empty ones or with no badge" {
+  expect refusal_of("badge,time,door\n0,,,,,") is some(refusal)
+    and refusal.starts_with("Line 2: It has 6 cells, but the header has 3.")
 }
 
 test "the header names each column once" {
