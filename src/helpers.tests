@@ -53,6 +53,10 @@ pub fn Center.clear(self, number: Int) {
   @officer.send(Server.security.confirm_cleared(@seen(number)))
 }
 
+pub fn Center.withdraw_clearance(self, number: Int) {
+  @officer.send(Server.security.withdraw_clearance(@seen(number), "Wrong row"))
+}
+
 pub fn Center.lose(self, number: Int, clock: Str? = none, note: Str = "") {
   @clerk.send(Server.losses.report(@seen(number), clock.map(it => at(it)), note))
 }

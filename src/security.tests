@@ -1,6 +1,8 @@
 import test_tabs { css }
+import extra/data_table { Query }
 import server/scenarios { wait }
-import ./helpers { open_center }
+import ./helpers { Center, at, door_center, open_center }
+import ./log_list
 import ./main { play }
 
 with scenarios
@@ -75,5 +77,74 @@ test "only an officer clears, and not while the badge is out" {
     expect center.clear(1) fails e and e.message == "There's nothing to clear. Badge 1 is with Bo."
     expect center.officer.send(Server.security.withdraw_clearance(center.seen(1), "No")) fails e
       and e.message.starts_with("There's no clearance to withdraw.")
+  })
+}
+
+fn expect_uncleared_at_four(center: Center) {
+  expect center.officer.open_tab("/lookup?badge=1&at=2027-03-01T16:00:00Z")
+    .screen()
+    .contains("Nobody, but it hadn't been cleared")
+}
+
+test "a badge that opened a door has its clearances withdrawn in turn, and still says so"
+    with test_tabs {
+  play(() => {
+    center = door_center()
+    center.swipe(1, "16:00")
+    center.clear(1)
+    tab = center.officer.open_tab("/clearing")
+    for time in ["6:00 PM", "3:00 PM"] {
+      tab.click("Withdraw the clearance of badge 1")
+      expect tab.has_text(css("dialog"), "Mar 1, {time}")
+      tab.type("Reason", "Wrong row")
+      tab.click("Withdraw the clearance")
+      expect tab.texts(css(".waiting li"))[1..] == ["1 Opened a door Confirm cleared"]
+    }
+
+    expect not tab.is_visible("Withdraw the clearance of badge 1")
+    expect center.officer.send(Server.log_list.page(Query {
+      filter: "kind:clearance_withdrawn",
+    })).total == 2
+
+    expect_uncleared_at_four(center)
+    expect center.officer.open_tab("/doors")
+      .screen()
+      .contains("Returned by Ann (A), and not cleared")
+  })
+}
+
+test "an officer withdraws the clearance of a badge that's lost, and it stays lost" with test_tabs {
+  play(() => {
+    center = door_center()
+    center.lose(1, "17:00")
+    for other in [center.clerk, center.boss] {
+      expect not other.open_tab("/clearing").is_visible("Withdraw the clearance of badge 1")
+      expect other.send(Server.security.withdraw_clearance(center.seen(1), "No")) fails e
+        and e.kind is :forbidden
+    }
+
+    center.withdraw_clearance(1)
+    card = center.card(1)
+    expect (card.status, card.since) == (:lost, at("17:00")) and card.needs_clearing
+    expect_uncleared_at_four(center)
+  })
+}
+
+fn expect_none_to_withdraw(center: Center) {
+  expect not center.officer.open_tab("/clearing").is_visible("Withdraw the clearance of badge 1")
+  expect center.withdraw_clearance(1) fails e
+    and e.message.starts_with("There's no clearance to withdraw.")
+}
+
+test "a clearance can't be withdrawn if a loan is still out, or ended after it" with test_tabs {
+  play(() => {
+    center = door_center()
+    center.hand_out(1, "A", "17:00")
+    expect_none_to_withdraw(center)
+    center.take_back(1, "17:30")
+    expect_none_to_withdraw(center)
+    center.clear(1)
+    center.withdraw_clearance(1)
+    expect_none_to_withdraw(center)
   })
 }
