@@ -160,6 +160,9 @@ data Held {
 // `was` is its finding when it was last reviewed, or else imported.
 data Swiped { badge: Int, minute: Int, was: Finding, accepted: Finding? }
 
+// The import that last sent a badge back, and the latest clearance that it had then.
+data SentBack { step: Int, cleared: Stamp?, was_lost: Bool }
+
 data Model {
   now: Int = 0,
   steps: Int = 0,
@@ -170,6 +173,7 @@ data Model {
   left: Set<Text> = Set(),
   to_check: List<(Int, Text?, Text?)> = [],  // a badge, and its holder before and after
   swipes: List<Swiped> = [],
+  sent_back: Map<Int, SentBack> = Map(),
 }
 
 // This is none if the action has to be refused.
@@ -229,6 +233,7 @@ fn Model.apply(edit self, action: Action) -> Bool {
     }
     :withdraw_loss => {
       if @lost.swap_remove(badge) is none { return false }
+      if edit @sent_back.get(badge) is some(sent) { sent.was_lost = false }
       if @loans.find_where(it => it.badge == badge and it.is_lost) is some(i) {
         @loans[i].is_lost = false
         if was_returned { @bring_back_return(i) } else { @loans[i].to = forever }
@@ -242,8 +247,8 @@ fn Model.apply(edit self, action: Action) -> Bool {
       @waiting.swap_remove(badge)
     }
     :withdraw_clearance => {
-      if status is :out or @needs_clearing(badge) { return false }
-      _ = @cleared.remove(@cleared.find_last_where(it => it.0 == badge) else return false)
+      stamp = @withdrawable(badge) else return false
+      @cleared.retain(it => it != (badge, stamp))
       @waiting.add(badge)
     }
     :add_missed => {
@@ -287,10 +292,34 @@ fn Model.import_swipe(edit self, badge: Int, minute: Int) -> Bool {
   was = @finding(badge, minute)
   @swipes.push(Swiped { badge, minute, was, accepted: if was is :held(_) { was } else { none } })
   if @status(badge) is :ready | :lost and not @was_cleared(badge, minute + 1, forever) {
+    if not @waiting.has(badge) {
+      @sent_back[badge] = SentBack {
+        step: @steps,
+        cleared: @latest_clearance(badge),
+        was_lost: @lost.has(badge),
+      }
+    }
+
     @waiting.add(badge)
   }
 
   true
+}
+
+fn Model.opened_door(self, badge: Int) -> Bool {
+  sent = @sent_back.get(badge) else return false
+  if @cleared.any(it => it.0 == badge and it.1.1 > sent.step) { return false }
+  if @lost.has(badge) { return sent.was_lost }
+  @history(badge).all(loan => sent.cleared is some(cleared) and loan.to <= cleared.0)
+}
+
+fn Model.latest_clearance(self, badge: Int) -> Stamp? {
+  @cleared.last_where(it => it.0 == badge).map(it => it.1)
+}
+
+fn Model.withdrawable(self, badge: Int) -> Stamp? {
+  cleared = try @latest_clearance(badge)
+  if @history(badge).any(loan => loan.ended > cleared) { none } else { cleared }
 }
 
 fn Model.finding(self, badge: Int, minute: Int) -> Finding {
@@ -416,8 +445,7 @@ fn perform(center: Center, model: Model, action: Action) {
     :lose_instead_of_return => center.lose_instead_of_return(badge, clock(from))
     :withdraw_loss => center.withdraw_loss(badge, was_returned)
     :clear => center.clear(badge)
-    :withdraw_clearance =>
-      center.officer.send(Server.security.withdraw_clearance(center.seen(badge), "Wrong row"))
+    :withdraw_clearance => center.withdraw_clearance(badge)
     :add_missed => center.add_missed(badge, worker, clock(from), clock(to))
     :add_missed_still_out => center.add_missed(badge, worker, clock(from), none)
     :correct => center.correct(seen(center, loan), worker, clock(from), clock(to))
@@ -470,6 +498,7 @@ fn compare_cards(center: Center, model: Model) {
   for card in shown {
     expect card.status is not :ready or model.may_offer(card.number)
     expect card.last_holder?.staff_number == model.history(card.number).last()?.worker
+    expect card.opened_door == model.opened_door(card.number)
   }
 }
 
