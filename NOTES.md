@@ -20,6 +20,7 @@
 14. Swipes are never edited or removed.
 15. A badge's last door is only ever a saved swipe of that badge, and no saved swipe of it is later.
 16. In a file that's accepted, every line under the header that isn't blank is counted once, as added, repeated or skipped.
+17. Withdrawing a clearance never makes a badge ready, changes a loan or undoes a loss.
 
 Each person has one role, and nobody sees anything without an invitation. Workers don't sign in.
 
@@ -47,14 +48,15 @@ Each person has one role, and nobody sees anything without an invitation. Worker
 - A correction needs a reason. If it leaves the loan's return at or after the badge's latest clearance, the badge has to be cleared again. So does one whose loan is struck out while it's still out, one that's lost, and each of two whose workers are swapped. Striking out a loan leaves a ready badge ready.
 - A loan that has ended can only be reopened for the worker who had it then, and from no later than that end. Otherwise strike it out, and add a missed loan.
 - A loan can't be moved to another badge. Strike it out, and enter the right one.
-- An officer can withdraw a clearance until the badge goes out again.
+- An officer can withdraw a badge's latest standing clearance, whether the badge is ready, waiting or lost, unless it has a loan that's still out or ended after that clearance. Within a minute, that goes by which was saved first. The one before it can then be withdrawn by the same rule. The badge then waits to be cleared.
+- Clearing offers each such clearance to officers, with those of waiting badges under "Cleared earlier, and waiting again". The form names the clearance's time.
 - A missed loan needs a reason. It can be still out, whether or not the badge was cleared, unless the badge is lost or the worker has left. It can be reopened like any other loan.
 - A loan that a correction or a missed loan shows to have begun before its badge was cleared is saved, and flagged as a missed clearance.
 - When a correction, a swap, a strike-out or a missed loan changes who has a badge now, even to or from nobody, the Clearing screen lists it for an officer to check. There's a row for each badge in each such change in the whole log, oldest first. It stays, whatever happens to the loan, until it's marked checked, which changes no loan, clearance or status.
 - The number beside Clearing counts the badges that wait to be cleared, and the rows to check too for those who may see them. The number beside Doors counts the swipes to review.
 - A rename shows in the worker's past loans too. Its entry in the log has their staff number and both names, and a search for either finds it. Saving the same name logs nothing.
 - A worker's staff number is unique, whatever its case, and never changes. Someone who has left can still be named on a loan that's over.
-- If someone else changes a badge or a loan while its dialog is open, the next press is refused. The dialog then shows it as it is now, and goes on from there. A step that no longer applies goes, and no other opens by itself. The dialog for a clearance or a loan that has gone closes.
+- If someone else changes a badge or a loan while its dialog is open, the next press is refused. The dialog then shows it as it is now, and goes on from there. A step that no longer applies goes, and no other opens by itself. The dialog for a clearance or a loan that has gone closes, even if an earlier clearance can now be withdrawn.
 - But at the Desk, no import outdates the dialog of a badge that's out or lost, even one that sends it back to be cleared, since only its last door changes there.
 - In a form, Enter only picks a worker if what's typed is their whole staff number, or matches nobody else, even someone who has a badge or has left. Otherwise, choose from the list.
 - A search of the loans, the swipes or the log is refused if it's over 4,000 bytes, with its filter and order.
@@ -71,7 +73,7 @@ Each person has one role, and nobody sees anything without an invitation. Worker
 - A swipe that's with a worker when it's imported has that finding accepted, and any other has none. It's to be reviewed exactly when its finding isn't the one last accepted, going by the kind and the worker alone. Its row also shows its finding when it was last reviewed, or else imported, if that differs.
 - Swipes are listed newest first. A search looks at the badge, the door and the workers that a row names, and a number has to match whole.
 - A review is of one swipe that's to be reviewed, or all of one badge's, and needs a note. It accepts the findings shown, and no swipe that the form doesn't show. If one has changed, or someone else has reviewed it, the press is refused and the form shows the same swipes as they are now. The next press leaves out any that no longer need a review. One press can send 24 MiB, which is over 50,000 swipes.
-- When an import adds a swipe of a ready badge in or after the minute of its latest clearance, or of one that was never cleared, the badge waits to be cleared, and that's logged. The Desk and Clearing say that it opened a door, but not which or when, until it's cleared or has a newer return. They say so again if that clearance is withdrawn.
+- When an import adds a swipe of a ready badge in or after the minute of its latest clearance, or of one that was never cleared, the badge waits to be cleared, and that's logged. The Desk and Clearing say that it opened a door, but not which or when, until it's cleared or has a newer return. They say so again if that clearance is withdrawn, and still do if earlier ones are. A newer return is one after the clearance that the badge had at that import, even if that has been withdrawn.
 - The same goes for a lost badge that isn't already waiting. It stays lost, which is all that the Desk says, and Clearing says both that it's lost and that it opened a door. A badge that's reported lost after it was sent back is just listed as lost. Earlier imports aren't gone over again.
 - At the Desk, the dialog of a badge that's out or lost has a line with its latest swipe by time, reviewed or not, like "Last door: Dock, Mar 1, 1:59 PM". Within a minute, that's the door that's first in the alphabet, ignoring case and accents. The line is fetched whenever the dialog opens, and follows changes while it's open.
 - For a badge that's out, only swipes in or after the minute when its loan began count for that line. For a lost one they all do, and the line ends "(after it was lost)" if that swipe's finding is lost. With none that counts, it says "No door on record".

@@ -3,7 +3,6 @@ import calls { Seen }
 import server/backend { User }
 import ../share/badges { Status }
 import ../share/workers { Named }
-import ./readiness
 import ./state { State }
 
 pub data Card {
@@ -61,7 +60,7 @@ pub fn card_of(db: State, number: Int) -> Card {
 
   needs_clearing = status is :to_clear or (status is :lost and badge.needs_clearing)
   opened_door = badge.opened_door_after == badge.clearances.size and match status {
-    :to_clear => history.all(loan => readiness.was_cleared_after(badge, loan))
+    :to_clear => not has_newer_return(db, number)
     :lost => badge.opened_door_while_lost
     :ready | :out => false
   }
@@ -84,6 +83,17 @@ pub fn card_of(db: State, number: Int) -> Card {
     cleared_at: if needs_clearing or status is :out { none } else { badge.clearances.max() },
     revision: db.log.count_under(number),
   }
+}
+
+// Whether a badge has a return that's newer than the clearances which it had been given when an
+// import last sent it back. Withdrawing those doesn't make a return any newer.
+fn has_newer_return(db: State, number: Int) -> Bool {
+  sent_back = db.log.all_with_key(it => it.sent_back, number).keys().max() else panic("it's logged")
+  db.history_of(number).any(((_, loan)) => {
+    back_at = loan.ended_at() else panic("it isn't out")
+    clearances = db.log.all_by(it => it.cleared).under(number).from((number, back_at))
+    clearances.keys().all(cleared => cleared > sent_back)
+  })
 }
 
 // Returns the card that someone is acting on, unless it has changed since it was on their screen.

@@ -140,6 +140,26 @@ test "the dialog that withdraws a clearance goes on, or closes if there's none l
   })
 }
 
+test "that dialog goes on after an import, but never to the clearance before its own"
+    with test_tabs {
+  set_time_limit(2m)
+  play(() => {
+    center = door_center()
+    center.swipe(1, "16:00")
+    center.clear(1)
+    tab = center.officer.open_tab("/clearing")
+    tab.click("Withdraw the clearance of badge 1")
+    tab.type("Reason", "Wrong row")
+    is_gone = each(false, true)
+    if is_gone { center.withdraw_clearance(1) } else { center.swipe(1, "18:00") }
+    expect_refused(center, tab, "Withdraw the clearance", "Someone else has just changed this.")
+    if not is_gone { tab.click("Withdraw the clearance") }
+    expect tab.count(css("dialog")) == 0
+    expect tab.texts(css(".cleared li"))
+      == ["1 Waiting to be cleared Cleared Mar 1, 3:00 PM Withdraw"]
+  })
+}
+
 test "a loan's dialog goes on from the loan as it is now, and doesn't undo the other change"
     with test_tabs {
   set_time_limit(2m)

@@ -76,6 +76,7 @@ test "the server saves just what's possible, and then answers as the model does"
       }
 
       compare_cards(center, model)
+      compare_withdrawable(center, model)
       compare_checks(center, model)
       compare_swipes(center, model)
       compare_last_doors(center, model)
@@ -500,6 +501,12 @@ fn compare_cards(center: Center, model: Model) {
     expect card.last_holder?.staff_number == model.history(card.number).last()?.worker
     expect card.opened_door == model.opened_door(card.number)
   }
+}
+
+fn compare_withdrawable(center: Center, model: Model) {
+  offered = center.officer.send(Server.security.withdrawable())
+  expect offered.map(it => (it.card.number, it.at)).sorted()
+    == [1, 2, 3, 4].filter_map(badge => (badge, moment((try model.withdrawable(badge)).0)))
 }
 
 fn compare_checks(center: Center, model: Model) {

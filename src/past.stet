@@ -15,6 +15,10 @@ pub type Past {
 
 pub data Clearance { at: Moment, signed: SignedEntry }
 
+fn Clearance.follows(self, end: (Moment, Text)) -> Bool {
+  (end.0, end.1[..]) < (@at, @signed.id[..])
+}
+
 pub fn of_badge(user: User, db: State, number: Int) -> Past {
   claim if user.role == Role.officer.rank() or user.role >= Role.supervisor.rank() { succeeds }
   claim if succeeds {
@@ -25,8 +29,7 @@ pub fn of_badge(user: User, db: State, number: Int) -> Past {
   ends = ends_of(loans, entries)
   var clearances = List.filled(loans.size + 1, List<Clearance>())
   for clearance in take standing_clearances(entries) {
-    latest =
-      ends.find_last_where(((at, id)) => (at, id[..]) < (clearance.at, clearance.signed.id[..]))
+    latest = ends.find_last_where(end => clearance.follows(end))
     clearances[if latest is some(i) { i + 1 } else { 0 }].push(clearance)
   }
 
@@ -43,6 +46,13 @@ pub fn Past.cleared_after(self, position: Int) -> Moment? {
 // Whether the loan at this position began before the badge had been cleared.
 pub fn Past.is_lapse(self, position: Int) -> Bool {
   position > 0 and @cleared_after(position - 1) is none
+}
+
+// The latest clearance, unless a loan ended after it.
+pub fn Past.final_clearance(self) -> Clearance? {
+  var standing = standing_clearances(@entries)
+  latest = try standing.pop()
+  if ends_of(@loans, @entries).all(end => latest.follows(end)) { latest } else { none }
 }
 
 // When each loan ended, and the id of the entry that gave it that time. Only the last can be open.

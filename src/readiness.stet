@@ -40,6 +40,6 @@ pub fn status_of(badge: Badge, history: [Loan], last_swipe_at: Moment?) -> Statu
   if history.all(loan => was_cleared_after(badge, loan)) { :ready } else { :to_clear }
 }
 
-pub fn was_cleared_after(badge: Badge, loan: Loan) -> Bool {
+fn was_cleared_after(badge: Badge, loan: Loan) -> Bool {
   loan.ending is :returned(back) and badge.clearances.any(cleared => back <= cleared)
 }

@@ -7,6 +7,7 @@ import ../share/swipes { SwipeKey }
 import ./access
 import ./cards { Card }
 import ./log
+import ./past { Clearance }
 import ./state { State }
 
 export mutation confirm_cleared(user: User, edit db: State, edit tx: Tx, seen: Seen<Card>) {
@@ -50,7 +51,29 @@ export mutation confirm_cleared(user: User, edit db: State, edit tx: Tx, seen: S
   log.add(edit db, edit tx, card.number, :cleared, happened_at: minute_of(tx.now))
 }
 
-// Takes back a badge's latest clearance, as long as nothing has come of it.
+// `id` is that of the clearance's entry in the log.
+pub data Withdrawable { key id: Text, at: Moment, card: Card }
+
+// The clearances that can be withdrawn, newest first.
+export query withdrawable(user: User, db: State) -> List<Withdrawable> {
+  access.permit(user, :clear)
+  found = db.badges.all().keys().filter_map(number => {
+    Clearance { at, signed } = try to_withdraw(user, db, number)
+    Withdrawable { id: signed.id, at, card: cards.card_of(db, number) }
+  })
+
+  found.sorted_by(it => it.at).reversed()
+}
+
+// A badge's latest clearance, unless it has a loan that's still out or ended after that.
+fn to_withdraw(user: User, db: State, number: Int) -> Clearance? {
+  cleared_at = try db.badge(number).clearances.last()
+  if db.last_loan_past(number, cleared_at) is not none { return none }
+
+  // Only the log can say which came first within that minute.
+  past.of_badge(user, db, number).final_clearance()
+}
+
 export mutation withdraw_clearance(
   user: User,
   edit db: State,
@@ -64,12 +87,13 @@ export mutation withdraw_clearance(
 
   access.permit(user, :clear)
   card = cards.unchanged(db, seen)
-  if card.cleared_at is none {
+  if to_withdraw(user, db, card.number) is none {
     fail calls.invalid("There's no clearance to withdraw. {card.summary()}")
   }
 
   var badge = db.badge(card.number)
   _ = badge.clearances.pop()
+  badge.opened_door_after = badge.opened_door_after.map(count => min(count, badge.clearances.size))
   badge.needs_clearing = true
   db.badges.put(card.number, badge)
   log.add(edit db, edit tx, card.number, :clearance_withdrawn, note: reason)

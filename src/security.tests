@@ -1,9 +1,11 @@
+import tasks
 import test_tabs { css }
 import extra/data_table { Query }
 import server/scenarios { wait }
 import ./helpers { Center, at, door_center, open_center }
 import ./log_list
 import ./main { play }
+import ./people { invited }
 
 with scenarios
 
@@ -146,5 +148,36 @@ test "a clearance can't be withdrawn if a loan is still out, or ended after it" 
     center.clear(1)
     center.withdraw_clearance(1)
     expect_none_to_withdraw(center)
+  })
+}
+
+test "within a minute, a clearance can be withdrawn if every return was saved before it"
+    with test_tabs {
+  play(() => {
+    center = open_center()
+    center.lend(1, "A", "09:00", "09:00")
+    center.clear(1)
+    center.add_missed(1, "B", "08:00", "09:00")
+    expect_none_to_withdraw(center)
+    center.strike_out(center.loan(1, "B"))
+    center.withdraw_clearance(1)
+  })
+}
+
+test "two officers who withdraw one clearance together leave the one before it" {
+  play(() => {
+    center = door_center()
+    center.swipe(1, "16:00")
+    center.clear(1)
+    (officers, seen) = ([copy center.officer, invited("olga", :officer).0], center.seen(1))
+    simulate(only: [], () => {
+      statuses = tasks.map_index(2, i => {
+        officers[i].post_call(Server.security.withdraw_clearance(seen, "Wrong row")).status()
+      })
+
+      expect statuses.count(status => status == 200) == 1
+    })
+
+    expect center.officer.send(Server.security.withdrawable()).map(it => it.at) == [at("15:00")]
   })
 }

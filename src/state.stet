@@ -24,7 +24,7 @@ pub data Badge {
   // Only a new clearance turns this off. Times alone wouldn't do, since a clerk can change those.
   needs_clearing: Bool = false,
   lost_at: Moment? = none,
-  // How many clearances it had when an import last found that it still opened doors.
+  // How many of those it had when an import last found that it still opened doors.
   opened_door_after: Int? = none,
   // Whether that import came after the report of its present loss.
   opened_door_while_lost: Bool = false,
@@ -85,12 +85,21 @@ pub data Import { counts: RowCounts, entered_at: Moment }
 // `from` and `to` are the times of its first and last swipes.
 pub data Review { count: Int, from: Moment, to: Moment, note: Text, entered_at: Moment }
 
-pub data LogIndexes { order: store.Index<Text>, to_check: store.Index<Text> }
+// Any code can search these, so they mustn't hold a note, a name or the time of a swipe.
+pub data LogIndexes {
+  order: store.Index<Text>,
+  to_check: store.Index<Text>,
+  cleared: store.Index<(Int, Moment)>,  // by badge and minute, even if it has been withdrawn
+  sent_back: store.Index<Int>,          // by badge
+}
 
 pub LogIndexes is store.Indexes<(Int, Text), Private<Entry>> {
   fn add_keys(edit self, key: (Int, Text), stored: Private<Entry>) {
     @order.add(key.1)
-    if stored.read_for_index(@to_check).needs_check() { @to_check.add(key.1) }
+    entry = stored.read_for_index(@order)
+    if entry.needs_check() { @to_check.add(key.1) }
+    if entry.kind is :cleared and entry.happened_at is some(at) { @cleared.add((key.0, at)) }
+    if entry.kind is :opened_door { @sent_back.add(key.0) }
   }
 }
 

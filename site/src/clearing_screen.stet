@@ -6,7 +6,7 @@ import widgets/toasts
 import ../../src/access { Action }
 import ../../src/account
 import ../../src/cards { Card }
-import ../../src/security
+import ../../src/security { Withdrawable }
 import ./badge_card { BadgeRow }
 import ./form_dialog { Buttons, FormDialog, ReasonField, is_outdated }
 import ./holder_changes { HolderChanges }
@@ -26,7 +26,6 @@ view ClearingScreen() at "/clearing" in Shell {
     .filter(card => card.cleared_at is not none)
     .sorted_by(card => card.cleared_at else Moment.epoch())
     .reversed()
-  var withdrawing: Card? = none
 
   <title>"Clearing"</title>
   <hgroup>
@@ -48,39 +47,23 @@ view ClearingScreen() at "/clearing" in Shell {
     <section class="cleared">
       <h2>"Cleared, and not used since"</h2>
       if @cleared.is_empty() { <p class="muted">"None right now."</p> }
-      <ul class="list">
-        for card in @cleared {
-          cleared_at = card.cleared_at else continue
-          <BadgeRow card={card} is_linked={@me.may.has(:investigate)}>
-            <div>{card.status.title}<small>"Cleared {times.short(cleared_at)}"</small></div>
-            if @me.may.has(:clear) {
-              <button
-                class="ghost small"
-                aria-label="Withdraw the clearance of badge {card.number}"
-                on.click={@withdrawing = card}
-              >
-                "Withdraw"
-              </button>
-            }
-          </BadgeRow>
-        }
-      </ul>
+      if @me.may.has(:clear) {
+        <Withdrawals/>
+      } else {
+        <ul class="list">
+          for card in @cleared {
+            cleared_at = card.cleared_at else continue
+            <BadgeRow card={card} is_linked={@me.may.has(:investigate)}>
+              <Standing card={card} cleared_at={cleared_at}/>
+            </BadgeRow>
+          }
+        </ul>
+      }
     </section>
   </div>
   if @me.may.has(:investigate) {
     <HolderChanges may_check={@me.may.has(:clear)}/>
     <Lapses/>
-  }
-  if @withdrawing is some(card) {
-    <WithdrawDialog
-      card={card}
-      on.close={@withdrawing = none}
-      on.refuse={
-        if is_outdated(value) {
-          @withdrawing = @cleared.first_where(it => it.number == card.number)
-        }
-      }
-    />
   }
 }
 
@@ -119,12 +102,61 @@ view WaitingRow(card: Card, may: [Action]) {
   </BadgeRow>
 }
 
-view WithdrawDialog(card: Card, on.close, on.refuse: CallError) {
-  live decision = calls.deciding_on(card)
+view Standing(card: Card, cleared_at: Moment) {
+  <div>{card.status.title}<small>"Cleared {times.short(cleared_at)}"</small></div>
+}
+
+// Anyone but an officer is refused this query, so it's in a view that they don't draw.
+view Withdrawals() {
+  live found = Server.security.withdrawable()
+  live in_force = (@found else []).filter(it => not it.card.needs_clearing)
+  live overtaken = (@found else []).filter(it => it.card.needs_clearing)
+  var withdrawing: Withdrawable? = none
+
+  <WithdrawableList clearances={@in_force} on.pick={@withdrawing = value}/>
+  if not @overtaken.is_empty() {
+    <h2>"Cleared earlier, and waiting again"</h2>
+    <WithdrawableList clearances={@overtaken} on.pick={@withdrawing = value}/>
+  }
+  if @withdrawing is some(shown) {
+    <WithdrawDialog
+      clearance={shown}
+      on.close={@withdrawing = none}
+      on.refuse={
+        // If it has gone, the one before it doesn't take its place, where a second press would
+        // withdraw that too.
+        if is_outdated(value) {
+          @withdrawing = (@found else [])
+            .first_where(it => it.card.number == shown.card.number and it.id >= shown.id)
+        }
+      }
+    />
+  }
+}
+
+view WithdrawableList(clearances: [Withdrawable], on.pick: Withdrawable) {
+  <ul class="list">
+    for clearance in clearances {
+      <BadgeRow card={clearance.card} is_linked={true}>
+        <Standing card={clearance.card} cleared_at={clearance.at}/>
+        <button
+          class="ghost small"
+          aria-label="Withdraw the clearance of badge {clearance.card.number}"
+          on.click={on.pick(clearance)}
+        >
+          "Withdraw"
+        </button>
+      </BadgeRow>
+    }
+  </ul>
+}
+
+view WithdrawDialog(clearance: Withdrawable, on.close, on.refuse: CallError) {
+  live decision = calls.deciding_on(clearance.card)
 
   <FormDialog
-    title="Wasn't badge {card.number} cleared?"
-    detail="It goes back in the queue, and isn't offered meanwhile."
+    title="Wasn't badge {clearance.card.number} cleared?"
+    detail="This withdraws its clearance of {times.short(clearance.at)}. It then waits to be cleared, and isn't offered meanwhile."
     on.close={on.close()}
   >
     <form
