@@ -254,6 +254,29 @@ test "a badge says that it opened a door until it's cleared, or has a newer retu
   })
 }
 
+test "within a minute, a card shows whichever of a return and a swipe was saved last"
+    with test_tabs {
+  play(() => {
+    center = door_center()
+    center.hand_out(3, "C", "16:00")
+    center.clear(2)
+    center.swipe(2, "18:00")
+    center.withdraw_loss(2)
+    center.take_back(2)
+
+    center.take_back(3)
+    center.clear(3)
+    center.swipe(3, "18:00")
+
+    tab = center.clerk.open_tab("/")
+    expect tab.texts(css(".badge-card.is-to_clear"))
+      == ["2 From Bo Mar 1, 6:00 PM", "3 Opened a door"]
+    tab.visit("/clearing")
+    expect tab.texts(css(".waiting li"))
+      == ["3 Opened a door", "2 Returned by Bo (B) Mar 1, 6:00 PM · now"]
+  })
+}
+
 test "an import is saved whole and once, through crashes, disk faults and a restart" {
   set_time_limit(2m)
   play(() => {
