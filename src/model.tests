@@ -311,7 +311,7 @@ fn Model.opened_door(self, badge: Int) -> Bool {
   sent = @sent_back.get(badge) else return false
   if @cleared.any(it => it.0 == badge and it.1.1 > sent.step) { return false }
   if @lost.has(badge) { return sent.was_lost }
-  @history(badge).all(loan => sent.cleared is some(cleared) and loan.to <= cleared.0)
+  @history(badge).all(loan => sent.cleared is some(cleared) and loan.ended < cleared)
 }
 
 fn Model.latest_clearance(self, badge: Int) -> Stamp? {
