@@ -89,11 +89,19 @@ pub fn card_of(db: State, number: Int) -> Card {
 // import last sent it back. Withdrawing those doesn't make a return any newer.
 fn has_newer_return(db: State, number: Int) -> Bool {
   sent_back = db.log.all_with_key(it => it.sent_back, number).keys().max() else panic("it's logged")
-  db.history_of(number).any(((_, loan)) => {
+  db.history_of(number).any(((id, loan)) => {
     back_at = loan.ended_at() else panic("it isn't out")
-    clearances = db.log.all_by(it => it.cleared).under(number).from((number, back_at))
-    clearances.keys().all(cleared => cleared > sent_back)
+    if entry_that_ended(db, id, back_at) < sent_back { return false }
+    later = db.log.all_by(it => it.cleared).under(number).after((number, back_at))
+    later.keys().all(cleared => cleared > sent_back)
   })
+}
+
+// A return that a withdrawal brought back keeps its own entry, wherever the loss was moved to.
+fn entry_that_ended(db: State, id: Str, at: Moment) -> (Int, Text) {
+  db.log.all_with_key(it => it.ended, (id, at)).keys().max()
+    else db.log.all_with_key(it => it.loss_moved, (id, at)).keys().max()
+    else panic("every change is logged")
 }
 
 // Returns the card that someone is acting on, unless it has changed since it was on their screen.

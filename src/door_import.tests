@@ -277,6 +277,31 @@ test "within a minute, a card shows whichever of a return and a swipe was saved 
   })
 }
 
+test "a change to a loan that ends in that minute is only a newer return if it gave that end" {
+  play(() => {
+    center = door_center()
+    center.lend(3, "C", "16:00", "18:00")
+    for number in [2, 3] {
+      center.clear(number)
+      center.swipe(number, "18:00")
+    }
+
+    center.correct(center.loan(3, "C"), "A", "17:00", "18:00")
+    expect center.card(3).opened_door
+    center.add_missed(3, "C", "18:00", "18:00")
+    expect not center.card(3).opened_door
+    center.strike_out(center.loan(3, "C"))
+    expect center.card(3).opened_door
+
+    // Ann's return comes back as it stood, but Bo's gets the loss's new time.
+    center.lose_instead_of_return(3, "17:30")
+    center.correct(center.loan(3, "A"), "A", "17:00", "18:00")
+    center.correct(center.loan(2, "B"), "B", "10:00", "18:00")
+    for number in [2, 3] { center.withdraw_loss(number, was_returned: true) }
+    expect center.card(3).opened_door and not center.card(2).opened_door
+  })
+}
+
 test "an import is saved whole and once, through crashes, disk faults and a restart" {
   set_time_limit(2m)
   play(() => {

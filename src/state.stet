@@ -91,6 +91,9 @@ pub data LogIndexes {
   to_check: store.Index<Text>,
   cleared: store.Index<(Int, Moment)>,  // by badge and minute, even if it has been withdrawn
   sent_back: store.Index<Int>,          // by badge
+  // By loan and minute, the entries that gave it that end. Corrections of a loss are kept apart.
+  ended: store.Index<(Text, Moment)>,
+  loss_moved: store.Index<(Text, Moment)>,
 }
 
 pub LogIndexes is store.Indexes<(Int, Text), Private<Entry>> {
@@ -100,6 +103,15 @@ pub LogIndexes is store.Indexes<(Int, Text), Private<Entry>> {
     if entry.needs_check() { @to_check.add(key.1) }
     if entry.kind is :cleared and entry.happened_at is some(at) { @cleared.add((key.0, at)) }
     if entry.kind is :opened_door { @sent_back.add(key.0) }
+
+    // Withdrawing a loss gives no new time.
+    if entry.kind is not :loss_withdrawn
+        and entry.loan is some(change)
+        and change.after?.ended_at() is some(end)
+        and change.before?.ended_at() != end {
+      was_lost = change.before?.ending is some(:lost(_))
+      if was_lost { @loss_moved.add((change.id, end)) } else { @ended.add((change.id, end)) }
+    }
   }
 }
 
