@@ -1,7 +1,8 @@
 import test_tabs { css }
 import server/scenarios
-import ./helpers { open_center }
+import ./helpers { door_center, open_center }
 import ./main { play }
+import ./roster
 
 test "the log keeps what was corrected or struck out, and can be searched"
     with scenarios, test_tabs {
@@ -28,6 +29,34 @@ test "the log keeps what was corrected or struck out, and can be searched"
       tab.visit("/log?{query}")
       expect tab.texts(css("tbody .tag")).join(" ") == badges
     }
+  })
+}
+
+test "a number finds the rows that show it whole" with scenarios, test_tabs {
+  play(() => {
+    center = door_center()
+    center.clerk.send(Server.roster.add("Di", "1042"))
+    center.clerk.send(Server.roster.add("Eve", "H-2041"))
+    center.hand_out(3, "C", "16:00")
+    center.correct(center.loan(3, "C"), "1042", "16:00", none)
+    center.mark_checked(0)
+    center.lose(3, note: "Police report 4411")
+    center.hand_out(4, "H-2041")
+
+    tab = center.officer.open_tab("/log")
+    for (search, kinds) in [
+      ("1042", "Lost, Change checked, Loan corrected"),
+      ("Police report 4411", "Lost"),
+      ("104", ""),
+      ("441", ""),
+      ("2041", "Handed out"),
+    ] {
+      tab.visit("/log?search={search.replace(" ", "+")}")
+      expect tab.texts(css("tbody td > strong")).join(", ") == kinds
+    }
+
+    tab.visit("/loans?search=2041")
+    expect tab.texts(css("tbody tr")) == ["Eve H-2041 4 Mar 1, 6:00 PM Still out"]
   })
 }
 
