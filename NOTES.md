@@ -59,7 +59,8 @@ Each person has one role, and nobody sees anything without an invitation. Worker
 - If someone else changes a badge or a loan while its dialog is open, the next press is refused. The dialog then shows it as it is now, and goes on from there. A step that no longer applies goes, and no other opens by itself. The dialog for a clearance or a loan that has gone closes, even if an earlier clearance can now be withdrawn.
 - But at the Desk, no import outdates the dialog of a badge that's out or lost, even one that sends it back to be cleared, since only its last door changes there.
 - In a form, Enter only picks a worker if what's typed is their whole staff number, or matches nobody else, even someone who has a badge or has left. Otherwise, choose from the list.
-- A search of the loans, the swipes or the log is refused if it's over 4,000 bytes, with its filter and order.
+- In the loans, the swipes and the log, a number finds its badge, and is also looked for wherever a word is. It has to match a whole run of digits, so 2041 finds H-2041, and 204 doesn't.
+- A search of those lists is refused if it's over 4,000 bytes, with its filter and order.
 - Records that an earlier release saved aren't repaired.
 - Badges are added up to 200 at a time. If one of the numbers is taken, none is added.
 
@@ -71,7 +72,7 @@ Each person has one role, and nobody sees anything without an invitation. Worker
 - The same badge, minute and door, in any case, is one swipe, within a file or across files, and keeps the door's first spelling. An import shows and logs how many rows were added, repeated and skipped, even if none was added.
 - A swipe's finding is what a lookup of its minute says now: with a worker, returned by a worker and not cleared, lost, or at the desk. But in the minute of a return, a badge that's neither held nor lost is with whoever last returned it.
 - A swipe that's with a worker when it's imported has that finding accepted, and any other has none. It's to be reviewed exactly when its finding isn't the one last accepted, going by the kind and the worker alone. Its row also shows its finding when it was last reviewed, or else imported, if that differs.
-- Swipes are listed newest first. A search looks at the badge, the door and the workers that a row names, and a number has to match whole.
+- Swipes are listed newest first. A search looks at the badge, the door and the workers that a row names.
 - A review is of one swipe that's to be reviewed, or all of one badge's, and needs a note. It accepts the findings shown, and no swipe that the form doesn't show. If one has changed, or someone else has reviewed it, the press is refused and the form shows the same swipes as they are now. The next press leaves out any that no longer need a review. One press can send 24 MiB, which is over 50,000 swipes.
 - When an import adds a swipe of a ready badge in or after the minute of its latest clearance, or of one that was never cleared, the badge waits to be cleared, and that's logged. The Desk and Clearing say that it opened a door, but not which or when, until it's cleared or has a newer return. They say so again if that clearance is withdrawn, and still do if earlier ones are. A newer return is one after the clearance that the badge had at that import, even if that has been withdrawn. Within a minute, that goes by which was saved first.
 - The same goes for a lost badge that isn't already waiting. It stays lost, which is all that the Desk says, and Clearing says both that it's lost and that it opened a door. A badge that's reported lost after it was sent back is just listed as lost. Earlier imports aren't gone over again.

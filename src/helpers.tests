@@ -73,7 +73,8 @@ pub fn Center.lend(self, number: Int, worker: Str, from: Str, to: Str) {
 // The latest loan of that badge to that worker.
 pub fn Center.loan(self, number: Int, worker: Str) -> Seen<ShownLoan> {
   rows = @clerk.send(Server.loan_list.page(Query { search: "{number}" })).rows
-  Seen.of(rows.first_where(row => row.worker.staff_number == worker) else panic("no such loan"))
+  found = rows.first_where(row => row.badge == number and row.worker.staff_number == worker)
+  Seen.of(found else panic("no such loan"))
 }
 
 pub fn Center.add_missed(self, number: Int, worker: Str, from: Str, to: Str?) {

@@ -5,7 +5,7 @@ import extra/data_table { Query, ServerPage }
 import server/backend { User }
 import ../share/loans { Loan }
 import ../share/workers { Named }
-import ./list_query { Asked }
+import ./list_query { Asked, has_word }
 import ./state { State }
 
 pub type Outcome = still_out | returned | lost
@@ -62,8 +62,6 @@ export query find(_user: User, db: State, id: Text) -> ShownLoan? {
   shown(db, id, try db.loans.get(id))
 }
 
-// A number has to match whole, or badge 1 would bring up half of the staff numbers.
 pub fn ShownLoan.matches(self, word: Str) -> Bool {
-  if word.to_int() is some(number) { return @badge == number or @worker.staff_number == word }
-  text_search.contains(@worker.label(), word)
+  word.to_int() == @badge or has_word(@worker.label(), word)
 }

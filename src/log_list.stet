@@ -1,6 +1,5 @@
 // The log, newest first, a page at a time.
 import fields
-import text_search
 import extra/data_table { Query, ServerPage }
 import server/backend { User }
 import server/private_rows { Private }
@@ -9,7 +8,7 @@ import ../share/swipes { RowCounts }
 import ./access
 import ./account
 import ./checks { HolderChange }
-import ./list_query { Asked }
+import ./list_query { Asked, has_word }
 import ./loan_list { ShownLoan }
 import ./log { SignedEntry }
 import ./state { Check, Import, Rename, Review, State }
@@ -115,20 +114,17 @@ fn shown_review(user: User, db: State, key: (Int, Text), stored: Private<Review>
 }
 
 fn ShownEntry.matches(self, word: Str) -> Bool {
+  if word.to_int() is some(number) and @badge == number { return true }
   if @before is some(loan) and loan.matches(word) { return true }
   if @after is some(loan) and loan.matches(word) { return true }
   if @renamed is some(worker) and worker.matches(word) { return true }
-  if word.to_int() is some(number) { return @badge == number }
   for holder in [@checked?.from, @checked?.to] {
-    if holder is some(worker) and text_search.contains(worker.label(), word) { return true }
+    if holder is some(worker) and has_word(worker.label(), word) { return true }
   }
 
-  text_search.contains(@by, word) or text_search.contains(@note, word)
+  has_word(@by, word) or has_word(@note, word)
 }
 
-// A name may have digits in it. As for a loan, a number has to be the whole staff number.
 fn Renamed.matches(self, word: Str) -> Bool {
-  if text_search.contains(@from, word) or text_search.contains(@to, word) { return true }
-  if word.to_int() is not none { return @staff_number == word }
-  text_search.contains("({@staff_number})", word)
+  has_word(@from, word) or has_word(@to, word) or has_word("({@staff_number})", word)
 }

@@ -1,13 +1,12 @@
 // The swipes with their findings, newest first, a page at a time.
 import fields
-import text_search
 import extra/data_table { Query, ServerPage }
 import server/backend { User }
 import ../share/swipes { Finding, Scope, SwipeKey }
 import ../share/workers { Named }
 import ./access
 import ./findings { Judged }
-import ./list_query
+import ./list_query { has_word }
 import ./state { State }
 
 pub data NamedFinding { found: Finding, worker: Named? }
@@ -104,18 +103,9 @@ fn named(db: State, found: Finding) -> NamedFinding {
   NamedFinding { found, worker }
 }
 
-// A number has to match whole, or badge 1 would bring up Dock 12.
 fn matches(db: State, judged: Judged, word: Str) -> Bool {
   if word.to_int() == judged.key.0 or has_word(judged.swipe.door, word) { return true }
   [judged.finding, judged.swipe.earlier_finding()].any(finding => {
     named(db, finding).worker is some(worker) and has_word(worker.label(), word)
-  })
-}
-
-fn has_word(text: Str, word: Str) -> Bool {
-  if not word.bytes.all(c => c.is_digit()) { return text_search.contains(text, word) }
-  text_search.find_all(text, word).any(span => {
-    text.bytes[..span.start].last()?.is_digit() != true
-      and text.bytes.get(span.end)?.is_digit() != true
   })
 }
