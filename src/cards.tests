@@ -4,7 +4,7 @@ import time
 import server/scenarios { becomes_true, wait }
 import ../share/workers { Named }
 import ./account { signed_in }
-import ./helpers { at, open_center, tab_in_new_york }
+import ./helpers { at, door_center, open_center, tab_in_new_york }
 import ./main { play }
 import ./roster
 import ./desk
@@ -56,6 +56,19 @@ test "the trays, their counts and the search follow what a clerk does" with test
     expect trays(tab) == ["", "4", "", ""]
     tab.click("Workers")
     expect tab.texts(css("tbody tr > :nth-child(3)")) == ["", "4", ""]
+  })
+}
+
+test "a lost badge is found by whoever lost it, or else only by its number" with test_tabs {
+  play(() => {
+    center = door_center()
+    center.hand_out(3, "C", "16:00")
+    center.lose(1)
+    tab = center.clerk.open_tab("/")
+    for (search, lost) in [("Bo", "2"), ("Ann", ""), ("1", "1")] {
+      tab.type("Find a badge", search)
+      expect trays(tab) == ["", "", "", lost]
+    }
   })
 }
 
