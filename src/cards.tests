@@ -8,6 +8,7 @@ import ./helpers { at, door_center, open_center, tab_in_new_york }
 import ./main { play }
 import ./roster
 import ./desk
+import ./stock
 
 with scenarios
 
@@ -68,6 +69,34 @@ test "a lost badge is found by whoever lost it, or else only by its number" with
     for (search, lost) in [("Bo", "2"), ("Ann", ""), ("1", "1")] {
       tab.type("Find a badge", search)
       expect trays(tab) == ["", "", "", lost]
+    }
+  })
+}
+
+test "a worker's name or staff number finds just the cards that name them" with test_tabs {
+  play(() => {
+    center = open_center()
+    _ = center.boss.send(Server.stock.add(5, 6))
+    names: [Str] = ["Ulla", "Vic", "Wen", "Xia", "Yul", "Zed"]
+    for i, name in names {
+      center.clerk.send(Server.roster.add(name, "N-{i}"))
+      center.hand_out(i + 1, "N-{i}", "06:00")
+    }
+
+    for number in 2..=5 { center.take_back(number, "07:00") }
+    center.clear(3)
+    center.lose(4)
+    center.lose_instead_of_return(5, "07:00")
+    center.lose(6)
+
+    tab = center.clerk.open_tab("/")
+    shown = tab.texts(css(".badge-card"))
+    expect trays(tab) == ["3", "1", "2", "4 5 6"]
+    for i, name in names {
+      for search in [name.lower_ascii(), "N-{i}"] {
+        tab.type("Find a badge", search)
+        expect tab.texts(css(".badge-card")) == shown.filter(card => card.contains(name))
+      }
     }
   })
 }
