@@ -85,9 +85,13 @@ table hint(status: Status) -> Str {
 
 fn matches(card: Card, search: Str) -> Bool {
   if "{card.number}".contains(search) { return true }
-  card.status is :out | :to_clear
-    and card.last_holder is some(holder)
-    and text_search.contains(holder.label(), search)
+  worker = match card.status {
+    :out | :to_clear => card.last_holder
+    :lost => card.lost_by
+    :ready => none
+  }
+
+  worker is some(named) and text_search.contains(named.label(), search)
 }
 
 view StockDialog(on.close) {
