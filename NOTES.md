@@ -1,7 +1,7 @@
 # Notes
 
 ## Open questions
-- Should a clerk see a badge's last door? The ticket doesn't say who gets that line, and a clerk may not see swipes, so today only officers and supervisors do.
+None.
 
 ## Rules that always hold
 1. A badge never has two holders at once, at any time in its history.
@@ -57,7 +57,8 @@ Each person has one role, and nobody sees anything without an invitation. Worker
 - A rename shows in the worker's past loans too. Its entry in the log has their staff number and both names, and a search for either finds it. Saving the same name logs nothing.
 - A worker's staff number is unique, whatever its case, and never changes. Someone who has left can still be named on a loan that's over.
 - If someone else changes a badge or a loan while its dialog is open, the next press is refused. The dialog then shows it as it is now, and goes on from there. A step that no longer applies goes, and no other opens by itself. The dialog for a clearance or a loan that has gone closes, even if an earlier clearance can now be withdrawn.
-- But at the Desk, no import outdates the dialog of a badge that's out or lost, even one that sends it back to be cleared, since only its last door changes there.
+- But a hand-out from an outdated dialog is accepted if one from a fresh dialog would be.
+- And at the Desk, no import outdates the dialog of a badge that's out or lost, even one that sends it back to be cleared, since only its last door changes there.
 - In a form, Enter only picks a worker if what's typed is their whole staff number, or matches nobody else, even someone who has a badge or has left. Otherwise, choose from the list.
 - The Desk's search finds a badge by its number, or by the name or staff number of whoever has it, lost it, or last returned it if it's waiting. One that was lost at the desk is found only by its number.
 - In the loans, the swipes and the log, a number finds its badge, and is also looked for wherever a word is. It has to match a whole run of digits, so 2041 finds H-2041, and 204 doesn't.

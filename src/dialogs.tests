@@ -121,6 +121,21 @@ test "a step that no longer applies goes, and no other form takes its place" wit
   })
 }
 
+test "a hand-out from an outdated dialog is accepted if the badge is ready again" with test_tabs {
+  play(() => {
+    center = open_center()
+    tab = center.clerk.open_tab("/")
+    tab.click("Badge 1")
+    tab.type("Worker", "ann")
+    tab.press("enter")
+    center.lend(1, "B", "09:00", "09:00")
+    center.clear(1)
+    wait(each(0s, 3s))
+    tab.click("Hand out badge 1")
+    expect center.card(1).last_holder?.name == "Ann" and tab.count(css("dialog")) == 0
+  })
+}
+
 test "the dialog that withdraws a clearance goes on, or closes if there's none left"
     with test_tabs {
   set_time_limit(2m)
