@@ -28,6 +28,10 @@ pub fn read(bytes: [u8], stock: Set<Int>, device_zone: Zone?, now: Moment) -> Do
     every row in result.rows { is_timely(row.at, now) }
   }
 
+  claim if succeeds {
+    result.rows.size + result.skipped == lines_under_header(bytes)
+  }
+
   // Odd bytes in a cell that's ignored mustn't refuse the file.
   (lines, is_garbled) = (filled_lines(bytes), bytes.utf8() is none)
   header = lines.first() else fail calls.invalid("That file is empty.")
@@ -40,6 +44,8 @@ pub fn read(bytes: [u8], stock: Set<Int>, device_zone: Zone?, now: Moment) -> Do
 
   var file = DoorFile {}
   for done, line in lines[1..] {
+    invariant file.rows.size + file.skipped == done
+
     if done == most_rows {
       fail line.bad("A file can have up to {most_rows.with_commas()} rows.")
     }
@@ -73,6 +79,8 @@ pub fn read(bytes: [u8], stock: Set<Int>, device_zone: Zone?, now: Moment) -> Do
 pub spec fn is_timely(at: Moment, now: Moment) -> Bool {
   at <= now and minute_of(now) - at <= 24h * 180
 }
+
+pub spec fn lines_under_header(bytes: [u8]) -> Int { filled_lines(bytes).size - 1 }
 
 // The lines that aren't blank. They all end in LF or CR LF, or else all in CR, as on an old Mac.
 fn filled_lines(bytes: [u8]) -> List<Line> {

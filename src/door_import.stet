@@ -20,6 +20,10 @@ export mutation add_file(
   file: calls.Upload<1_000_000>,
   zone_name: Text?,
 ) -> RowCounts {
+  claim if succeeds {
+    result.added + result.repeated + result.skipped == door_file.lines_under_header(file.bytes)
+  }
+
   claim identical(db.loans, old db.loans)
   claim every number: Int {
     if db.may_offer(number) { (old db).may_offer(number) }

@@ -81,8 +81,25 @@ export mutation withdraw_clearance(
   seen: Seen<Card>,
   reason: Reason,
 ) {
+  spec number = seen.value.number
+  claim if succeeds { not db.may_offer(number) and db.keeps_losses_of(old db) }
+
+  // It takes off just the latest clearance, and only if every loan was over by that minute.
   claim if succeeds {
-    not db.may_offer(seen.value.number) and db.keeps_losses_of(old db)
+    (old db).badges.row(number) is some(earlier)
+      and earlier.clearances.last() is some(withdrawn)
+      and db.badges.row(number) is some(saved)
+      and saved.clearances + [withdrawn] == earlier.clearances
+      and saved.needs_clearing
+      and every id: Text {
+        if db.loans.row(id) is some(loan) and loan.badge == number { loan.is_over_by(withdrawn) }
+      }
+  }
+
+  // The harm would be a withdrawal that rewrote the record, or got some other badge offered.
+  claim identical(db.loans, old db.loans) and db.badges.differs_only_at(old db.badges, number)
+  claim every other: Int {
+    if db.may_offer(other) { (old db).may_offer(other) }
   }
 
   access.permit(user, :clear)

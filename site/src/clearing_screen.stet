@@ -126,8 +126,9 @@ view Withdrawals() {
         // If it has gone, the one before it doesn't take its place, where a second press would
         // withdraw that too.
         if is_outdated(value) {
-          @withdrawing = (@found else [])
-            .first_where(it => it.card.number == shown.card.number and it.id >= shown.id)
+          @withdrawing = (@found else []).first_where(
+            it => it.card.number == shown.card.number and it.id >= shown.id
+          )
         }
       }
     />
