@@ -150,3 +150,22 @@ with tempfile.TemporaryDirectory() as folder:
         last = timed("last_door/of_badge", number=7)["swiped"]
         assert last == {"door": f"{'Door 0000':.<100}", "at": seen["cleared_at"], "was_lost": True}
         timed("losses/withdraw", by=officer, seen=seen, reason="Wrong number", was_returned=False)
+
+        # Every badge comes back, is cleared and opens a door, and then has that clearance withdrawn.
+        for number in range(BADGES):
+            call("desk/take_back", seen=call("cards/all")[number])
+            call("security/confirm_cleared", by=officer, seen=call("cards/all")[number])
+        import_swipes([(it["number"], it["cleared_at"], f"Exit {n}") for it in call("cards/all") for n in range(50)])
+        offered = timed("security/withdrawable", by=officer)
+        assert len(offered) == BADGES
+        for clearance in offered:
+            call("security/withdraw_clearance", by=officer, seen=clearance["card"], reason="Incident 4411")
+        assert [it["opened_door"] for it in timed("cards/all")] == [True] * BADGES
+        assert timed("log_list/page", query={"search": "incident 4411"})["total"] == BADGES
+        assert timed("loan_list/page", query={"search": "0"})["total"] == DAYS + 1
+
+        # The most lines that a file can have, and the most cells.
+        for csv in ["badge,time,door\n9999".ljust(1_000_000, "\n"),
+                    "badge,time,door".ljust(500_000, ",") + "\n9999".ljust(499_990, ",")]:
+            counts = timed("door_import/add_file", by=officer, csv=csv, file=1, zone_name="UTC")
+            assert counts == {"added": 0, "repeated": 0, "skipped": 1}
