@@ -113,11 +113,6 @@ view Withdrawals() {
   live overtaken = (@found else []).filter(it => it.card.needs_clearing)
   var withdrawing: Withdrawable? = none
 
-  <WithdrawableList clearances={@in_force} on.pick={@withdrawing = value}/>
-  if not @overtaken.is_empty() {
-    <h2>"Cleared earlier, and waiting again"</h2>
-    <WithdrawableList clearances={@overtaken} on.pick={@withdrawing = value}/>
-  }
   if @withdrawing is some(shown) {
     <WithdrawDialog
       clearance={shown}
@@ -132,6 +127,11 @@ view Withdrawals() {
         }
       }
     />
+  }
+  <WithdrawableList clearances={@in_force} on.pick={@withdrawing = value}/>
+  if not @overtaken.is_empty() {
+    <h2>"Cleared earlier, and waiting again"</h2>
+    <WithdrawableList clearances={@overtaken} on.pick={@withdrawing = value}/>
   }
 }
 
