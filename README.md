@@ -41,32 +41,34 @@ These are about particular calls. They cover what the server saves and sends, an
 - Officers and supervisors, and nobody else, get the list to check. It has a row for every entry that's to be checked and hasn't been, with its badge and the holder before and after. Marking a row marks no other, and changes no loan or badge.
 - A return that's accepted ends that badge's open loan at the minute that was entered. A correction that's accepted gives its loan the worker and the times that were entered.
 - A report that's accepted leaves that badge lost, from the minute that was entered. No report, clearance or withdrawn clearance undoes a loss.
-- A clearance that's accepted makes a badge ready if it's back and isn't lost, unless the server's clock has been set back to before one of its returns or swipes. Once the clearance is withdrawn, the badge isn't ready.
-- An import changes no loan, loss or clearance, and makes no badge ready.
+- A clearance that's accepted makes a badge ready if it's back and isn't lost, unless the server's clock has been set back to before one of its returns or swipes.
+- A withdrawal that's accepted takes off just that badge's latest clearance, and the badge then waits to be cleared. It's only accepted if each of the badge's loans was over by the minute of that clearance. It makes no badge ready, and changes no loan.
+- An import changes no loan, loss or clearance, and makes no badge ready. Its three counts add up to the number of lines that it found under the header. Finding the lines that aren't blank, and which count each goes in, are only tested.
 - A badge's last door is always a saved swipe of that badge, and no saved swipe of it is later. It's only marked "after it was lost" if the badge was lost by then.
 - Officers and supervisors, and nobody else, get a last door for each badge that's out or lost, and for no other. It's "No door on record" exactly when the badge has no swipe or, if it's out, none since its loan began.
 - A swipe is only left off the list to review if an officer has reviewed it, or it was with a worker when it was imported. The record also has to still agree: that worker had the badge or returned it in that minute, or for any other finding, the badge was lost or not as the finding says. Searching and paging that list are only tested.
 - A review that's accepted saves the findings that it was sent, for those swipes and no others, and changes no loan or badge.
-- Only officers and supervisors can open an entry of the log.
+- Only officers and supervisors can open an entry of the log. That doesn't cover its indexes, which put clearances, returns and imports in order for everyone's cards.
 - A list's search, filter and order are only read if they come to 4,000 bytes or less.
 
 The rules about swipes start from those that were saved. That an import saves every swipe in its file is only tested.
 
 ## What's only tested
-src/model.tests takes every kind of step with loans, losses, clearances, checks, swipes, reviews and leavers in random mornings, and compares the server with a plain model. That covers the first seven items here.
+src/model.tests takes every kind of step with loans, losses, clearances, checks, swipes, reviews and leavers in random mornings, and compares the server with a plain model. That covers the first eight items here.
 - That every possible entry other than a hand-out or a missed loan that's still out is accepted, what the other entries save, and that none changes anything else.
 - That Clearing lists every badge that waits for a clearance, including a lost one, and that a badge only starts waiting when NOTES.md says so.
 - What a lookup says when nobody had the badge, timelines, and which loans are flagged as having gone out uncleared.
 - Which time a withdrawn loss brings back.
+- Which clearances are offered to be withdrawn, that one in the minute of a loan's end goes by which was saved first, and when a badge says that it opened a door.
 - That the list to check has no other rows, and is in order.
 - The rest of a swipe's finding, when it's imported and afterward: that no holder is missed, who had returned the badge, and whether it was cleared. Also that the list to review has no other rows and is in order, and the counts for the menu.
 - That a last door says "after it was lost" whenever it should.
 - Which of one minute's doors is the last door, and that an import doesn't outdate the dialog of a badge that's out or lost.
-- Reading a file of swipes, its counts, and that a refused one saves nothing. Searching swipes, that an outdated review is refused, and when a badge says that it opened a door.
+- Reading a file of swipes, which line a refusal names, and that a refused file saves nothing. Searching the loans, the swipes and the log, and that an outdated review is refused.
 - The rest of what an entry of the log says, including a rename's names, and what the record said before a correction.
 - That no reply tells a clerk what's in the log or in a swipe, or anyone but a supervisor an email address.
 - Everything that the page does with what it's sent, and the chart.
-- The rest of who may do what, clerks who save together, outdated screens, lost replies, crashes and restarts. test/full_season.py puts 9,000 loans and 105,000 swipes through the built server.
+- The rest of who may do what, clerks who save together, outdated screens, lost replies, crashes and restarts. test/full_season.py puts 9,000 loans and 110,000 swipes through the built server.
 
 That only a supervisor can set someone else's name is checked on every save, and tested, but isn't proved.
 

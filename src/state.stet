@@ -24,7 +24,7 @@ pub data Badge {
   // Only a new clearance turns this off. Times alone wouldn't do, since a clerk can change those.
   needs_clearing: Bool = false,
   lost_at: Moment? = none,
-  // How many of those it had when an import last found that it still opened doors.
+  // How many of its standing clearances it had when an import last found that it opened doors.
   opened_door_after: Int? = none,
   // Whether that import came after the report of its present loss.
   opened_door_while_lost: Bool = false,
