@@ -1,10 +1,17 @@
 // A badge's "Correct a loan" and "Its log", which list just that badge's rows.
 import calls { Edit }
+import random
 import test_tabs { BrowserTab, css }
 import server/scenarios { wait }
-import ./helpers { Center, door_center }
+import ../share/swipes { Finding }
+import ./corrections
+import ./helpers { Center, at, door_center, open_center }
 import ./main { play }
+import ./people { invited }
+import ./reviews
 import ./roster
+import ./security
+import ./stock
 
 with scenarios, test_tabs
 
@@ -129,5 +136,72 @@ test "the menu's lists have every badge, where a number finds whatever shows it"
     search_for(tab, "3")
     expect kinds(tab) == ["Lost", "Handed out", "Handed out", "Added to stock"]
     expect badges(tab) == ["1", "4", "3", "3"]
+  })
+}
+
+// The last has the digits of two others.
+const in_stock = [1, 2, 3, 4, 13]
+
+// Each badge gets most kinds of entry, and each text that's typed has a random badge's number.
+fn center_with_stray_numbers(seed: Int) -> Center {
+  var rng = random.new(seed)
+  center = Center { ..open_center(), officer: invited(stray(edit rng, "otto"), :officer).0 }
+  Center { boss, clerk, officer } = center
+  _ = boss.send(Server.stock.add(13, none))
+  var holders = List<Text>()
+  for i, number in in_stock {
+    (name, holder) = (stray(edit rng, "Di"), stray(edit rng, "T".repeat(i + 1)))
+    clerk.send(Server.roster.add(name, holder))
+    center.add_missed(number, "A", "0{i}:00", "0{i}:30")
+    center.add_missed(number, "B", "07:00", none)
+    loan = center.loan(number, "B")
+    clerk.send(Server.corrections.correct(loan, holder, at("07:00"), none, stray(edit rng, "Why")))
+    center.mark_checked(0)
+    center.swipe(number, "06:00")
+    swipe = ((number, at("06:00"), "dock"), Finding.uncleared("A"))
+    officer.send(Server.reviews.accept(number, [swipe], stray(edit rng, "Seen")))
+    _ = clerk.send(Server.roster.rename(holder, Edit.of(name, stray(edit rng, "Dee"))))
+    holders.push(holder)
+  }
+
+  (first, second) = (center.loan(1, holders[0]), center.loan(2, holders[1]))
+  clerk.send(Server.corrections.swap_workers(first, second, stray(edit rng, "Mixed up")))
+  clerk.send(Server.corrections.strike_out(center.loan(3, "A"), stray(edit rng, "Never")))
+  for number in 1..=4 {
+    center.lose(number, note: stray(edit rng, "Dock"))
+    center.clear(number)
+    center.swipe(number, "09:00")
+    officer.send(Server.security.withdraw_clearance(center.seen(number), stray(edit rng, "Row")))
+  }
+
+  center
+}
+
+fn stray(edit rng: random.Rng, word: Str) -> Text { "{word}-{in_stock[rng.below(in_stock.size)]}" }
+
+fn rows(tab: BrowserTab) -> List<Text> { tab.texts(css("tbody tr")) }
+
+// The whole list's rows, by the number in their Badge column.
+fn rows_by_badge(tab: BrowserTab, path: Str) -> Map<Text, List<Text>> {
+  tab.visit("{path}?page_size=100")
+  expect rows(tab).size < 100
+  tagged = tab.texts(css("tbody tr:has(.tag)"))
+  var found = Map<Text, List<Text>>()
+  for i, number in badges(tab) { found.get_or_insert(number, []).push(tagged[i]) }
+  found
+}
+
+test "a badge's links list just its rows of the whole lists, whatever anyone has typed" {
+  set_time_limit(2m)
+  seed = each(0..5)
+  play(() => {
+    tab = center_with_stray_numbers(seed).boss.open_tab("/")
+    (loans, entries) = (rows_by_badge(tab, "/loans"), rows_by_badge(tab, "/log"))
+    for number in in_stock {
+      follow_to_loans(tab, number)
+      expect rows(tab) == loans.get("{number}")
+      follow_to_log(tab, number)
+      expect rows(tab) == entries.get("{number}")
+    }
   })
 }
