@@ -21,6 +21,7 @@ None.
 15. A badge's last door is only ever a saved swipe of that badge, and no saved swipe of it is later.
 16. In a file that's accepted, every line under the header that isn't blank is counted once, as added, repeated or skipped.
 17. Withdrawing a clearance never makes a badge ready, changes a loan or undoes a loss.
+18. A badge's "Its log" and "Correct a loan" list all of that badge's rows, and no others, whatever is in anyone's name, staff number or note.
 
 Each person has one role, and nobody sees anything without an invitation. Workers don't sign in.
 
@@ -62,7 +63,8 @@ Each person has one role, and nobody sees anything without an invitation. Worker
 - In a form, Enter only picks a worker if what's typed is their whole staff number, or matches nobody else, even someone who has a badge or has left. Otherwise, choose from the list.
 - The Desk's search finds a badge by its number, or by the name or staff number of whoever has it, lost it, or last returned it if it's waiting. One that was lost at the desk is found only by its number.
 - In the loans, the swipes and the log, a number finds its badge, and is also looked for wherever a word is. It has to match a whole run of digits, so 2041 finds H-2041, and 204 doesn't.
-- A search of those lists is refused if it's over 4,000 bytes, with its filter and order.
+- "Its log" has a badge's checks and reviews, but no renames or imports. There and in "Correct a loan", searching, filtering, sorting, paging and a reload stay within the badge. Loans and Log in the menu list every badge.
+- A search of the loans, the swipes or the log is refused if it's over 4,000 bytes, with its filter and order.
 - Records that an earlier release saved aren't repaired.
 - Badges are added up to 200 at a time. If one of the numbers is taken, none is added.
 

@@ -72,8 +72,8 @@ pub fn Center.lend(self, number: Int, worker: Str, from: Str, to: Str) {
 
 // The latest loan of that badge to that worker.
 pub fn Center.loan(self, number: Int, worker: Str) -> Seen<ShownLoan> {
-  rows = @clerk.send(Server.loan_list.page(Query { search: "{number}" })).rows
-  found = rows.first_where(row => row.badge == number and row.worker.staff_number == worker)
+  rows = @clerk.send(Server.loan_list.page(Query {}, badge: number)).rows
+  found = rows.first_where(row => row.worker.staff_number == worker)
   Seen.of(found else panic("no such loan"))
 }
 

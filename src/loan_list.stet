@@ -38,9 +38,16 @@ pub fn shown(db: State, id: Str, loan: Loan) -> ShownLoan {
   }
 }
 
-export query page(_user: User, db: State, query: Query) -> ServerPage<ShownLoan> {
+// `badge` limits it to that badge's loans. A search for its number would find others too.
+export query page(
+  _user: User,
+  db: State,
+  query: Query,
+  badge: Int? = none,
+) -> ServerPage<ShownLoan> {
   Asked { words, ticked: outcomes, order } = list_query.read(query, "outcome", "-out_at")
   var found = db.loans.all().map(row => shown(db, row.key(), row.value()))
+  found.retain(loan => badge is none or loan.badge == badge)
   found.retain(loan => words.all(word => loan.matches(word)))
   found.retain(loan => outcomes.is_empty() or outcomes.has(loan.outcome.name))
 

@@ -35,7 +35,13 @@ pub data ShownEntry {
 
 pub ShownEntry is fields.Fields
 
-export query page(user: User, db: State, query: Query) -> ServerPage<ShownEntry> {
+// `badge` limits it to that badge's entries. A search for its number would find others too.
+export query page(
+  user: User,
+  db: State,
+  query: Query,
+  badge: Int? = none,
+) -> ServerPage<ShownEntry> {
   access.permit(user, :investigate)
   Asked { words, ticked: kinds, .. } = list_query.read(query, "kind")
   var found = List<ShownEntry>()
@@ -48,6 +54,7 @@ export query page(user: User, db: State, query: Query) -> ServerPage<ShownEntry>
   for row in db.renames.all() { found.push(shown_rename(user, db, row.key(), row.value())) }
   for row in db.imports.all() { found.push(shown_import(user, db, row.key(), row.value())) }
   for row in db.reviews.all() { found.push(shown_review(user, db, row.key(), row.value())) }
+  found.retain(line => badge is none or line.badge == badge)
   found.retain(line => kinds.is_empty() or kinds.has(line.kind.name))
   found.retain(line => words.all(word => line.matches(word)))
   found.sort_with((line, other) => line.id > other.id)

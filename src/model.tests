@@ -83,6 +83,7 @@ test "the server saves just what's possible, and then answers as the model does"
     }
 
     for badge in 1..=4 {
+      compare_own_loans(center, model, badge)
       compare_lookups(center, model, badge)
       compare_timeline(center, model, badge)
     }
@@ -461,7 +462,7 @@ fn perform(center: Center, model: Model, action: Action) {
     :mark_checked => if model.to_check.find_where(it => it.0 == badge) is some(position) {
       center.mark_checked(position)
     } else {
-      entries = center.officer.send(Server.log_list.page(Query { search: "{badge}" })).rows
+      entries = center.officer.send(Server.log_list.page(Query {}, badge: badge)).rows
       center.officer.send(Server.checks.mark(badge, entries[0].id))
     }
     :import_swipe => center.swipe(badge, clock(from))
@@ -533,6 +534,15 @@ fn compare_last_doors(center: Center, model: Model) {
   for badge in 1..=4 {
     expect center.officer.send(Server.last_door.of_badge(badge)) == model.last_door(badge)
   }
+}
+
+fn compare_own_loans(center: Center, model: Model, badge: Int) {
+  rows = center.clerk.send(Server.loan_list.page(Query { page_size: 100 }, badge: badge)).rows
+  expect rows.reversed().map(row => (row.badge, row.worker.staff_number, row.out_at))
+    == model.loans
+      .filter(loan => loan.badge == badge)
+      .sorted_by(loan => loan.from)
+      .map(loan => (badge, loan.worker, moment(loan.from)))
 }
 
 fn compare_lookups(center: Center, model: Model, badge: Int) {

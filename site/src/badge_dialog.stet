@@ -71,7 +71,7 @@ pub view BadgeDialog(card: Card, may: [Action], on.close, on.refuse: CallError) 
         <button class="link" on.click={@chosen = step}>{step.title}</button>
       }
       if may.has(:record) and card.last_holder is not none {
-        <a href="/loans?search={card.number}">"Correct a loan"</a>
+        <a href="/loans?badge={card.number}">"Correct a loan"</a>
       }
       if may.has(:investigate) { <a href="/badges/{card.number}">"See its timeline"</a> }
       if @current is none {

@@ -8,6 +8,7 @@ import ./layout { Shell }
 import ./times
 
 view LoansScreen(
+  badge: Int? = none,
   edit search: Text = "",
   edit filter: Text = "",
   edit sort: Text = "",
@@ -15,13 +16,10 @@ view LoansScreen(
   edit page_size: Int = 25,
 ) at "/loans" in Shell {
   live me = await Server.account.me()
-  live found = await Server.loan_list.page(Query {
-    search: @search,
-    filter: @filter,
-    sort: @sort,
-    page: @page,
-    page_size: @page_size,
-  })
+  live found = await Server.loan_list.page(
+    Query { search: @search, filter: @filter, sort: @sort, page: @page, page_size: @page_size },
+    badge: badge,
+  )
 
   live query = Query {
     search: @search,

@@ -8,19 +8,17 @@ import ./layout { Shell }
 import ./times
 
 view LogScreen(
+  badge: Int? = none,
   edit search: Text = "",
   edit filter: Text = "",
   edit sort: Text = "",
   edit page: Int = 1,
   edit page_size: Int = 25,
 ) at "/log" in Shell {
-  live found = await Server.log_list.page(Query {
-    search: @search,
-    filter: @filter,
-    sort: @sort,
-    page: @page,
-    page_size: @page_size,
-  })
+  live found = await Server.log_list.page(
+    Query { search: @search, filter: @filter, sort: @sort, page: @page, page_size: @page_size },
+    badge: badge,
+  )
 
   live query = Query {
     search: @search,

@@ -18,7 +18,7 @@ view TimelineScreen(number: Int) at "/badges/{number}" in Shell {
   <header>
     <hgroup><h1>"Badge {number}"</h1><p>{badge_card.describe(@history.card)}</p></hgroup>
     <a class="button" href="/lookup?badge={number}"><Icon name={icons.search}/>"Look up a time"</a>
-    <a class="button" href="/log?search={number}"><Icon name={icons.scroll_text}/>"Its log"</a>
+    <a class="button" href="/log?badge={number}"><Icon name={icons.scroll_text}/>"Its log"</a>
   </header>
   if @events.is_empty() { <p class="empty">"Nobody has had this badge yet."</p> }
   <ol class="timeline">
