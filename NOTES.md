@@ -63,7 +63,7 @@ Each person has one role, and nobody sees anything without an invitation. Worker
 - In a form, Enter only picks a worker if what's typed is their whole staff number, or matches nobody else, even someone who has a badge or has left. Otherwise, choose from the list.
 - The Desk's search finds a badge by its number, or by the name or staff number of whoever has it, lost it, or last returned it if it's waiting. One that was lost at the desk is found only by its number.
 - In the loans, the swipes and the log, a number finds its badge, and is also looked for wherever a word is. It has to match a whole run of digits, so 2041 finds H-2041, and 204 doesn't.
-- "Its log" has a badge's checks and reviews, but no renames or imports. There and in "Correct a loan", searching, filtering, sorting, paging and a reload stay within the badge. Loans and Log in the menu list every badge.
+- "Its log" has a badge's checks and reviews, but no renames or imports. There and in "Correct a loan", searching, filtering, sorting, paging and a reload stay within the badge. The heading names the badge. "Show every badge" goes to the whole list, with no search, filter or order, and leaves ticked loans ticked. Loans and Log in the menu list every badge too.
 - A search of the loans, the swipes or the log is refused if it's over 4,000 bytes, with its filter and order.
 - Records that an earlier release saved aren't repaired.
 - Badges are added up to 200 at a time. If one of the numbers is taken, none is added.

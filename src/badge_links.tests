@@ -139,6 +139,53 @@ test "the menu's lists have every badge, where a number finds whatever shows it"
   })
 }
 
+test "a list names its badge, and offers the whole list with nothing left over from a search" {
+  play(() => {
+    tab = center_with_threes().boss.open_tab("/")
+    (name, count) = each(("Loans", 4), ("Log", 12))
+    if name == "Loans" { follow_to_loans(tab, 3) } else { follow_to_log(tab, 3) }
+    search_for(tab, "Cy")
+    expect tab.texts(css("h1")) == ["{name} of badge 3"] and tab.title() == "{name} of badge 3"
+
+    tab.click("Show every badge")
+    expect tab.texts(css("h1")) == [name] and not tab.is_visible("Show every badge")
+    expect badges(tab).size == count and tab.value("Search") == ""
+    tab.back()
+    expect tab.texts(css("h1")) == ["{name} of badge 3"] and badges(tab) == ["3"]
+  })
+}
+
+test "a loan that's ticked in its badge's list can be swapped with another badge's" {
+  play(() => {
+    center = center_with_threes()
+    tab = center.clerk.open_tab("/")
+    follow_to_loans(tab, 3)
+    tab.click("Swap Cy's loan of badge 3")
+    tab.click("Show every badge")
+    expect badges(tab) == ["4", "3", "2", "1"] and tab.is_checked("Swap Cy's loan of badge 3")
+
+    tab.click("Swap Di's loan of badge 4")
+    tab.click("Swap workers")
+    tab.type("Reason", "Mixed up")
+    tab.click("Swap them")
+    expect center.card(3).last_holder?.name == "Di" and center.card(4).last_holder?.name == "Cy"
+  })
+}
+
+test "a badge's empty list doesn't say that the whole list is empty" {
+  play(() => {
+    center = center_with_threes()
+    tab = center.boss.open_tab("/")
+    follow_to_loans(tab, 3)
+    tab.click("Strike out Cy's loan of badge 3")
+    tab.type("Reason", "Never collected")
+    tab.click("Strike it out")
+    expect tab.is_visible("This badge has no loans.")
+    tab.visit("/log?badge=99")
+    expect tab.is_visible("This badge has no entries.")
+  })
+}
+
 // The last has the digits of two others.
 const in_stock = [1, 2, 3, 4, 13]
 

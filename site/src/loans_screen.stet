@@ -29,6 +29,7 @@ view LoansScreen(
     page_size: @page_size,
   }
 
+  live heading = if badge is some(number) { "Loans of badge {number}" } else { "Loans" }
   live may_correct = @me.may.has(:record)
   live table = data_table.table(
     @found.rows,
@@ -50,20 +51,28 @@ view LoansScreen(
     if is_ticked { @ticked.push(loan) }
   }
 
-  <title>"Loans"</title>
+  <title>{@heading}</title>
   <header>
     <hgroup>
-      <h1>"Loans"</h1>
+      <h1>{@heading}</h1>
       <p>
-        "Who had which badge, after every correction."
+        "Who had {if badge is none { "which" } else { "this" }} badge, after every correction."
         if @may_correct { " Tick two loans to swap their workers." }
       </p>
     </hgroup>
+    // Only the query string changes, so the screen stays, and so does what's ticked.
+    if badge is not none { <a class="button" href="/loans">"Show every badge"</a> }
     if @may_correct {
       <button on.click={@correcting = :add_missed}>"Add a missed loan"</button>
     }
   </header>
-  <DataTable table={@table} label="Loans" empty="No badge has been handed out yet.">
+  <DataTable
+    table={@table}
+    label="Loans"
+    empty={
+      if badge is none { "No badge has been handed out yet." } else { "This badge has no loans." }
+    }
+  >
     view cell(loan, field) {
       if field != "actions" {
         <LoanCell loan={loan} field={field}/>

@@ -28,6 +28,7 @@ view LogScreen(
     page_size: @page_size,
   }
 
+  live heading = if badge is some(number) { "Log of badge {number}" } else { "Log" }
   live table = data_table.table(
     @found.rows,
     entry => entry.id,
@@ -38,14 +39,27 @@ view LogScreen(
     on.query: (@search, @filter, @sort, @page, @page_size) = value.parts(),
   )
 
-  <title>"Log"</title>
-  <hgroup>
-    <h1>"Log"</h1>
-    <p>
-      "Everything that was entered about a badge, each worker's change of name and each import of the door log, newest first. Nobody can change it."
-    </p>
-  </hgroup>
-  <DataTable table={@table} label="Entries" empty="Nothing has been entered yet.">
+  <title>{@heading}</title>
+  <header>
+    <hgroup>
+      <h1>{@heading}</h1>
+      <p>
+        if badge is none {
+          "Everything that was entered about a badge, each worker's change of name and each import of the door log, newest first. Nobody can change it."
+        } else {
+          "Everything that was entered about this badge, newest first. Nobody can change it."
+        }
+      </p>
+    </hgroup>
+    if badge is not none { <a class="button" href="/log">"Show every badge"</a> }
+  </header>
+  <DataTable
+    table={@table}
+    label="Entries"
+    empty={
+      if badge is none { "Nothing has been entered yet." } else { "This badge has no entries." }
+    }
+  >
     view cell(entry, field) {
       match field {
         "kind" => <strong>{entry.kind.title}</strong>
