@@ -49,6 +49,7 @@ These are about particular calls. They cover what the server saves and sends, an
 - A swipe is only left off the list to review if an officer has reviewed it, or it was with a worker when it was imported. The record also has to still agree: that worker had the badge or returned it in that minute, or for any other finding, the badge was lost or not as the finding says. Searching and paging that list are only tested.
 - A review that's accepted saves the findings that it was sent, for those swipes and no others, and changes no loan or badge.
 - Only officers and supervisors can open an entry of the log. That doesn't cover its indexes, which put clearances, returns and imports in order for everyone's cards.
+- A page of one badge's loans, or of its log, only has rows with that badge's number, whatever the search, filter or order. That none is missing, and that a row shows what was saved, are only tested.
 - A list's search, filter and order are only read if they come to 4,000 bytes or less.
 
 The rules about swipes start from those that were saved. That an import saves every swipe in its file is only tested.
@@ -65,6 +66,7 @@ src/model.tests takes every kind of step with loans, losses, clearances, checks,
 - That a last door says "after it was lost" whenever it should.
 - Which of one minute's doors is the last door, and that an import doesn't outdate the dialog of a badge that's out or lost.
 - Reading a file of swipes, which line a refusal names, and that a refused file saves nothing. Searching the loans, the swipes and the log, and that an outdated review is refused.
+- That a badge's "Correct a loan" and "Its log" ask for that badge, and list all of its rows in the usual order.
 - The rest of what an entry of the log says, including a rename's names, and what the record said before a correction.
 - That no reply tells a clerk what's in the log or in a swipe, or anyone but a supervisor an email address.
 - Everything that the page does with what it's sent, and the chart.

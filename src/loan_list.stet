@@ -45,6 +45,10 @@ export query page(
   query: Query,
   badge: Int? = none,
 ) -> ServerPage<ShownLoan> {
+  claim if succeeds and badge is some(number) {
+    every row in result.rows { row.badge == number }
+  }
+
   Asked { words, ticked: outcomes, order } = list_query.read(query, "outcome", "-out_at")
   var found = db.loans.all().map(row => shown(db, row.key(), row.value()))
   found.retain(loan => badge is none or loan.badge == badge)
@@ -61,6 +65,7 @@ export query page(
   }
 
   if order.is_descending { found.reverse() }
+  prove every loan in found { badge is none or loan.badge == badge }
   query.page_of(found)
 }
 

@@ -42,6 +42,10 @@ export query page(
   query: Query,
   badge: Int? = none,
 ) -> ServerPage<ShownEntry> {
+  claim if succeeds and badge is some(number) {
+    every row in result.rows { row.badge == number }
+  }
+
   access.permit(user, :investigate)
   Asked { words, ticked: kinds, .. } = list_query.read(query, "kind")
   var found = List<ShownEntry>()
