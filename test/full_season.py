@@ -104,6 +104,12 @@ with tempfile.TemporaryDirectory() as folder:
         assert len(timed("roster/list")) == BADGES
         assert timed("loan_list/page", query={"search": "worker"})["total"] == BADGES * DAYS
         assert timed("log_list/page", query={})["total"] == BADGES * (DAYS + 1)
+
+        # Worker 7 has had most of the other badges too.
+        for export, total in [("loan_list/page", DAYS), ("log_list/page", DAYS + 1)]:
+            own = timed(export, query={"page_size": 100}, badge=7)
+            assert own["total"] == total and [row["badge"] for row in own["rows"]] == [7] * total
+
         assert len(timed("timeline/of_badge", number=7)["events"]) == 2 * DAYS
         assert len(timed("overview/lapses")) == BADGES * (DAYS - 1)
         lanes = timed("overview/chart", at=at(40, 12), zoom="month")["lanes"]
