@@ -78,7 +78,7 @@ Each person has one role, and nobody sees anything without an invitation. Worker
 - A swipe that's with a worker when it's imported has that finding accepted, and any other has none. It's to be reviewed exactly when its finding isn't the one last accepted, going by the kind and the worker alone. Its row also shows its finding when it was last reviewed, or else imported, if that differs.
 - Swipes are listed newest first. A search looks at the badge, the door and the workers that a row names.
 - A review is of one swipe that's to be reviewed, or all of one badge's, and needs a note. It accepts the findings shown, and no swipe that the form doesn't show. If one has changed, or someone else has reviewed it, the press is refused and the form shows the same swipes as they are now. The next press leaves out any that no longer need a review. One press can send 24 MiB, which is over 50,000 swipes.
-- When an import adds a swipe of a ready badge in or after the minute of its latest clearance, or of one that was never cleared, the badge waits to be cleared, and that's logged. The Desk and Clearing say that it opened a door, but not which or when, until it's cleared or has a newer return. They say so again if that clearance is withdrawn, and still do if earlier ones are. A newer return is one after the clearance that the badge had at that import, even if that has been withdrawn. Within a minute, that goes by which was saved first.
+- When an import adds a swipe of a ready badge in or after the minute of its latest clearance, or of one that was never cleared, the badge waits to be cleared, and that's logged. The Desk and Clearing say that it opened a door, but not which or when, until it's cleared or has a newer return. They say so again if that clearance is withdrawn, and still do if earlier ones are. A newer return is one after the clearance that the badge had at that import, even if that has been withdrawn. Within a minute, that goes by which was saved first. README.md has one exception.
 - The same goes for a lost badge that isn't already waiting. It stays lost, which is all that the Desk says, and Clearing says both that it's lost and that it opened a door. A badge that's reported lost after it was sent back is just listed as lost. Earlier imports aren't gone over again.
 - At the Desk, the dialog of a badge that's out or lost has a line with its latest swipe by time, reviewed or not, like "Last door: Dock, Mar 1, 1:59 PM". Within a minute, that's the door that's first in the alphabet, ignoring case and accents. The line is fetched whenever the dialog opens, and follows changes while it's open.
 - For a badge that's out, only swipes in or after the minute when its loan began count for that line. For a lost one they all do, and the line ends "(after it was lost)" if that swipe's finding is lost. With none that counts, it says "No door on record".

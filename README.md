@@ -6,6 +6,8 @@ A time that's entered for a loan or a loss, or imported for a swipe, can be at m
 
 A file of swipes can have up to 1,000,000 bytes, and 5,000 rows under its header, counting those that are skipped. A row is one line, so no cell can have a line break. A line that ends inside a quoted cell, or has more cells than the header, even empty ones, refuses the file, whatever its badge. The refusal names that line and says why. A row can be shorter than the header, a quoted cell can have commas, and an unquoted one can have a quote inside it.
 
+A card can go on saying "Opened a door" in one case where it should show a return. That's when a loss in the minute of its clearance is corrected away and back after an import, and then withdrawn as returned. The badge waits to be cleared either way.
+
     ADMIN_EMAIL=you@example.com ADMIN_PASSWORD=a-long-password stet run --watch
 
 Open http://127.0.0.1:8081, and sign in as that supervisor. Add badges at the Desk, add some Workers, and invite clerks and an officer under Accounts. You need the officer, since a supervisor can't clear a badge. `stet run` prints each invitation instead of mailing it. It needs Node 22.15 or later, and the tests also use Chromium and Python.
