@@ -122,6 +122,13 @@ pub fn door_center() -> Center {
   center
 }
 
+// The same, and Cy has had badge 3 since 16:00.
+pub fn center_with_three_loans() -> Center {
+  center = door_center()
+  center.hand_out(3, "C", "16:00")
+  center
+}
+
 pub const mixed_file = """
   Time,Door,Badge,Reader
   2027-03-01 08:59:59,Dock,1,r1

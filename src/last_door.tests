@@ -1,17 +1,10 @@
 import test_tabs { BrowserTab, css }
 import server/scenarios { wait }
-import ./helpers { Center, at, door_center, tab_in_new_york }
+import ./helpers { at, center_with_three_loans, tab_in_new_york }
 import ./main { play }
 import ./reviews
 
 with scenarios
-
-// Cy has also had badge 3 since 16:00.
-fn center_with_three_loans() -> Center {
-  center = door_center()
-  center.hand_out(3, "C", "16:00")
-  center
-}
 
 // Opens the badge's dialog, reads its line if it has one, and closes it.
 fn line_of(tab: BrowserTab, number: Int) -> List<Text> {

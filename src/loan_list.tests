@@ -1,7 +1,7 @@
 // The Loans screen, and its forms for corrections.
 import test_tabs { BrowserTab, css }
 import server/scenarios { wait }
-import ./helpers { Center, open_center }
+import ./helpers { Center, center_with_three_loans, open_center }
 import ./main { play }
 
 with scenarios
@@ -154,5 +154,22 @@ test "the loans that are swapped are the two that were ticked, whatever the list
     tab.click("Swap them")
     expect center.card(1).last_holder?.name == "Bo" and center.card(2).last_holder?.name == "Ann"
     expect not tab.is_checked(box)
+  })
+}
+
+test "loans sort by outcome, and two of one worker's can't be swapped" with test_tabs {
+  play(() => {
+    center = center_with_three_loans()
+    center.lend(4, "A", "16:00", "17:00")
+    tab = center.clerk.open_tab("/loans")
+    tab.click("Outcome")
+    expect tab.texts(css("tbody .tag")) == ["3", "1", "4", "2"]
+
+    for number in [1, 4] { tab.click("Swap Ann's loan of badge {number}") }
+    tab.click("Swap workers")
+    tab.type("Reason", "Mixed up")
+    tab.click("Swap them")
+    expect tab.texts(css("dialog .form-error")) == ["Both loans are to the same worker."]
+    expect center.status(1) is :ready
   })
 }

@@ -1,7 +1,7 @@
 import test_tabs { BrowserTab, css }
 import extra/data_table { Query }
 import server/scenarios { wait }
-import ./helpers { at, open_center }
+import ./helpers { at, center_with_three_loans, open_center }
 import ./log_list
 import ./main { play }
 import ./people { invited }
@@ -95,5 +95,30 @@ test "each rename keeps its own two names, whatever is in them" with scenarios, 
       query = Query { search, filter: "kind:renamed" }
       expect center.officer.send(Server.log_list.page(query)).total == found
     }
+  })
+}
+
+// Leaves badge 4's dialog open.
+fn offered_badge_4(tab: BrowserTab) -> List<Text> {
+  tab.click("Desk")
+  tab.click("Badge 4")
+  tab.press_in("Worker", "down")
+  tab.texts(css("[role=option]"))
+}
+
+test "someone who has left isn't offered a badge until they're rehired" with scenarios, test_tabs {
+  play(() => {
+    center = center_with_three_loans()
+    tab = center.clerk.open_tab("/workers")
+    tab.click("Mark as left: Ann")
+    expect offered_badge_4(tab) == ["Bo (B)"]
+
+    tab.visit("/workers")
+    tab.click("Rehire: Ann")
+    expect offered_badge_4(tab) == ["Ann (A)", "Bo (B)"]
+    tab.type("Worker", "ann")
+    tab.press("enter")
+    tab.click("Hand out badge 4")
+    expect center.status(4) is :out and center.card(4).last_holder?.name == "Ann"
   })
 }

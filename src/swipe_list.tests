@@ -1,6 +1,6 @@
 import test_tabs { BrowserTab, css }
 import server/scenarios { wait }
-import ./helpers { at, door_center, mixed_file, tab_in_new_york }
+import ./helpers { at, center_with_three_loans, door_center, mixed_file, tab_in_new_york }
 import ./main { play }
 
 with scenarios
@@ -113,5 +113,25 @@ test "a search finds a badge, a worker or a door, and a number has to match whol
       rows = center.officer.send(Server.swipe_list.page(Query { search }, :every_swipe)).rows
       expect rows.map(it => it.badge) == badges
     }
+  })
+}
+
+test "a page outlasts a reload, and showing all swipes goes back to the first" with test_tabs {
+  play(() => {
+    center = center_with_three_loans()
+    at_dock = List.filled_by(30, i => "3,2027-03-01 15:{10 + i},Dock")
+    _ = center.import_file("badge,time,door\n{at_dock.join("\n")}\n3,2027-03-01 17:00,Hall")
+    (tab, times) = (center.officer.open_tab("/doors"), css("tbody td:nth-child(2)"))
+    expect tab.is_visible("1–25 of 30") and tab.texts(times)[0] == "Mar 1, 3:39 PM"
+
+    last_five = [14, 13, 12, 11, 10].map(minute => "Mar 1, 3:{minute} PM")
+    tab.click("Next page")
+    expect tab.texts(times) == last_five
+    tab.reload()
+    expect tab.texts(times) == last_five
+
+    tab.click("All swipes")
+    expect tab.is_visible("1–25 of 31")
+    expect tab.texts(css("tbody tr"))[0] == "3 Mar 1, 5:00 PM Hall With Cy (C)"
   })
 }

@@ -1,6 +1,6 @@
 import test_tabs { css }
 import server/scenarios { wait }
-import ./helpers { open_center }
+import ./helpers { center_with_three_loans, open_center }
 import ./losses
 import ./main { play }
 import ./security
@@ -54,5 +54,23 @@ test "events in one minute keep their order, and what's withdrawn or struck out 
       == [:handed_out, :returned, :cleared, :handed_out, :returned, :lost, :cleared]
     expect center.clerk.send(Server.timeline.of_badge(1)) fails e and e.kind is :forbidden
     expect center.officer.send(Server.timeline.of_badge(9)) fails e and e.kind is :not_found
+  })
+}
+
+test "a loss at the desk is a badge's only event, and an entry is late from 15 minutes"
+    with test_tabs {
+  play(() => {
+    center = center_with_three_loans()
+    tab = center.officer.open_tab("/badges/4")
+    expect tab.is_visible("Nobody has had this badge yet.")
+    center.lose(4, "17:45")
+    center.take_back(3, "17:46")
+
+    tab.reload()
+    expect tab.texts(css(".event p")) == ["Lost at the desk Entered 15m later"]
+    tab.click("Its log")
+    expect tab.is_visible("Missing since Mar 1, 5:45 PM")
+    tab.visit("/badges/3")
+    expect tab.texts(css(".event p"))[0] == "Returned by Cy (C)"
   })
 }
