@@ -3,6 +3,7 @@ import calls { Seen }
 import server/backend { User }
 import ../share/badges { Status }
 import ../share/workers { Named }
+import ./loan_ends
 import ./state { State }
 
 pub data Card {
@@ -91,17 +92,10 @@ fn has_newer_return(db: State, number: Int) -> Bool {
   sent_back = db.log.all_with_key(it => it.sent_back, number).keys().max() else panic("it's logged")
   db.history_of(number).any(((id, loan)) => {
     back_at = loan.ended_at() else panic("it isn't out")
-    if entry_that_ended(db, id, back_at) < sent_back { return false }
+    if loan_ends.from_indexes(db, id, back_at) < sent_back { return false }
     later = db.log.all_by(it => it.cleared).under(number).after((number, back_at))
     later.keys().all(cleared => cleared > sent_back)
   })
-}
-
-// A return that a withdrawal brought back keeps its own entry, wherever the loss was moved to.
-fn entry_that_ended(db: State, id: Str, at: Moment) -> (Int, Text) {
-  db.log.all_with_key(it => it.ended, (id, at)).keys().max()
-    else db.log.all_with_key(it => it.loss_moved, (id, at)).keys().max()
-    else panic("every change is logged")
 }
 
 // Returns the card that someone is acting on, unless it has changed since it was on their screen.

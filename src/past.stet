@@ -2,6 +2,7 @@
 // minute, so within one, the log says whether a clearance was saved before a return or after it.
 import server/backend { User }
 import ../share/loans { Loan }
+import ./loan_ends
 import ./log { SignedEntry }
 import ./roles { Role }
 import ./state { State }
@@ -26,7 +27,7 @@ pub fn of_badge(user: User, db: State, number: Int) -> Past {
   }
 
   (loans, entries) = (db.history_of(number), log.of_badge(user, db, number))
-  ends = ends_of(loans, entries)
+  ends = loan_ends.from_entries(loans, entries)
   var clearances = List.filled(loans.size + 1, List<Clearance>())
   for clearance in take standing_clearances(entries) {
     latest = ends.find_last_where(end => clearance.follows(end))
@@ -52,29 +53,11 @@ pub fn Past.is_lapse(self, position: Int) -> Bool {
 pub fn Past.final_clearance(self) -> Clearance? {
   var standing = standing_clearances(@entries)
   latest = try standing.pop()
-  if ends_of(@loans, @entries).all(end => latest.follows(end)) { latest } else { none }
-}
-
-// When each loan ended, and the id of the entry that gave it that time. Only the last can be open.
-fn ends_of(loans: [(Text, Loan)], entries: [SignedEntry]) -> List<(Moment, Text)> {
-  var ended_by = Map<Text, Text>()
-
-  // A return that a report replaced gets its place back when the withdrawal brings back its time.
-  var replaced: (Moment?, Text?) = (none, none)
-  for signed in entries {
-    change = signed.entry.loan else continue
-    (old_end, new_end) = (change.before?.ended_at(), change.after?.ended_at())
-    if signed.entry.kind is :lost { replaced = (old_end, ended_by.get(change.id)) }
-    if signed.entry.kind is :loss_withdrawn and replaced is (end, some(id)) and end == new_end {
-      ended_by[change.id] = id
-    } else if old_end != new_end {
-      ended_by[change.id] = signed.id
-    }
+  if loan_ends.from_entries(@loans, @entries).all(end => latest.follows(end)) {
+    latest
+  } else {
+    none
   }
-
-  loans.filter_map(((id, loan)) => {
-    (try loan.ended_at(), copy (ended_by.get(id) else panic("every change is logged")))
-  })
 }
 
 // Those that haven't been withdrawn.

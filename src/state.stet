@@ -91,7 +91,8 @@ pub data LogIndexes {
   to_check: store.Index<Text>,
   cleared: store.Index<(Int, Moment)>,  // by badge and minute, even if it has been withdrawn
   sent_back: store.Index<Int>,          // by badge
-  // By loan and minute, the entries that gave it that end. Corrections of a loss are kept apart.
+  // By loan and minute, the entries that gave it that end. Corrections of a loss are kept apart,
+  // for loan_ends.stet.
   ended: store.Index<(Text, Moment)>,
   loss_moved: store.Index<(Text, Moment)>,
 }
