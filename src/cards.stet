@@ -3,7 +3,7 @@ import calls { Seen }
 import server/backend { User }
 import ../share/badges { Status }
 import ../share/workers { Named }
-import ./loan_ends
+import ./opened_door
 import ./state { State }
 
 pub data Card {
@@ -60,12 +60,7 @@ pub fn card_of(db: State, number: Int) -> Card {
   }
 
   needs_clearing = status is :to_clear or (status is :lost and badge.needs_clearing)
-  opened_door = badge.opened_door_after == badge.clearances.size and match status {
-    :to_clear => not has_newer_return(db, number)
-    :lost => badge.opened_door_while_lost
-    :ready | :out => false
-  }
-
+  says_opened_door = opened_door.is_shown(db, number, badge, status)
   Card {
     number,
     status,
@@ -76,26 +71,14 @@ pub fn card_of(db: State, number: Int) -> Card {
     since: match status {
       :ready => badge.clearances.max()
       :out => latest?.out_at
-      :to_clear => if opened_door { none } else { latest?.ended_at() }
+      :to_clear => if says_opened_door { none } else { latest?.ended_at() }
       :lost => badge.lost_at
     },
     needs_clearing,
-    opened_door,
+    opened_door: says_opened_door,
     cleared_at: if needs_clearing or status is :out { none } else { badge.clearances.max() },
     revision: db.log.count_under(number),
   }
-}
-
-// Whether a badge has a return that's newer than the clearances which it had been given when an
-// import last sent it back. Withdrawing those doesn't make a return any newer.
-fn has_newer_return(db: State, number: Int) -> Bool {
-  sent_back = db.log.all_with_key(it => it.sent_back, number).keys().max() else panic("it's logged")
-  db.history_of(number).any(((id, loan)) => {
-    back_at = loan.ended_at() else panic("it isn't out")
-    if loan_ends.from_indexes(db, id, back_at) < sent_back { return false }
-    later = db.log.all_by(it => it.cleared).under(number).after((number, back_at))
-    later.keys().all(cleared => cleared > sent_back)
-  })
 }
 
 // Returns the card that someone is acting on, unless it has changed since it was on their screen.

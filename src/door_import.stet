@@ -8,9 +8,9 @@ import ../share/swipes { RowCounts, SwipeKey }
 import ./access
 import ./door_file { Row }
 import ./findings
-import ./log
+import ./opened_door
 import ./past
-import ./state { Badge, Import, State, Swipe }
+import ./state { Import, State, Swipe }
 
 // `zone_name` is the device's time zone.
 export mutation add_file(
@@ -67,8 +67,7 @@ fn add_swipes(user: User, edit db: State, edit tx: Tx, number: Int, rows: [Row])
   claim sends_back_all(old db, db)
 
   (badge, history) = (db.badge(number), past.of_badge(user, db, number))
-  is_lost = badge.lost_at is not none
-  was_thought_safe = if is_lost { not badge.needs_clearing } else { db.status(number) == :ready }
+  was_thought_safe = opened_door.is_thought_safe(db, number)
   var last_added: Moment? = none
   spec original = db
   for row in rows {
@@ -86,18 +85,8 @@ fn add_swipes(user: User, edit db: State, edit tx: Tx, number: Int, rows: [Row])
     last_added = max(last_added else row.at, row.at)
   }
 
-  // Nobody can tell whether a swipe in the minute of a clearance came before it.
-  if was_thought_safe
-      and last_added is some(at)
-      and badge.clearances.all(cleared => cleared <= at) {
-    db.badges.put(number, Badge {
-      ..badge,
-      needs_clearing: true,
-      opened_door_after: badge.clearances.size,
-      opened_door_while_lost: is_lost,
-    })
-
-    log.add(edit db, edit tx, number, :opened_door, happened_at: at)
+  if was_thought_safe and last_added is some(at) {
+    opened_door.send_back_unless_cleared(edit db, edit tx, number, at)
   }
 }
 

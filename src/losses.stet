@@ -7,6 +7,7 @@ import ./access
 import ./cards { Card }
 import ./ledger
 import ./log
+import ./opened_door
 import ./state { Badge, LoanChange, State }
 
 // Every role may do this, since it only ever takes a badge out of use. `never_returned` is for
@@ -68,12 +69,9 @@ export mutation withdraw(
     fail calls.invalid("Badge {card.number} isn't reported lost.")
   }
 
-  db.badges.put(card.number, Badge {
-    ..db.badge(card.number),
-    lost_at: none,
-    needs_clearing: true,
-    opened_door_while_lost: false,
-  })
+  var badge = Badge { ..db.badge(card.number), lost_at: none, needs_clearing: true }
+  opened_door.note_withdrawn_loss(edit badge)
+  db.badges.put(card.number, badge)
 
   var change: LoanChange? = none
   if lost_loan(db, card.number) is some((id, loan)) {

@@ -7,6 +7,7 @@ import ../share/swipes { SwipeKey }
 import ./access
 import ./cards { Card }
 import ./log
+import ./opened_door
 import ./past { Clearance }
 import ./state { State }
 
@@ -110,8 +111,8 @@ export mutation withdraw_clearance(
 
   var badge = db.badge(card.number)
   _ = badge.clearances.pop()
-  badge.opened_door_after = badge.opened_door_after.map(count => min(count, badge.clearances.size))
   badge.needs_clearing = true
+  opened_door.note_withdrawn_clearance(edit badge)
   db.badges.put(card.number, badge)
   log.add(edit db, edit tx, card.number, :clearance_withdrawn, note: reason)
 }

@@ -24,7 +24,8 @@ pub data Badge {
   // Only a new clearance turns this off. Times alone wouldn't do, since a clerk can change those.
   needs_clearing: Bool = false,
   lost_at: Moment? = none,
-  // How many of its standing clearances it had when an import last found that it opened doors.
+  // These two are for opened_door.stet. The first is how many of its standing clearances came
+  // before the import that last sent it back.
   opened_door_after: Int? = none,
   // Whether that import came after the report of its present loss.
   opened_door_while_lost: Bool = false,
@@ -90,7 +91,7 @@ pub data LogIndexes {
   order: store.Index<Text>,
   to_check: store.Index<Text>,
   cleared: store.Index<(Int, Moment)>,  // by badge and minute, even if it has been withdrawn
-  sent_back: store.Index<Int>,          // by badge
+  sent_back: store.Index<Int>,          // by badge, for opened_door.stet
   // By loan and minute, the entries that gave it that end. Corrections of a loss are kept apart,
   // for loan_ends.stet.
   ended: store.Index<(Text, Moment)>,
