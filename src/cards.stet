@@ -82,9 +82,17 @@ pub fn card_of(db: State, number: Int) -> Card {
 }
 
 // Returns the card that someone is acting on, unless it has changed since it was on their screen.
-pub fn unchanged(db: State, seen: Seen<Card>) -> Card {
+// With `unless_sent_back`, it doesn't count that an import has sent a lost badge back.
+pub fn unchanged(db: State, seen: Seen<Card>, unless_sent_back: Bool = false) -> Card {
   card = card_of(db, seen.value.number)
-  seen.check_unchanged(card, message: "Someone else has just changed this. {card.summary()}")
+  is_excused = unless_sent_back
+    and card.status is :lost
+    and seen.value.revision == card.revision - 1
+    and opened_door.is_latest_entry(db, card.number)
+  if not is_excused {
+    seen.check_unchanged(card, message: "Someone else has just changed this. {card.summary()}")
+  }
+
   card
 }
 

@@ -64,7 +64,9 @@ export mutation withdraw(
   named_at: Moment? = none,
 ) {
   access.permit(user, :clear)
-  card = unchanged_or_sent_back(user, db, seen)
+
+  // The dialog doesn't show that an import has sent the badge back, and this does that anyway.
+  card = cards.unchanged(db, seen, unless_sent_back: true)
   if card.status is not :lost {
     fail calls.invalid("Badge {card.number} isn't reported lost.")
   }
@@ -87,16 +89,6 @@ export mutation withdraw(
   }
 
   log.add(edit db, edit tx, card.number, :loss_withdrawn, loan: change, note: reason)
-}
-
-// A lost badge's dialog doesn't show that an import has sent it back to be cleared, and a
-// withdrawal does that anyway. So that change alone doesn't outdate the dialog.
-fn unchanged_or_sent_back(user: User, db: State, seen: Seen<Card>) -> Card {
-  card = cards.card_of(db, seen.value.number)
-  was_only_sent_back = card.status is :lost
-    and seen.value.revision == card.revision - 1
-    and log.of_badge(user, db, card.number).last()?.entry.kind == :opened_door
-  if was_only_sent_back { card } else { cards.unchanged(db, seen) }
 }
 
 fn lost_loan(db: State, number: Int) -> (Text, Loan)? {

@@ -69,6 +69,11 @@ fn has_newer_return(db: State, number: Int) -> Bool {
   })
 }
 
+// Whether the last thing in the badge's log is that an import sent it back.
+pub fn is_latest_entry(db: State, number: Int) -> Bool {
+  last_sent_back(db, number) is some(key) and db.log.all().under(number).after(key).count() == 0
+}
+
 // The key of the entry with which an import last sent the badge back.
 fn last_sent_back(db: State, number: Int) -> (Int, Text)? {
   db.log.all_with_key(it => it.sent_back, number).keys().max()
