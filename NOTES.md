@@ -4,6 +4,7 @@
 None.
 
 ## Rules that always hold
+src/rules.stet says where each of these is kept, by its number.
 
 ### Loans
 1. A badge never has two holders at once, nor a worker two badges, at any time in the record.

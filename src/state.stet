@@ -4,7 +4,7 @@ part rules
 import calls
 import server/members
 import server/private_rows { Private }
-import server/saved_state
+import server/saved_state { Checks, Tx }
 import server/store
 import ../share/badges { Status }
 import ../share/entries { Kind }

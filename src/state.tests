@@ -440,7 +440,7 @@ test "a swipe is never edited or removed" {
 }
 
 test "a ready badge that opened a door needs a new clearance" {
-  rule = "a ready badge that opened a door needs a new clearance"
+  rule = "a ready or lost badge that opened a door needs a new clearance"
   ready = sample_with(Badge { clearances: [hour(6)] }, loan_of(1, "A", 2, 4))
   expect broken_from(ready, :officer, db => db.import_swipe(1, hour(6) - 1m)) is none
   expect broken_from(ready, :officer, db => db.import_swipe(1, hour(6))) == rule
@@ -448,7 +448,7 @@ test "a ready badge that opened a door needs a new clearance" {
 }
 
 test "a lost badge that opened a door needs a new clearance" {
-  rule = "a lost badge that opened a door needs a new clearance"
+  rule = "a ready or lost badge that opened a door needs a new clearance"
   lost = sample_with(Badge { clearances: [hour(6)], lost_at: hour(5) }, loan_of(1, "A", 2, 4))
   expect broken_from(lost, :officer, db => db.import_swipe(1, hour(6) - 1m)) is none
   expect broken_from(lost, :officer, db => db.import_swipe(1, hour(6))) == rule
