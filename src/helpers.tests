@@ -5,6 +5,7 @@ import time
 import extra/data_table { Query }
 import server/scenarios { TestClient, wait }
 import ../share/badges { Status }
+import ../share/loans { Loan }
 import ../share/swipes { Finding, RowCounts }
 import ./account { sign_in_by_form, signed_in }
 import ./cards { Card }
@@ -163,4 +164,16 @@ pub fn tab_in_new_york(name: Str, address: Str) -> BrowserTab {
   tab.visit(address)
   sign_in_by_form(tab, name, "a-password")
   tab
+}
+
+// These two are for tests that build their own rows, with no server.
+pub fn hour(n: Int) -> Moment { Moment.epoch() + 1h * n }
+
+pub fn loan_of(badge: Int, worker: Str, from: Int, to: Int? = none) -> Loan {
+  Loan {
+    badge,
+    worker,
+    out_at: hour(from),
+    ending: if to is some(end) { :returned(hour(end)) } else { :still_out },
+  }
 }

@@ -1,4 +1,4 @@
-import ./state { hour, loan_of }
+import ./helpers { hour, loan_of }
 
 fn cleared_at(hours: [Int]) -> Badge { Badge { clearances: hours.map(n => hour(n)) } }
 

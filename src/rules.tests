@@ -1,16 +1,6 @@
 // These tests break each rule in rules.stet on purpose. The mutations never do, so nothing else
 // would notice if one were weakened.
-
-pub fn hour(n: Int) -> Moment { Moment.epoch() + 1h * n }
-
-pub fn loan_of(badge: Int, worker: Str, from: Int, to: Int? = none) -> Loan {
-  Loan {
-    badge,
-    worker,
-    out_at: hour(from),
-    ending: if to is some(end) { :returned(hour(end)) } else { :still_out },
-  }
-}
+import ./helpers { hour, loan_of }
 
 const waiting = Badge { needs_clearing: true }
 
