@@ -508,6 +508,11 @@ fn compare_withdrawable(center: Center, model: Model) {
   offered = center.officer.send(Server.security.withdrawable())
   expect offered.map(it => (it.card.number, it.at)).sorted()
     == [1, 2, 3, 4].filter_map(badge => (badge, moment((try model.withdrawable(badge)).0)))
+
+  // So an officer gets a button for each badge under "Cleared, and not used since".
+  cleared = center.clerk.send(Server.cards.all()).filter_map(it => (it.number, try it.cleared_at))
+  in_force = offered.filter(it => not it.card.needs_clearing)
+  expect in_force.map(it => (it.card.number, it.at)).sorted() == cleared
 }
 
 fn compare_checks(center: Center, model: Model) {

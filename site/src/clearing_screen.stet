@@ -1,14 +1,14 @@
 // The officer's queue of badges that may still open doors.
-import calls { CallError }
+import calls
 import icons { Icon }
 import widgets/relative_time { RelativeTime }
 import widgets/toasts
 import ../../src/access { Action }
 import ../../src/account
 import ../../src/cards { Card }
-import ../../src/security { Withdrawable }
+import ../../src/security
 import ./badge_card { BadgeRow }
-import ./form_dialog { Buttons, FormDialog, ReasonField, is_outdated }
+import ./clearances { Clearances }
 import ./holder_changes { HolderChanges }
 import ./lapses { Lapses }
 import ./layout { Shell }
@@ -22,10 +22,6 @@ view ClearingScreen() at "/clearing" in Shell {
   live waiting = @all_cards
     .filter(card => card.needs_clearing)
     .sorted_by(card => (card.status is not :lost, card.since else Moment.epoch()))
-  live cleared = @all_cards
-    .filter(card => card.cleared_at is not none)
-    .sorted_by(card => card.cleared_at else Moment.epoch())
-    .reversed()
 
   <title>"Clearing"</title>
   <hgroup>
@@ -45,20 +41,7 @@ view ClearingScreen() at "/clearing" in Shell {
       </ul>
     </section>
     <section class="cleared">
-      <h2>"Cleared, and not used since"</h2>
-      if @cleared.is_empty() { <p class="muted">"None right now."</p> }
-      if @me.may.has(:clear) {
-        <Withdrawals/>
-      } else {
-        <ul class="list">
-          for card in @cleared {
-            cleared_at = card.cleared_at else continue
-            <BadgeRow card={card} is_linked={@me.may.has(:investigate)}>
-              <Standing card={card} cleared_at={cleared_at}/>
-            </BadgeRow>
-          }
-        </ul>
-      }
+      <Clearances cards={@all_cards} may={@me.may}/>
     </section>
   </div>
   if @me.may.has(:investigate) {
@@ -100,77 +83,4 @@ view WaitingRow(card: Card, may: [Action]) {
       </button>
     }
   </BadgeRow>
-}
-
-view Standing(card: Card, cleared_at: Moment) {
-  <div>{card.status.title}<small>"Cleared {times.short(cleared_at)}"</small></div>
-}
-
-// Anyone but an officer is refused this query, so it's in a view that they don't draw.
-view Withdrawals() {
-  live found = Server.security.withdrawable()
-  live in_force = (@found else []).filter(it => not it.card.needs_clearing)
-  live overtaken = (@found else []).filter(it => it.card.needs_clearing)
-  var withdrawing: Withdrawable? = none
-
-  if @withdrawing is some(shown) {
-    <WithdrawDialog
-      clearance={shown}
-      on.close={@withdrawing = none}
-      on.refuse={
-        // If it has gone, the one before it doesn't take its place, where a second press would
-        // withdraw that too.
-        if is_outdated(value) {
-          @withdrawing = (@found else []).first_where(
-            it => it.card.number == shown.card.number and it.id >= shown.id
-          )
-        }
-      }
-    />
-  }
-  <WithdrawableList clearances={@in_force} on.pick={@withdrawing = value}/>
-  if not @overtaken.is_empty() {
-    <h2>"Cleared earlier, and waiting again"</h2>
-    <WithdrawableList clearances={@overtaken} on.pick={@withdrawing = value}/>
-  }
-}
-
-view WithdrawableList(clearances: [Withdrawable], on.pick: Withdrawable) {
-  <ul class="list">
-    for clearance in clearances {
-      <BadgeRow card={clearance.card} is_linked={true}>
-        <Standing card={clearance.card} cleared_at={clearance.at}/>
-        <button
-          class="ghost small"
-          aria-label="Withdraw the clearance of badge {clearance.card.number}"
-          on.click={on.pick(clearance)}
-        >
-          "Withdraw"
-        </button>
-      </BadgeRow>
-    }
-  </ul>
-}
-
-view WithdrawDialog(clearance: Withdrawable, on.close, on.refuse: CallError) {
-  live decision = calls.deciding_on(clearance.card)
-
-  <FormDialog
-    title="Wasn't badge {clearance.card.number} cleared?"
-    detail="This withdraws its clearance of {times.short(clearance.at)}. It then waits to be cleared, and isn't offered meanwhile."
-    on.close={on.close()}
-  >
-    <form
-      on.submit={
-        await Server.security.withdraw_clearance(@decision.seen, form) catch refusal {
-          await on.refuse(refusal)
-          fail refusal
-        }
-        on.close()
-      }
-    >
-      <ReasonField/>
-      <Buttons submit="Withdraw the clearance" is_destructive={true} on.cancel={on.close()}/>
-    </form>
-  </FormDialog>
 }
