@@ -228,3 +228,23 @@ test "a loan's dialog closes if the loan has been struck out" with test_tabs {
     expect tab.count(css("dialog")) == 0
   })
 }
+
+test "a slow save or refusal doesn't close the form that has taken its place" with test_tabs {
+  play(() => {
+    center = open_center()
+    center.hand_out(1, "A", "06:00")
+    tab = center.clerk.open_tab("/")
+    tab.click("Badge 1")
+    tab.set_network(:late_request(2s))
+    tab.click("Take back badge 1")
+    tab.click("Report lost")
+    is_overtaken = each(false, true)
+    if is_overtaken { center.correct(center.loan(1, "A"), "B", "06:00", none) }
+    tab.set_network(:ok)
+    wait(5s)
+    expect center.status(1) == if is_overtaken { Status.out } else { Status.to_clear }
+    expect tab.is_visible("Report badge 1 lost")
+    expect tab.texts(css("dialog hgroup p"))
+      == ["With {if is_overtaken { "Bo" } else { "Ann" }} since Mar 1, 6:00 AM."]
+  })
+}

@@ -7,7 +7,7 @@ import ../../src/cards { Card }
 import ../../src/desk
 import ../../src/last_door
 import ./badge_card
-import ./form_dialog { Buttons, FormDialog }
+import ./form_dialog { Buttons, FormDialog, dialog_link }
 import ./loss_forms { LossForm, WithdrawLossForm }
 import ./times { WhenField }
 import ./worker_picker { WorkerPicker }
@@ -43,28 +43,14 @@ pub view BadgeDialog(card: Card, may: [Action], on.close, on.refuse: CallError) 
     if may.has(:investigate) and card.status is :out | :lost {
       <LastDoorLine number={card.number}/>
     }
-    match @current {
-      some(:hand_out) => <HandOutForm
+    if @current is some(step) {
+      <StepForm
+        key={step}
+        step={step}
         card={card}
         on.close={on.close()}
         on.refuse={await on.refuse(value)}
       />
-      some(:take_back) => <ReturnForm
-        card={card}
-        on.close={on.close()}
-        on.refuse={await on.refuse(value)}
-      />
-      some(:report_loss) => <LossForm
-        card={card}
-        on.close={on.close()}
-        on.refuse={await on.refuse(value)}
-      />
-      some(:withdraw_loss) => <WithdrawLossForm
-        card={card}
-        on.close={on.close()}
-        on.refuse={await on.refuse(value)}
-      />
-      none => {}
     }
     <div class="row other-steps">
       for step in @steps.filter(it => it != @current) key step {
@@ -79,6 +65,18 @@ pub view BadgeDialog(card: Card, may: [Action], on.close, on.refuse: CallError) 
       }
     </div>
   </FormDialog>
+}
+
+// Each step gets its own, so that a slow save doesn't close the form that has taken its place.
+view StepForm(step: Step, card: Card, on.close, on.refuse: CallError) {
+  live dialog = dialog_link(on.close: on.close(), on.refuse: await on.refuse(value))
+
+  match step {
+    :hand_out => <HandOutForm card={card} dialog={@dialog}/>
+    :take_back => <ReturnForm card={card} dialog={@dialog}/>
+    :report_loss => <LossForm card={card} dialog={@dialog}/>
+    :withdraw_loss => <WithdrawLossForm card={card} dialog={@dialog}/>
+  }
 }
 
 // A clerk is refused this query, so it's in a view that they don't draw.
@@ -97,38 +95,32 @@ view LastDoorLine(number: Int) {
   </p>
 }
 
-view HandOutForm(card: Card, on.close, on.refuse: CallError) {
+view HandOutForm(card: Card, dialog: dialog_link) {
   <form
     on.submit={
-      await Server.desk.hand_out(card.number, form) catch refusal {
-        await on.refuse(refusal)
-        fail times.localized(refusal)
-      }
+      await Server.desk.hand_out(card.number, form) catch e { await dialog.refuse(e) }
       toasts.show("Badge {card.number} handed out.", kind: :success)
-      on.close()
+      dialog.close()
     }
   >
     <WorkerPicker only_free={true}/>
     <WhenField/>
-    <Buttons submit="Hand out badge {card.number}" on.cancel={on.close()}/>
+    <Buttons submit="Hand out badge {card.number}" on.cancel={dialog.close()}/>
   </form>
 }
 
-view ReturnForm(card: Card, on.close, on.refuse: CallError) {
+view ReturnForm(card: Card, dialog: dialog_link) {
   live decision = calls.deciding_on(card)
 
   <form
     on.submit={
-      await Server.desk.take_back(@decision.seen, form) catch refusal {
-        await on.refuse(refusal)
-        fail times.localized(refusal)
-      }
+      await Server.desk.take_back(@decision.seen, form) catch e { await dialog.refuse(e) }
       toasts.show("Badge {card.number} is back, and waiting to be cleared.", kind: :success)
-      on.close()
+      dialog.close()
     }
   >
     <p>"When did it come back?"</p>
     <WhenField/>
-    <Buttons submit="Take back badge {card.number}" on.cancel={on.close()}/>
+    <Buttons submit="Take back badge {card.number}" on.cancel={dialog.close()}/>
   </form>
 }

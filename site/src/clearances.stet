@@ -4,7 +4,7 @@ import ../../src/access { Action }
 import ../../src/cards { Card }
 import ../../src/security { Withdrawable }
 import ./badge_card { BadgeRow }
-import ./form_dialog { Buttons, FormDialog, ReasonField, is_outdated }
+import ./form_dialog { Buttons, FormDialog, ReasonField, dialog_link, is_outdated }
 import ./times
 
 pub view Clearances(cards: [Card], may: [Action]) {
@@ -85,6 +85,7 @@ view Rows(rows: [Row], is_linked: Bool, on.withdraw: Withdrawable) {
 }
 
 view WithdrawDialog(clearance: Withdrawable, on.close, on.refuse: CallError) {
+  live dialog = dialog_link(on.close: on.close(), on.refuse: await on.refuse(value))
   live decision = calls.deciding_on(clearance.card)
 
   <FormDialog
@@ -94,9 +95,8 @@ view WithdrawDialog(clearance: Withdrawable, on.close, on.refuse: CallError) {
   >
     <form
       on.submit={
-        await Server.security.withdraw_clearance(@decision.seen, form) catch refusal {
-          await on.refuse(refusal)
-          fail refusal
+        await Server.security.withdraw_clearance(@decision.seen, form) catch e {
+          await @dialog.refuse(e)
         }
         on.close()
       }

@@ -4,7 +4,7 @@ import calls { CallError }
 import widgets/toasts
 import ../../src/corrections
 import ../../src/loan_list { ShownLoan }
-import ./form_dialog { Buttons, FormDialog, ReasonField }
+import ./form_dialog { Buttons, FormDialog, ReasonField, dialog_link }
 import ./layout { Field }
 import ./times { TimeField }
 import ./worker_picker { WorkerPicker }
@@ -27,25 +27,13 @@ pub fn Correction.up_to_date(self) -> Correction? {
 }
 
 pub view CorrectionDialog(correction: Correction, on.close, on.refuse: CallError) {
+  live dialog = dialog_link(on.close: on.close(), on.refuse: await on.refuse(value))
+
   match correction {
     :add_missed => <MissedLoanDialog on.close={on.close()}/>
-    :correct(loan) => <CorrectDialog
-      key={loan.id}
-      loan={loan}
-      on.close={on.close()}
-      on.refuse={await on.refuse(value)}
-    />
-    :strike_out(loan) => <StrikeOutDialog
-      loan={loan}
-      on.close={on.close()}
-      on.refuse={await on.refuse(value)}
-    />
-    :swap(first, second) => <SwapDialog
-      first={first}
-      second={second}
-      on.close={on.close()}
-      on.refuse={await on.refuse(value)}
-    />
+    :correct(loan) => <CorrectDialog key={loan.id} loan={loan} dialog={@dialog}/>
+    :strike_out(loan) => <StrikeOutDialog loan={loan} dialog={@dialog}/>
+    :swap(first, second) => <SwapDialog first={first} second={second} dialog={@dialog}/>
   }
 }
 
@@ -57,6 +45,7 @@ fn say_saved() {
   toasts.show("The record has been corrected.", kind: :success)
 }
 
+// This has no record that could be outdated, so its screen isn't told of a refusal.
 view MissedLoanDialog(on.close) {
   var is_still_out = false
 
@@ -83,18 +72,15 @@ view MissedLoanDialog(on.close) {
   </FormDialog>
 }
 
-view CorrectDialog(loan: ShownLoan, on.close, on.refuse: CallError) {
+view CorrectDialog(loan: ShownLoan, dialog: dialog_link) {
   live decision = calls.deciding_on(loan)
 
-  <FormDialog title="Correct a loan" detail={describe(loan)} on.close={on.close()}>
+  <FormDialog title="Correct a loan" detail={describe(loan)} on.close={dialog.close()}>
     <form
       on.submit={
-        await Server.corrections.correct(@decision.seen, form) catch refusal {
-          await on.refuse(refusal)
-          fail times.localized(refusal)
-        }
+        await Server.corrections.correct(@decision.seen, form) catch e { await dialog.refuse(e) }
         say_saved()
-        on.close()
+        dialog.close()
       }
     >
       // A field starts over if someone else has changed it, so that saving doesn't undo their
@@ -103,7 +89,7 @@ view CorrectDialog(loan: ShownLoan, on.close, on.refuse: CallError) {
       <TimeField key={loan.out_at} label="Handed out at" name="out_at" initial={loan.out_at}/>
       <EndingFields key={(loan.outcome, loan.ended_at)} loan={loan}/>
       <ReasonField/>
-      <Buttons submit="Save the correction" on.cancel={on.close()}/>
+      <Buttons submit="Save the correction" on.cancel={dialog.close()}/>
     </form>
   </FormDialog>
 }
@@ -124,44 +110,40 @@ view EndingFields(loan: ShownLoan) {
   }
 }
 
-view StrikeOutDialog(loan: ShownLoan, on.close, on.refuse: CallError) {
+view StrikeOutDialog(loan: ShownLoan, dialog: dialog_link) {
   live decision = calls.deciding_on(loan)
 
-  <FormDialog title="Strike out a loan" detail={describe(loan)} on.close={on.close()}>
+  <FormDialog title="Strike out a loan" detail={describe(loan)} on.close={dialog.close()}>
     <form
       on.submit={
-        await Server.corrections.strike_out(@decision.seen, form) catch refusal {
-          await on.refuse(refusal)
-          fail times.localized(refusal)
-        }
+        await Server.corrections.strike_out(@decision.seen, form) catch e { await dialog.refuse(e) }
         say_saved()
-        on.close()
+        dialog.close()
       }
     >
       <p>"Do this only if it never happened. It will no longer count, but it stays in the log."</p>
       <ReasonField/>
-      <Buttons submit="Strike it out" is_destructive={true} on.cancel={on.close()}/>
+      <Buttons submit="Strike it out" is_destructive={true} on.cancel={dialog.close()}/>
     </form>
   </FormDialog>
 }
 
-view SwapDialog(first: ShownLoan, second: ShownLoan, on.close, on.refuse: CallError) {
+view SwapDialog(first: ShownLoan, second: ShownLoan, dialog: dialog_link) {
   live on_first = calls.deciding_on(first)
   live on_second = calls.deciding_on(second)
 
   <FormDialog
     title="Swap two workers"
     detail="The record will then say this."
-    on.close={on.close()}
+    on.close={dialog.close()}
   >
     <form
       on.submit={
-        await Server.corrections.swap_workers(@on_first.seen, @on_second.seen, form) catch refusal {
-          await on.refuse(refusal)
-          fail times.localized(refusal)
+        await Server.corrections.swap_workers(@on_first.seen, @on_second.seen, form) catch e {
+          await dialog.refuse(e)
         }
         say_saved()
-        on.close()
+        dialog.close()
       }
     >
       <ul>
@@ -169,7 +151,7 @@ view SwapDialog(first: ShownLoan, second: ShownLoan, on.close, on.refuse: CallEr
         <li>{describe(ShownLoan { ..second, worker: first.worker })}</li>
       </ul>
       <ReasonField/>
-      <Buttons submit="Swap them" on.cancel={on.close()}/>
+      <Buttons submit="Swap them" on.cancel={dialog.close()}/>
     </form>
   </FormDialog>
 }

@@ -1,24 +1,21 @@
 // The forms that report a loss, and that take a report back.
-import calls { CallError }
+import calls
 import time
 import widgets/toasts
 import ../../src/cards { Card }
 import ../../src/losses
-import ./form_dialog { Buttons, ReasonField }
+import ./form_dialog { Buttons, ReasonField, dialog_link }
 import ./layout { Field }
 import ./times { WhenField }
 
-pub view LossForm(card: Card, on.close, on.refuse: CallError) {
+pub view LossForm(card: Card, dialog: dialog_link) {
   live decision = calls.deciding_on(card)
 
   <form
     on.submit={
-      await Server.losses.report(@decision.seen, form) catch refusal {
-        await on.refuse(refusal)
-        fail times.localized(refusal)
-      }
+      await Server.losses.report(@decision.seen, form) catch e { await dialog.refuse(e) }
       toasts.show("Badge {card.number} is reported lost.", kind: :warning)
-      on.close()
+      dialog.close()
     }
   >
     <p>"It won't be offered again, even if it turns up. When did it go missing?"</p>
@@ -29,21 +26,22 @@ pub view LossForm(card: Card, on.close, on.refuse: CallError) {
       </label>
     }
     <Field label="Note for security" name="note" placeholder="Optional" autocomplete="off"/>
-    <Buttons submit="Report badge {card.number} lost" is_destructive={true} on.cancel={on.close()}/>
+    <Buttons
+      submit="Report badge {card.number} lost"
+      is_destructive={true}
+      on.cancel={dialog.close()}
+    />
   </form>
 }
 
-pub view WithdrawLossForm(card: Card, on.close, on.refuse: CallError) {
+pub view WithdrawLossForm(card: Card, dialog: dialog_link) {
   live decision = calls.deciding_on(card)
   live return_time = Server.losses.return_time(card.number)
 
   <form
     on.submit={
-      await Server.losses.withdraw(@decision.seen, form) catch refusal {
-        await on.refuse(refusal)
-        fail times.localized(refusal)
-      }
-      on.close()
+      await Server.losses.withdraw(@decision.seen, form) catch e { await dialog.refuse(e) }
+      dialog.close()
     }
   >
     <p>
@@ -68,6 +66,6 @@ pub view WithdrawLossForm(card: Card, on.close, on.refuse: CallError) {
       <input type="hidden" name="was_returned" value="false"/>
     }
     <ReasonField/>
-    <Buttons submit="Withdraw the report" is_destructive={true} on.cancel={on.close()}/>
+    <Buttons submit="Withdraw the report" is_destructive={true} on.cancel={dialog.close()}/>
   </form>
 }

@@ -5,7 +5,7 @@ import extra/data_table
 import widgets/toasts
 import ../../src/reviews
 import ../../src/swipe_list { ShownSwipe }
-import ./form_dialog { Buttons, FormDialog }
+import ./form_dialog { Buttons, FormDialog, dialog_link }
 import ./layout { Field }
 import ./swipe_finding { SwipeFinding }
 import ./times
@@ -24,6 +24,7 @@ pub fn Picked.up_to_date(self) -> Picked {
 }
 
 pub view ReviewDialog(picked: Picked, on.close, on.refuse: CallError) {
+  live dialog = dialog_link(on.close: on.close(), on.refuse: await on.refuse(value))
   live columns = [
     data_table.column("at", "Swipe", sortable: false, cell_class: "wrap"),
     data_table.column("finding", "Finding", sortable: false, cell_class: "wrap", has_data: false),
@@ -58,9 +59,8 @@ pub view ReviewDialog(picked: Picked, on.close, on.refuse: CallError) {
     } else {
       <form
         on.submit={
-          await Server.reviews.accept(picked.badge, @shown, form) catch refusal {
-            await on.refuse(refusal)
-            fail refusal
+          await Server.reviews.accept(picked.badge, @shown, form) catch e {
+            await @dialog.refuse(e)
           }
           toasts.show("The review is saved.", kind: :success)
           on.close()
