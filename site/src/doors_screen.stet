@@ -2,7 +2,7 @@
 import icons { Icon }
 import locale
 import uploads
-import extra/data_table { DataTable, Query }
+import extra/data_table { Query }
 import ../../share/swipes { Scope }
 import ../../src/account
 import ../../src/door_import
@@ -10,6 +10,7 @@ import ../../src/swipe_list { ShownSwipe }
 import ./form_dialog { is_outdated }
 import ./layout { Shell }
 import ./review_dialog { Picked, ReviewDialog }
+import ./server_table { ServerTable }
 import ./swipe_finding { SwipeFinding }
 import ./times
 
@@ -25,17 +26,7 @@ view DoorsScreen(
     @show,
   )
 
-  live query = Query { search: @search, page: @page, page_size: @page_size }
   live is_officer = @me.may.has(:clear)
-  live table = data_table.table(
-    @found.rows,
-    swipe => swipe.id,
-    columns(),
-    @query,
-    server_total: @found.total,
-    is_loading: @found.query != @query,
-    on.query: (@search, @page, @page_size) = (value.search, value.page, value.page_size),
-  )
   var outcome: Text? = none
   var reviewing: Picked? = none
 
@@ -70,8 +61,13 @@ view DoorsScreen(
   </header>
   <uploads.UploadList/>
   if @outcome is some(outcome) { <p class="alert success" role="status">{outcome}</p> }
-  <DataTable
-    table={@table}
+  <ServerTable
+    found={@found}
+    id_of={swipe => swipe.id}
+    columns={columns()}
+    search={edit @search}
+    page={edit @page}
+    page_size={edit @page_size}
     label="Swipes"
     empty={
       if @show is :to_review {
@@ -104,7 +100,7 @@ view DoorsScreen(
         }
       }
     }
-  </DataTable>
+  </ServerTable>
   if @reviewing is some(picked) {
     <ReviewDialog
       key={picked.badge}

@@ -1,10 +1,11 @@
 // Every loan, and the way in to correcting one.
-import extra/data_table { DataTable, FilterOption, Query }
+import extra/data_table { FilterOption, Query }
 import ../../src/account
 import ../../src/loan_list { Outcome, ShownLoan }
 import ./correction_dialogs { Correction, CorrectionDialog }
 import ./form_dialog { is_outdated }
 import ./layout { Shell }
+import ./server_table { ServerTable }
 import ./times
 
 view LoansScreen(
@@ -21,26 +22,8 @@ view LoansScreen(
     badge: badge,
   )
 
-  live query = Query {
-    search: @search,
-    filter: @filter,
-    sort: @sort,
-    page: @page,
-    page_size: @page_size,
-  }
-
   live heading = if badge is some(number) { "Loans of badge {number}" } else { "Loans" }
   live may_correct = @me.may.has(:record)
-  live table = data_table.table(
-    @found.rows,
-    loan => loan.id,
-    columns(),
-    @query,
-    default_sort: "-out_at",
-    server_total: @found.total,
-    is_loading: @found.query != @query,
-    on.query: (@search, @filter, @sort, @page, @page_size) = value.parts(),
-  )
   var correcting: Correction? = none
 
   // The table's own selection drops a row that leaves the page, and two loans may be far apart.
@@ -66,8 +49,16 @@ view LoansScreen(
       <button on.click={@correcting = :add_missed}>"Add a missed loan"</button>
     }
   </header>
-  <DataTable
-    table={@table}
+  <ServerTable
+    found={@found}
+    id_of={loan => loan.id}
+    columns={columns()}
+    search={edit @search}
+    filter={edit @filter}
+    sort={edit @sort}
+    default_sort="-out_at"
+    page={edit @page}
+    page_size={edit @page_size}
     label="Loans"
     empty={
       if badge is none { "No badge has been handed out yet." } else { "This badge has no loans." }
@@ -95,7 +86,7 @@ view LoansScreen(
         <button on.click={@correcting = :swap(first, second)}>"Swap workers"</button>
       }
     }
-  </DataTable>
+  </ServerTable>
   if @correcting is some(correction) {
     <CorrectionDialog
       correction={correction}

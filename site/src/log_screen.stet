@@ -1,10 +1,11 @@
 // Everything that anyone has entered, including what was later corrected.
-import extra/data_table { DataTable, FilterOption, Query }
+import extra/data_table { FilterOption, Query }
 import ../../share/entries { Kind }
 import ../../src/loan_list { ShownLoan }
 import ../../src/log_list { ShownEntry }
 import ./holder_changes
 import ./layout { Shell }
+import ./server_table { ServerTable }
 import ./times
 
 view LogScreen(
@@ -20,24 +21,7 @@ view LogScreen(
     badge: badge,
   )
 
-  live query = Query {
-    search: @search,
-    filter: @filter,
-    sort: @sort,
-    page: @page,
-    page_size: @page_size,
-  }
-
   live heading = if badge is some(number) { "Log of badge {number}" } else { "Log" }
-  live table = data_table.table(
-    @found.rows,
-    entry => entry.id,
-    columns(),
-    @query,
-    server_total: @found.total,
-    is_loading: @found.query != @query,
-    on.query: (@search, @filter, @sort, @page, @page_size) = value.parts(),
-  )
 
   <title>{@heading}</title>
   <header>
@@ -53,8 +37,15 @@ view LogScreen(
     </hgroup>
     if badge is not none { <a class="button" href="/log">"Show every badge"</a> }
   </header>
-  <DataTable
-    table={@table}
+  <ServerTable
+    found={@found}
+    id_of={entry => entry.id}
+    columns={columns()}
+    search={edit @search}
+    filter={edit @filter}
+    sort={edit @sort}
+    page={edit @page}
+    page_size={edit @page_size}
     label="Entries"
     empty={
       if badge is none { "Nothing has been entered yet." } else { "This badge has no entries." }
@@ -72,7 +63,7 @@ view LogScreen(
         else => <Details entry={entry}/>
       }
     }
-  </DataTable>
+  </ServerTable>
 }
 
 fn columns() -> List<data_table.Column> {
