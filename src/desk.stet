@@ -2,6 +2,7 @@
 import calls { Seen }
 import server/backend { Tx, User }
 import ../share/loans { Loan, minute_of }
+import ../share/outdated { outdated }
 import ./access
 import ./cards { Card }
 import ./ledger
@@ -33,8 +34,7 @@ export mutation hand_out(
   access.permit(user, :record)
   out_at = ledger.time_or_now(at, tx.now)
   if db.status(number) != :ready {
-    fail calls.invalid("{cards.card_of(db, number).summary()} Choose another.")
-      .with_code("changed_elsewhere")
+    fail outdated("{cards.card_of(db, number).summary()} Choose another.")
   }
 
   if db.badge(number).clearances.max() is some(cleared_at) and out_at < cleared_at {

@@ -2,6 +2,7 @@
 import calls
 import server/backend { Tx, User }
 import server/private_rows { Private }
+import ../share/outdated { outdated }
 import ../share/swipes { Finding, ReviewNote, SwipeKey }
 import ./access
 import ./findings
@@ -54,8 +55,4 @@ export mutation accept(
 
   review = Review { count: shown.size, from, to, note: note.trim(), entered_at: tx.now }
   db.reviews.insert((number, tx.new_id()), Private(tx.user_id, review))
-}
-
-fn outdated(message: Str) -> calls.CallError {
-  calls.invalid(message).with_code("changed_elsewhere")
 }

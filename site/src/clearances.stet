@@ -1,10 +1,11 @@
 // The badges that have been cleared, and an officer's way to withdraw a clearance.
 import calls { CallError }
+import ../../share/outdated { is_outdated }
 import ../../src/access { Action }
 import ../../src/cards { Card }
 import ../../src/security { Withdrawable }
 import ./badge_card { BadgeRow }
-import ./form_dialog { Buttons, FormDialog, ReasonField, dialog_link, is_outdated }
+import ./form_dialog { Buttons, FormDialog, ReasonField, dialog_link }
 import ./times
 
 pub view Clearances(cards: [Card], may: [Action]) {

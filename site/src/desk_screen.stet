@@ -2,12 +2,13 @@
 import text_search
 import widgets/toasts
 import ../../share/badges { Status }
+import ../../share/outdated { is_outdated }
 import ../../src/account
 import ../../src/cards { Card }
 import ../../src/stock
 import ./badge_card { BadgeCard }
 import ./badge_dialog { BadgeDialog }
-import ./form_dialog { Buttons, FormDialog, is_outdated }
+import ./form_dialog { Buttons, FormDialog }
 import ./layout { Field, Shell }
 
 view DeskScreen(edit search: Text = "") at "/" in Shell {

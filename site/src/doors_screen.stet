@@ -3,11 +3,11 @@ import icons { Icon }
 import locale
 import uploads
 import extra/data_table { Query }
+import ../../share/outdated { is_outdated }
 import ../../share/swipes { Scope }
 import ../../src/account
 import ../../src/door_import
 import ../../src/swipe_list { ShownSwipe }
-import ./form_dialog { is_outdated }
 import ./layout { Shell }
 import ./review_dialog { Picked, ReviewDialog }
 import ./server_table { ServerTable }

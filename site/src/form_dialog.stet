@@ -4,12 +4,6 @@ import widgets/dialog
 import ./layout { Field }
 import ./times
 
-// A dialog keeps its record as it was, so that nobody acts on a change that they haven't noticed.
-// Once a refusal has told them of one, its screen gives it the record as it is now.
-pub fn is_outdated(refusal: CallError) -> Bool {
-  refusal.code == "changed_elsewhere" or refusal.kind is :not_found
-}
-
 // What a form needs of the dialog that it's in. The dialog's screen handles both events.
 pub helper dialog_link(on.close, on.refuse: CallError) {
   // Tells the screen, and then fails so that the form shows why, in this device's time zone. Each

@@ -1,9 +1,9 @@
 // Every loan, and the way in to correcting one.
 import extra/data_table { FilterOption, Query }
+import ../../share/outdated { is_outdated }
 import ../../src/account
 import ../../src/loan_list { Outcome, ShownLoan }
 import ./correction_dialogs { Correction, CorrectionDialog }
-import ./form_dialog { is_outdated }
 import ./layout { Shell }
 import ./server_table { ServerTable }
 import ./times
