@@ -68,6 +68,12 @@ test "a clerk can't tell which doors a badge opened, when, or how often" with sc
   })
 }
 
+test "an officer's actions are sent by the names that earlier pages know" with scenarios {
+  play(() => {
+    expect open_center().officer.post_call(Server.account.me()).contains(`["clear","investigate"]`)
+  })
+}
+
 // What a role may use comes after `except`, so that a route that's added later is refused too.
 const not_for_clerks = """
   /_calls/* except /_calls/account/* /_calls/reset/* /_calls/session /_calls/sign_out

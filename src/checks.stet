@@ -76,7 +76,7 @@ export mutation mark(user: User, edit db: State, edit tx: Tx, number: Int, id: T
   claim identical(db.loans, old db.loans) and identical(db.badges, old db.badges)
   claim db.checks.differs_only_at(old db.checks, (number, id))
 
-  access.permit(user, :clear)
+  access.permit(user, :secure)
   key = (number, id)
   if not (db.log.get(key) is some(stored) and is_listed(user, db, key, stored)) {
     fail calls.invalid("That isn't on the list. Someone else may have just checked it.")

@@ -34,7 +34,7 @@ export mutation add_file(
     badge?.clearances == earlier?.clearances and badge?.lost_at == earlier?.lost_at
   }
 
-  access.permit(user, :clear)
+  access.permit(user, :secure)
   stock = Set.of(db.badges.all().keys())
   device_zone = if zone_name is some(name) { tzdata.load(name) } else { none }
   found = door_file.read(file.bytes, stock, device_zone, tx.now)

@@ -46,7 +46,7 @@ export mutation report(
 
 // When the badge came back, if its loss is withdrawn as a return. It's none if that ended no loan.
 export query return_time(user: User, db: State, number: Int) -> Moment? {
-  access.permit(user, :clear)
+  access.permit(user, :secure)
   (id, loan) = try lost_loan(db, number)
   time_of_return(user, db, id, loan)
 }
@@ -63,7 +63,7 @@ export mutation withdraw(
   was_returned: Bool,
   named_at: Moment? = none,
 ) {
-  access.permit(user, :clear)
+  access.permit(user, :secure)
 
   // The dialog doesn't show that an import has sent the badge back, and this does that anyway.
   card = cards.unchanged(db, seen, unless_sent_back: true)

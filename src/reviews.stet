@@ -27,7 +27,7 @@ export mutation accept(
     db.swipes.row(key) == (old db).swipes.row(key) or any pair in shown { pair.0 == key }
   }
 
-  access.permit(user, :clear)
+  access.permit(user, :secure)
   times = shown.map(((key, _)) => key.1)
   (some(from), some(to)) =
     (times.min(), times.max()) else fail calls.invalid("There's nothing to review.")

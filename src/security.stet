@@ -1,4 +1,4 @@
-// What only a security officer does.
+// A security officer confirms that a badge is cleared from the doors, or takes that back.
 import calls { Seen }
 import server/backend { Tx, User }
 import ../share/entries { Reason }
@@ -39,7 +39,7 @@ export mutation confirm_cleared(user: User, edit db: State, edit tx: Tx, seen: S
   claim db.badges.differs_only_at(old db.badges, number)
   claim if succeeds { (old db).status(number) != :out }
 
-  access.permit(user, :clear)
+  access.permit(user, :secure)
   card = cards.unchanged(db, seen)
   if not card.needs_clearing {
     fail calls.invalid("There's nothing to clear. {card.summary()}")
@@ -57,7 +57,7 @@ pub data Withdrawable { key id: Text, at: Moment, card: Card }
 
 // The clearances that can be withdrawn, newest first.
 export query withdrawable(user: User, db: State) -> List<Withdrawable> {
-  access.permit(user, :clear)
+  access.permit(user, :secure)
   found = db.badges.all().keys().filter_map(number => {
     Clearance { at, signed } = try to_withdraw(user, db, number)
     Withdrawable { id: signed.id, at, card: cards.card_of(db, number) }
@@ -103,7 +103,7 @@ export mutation withdraw_clearance(
     if db.may_offer(other) { (old db).may_offer(other) }
   }
 
-  access.permit(user, :clear)
+  access.permit(user, :secure)
   card = cards.unchanged(db, seen)
   if to_withdraw(user, db, card.number) is none {
     fail calls.invalid("There's no clearance to withdraw. {card.summary()}")

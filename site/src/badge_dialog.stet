@@ -24,7 +24,7 @@ fn steps_for(status: Status, may: [Action]) -> List<Step> {
     :hand_out => status is :ready and may.has(:record)
     :take_back => status is :out and may.has(:record)
     :report_loss => status is not :lost
-    :withdraw_loss => status is :lost and may.has(:clear)
+    :withdraw_loss => status is :lost and may.has(:secure)
   })
 }
 

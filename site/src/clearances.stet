@@ -9,7 +9,7 @@ import ./form_dialog { Buttons, FormDialog, ReasonField, dialog_link }
 import ./times
 
 pub view Clearances(cards: [Card], may: [Action]) {
-  if may.has(:clear) {
+  if may.has(:secure) {
     <WithWithdrawals cards={cards}/>
   } else {
     <Lists rows={rows_of(cards, [])} is_linked={may.has(:investigate)}/>

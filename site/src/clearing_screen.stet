@@ -45,7 +45,7 @@ view ClearingScreen() at "/clearing" in Shell {
     </section>
   </div>
   if @me.may.has(:investigate) {
-    <HolderChanges may_check={@me.may.has(:clear)}/>
+    <HolderChanges may_check={@me.may.has(:secure)}/>
     <Lapses/>
   }
 }
@@ -71,7 +71,7 @@ view WaitingRow(card: Card, may: [Action]) {
         <strong class="warning">"Opened a door"</strong>
       }
     </div>
-    if may.has(:clear) {
+    if may.has(:secure) {
       <button
         aria-label="Confirm cleared: badge {card.number}"
         on.click={

@@ -26,7 +26,6 @@ view DoorsScreen(
     @show,
   )
 
-  live is_officer = @me.may.has(:clear)
   var outcome: Text? = none
   var reviewing: Picked? = none
 
@@ -49,7 +48,7 @@ view DoorsScreen(
       <h1>"Doors"</h1>
       <p>"Each time that a badge opened a door, and where the record says it was."</p>
     </hgroup>
-    if @is_officer {
+    if @me.may.has(:secure) {
       <uploads.FileButton
         class="primary"
         multiple={false}
@@ -92,7 +91,7 @@ view DoorsScreen(
         "at" => "{times.short(swipe.at)}"
         "door" => <span class="door">{swipe.door}</span>
         "finding" => <SwipeFinding swipe={swipe}/>
-        else => if swipe.needs_review and @is_officer {
+        else => if swipe.needs_review and @me.may.has(:secure) {
           // A list that comes late mustn't replace a form that has been opened since.
           <ReviewButtons swipe={swipe} on.pick={if @reviewing is none { @reviewing = value }}/>
         } else if swipe.needs_review {
