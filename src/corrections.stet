@@ -10,6 +10,7 @@ import ./loan_list { ShownLoan }
 import ./log
 import ./roles { Role }
 import ./state { State }
+import ./time_limits
 
 // For a loan that wasn't entered when it began. The badge needn't have been ready, since this only
 // says what happened. `ended_at` is none if the worker still has it.
@@ -51,9 +52,9 @@ export mutation add_missed(
   loan = Loan {
     badge: number,
     worker,
-    out_at: ledger.time_or_now(out_at, tx.now),
+    out_at: time_limits.checked(out_at, tx.now),
     ending: if ended_at is some(at) {
-      :returned(ledger.time_or_now(at, tx.now))
+      :returned(time_limits.checked(at, tx.now))
     } else {
       :still_out
     },
@@ -98,7 +99,7 @@ export mutation correct(
   loan = Loan {
     ..saved,
     worker,
-    out_at: ledger.corrected_time(out_at, saved.out_at, tx.now),
+    out_at: time_limits.checked_if_changed(out_at, saved.out_at, tx.now),
     ending: corrected_ending(saved, ended_at, tx.now),
   }
 
@@ -151,7 +152,10 @@ fn unchanged(db: State, seen: Seen<ShownLoan>) -> Loan {
 }
 
 fn corrected_ending(saved: Loan, ended_at: Moment?, now: Moment) -> Ending {
-  match (saved.ending, ended_at.map(at => ledger.corrected_time(at, saved.ended_at(), now))) {
+  match (
+    saved.ending,
+    ended_at.map(at => time_limits.checked_if_changed(at, saved.ended_at(), now)),
+  ) {
     (:lost(_), some(at)) => :lost(at)
     (:lost(_), none) => fail calls.invalid("Only a security officer can withdraw a loss.")
     (_, some(at)) => :returned(at)

@@ -9,6 +9,7 @@ import ./ledger
 import ./log
 import ./roles { Role }
 import ./state { State }
+import ./time_limits
 
 export mutation hand_out(
   user: User,
@@ -32,7 +33,7 @@ export mutation hand_out(
   }
 
   access.permit(user, :record)
-  out_at = ledger.time_or_now(at, tx.now)
+  out_at = time_limits.checked(at else tx.now, tx.now)
   if db.status(number) != :ready {
     fail outdated("{cards.card_of(db, number).summary()} Choose another.")
   }
@@ -73,7 +74,7 @@ export mutation take_back(user: User, edit db: State, edit tx: Tx, seen: Seen<Ca
   card = cards.unchanged(db, seen)
   (id, loan) =
     db.open_loan_of(card.number) else fail calls.invalid("Nobody has badge {card.number}.")
-  back_at = ledger.time_or_now(at, tx.now)
+  back_at = time_limits.checked(at else tx.now, tx.now)
   change = ledger.replace(edit db, tx, id, Loan { ..loan, ending: :returned(back_at) })
   log.add(edit db, edit tx, card.number, :returned, happened_at: back_at, loan: change)
 }

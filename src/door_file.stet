@@ -5,7 +5,7 @@ import time
 import unicode
 import zone { Zone }
 import ../share/loans { minute_of }
-import ./ledger
+import ./time_limits
 
 const most_rows = 5000
 const longest_door = 100
@@ -61,7 +61,7 @@ pub fn read(bytes: [u8], stock: Set<Int>, device_zone: Zone?, now: Moment) -> Do
     if cell(cells, columns.badge).parse_digits(10) is some(badge) and stock.has(badge) {
       row = Row {
         badge,
-        at: ledger.time_or_now(read_time(cell(cells, columns.time), device_zone), now),
+        at: time_limits.checked(read_time(cell(cells, columns.time), device_zone), now),
         door: read_door(cell(cells, columns.door), is_garbled),
       } catch refusal {
         fail line.bad(refusal.message)

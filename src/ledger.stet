@@ -2,29 +2,9 @@
 // says what's wrong in a clerk's words.
 import calls { CallError }
 import server/backend { Tx }
-import ../share/loans { Loan, minute_of }
+import ../share/loans { Loan }
 import ./state { LoanChange, State }
-
-// An older time is taken for a mistyped date.
-const most_days_back = 180
-
-// The time that someone entered, or else the present.
-pub fn time_or_now(at: Moment?, now: Moment) -> Moment {
-  minute = minute_of(at else now)
-  if minute > now { fail in_the_future() }
-  if minute_of(now) - minute > 24h * most_days_back {
-    fail calls.invalid("That's more than {most_days_back} days ago. Check the date.")
-  }
-
-  minute
-}
-
-// A correction may leave a time as it's saved, however old that is.
-pub fn corrected_time(at: Moment, saved: Moment?, now: Moment) -> Moment {
-  if minute_of(at) == saved { minute_of(at) } else { time_or_now(at, now) }
-}
-
-fn in_the_future() -> CallError { calls.invalid("That time hasn't come yet.") }
+import ./time_limits
 
 // Each function that changes a loan returns the change, for the log.
 pub fn add(edit db: State, edit tx: Tx, loan: Loan) -> LoanChange {
@@ -140,7 +120,7 @@ fn check_worker(db: State, loan: Loan) {
 
 fn check_times(db: State, loan: Loan, now: Moment) {
   end = loan.ended_at() else loan.out_at
-  if max(loan.out_at, end) > now { fail in_the_future() }
+  if max(loan.out_at, end) > now { fail time_limits.in_the_future() }
   if end < loan.out_at {
     fail calls.invalid("That's before the badge was handed out, on {loan.out_at}.")
   }

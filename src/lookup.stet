@@ -9,7 +9,8 @@ import ./roles { Role }
 import ./spans
 import ./state { State }
 
-pub type Finding =
+// Where a badge was at the time that was asked about. A swipe gets a `Finding`, which says less.
+pub type Whereabouts =
   | held(worker: Named, from: Moment, to: Moment?)
   | uncleared(returned_by: Named, since: Moment)
   | lost(since: Moment)
@@ -23,7 +24,7 @@ pub data Revision { was: Named?, kind: Kind, by: Text, entered_at: Moment, note:
 pub data Answer {
   number: Int,
   at: Moment,
-  finding: Finding,
+  finding: Whereabouts,
   gave_it_up: List<Named> = [],  // Their loans ended in that very minute.
   revisions: List<Revision> = [],
 }
@@ -58,7 +59,7 @@ export query who_held(user: User, db: State, now: Now, badge: Int?, at: Moment?)
   Answer {
     number,
     at: minute,
-    finding: finding_for(user, db, number, minute),
+    finding: whereabouts_at(user, db, number, minute),
     gave_it_up: ended_then.map(((_, loan)) => db.named(loan.worker)),
     revisions: revisions_of(user, db, number, minute),
   }
@@ -66,8 +67,8 @@ export query who_held(user: User, db: State, now: Now, badge: Int?, at: Moment?)
 
 // A worker is named, with their saved name and times, exactly if a saved loan says that they had
 // it.
-spec fn names_the_holder(db: State, number: Int, at: Moment, finding: Finding) -> Bool {
-  match finding {
+spec fn names_the_holder(db: State, number: Int, at: Moment, found: Whereabouts) -> Bool {
+  match found {
     :held(worker, from, to) => any id: Text {
       db.loans.row(id) is some(loan)
         and loan.badge == number
@@ -100,7 +101,7 @@ pub fn loan_at(db: State, number: Int, at: Moment) -> Loan? {
   none
 }
 
-fn finding_for(user: User, db: State, number: Int, at: Moment) -> Finding {
+fn whereabouts_at(user: User, db: State, number: Int, at: Moment) -> Whereabouts {
   if loan_at(db, number, at) is some(loan) {
     return :held(db.named(loan.worker), loan.out_at, loan.ended_at())
   }

@@ -115,7 +115,7 @@ test "one clearance doesn't count for two returns in the same minute" {
   })
 }
 
-fn finding_at(center: Center, clock: Str) -> Finding? {
+fn finding_at(center: Center, clock: Str) -> Whereabouts? {
   center.officer.send(Server.lookup.who_held(1, at(clock)))?.finding
 }
 

@@ -9,6 +9,7 @@ import ./ledger
 import ./log
 import ./opened_door
 import ./state { Badge, LoanChange, State }
+import ./time_limits
 
 // Every role may do this, since it only ever takes a badge out of use. `never_returned` is for
 // when its latest return was entered in error, and that worker lost it.
@@ -33,7 +34,7 @@ export mutation report(
     fail calls.invalid("Badge {card.number} is already reported lost.")
   }
 
-  lost_at = ledger.time_or_now(at, tx.now)
+  lost_at = time_limits.checked(at else tx.now, tx.now)
   var change: LoanChange? = none
   if db.history_of(card.number).last() is some((id, loan)) and (loan.is_open() or never_returned) {
     change = ledger.replace(edit db, tx, id, Loan { ..loan, ending: :lost(lost_at) })

@@ -2,7 +2,7 @@ import test_tabs { BrowserTab, css }
 import server/scenarios { wait }
 import ./cards { trays }
 import ./helpers { Center, at, open_center }
-import ./lookup { Finding }
+import ./lookup { Whereabouts }
 import ./main { play }
 
 with scenarios
@@ -121,7 +121,7 @@ test "withdrawing a report that replaced a return brings back the return's time"
 }
 
 // What a lookup says of badge 1, each half hour from 08:00 to 17:30.
-fn findings(center: Center) -> List<Finding?> {
+fn findings(center: Center) -> List<Whereabouts?> {
   List.filled_by(
     20,
     i => center.officer.send(Server.lookup.who_held(1, at("08:00") + 30m * i))?.finding,

@@ -4,7 +4,7 @@ import locale
 import router
 import time
 import ../../share/badges { BadgeNumber, Zoom }
-import ../../src/lookup { Answer, Finding, Revision }
+import ../../src/lookup { Answer, Whereabouts, Revision }
 import ../../src/overview
 import ./layout { Field, Shell }
 import ./stock_chart { Legend, StockChart }
@@ -139,7 +139,7 @@ view RevisionRow(revision: Revision) {
   </li>
 }
 
-table class_for(finding: Finding) -> Literal {
+table class_for(finding: Whereabouts) -> Literal {
   :held(_, _, _)   => "is-out"
   :uncleared(_, _) => "is-to_clear"
   :lost(_)         => "is-lost"
