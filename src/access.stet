@@ -43,7 +43,7 @@ pub fn permit(user: User, action: Action) {
 
 // The only way to look inside an entry of the log.
 pub fn entry<T: Copy + Owned>(user: User, stored: Private<T>) -> T {
-  claim succeeds == (user.role == Role.officer.rank() or user.role >= Role.supervisor.rank())
+  claim succeeds == roles.is_officer_or_supervisor(user.role)
 
   permit(user, :investigate)
   stored.read(private_rows.read_as(stored.owner)) else panic("that reader is the entry's own")

@@ -8,7 +8,7 @@ import ../share/entries { Kind }
 import ../share/workers { Named }
 import ./access
 import ./log { SignedEntry }
-import ./roles { Role }
+import ./roles
 import ./state { Check, Entry, State, unsealed }
 
 // `id` is that of its entry in the log. `from` and `to` are none for nobody.
@@ -27,7 +27,7 @@ pub HolderChange is fields.Fields
 
 // Oldest first.
 export query list(user: User, db: State) -> List<HolderChange> {
-  claim succeeds == may_see(user)
+  claim succeeds == roles.is_officer_or_supervisor(user.role)
   claim if succeeds {
     every key: (Int, Text) {
       if db.log.row(key) is some(stored) and db.checks.row(key) is none {
@@ -56,14 +56,10 @@ export query list(user: User, db: State) -> List<HolderChange> {
 
 // The menu asks for this after every save, so it doesn't walk the log.
 export query count(user: User, db: State) -> Int {
-  claim succeeds == may_see(user)
+  claim succeeds == roles.is_officer_or_supervisor(user.role)
 
   access.permit(user, :investigate)
   db.log.all_by(it => it.to_check).keys().count(key => not db.checks.has(key))
-}
-
-spec fn may_see(user: User) -> Bool {
-  user.role == Role.officer.rank() or user.role >= Role.supervisor.rank()
 }
 
 spec fn HolderChange.shows(self, key: (Int, Text), entry: Entry) -> Bool {
@@ -91,7 +87,7 @@ fn is_listed(user: User, db: State, key: (Int, Text), stored: Private<Entry>) ->
 }
 
 pub fn shown(user: User, db: State, key: (Int, Text), stored: Private<Entry>) -> HolderChange {
-  claim succeeds == may_see(user)
+  claim succeeds == roles.is_officer_or_supervisor(user.role)
   claim if succeeds { result.shows(key, unsealed(stored)) }
 
   SignedEntry { id, by, entry } = log.open(user, db, key.1, stored)

@@ -6,7 +6,7 @@ import ../share/swipes { SwipeKey }
 import ./access
 import ./findings
 import ./past
-import ./roles { Role }
+import ./roles
 import ./state { State }
 
 pub data LastSwipe { door: Text, at: Moment, was_lost: Bool }
@@ -15,8 +15,8 @@ pub data LastSwipe { door: Text, at: Moment, was_lost: Bool }
 pub type LastDoor = not_shown | none_on_record | swiped(LastSwipe)
 
 export query of_badge(user: User, db: State, number: Int) -> LastDoor {
-  spec may_see = user.role == Role.officer.rank() or user.role >= Role.supervisor.rank()
-  claim succeeds == (may_see and db.badges.row(number) is not none)
+  claim succeeds
+    == (roles.is_officer_or_supervisor(user.role) and db.badges.row(number) is not none)
 
   spec is_lost = db.badges.row(number)?.lost_at is not none
   claim if succeeds { (result is :not_shown) == not (is_lost or db.is_out(number)) }

@@ -5,7 +5,7 @@ import ../share/loans { Loan, minute_of }
 import ../share/workers { Named }
 import ./access
 import ./log
-import ./roles { Role }
+import ./roles
 import ./spans
 import ./state { State }
 
@@ -31,7 +31,7 @@ pub data Answer {
 
 // With no `at`, this is about the present. It gives none until a badge is named.
 export query who_held(user: User, db: State, now: Now, badge: Int?, at: Moment?) -> Answer? {
-  claim succeeds == (user.role == Role.officer.rank() or user.role >= Role.supervisor.rank())
+  claim succeeds == roles.is_officer_or_supervisor(user.role)
   claim if succeeds and badge is some(asked) {
     result is some(answer)
       and answer.number == asked

@@ -4,7 +4,7 @@ import server/backend { User }
 import ../share/loans { Loan }
 import ./loan_ends
 import ./log { SignedEntry }
-import ./roles { Role }
+import ./roles
 import ./state { State }
 
 pub type Past {
@@ -21,7 +21,7 @@ fn Clearance.follows(self, end: (Moment, Text)) -> Bool {
 }
 
 pub fn of_badge(user: User, db: State, number: Int) -> Past {
-  claim if user.role == Role.officer.rank() or user.role >= Role.supervisor.rank() { succeeds }
+  claim if roles.is_officer_or_supervisor(user.role) { succeeds }
   claim if succeeds {
     every pair in result.loans { db.loans.row(pair.0) == pair.1 and pair.1.badge == number }
   }

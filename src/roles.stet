@@ -18,3 +18,9 @@ pub fn with_rank(rank: Int) -> Role {
   if rank >= Role.supervisor.rank() { return :supervisor }
   if rank == Role.officer.rank() { :officer } else { :clerk }
 }
+
+// For the claims about who gets an answer. It goes by the rank alone, and not by `with_rank` or
+// access.stet's table, since those are what the claims check.
+pub spec fn is_officer_or_supervisor(rank: Int) -> Bool {
+  rank == Role.officer.rank() or rank >= Role.supervisor.rank()
+}
