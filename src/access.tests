@@ -8,7 +8,6 @@ import ./helpers { Center, open_center, upload }
 import ./cards
 import ./stock
 import ./roster
-import ./security
 import ./losses
 import ./corrections
 import ./door_import
@@ -117,7 +116,7 @@ fn use_a_badge(center: Center, name: Str) {
   center.hand_out(number, worker)
   center.take_back(number)
   center.clear(number)
-  center.officer.send(Server.security.withdraw_clearance(center.seen(number), name))
+  center.withdraw_clearance(number, reason: name)
   center.lose(number)
   center.officer.send(Server.losses.withdraw(center.seen(number), name, false))
   center.correct(center.loan(number, worker), worker, "07:00", none)

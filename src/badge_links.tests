@@ -10,7 +10,6 @@ import ./main { play }
 import ./people { invited }
 import ./reviews
 import ./roster
-import ./security
 import ./stock
 
 with scenarios, test_tabs
@@ -218,7 +217,7 @@ fn center_with_stray_numbers(seed: Int) -> Center {
     center.lose(number, note: stray(edit rng, "Dock"))
     center.clear(number)
     center.swipe(number, "09:00")
-    officer.send(Server.security.withdraw_clearance(center.seen(number), stray(edit rng, "Row")))
+    center.withdraw_clearance(number, reason: stray(edit rng, "Row"))
   }
 
   center

@@ -1,9 +1,7 @@
 import tasks
 import test_tabs { css }
-import extra/data_table { Query }
 import server/scenarios { kill, start, wait }
 import ./helpers { open_center }
-import ./log_list
 import ./main { play }
 import ./people { invited }
 
@@ -99,7 +97,7 @@ test "of two officers who mark a row together, one is logged, and that outlasts 
     kill()
     start([])
     expect center.to_check().is_empty()
-    expect center.officer.send(Server.log_list.page(Query { filter: "kind:checked" })).total == 1
+    expect center.log_count(:checked) == 1
   })
 }
 

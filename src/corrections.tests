@@ -4,7 +4,6 @@ import server/scenarios { wait }
 import ./helpers { at, open_center }
 import ./main { play }
 import ./desk
-import ./lookup
 import ./losses
 import ./overview
 import ./roster
@@ -53,8 +52,7 @@ test "a badge that went out before its clearance is entered as a missed loan, an
     tab.click("Desk")
     expect tab.texts(css(".badge-card.is-out")) == ["1 Bo Mar 1, 1:00 PM"]
     tab.close()
-    answer = center.officer.send(Server.lookup.who_held(1, at("14:00")))
-    expect answer?.finding is some(:held(worker, _, _)) and worker.name == "Bo"
+    expect center.whereabouts(1, at("14:00")) is some(:held(worker, _, _)) and worker.name == "Bo"
     expect center.officer.send(Server.overview.lapses()).map(it => it.out_at) == [at("13:00")]
     expect center.to_check() == ["1: nobody to Bo"]
 
@@ -240,11 +238,8 @@ test "two workers are swapped in one step, unless that gives one of them two bad
     center.hand_out(4, "C", "07:00")
     (first, second) =
       each((center.loan(1, "A"), center.loan(4, "C")), (center.loan(4, "C"), center.loan(1, "A")))
-    expect center.clerk.send(Server.corrections.swap_workers(first, second, "Mixed up")) fails e
-      and e.message.starts_with("Cy had badge 3")
-    center.clerk.send(
-      Server.corrections.swap_workers(center.loan(1, "A"), center.loan(2, "B"), "Mixed up")
-    )
+    expect center.swap(first, second) fails e and e.message.starts_with("Cy had badge 3")
+    center.swap(center.loan(1, "A"), center.loan(2, "B"))
     expect center.card(1).last_holder?.name == "Bo" and center.card(2).last_holder?.name == "Ann"
   })
 }

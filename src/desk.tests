@@ -3,7 +3,6 @@ import time
 import server/scenarios { anonymous, kill, start, wait }
 import ./corrections
 import ./helpers { at, open_center }
-import ./lookup
 import ./losses
 import ./main { play }
 import ./roster
@@ -112,8 +111,7 @@ test "a time can be entered for 180 days, and can be kept and looked up after th
     center.clerk.send(Server.desk.hand_out(1, "A", oldest))
     wait(7h)
     center.clerk.send(Server.corrections.correct(center.loan(1, "A"), "B", oldest, none, "Misread"))
-    answer = center.officer.send(Server.lookup.who_held(1, oldest))
-    expect answer?.finding is some(:held(worker, _, _)) and worker.name == "Bo"
+    expect center.whereabouts(1, oldest) is some(:held(worker, _, _)) and worker.name == "Bo"
   })
 }
 

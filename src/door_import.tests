@@ -3,7 +3,6 @@ import test_tabs { css }
 import extra/data_table { Query }
 import server/scenarios { kill, start }
 import ./helpers { Center, door_center, mixed_file, open_center, upload }
-import ./log_list
 import ./main { play }
 import ./people { invited }
 import ./swipe_list
@@ -44,14 +43,14 @@ test "a file with a bad row saves and logs nothing" {
   play(() => {
     center = door_center()
     good = "badge,time,door\n3,2027-03-01 11:00,Dock\n"
-    logged = center.officer.send(Server.log_list.page(Query {})).total
+    logged = center.log_count()
     for bad in [
       "2027-03-01 18:01,A", "2026-09-02 17:59,A", "2027-02-30 10:00,A", "2027-03-01 10:00,",
     ] {
       expect center.import_file("{good}4,{bad}") fails e and e.message.starts_with("Line 3: ")
     }
 
-    expect center.officer.send(Server.log_list.page(Query {})).total == logged
+    expect center.log_count() == logged
     expect center.status(3) is :ready
     expect center.import_file("{good}4,2027-03-01 18:00:59,A\n4,2026-09-02 18:00,A").added == 3
   })
@@ -82,9 +81,9 @@ test "a line that ends inside quotes, or has a cell too many, refuses the file a
       ("door,badge,time\nHall, east,1,2027-03-01 17:55", extra_cell),
       ("badge,time,door\n1,2027-03-01 17:55,Hall,", extra_cell),
     )
-    logged = center.officer.send(Server.log_list.page(Query {})).total
+    logged = center.log_count()
     expect center.import_file(file) fails e and e.message == "Line 2: {why}"
-    expect center.officer.send(Server.log_list.page(Query {})).total == logged
+    expect center.log_count() == logged
     expect center.officer.send(Server.swipe_list.page(Query {}, :every_swipe)).total == 0
   })
 }
@@ -140,6 +139,6 @@ test "an import is saved whole and once, through crashes, disk faults and a rest
     start([])
     expect center.officer.send(Server.swipe_list.count()) == 2
     expect center.card(3).opened_door and center.card(4).opened_door
-    expect center.officer.send(Server.log_list.page(Query { filter: "kind:imported" })).total == 1
+    expect center.log_count(:imported) == 1
   })
 }

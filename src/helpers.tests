@@ -5,6 +5,7 @@ import time
 import extra/data_table { Query }
 import server/scenarios { TestClient, wait }
 import ../share/badges { Status }
+import ../share/entries { Kind }
 import ../share/loans { Loan }
 import ../share/swipes { Finding, RowCounts }
 import ./account { sign_in_by_form, signed_in }
@@ -12,6 +13,8 @@ import ./cards { Card }
 import ./checks
 import ./desk
 import ./door_import
+import ./log_list
+import ./lookup { Whereabouts }
 import ./people { invited }
 import ./reviews
 import ./roster
@@ -54,8 +57,8 @@ pub fn Center.clear(self, number: Int) {
   @officer.send(Server.security.confirm_cleared(@seen(number)))
 }
 
-pub fn Center.withdraw_clearance(self, number: Int) {
-  @officer.send(Server.security.withdraw_clearance(@seen(number), "Wrong row"))
+pub fn Center.withdraw_clearance(self, number: Int, reason: Str = "Wrong row") {
+  @officer.send(Server.security.withdraw_clearance(@seen(number), reason))
 }
 
 pub fn Center.lose(self, number: Int, clock: Str? = none, note: Str = "") {
@@ -98,6 +101,17 @@ pub fn Center.swap(self, first: Seen<ShownLoan>, second: Seen<ShownLoan>) {
 
 pub fn Center.withdraw_loss(self, number: Int, was_returned: Bool = false) {
   @officer.send(Server.losses.withdraw(@seen(number), "Wrong number", was_returned))
+}
+
+// What a lookup says of that badge.
+pub fn Center.whereabouts(self, number: Int, when: Moment) -> Whereabouts? {
+  @officer.send(Server.lookup.who_held(number, when))?.finding
+}
+
+// How many entries the log has in all, or of one kind.
+pub fn Center.log_count(self, kind: Kind? = none, search: Str = "") -> Int {
+  filter = kind.map(it => "kind:{it.name}") else ""
+  @officer.send(Server.log_list.page(Query { search, filter })).total
 }
 
 pub fn Center.to_check(self) -> List<Text> {

@@ -1,6 +1,6 @@
 import test_tabs { BrowserTab, css }
 import server/scenarios { wait }
-import ./helpers { Center, at, open_center, tab_in_new_york }
+import ./helpers { at, open_center, tab_in_new_york }
 import ./main { play }
 import ./overview
 import ./timeline
@@ -109,14 +109,8 @@ test "one clearance doesn't count for two returns in the same minute" {
       expect events.filter(it => it.is_lapse).map(it => it.at) == [at("09:40")]
     }
 
-    expect center.officer.send(Server.lookup.who_held(1, at("09:30")))?.finding
-        is some(:uncleared(worker, _))
-      and worker.name == "Bo"
+    expect center.whereabouts(1, at("09:30")) is some(:uncleared(worker, _)) and worker.name == "Bo"
   })
-}
-
-fn finding_at(center: Center, clock: Str) -> Whereabouts? {
-  center.officer.send(Server.lookup.who_held(1, at(clock)))?.finding
 }
 
 test "a clearance that was saved before a return doesn't count, even once there's another" {
@@ -129,7 +123,8 @@ test "a clearance that was saved before a return doesn't count, even once there'
     center.add_missed(1, "B", "09:40", "09:50")
     center.clear(1)
 
-    expect finding_at(center, "09:30") is some(:uncleared(worker, _)) and worker.name == "Ann"
+    expect center.whereabouts(1, at("09:30")) is some(:uncleared(worker, _))
+      and worker.name == "Ann"
     expect center.officer.send(Server.overview.lapses()).map(it => it.worker.name) == ["Bo"]
     expect center.officer.send(Server.timeline.of_badge(1)).events.map(it => it.kind)
       == [:handed_out, :cleared, :returned, :handed_out, :returned, :cleared]
@@ -143,7 +138,7 @@ test "a clearance in the minute of a return still counts after the badge is lost
     center.clear(1)
     wait(1h)
     center.lose(1)
-    expect finding_at(center, "09:30") == :nobody
+    expect center.whereabouts(1, at("09:30")) == :nobody
   })
 }
 
@@ -156,6 +151,6 @@ test "a clearance after two returns in one minute is for the second" {
     wait(1h)
     center.hand_out(1, "C")
     expect center.officer.send(Server.overview.lapses()).map(it => it.worker.name) == ["Bo"]
-    expect finding_at(center, "09:30") == :nobody
+    expect center.whereabouts(1, at("09:30")) == :nobody
   })
 }

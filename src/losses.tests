@@ -2,7 +2,6 @@ import test_tabs { BrowserTab, css }
 import server/scenarios { wait }
 import ./cards { trays }
 import ./helpers { Center, at, open_center }
-import ./lookup { Whereabouts }
 import ./main { play }
 
 with scenarios
@@ -115,17 +114,9 @@ test "withdrawing a report that replaced a return brings back the return's time"
     center.withdraw_loss(1, was_returned: true)
     loan = center.loan(1, "A").value
     expect loan.out_at == at("09:00") and loan.ended_at == at("12:00")
-    answer = center.officer.send(Server.lookup.who_held(1, at("13:00")))
-    expect answer?.finding is some(:uncleared(_, _)) and center.status(1) is :to_clear
+    expect center.whereabouts(1, at("13:00")) is some(:uncleared(_, _))
+      and center.status(1) is :to_clear
   })
-}
-
-// What a lookup says of badge 1, each half hour from 08:00 to 17:30.
-fn findings(center: Center) -> List<Whereabouts?> {
-  List.filled_by(
-    20,
-    i => center.officer.send(Server.lookup.who_held(1, at("08:00") + 30m * i))?.finding,
-  )
 }
 
 test "once a mistaken report is withdrawn, every lookup says what it said before" {
@@ -142,13 +133,15 @@ test "once a mistaken report is withdrawn, every lookup says what it said before
     }
 
     wait(6h)
-    (before, was_returned) = (findings(center), center.status(1) is not :out)
+    half_hours = List.filled_by(20, i => at("08:00") + 30m * i)
+    before = half_hours.map(when => center.whereabouts(1, when))
+    was_returned = center.status(1) is not :out
     for lost_at in ["15:00", "11:00", "12:00"] {
       for is_corrected in [false, true] {
         center.lose_instead_of_return(1, lost_at)
         if is_corrected { center.correct(center.loan(1, "A"), "A", "09:00", "16:00") }
         center.withdraw_loss(1, was_returned)
-        expect findings(center) == before
+        expect half_hours.map(when => center.whereabouts(1, when)) == before
       }
     }
   })

@@ -1,12 +1,8 @@
 // When an import sends a badge back, and when its card says "Opened a door".
 import test_tabs { css }
-import extra/data_table { Query }
 import server/scenarios { wait }
 import ./helpers { at, center_with_three_loans, door_center }
-import ./log_list
-import ./lookup
 import ./main { play }
-import ./security
 
 with scenarios
 
@@ -37,7 +33,7 @@ test "a ready badge that opened a door since it was cleared has to be cleared ag
       "Opened a door 3 Swiped Mar 1, 11:00 AM, so it has to be cleared otto Mar 1, 6:00 PM",
       "Opened a door 1 Swiped Mar 1, 3:00 PM, so it has to be cleared otto Mar 1, 6:00 PM",
     ]
-    expect center.officer.send(Server.lookup.who_held(1, at("16:00")))?.finding == :nobody
+    expect center.whereabouts(1, at("16:00")) == :nobody
 
     for number in [1, 3] { center.clear(number) }
     _ = center.import_file(file)
@@ -95,8 +91,7 @@ test "a lost badge that's already waiting is listed as before, and nothing is lo
     center.swipe(2, "16:00")
     expect center.officer.open_tab("/clearing").texts(css(".waiting li"))
       == ["2 Lost by Bo (B) Mar 1, 2:00 PM · 4 hours ago Confirm cleared"]
-    expect center.officer.send(Server.log_list.page(Query { filter: "kind:opened_door" })).total
-      == 0
+    expect center.log_count(:opened_door) == 0
   })
 }
 
@@ -110,7 +105,7 @@ test "a lost badge only says that it opened a door if it was sent back after the
     center.swipe(1, "18:00")
     expect center.card(1).opened_door
     center.clear(1)
-    center.officer.send(Server.security.withdraw_clearance(center.seen(1), "Wrong row"))
+    center.withdraw_clearance(1)
     expect center.card(1).opened_door
     center.withdraw_loss(1)
     expect center.card(1).opened_door and center.status(1) is :to_clear
@@ -127,7 +122,7 @@ test "a badge says that it opened a door until it's cleared, or has a newer retu
     expect center.card(1).opened_door
     center.clear(1)
     expect not center.card(1).opened_door
-    center.officer.send(Server.security.withdraw_clearance(center.seen(1), "Wrong row"))
+    center.withdraw_clearance(1)
     expect center.card(1).opened_door
     center.add_missed(1, "C", "15:10", "16:00")
     expect not center.card(1).opened_door and center.card(1).since == at("16:00")

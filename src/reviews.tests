@@ -4,7 +4,6 @@ import test_tabs { css }
 import extra/data_table { Query }
 import server/scenarios { kill, start, wait }
 import ./helpers { Center, at, door_center, mixed_file }
-import ./log_list
 import ./main { play }
 import ./people { invited }
 import ./roster
@@ -151,6 +150,6 @@ test "of two officers who review a swipe together, one is logged, and that outla
     start([])
     expect listed(center).map(row => row.0) == [at("12:01"), at("08:59")]
     expect center.officer.send(Server.swipe_list.page(Query {}, :every_swipe)).total == 5
-    expect center.officer.send(Server.log_list.page(Query { filter: "kind:reviewed" })).total == 1
+    expect center.log_count(:reviewed) == 1
   })
 }

@@ -1,11 +1,8 @@
 import test_tabs { BrowserTab, css }
-import extra/data_table { Query }
 import server/scenarios { wait }
 import ./helpers { at, center_with_three_loans, open_center }
-import ./log_list
 import ./main { play }
 import ./people { invited }
-import ./losses
 
 fn rename_by_form(tab: BrowserTab, from: Str, to: Str) {
   tab.click("Rename {from}")
@@ -36,9 +33,7 @@ test "no correction, swap or withdrawn loss gives a badge to someone who has lef
     center = open_center()
     center.lend(1, "A", "02:00", "03:00")
     is_lost = each(true, false)
-    if is_lost {
-      center.clerk.send(Server.losses.report(center.seen(1), at("03:00"), "", never_returned: true))
-    }
+    if is_lost { center.lose_instead_of_return(1, "03:00") }
 
     center.hand_out(2, "B", "06:00")
     center.clerk.send(Server.roster.set_left("A", true))
@@ -92,8 +87,7 @@ test "each rename keeps its own two names, whatever is in them" with scenarios, 
     for (search, found) in [
       ("Bo", 1), ("Temp 12", 2), ("Zoë O'Neil", 1), ("zoe", 1), ("Ann", 0), ("3", 0),
     ] {
-      query = Query { search, filter: "kind:renamed" }
-      expect center.officer.send(Server.log_list.page(query)).total == found
+      expect center.log_count(:renamed, search: search) == found
     }
   })
 }

@@ -1,9 +1,7 @@
 import tasks
 import test_tabs { css }
-import extra/data_table { Query }
 import server/scenarios { wait }
 import ./helpers { Center, at, door_center, open_center }
-import ./log_list
 import ./main { play }
 import ./people { invited }
 
@@ -77,7 +75,7 @@ test "only an officer clears, and not while the badge is out" {
 
     center.hand_out(1, "B")
     expect center.clear(1) fails e and e.message == "There's nothing to clear. Badge 1 is with Bo."
-    expect center.officer.send(Server.security.withdraw_clearance(center.seen(1), "No")) fails e
+    expect center.withdraw_clearance(1) fails e
       and e.message.starts_with("There's no clearance to withdraw.")
   })
 }
@@ -104,9 +102,7 @@ test "a badge that opened a door has its clearances withdrawn in turn, and still
     }
 
     expect not tab.is_visible("Withdraw the clearance of badge 1")
-    expect center.officer.send(Server.log_list.page(Query {
-      filter: "kind:clearance_withdrawn",
-    })).total == 2
+    expect center.log_count(:clearance_withdrawn) == 2
 
     expect_uncleared_at_four(center)
     expect center.officer.open_tab("/doors")

@@ -1,9 +1,7 @@
 import test_tabs { css }
 import server/scenarios { wait }
 import ./helpers { center_with_three_loans, open_center }
-import ./losses
 import ./main { play }
-import ./security
 
 with scenarios
 
@@ -42,11 +40,11 @@ test "events in one minute keep their order, and what's withdrawn or struck out 
     center.clear(1)
     center.lend(1, "B", "09:00", "09:00")
     center.clear(1)
-    center.officer.send(Server.security.withdraw_clearance(center.seen(1), "Slip"))
+    center.withdraw_clearance(1)
     center.add_missed(1, "C", "07:00", "08:00")
     center.strike_out(center.loan(1, "C"))
     center.lose(1)
-    center.officer.send(Server.losses.withdraw(center.seen(1), "Slip", false))
+    center.withdraw_loss(1)
     center.lose(1)
     center.clear(1)
 
