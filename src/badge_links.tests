@@ -10,6 +10,7 @@ import ./main { play }
 import ./people { invited }
 import ./reviews
 import ./roster
+import ./screen_helpers { badges, kinds, rows, workers }
 import ./stock
 
 with scenarios, test_tabs
@@ -39,12 +40,6 @@ fn search_for(tab: BrowserTab, typed: Str) {
   tab.type("Search", typed)
   wait(2s)
 }
-
-fn badges(tab: BrowserTab) -> List<Text> { tab.texts(css("tbody .tag")) }
-
-fn workers(tab: BrowserTab) -> List<Text> { tab.texts(css("tbody span:has(> small)")) }
-
-fn kinds(tab: BrowserTab) -> List<Text> { tab.texts(css("tbody td > strong")) }
 
 test "a badge's link to its loans lists no other's, even after a reload" {
   play(() => {
@@ -224,8 +219,6 @@ fn center_with_stray_numbers(seed: Int) -> Center {
 }
 
 fn stray(edit rng: random.Rng, word: Str) -> Text { "{word}-{in_stock[rng.below(in_stock.size)]}" }
-
-fn rows(tab: BrowserTab) -> List<Text> { tab.texts(css("tbody tr")) }
 
 // The whole list's rows, by the number in their Badge column.
 fn rows_by_badge(tab: BrowserTab, path: Str) -> Map<Text, List<Text>> {

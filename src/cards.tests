@@ -8,14 +8,10 @@ import ./helpers { at, door_center, open_center, tab_in_new_york }
 import ./main { play }
 import ./roster
 import ./desk
+import ./screen_helpers { column, trays }
 import ./stock
 
 with scenarios
-
-// The numbers in each of the desk's trays, from Ready to Lost.
-pub fn trays(tab: BrowserTab) -> List<Text> {
-  Status.all.map(status => tab.texts(css(".tray.is-{status.name} strong")).join(" "))
-}
 
 fn start_hand_out(tab: BrowserTab, number: Int, worker: Str, earlier: Str? = none) {
   tab.click("Badge {number}")
@@ -56,7 +52,7 @@ test "the trays, their counts and the search follow what a clerk does" with test
     tab.type("Find a badge", "bo")
     expect trays(tab) == ["", "4", "", ""]
     tab.click("Workers")
-    expect tab.texts(css("tbody tr > :nth-child(3)")) == ["", "4", ""]
+    expect column(tab, 3) == ["", "4", ""]
   })
 }
 

@@ -4,6 +4,7 @@ import server/scenarios { kill, start, wait }
 import ./helpers { open_center }
 import ./main { play }
 import ./people { invited }
+import ./screen_helpers { kinds, rows }
 
 with scenarios
 
@@ -20,7 +21,7 @@ test "a correction that changes the holder is listed, until an officer marks it"
 
     watching = center.boss.open_tab("/clearing")
     expect watching.count(css(".to-check tbody button")) == 0
-    expect watching.texts(css(".to-check tbody tr")) == [
+    expect rows(watching, within: ".to-check") == [
       "1 From Ann (A) to Bo (B) Loan corrected “Misread” cleo Mar 1, 6:00 PM",
       "1 From Bo (B) to Ann (A) Loan corrected “Misread” cleo Mar 1, 6:00 PM",
     ]
@@ -41,11 +42,10 @@ test "a correction that changes the holder is listed, until an officer marks it"
 
     tab.click("Confirm cleared: badge 1")
     tab.visit("/log")
-    expect tab.texts(css("tbody strong"))[..3]
-      == ["Cleared from the doors", "Change checked", "Returned"]
+    expect kinds(tab)[..3] == ["Cleared from the doors", "Change checked", "Returned"]
     for query in ["search=otto+bo+1", "filter=kind:checked"] {
       tab.visit("/log?{query}")
-      expect tab.texts(css("tbody tr")) == [
+      expect rows(tab) == [
         "Change checked 1 From Ann (A) to Bo (B) Loan corrected by cleo, Mar 1, 6:00 PM otto Mar 1, 6:05 PM",
       ]
     }

@@ -1,10 +1,11 @@
 import tasks
-import test_tabs { css }
+import test_tabs
 import extra/data_table { Query }
 import server/scenarios { kill, start }
 import ./helpers { Center, door_center, mixed_file, open_center, upload }
 import ./main { play }
 import ./people { invited }
+import ./screen_helpers { rows }
 import ./swipe_list
 
 with scenarios
@@ -18,7 +19,7 @@ test "an import counts its rows and logs that, and the same file again adds noth
     start([])
     expect center.import_file("\u{feff}{mixed_file.replace("\n", "\r\n")}")
       == RowCounts { added: 0, repeated: 6, skipped: 2 }
-    expect center.officer.open_tab("/log?filter=kind:imported").texts(css("tbody tr")) == [
+    expect rows(center.officer.open_tab("/log?filter=kind:imported")) == [
       "Door log imported 0 added, 6 repeated and 2 skipped otto Mar 1, 6:00 PM",
       "Door log imported 5 added, 1 repeated and 2 skipped otto Mar 1, 6:00 PM",
     ]

@@ -3,6 +3,7 @@ import test_tabs { BrowserTab, css }
 import server/scenarios { wait }
 import ./helpers { Center, center_with_three_loans, open_center }
 import ./main { play }
+import ./screen_helpers { badges, rows }
 
 with scenarios
 
@@ -15,27 +16,27 @@ fn busy_center() -> Center {
   center
 }
 
-fn rows(tab: BrowserTab) -> List<Text> {
-  tab.texts(css("tbody tr"))
-    .map(row => row.replace(" Swap Correct Strike out", "").replace("Mar 1, ", ""))
+// Without the buttons or the day.
+fn short_rows(tab: BrowserTab) -> List<Text> {
+  rows(tab).map(row => row.replace(" Swap Correct Strike out", "").replace("Mar 1, ", ""))
 }
 
 test "loans are listed newest first, and can be searched, sorted, filtered and paged"
     with test_tabs {
   play(() => {
     tab = busy_center().officer.open_tab("/loans")
-    expect rows(tab) == [
+    expect short_rows(tab) == [
       "Ann A 3 7:00 AM 7:30 AM Lost",
       "Bo B 1 6:00 AM 8:00 AM Returned",
       "Cy C 2 5:00 AM Still out",
     ]
     expect tab.count(css("tbody button")) == 0
-    for (query, badges) in [
+    for (query, numbers) in [
       ("search=2", "2"), ("search=bo", "1"), ("sort=badge", "1 2 3"), ("sort=-worker", "2 1 3"),
       ("sort=-ended_at", "2 1 3"), ("filter=outcome:lost", "3"), ("page=2&page_size=2", "2"),
     ] {
       tab.visit("/loans?{query}")
-      expect tab.texts(css("tbody .tag")).join(" ") == badges
+      expect badges(tab).join(" ") == numbers
     }
   })
 }
@@ -63,7 +64,7 @@ test "a clerk makes each kind of correction" with test_tabs {
     tab.type("Handed out at", "2027-03-01T06:15")
     tab.click("It hasn't come back")
     tab.click("Save the correction")
-    expect rows(tab) == ["Bo B 1 6:15 AM Still out", "Cy C 2 5:00 AM Still out"]
+    expect short_rows(tab) == ["Bo B 1 6:15 AM Still out", "Cy C 2 5:00 AM Still out"]
 
     swap_both(tab)
     expect tab.has_text(css("dialog"), "Bo gave up badge 1 on Mar 1, 8:00 AM.")
@@ -79,7 +80,7 @@ test "a clerk makes each kind of correction" with test_tabs {
     tab.type("Returned at", "2027-03-01T02:00")
     tab.type("Reason", "On paper")
     tab.click("Add the loan")
-    expect rows(tab) == [
+    expect short_rows(tab) == [
       "Cy C 1 6:15 AM 9:00 AM Returned",
       "Bo B 2 5:00 AM Still out",
       "Ann A 4 1:00 AM 2:00 AM Returned",
@@ -163,7 +164,7 @@ test "loans sort by outcome, and two of one worker's can't be swapped" with test
     center.lend(4, "A", "16:00", "17:00")
     tab = center.clerk.open_tab("/loans")
     tab.click("Outcome")
-    expect tab.texts(css("tbody .tag")) == ["3", "1", "4", "2"]
+    expect badges(tab) == ["3", "1", "4", "2"]
 
     for number in [1, 4] { tab.click("Swap Ann's loan of badge {number}") }
     tab.click("Swap workers")

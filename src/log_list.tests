@@ -3,6 +3,7 @@ import server/scenarios
 import ./helpers { door_center, open_center }
 import ./main { play }
 import ./roster
+import ./screen_helpers { badges, kinds, rows }
 
 test "the log keeps what was corrected or struck out, and can be searched"
     with scenarios, test_tabs {
@@ -15,7 +16,7 @@ test "the log keeps what was corrected or struck out, and can be searched"
 
     tab = center.officer.open_tab("/badges/1")
     tab.click("Its log")
-    expect tab.texts(css("tbody tr")).map(row => row.replace("Mar 1, ", "")) == [
+    expect rows(tab).map(row => row.replace("Mar 1, ", "")) == [
       "Loan struck out 1 Bo (B), 6:00 AM to 7:00 AM “Never happened” cleo 9:00 AM",
       "Loan corrected 1 Ann (A), 6:00 AM to 8:00 AM Bo (B), 6:00 AM to 7:00 AM “Misread” cleo 9:00 AM",
       "Returned 1 Ann (A), 6:00 AM to 8:00 AM cleo 9:00 AM",
@@ -23,11 +24,11 @@ test "the log keeps what was corrected or struck out, and can be searched"
       "Added to stock 1 Admin 9:00 AM",
     ]
     expect tab.count(css("del")) == 2
-    for (query, badges) in [
+    for (query, numbers) in [
       ("search=ann", "1 1 1"), ("search=drawer", "2"), ("filter=kind:added", "4 3 2 1"),
     ] {
       tab.visit("/log?{query}")
-      expect tab.texts(css("tbody .tag")).join(" ") == badges
+      expect badges(tab).join(" ") == numbers
     }
   })
 }
@@ -44,7 +45,7 @@ test "a number finds the rows that show it whole" with scenarios, test_tabs {
     center.hand_out(4, "H-2041")
 
     tab = center.officer.open_tab("/log")
-    for (search, kinds) in [
+    for (search, found) in [
       ("1042", "Lost, Change checked, Loan corrected"),
       ("Police report 4411", "Lost"),
       ("104", ""),
@@ -52,11 +53,11 @@ test "a number finds the rows that show it whole" with scenarios, test_tabs {
       ("2041", "Handed out"),
     ] {
       tab.visit("/log?search={search.replace(" ", "+")}")
-      expect tab.texts(css("tbody td > strong")).join(", ") == kinds
+      expect kinds(tab).join(", ") == found
     }
 
     tab.visit("/loans?search=2041")
-    expect tab.texts(css("tbody tr")) == ["Eve H-2041 4 Mar 1, 6:00 PM Still out"]
+    expect rows(tab) == ["Eve H-2041 4 Mar 1, 6:00 PM Still out"]
   })
 }
 

@@ -1,8 +1,8 @@
 import test_tabs { BrowserTab, css }
 import server/scenarios { wait }
-import ./cards { trays }
 import ./helpers { Center, at, open_center }
 import ./main { play }
+import ./screen_helpers { trays }
 
 with scenarios
 

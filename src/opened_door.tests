@@ -3,6 +3,7 @@ import test_tabs { css }
 import server/scenarios { wait }
 import ./helpers { at, center_with_three_loans, door_center }
 import ./main { play }
+import ./screen_helpers { rows }
 
 with scenarios
 
@@ -29,7 +30,7 @@ test "a ready badge that opened a door since it was cleared has to be cleared ag
     desk.visit("/clearing")
     expect desk.texts(css(".waiting li"))[1..] == ["1 Opened a door", "3 Opened a door"]
 
-    expect center.officer.open_tab("/log?filter=kind:opened_door").texts(css("tbody tr")) == [
+    expect rows(center.officer.open_tab("/log?filter=kind:opened_door")) == [
       "Opened a door 3 Swiped Mar 1, 11:00 AM, so it has to be cleared otto Mar 1, 6:00 PM",
       "Opened a door 1 Swiped Mar 1, 3:00 PM, so it has to be cleared otto Mar 1, 6:00 PM",
     ]
@@ -79,7 +80,7 @@ test "a lost badge that opened a door since it was cleared has to be cleared aga
     card = center.card(2)
     expect (card.status, card.since) == (:lost, at("14:00"))
     expect not card.needs_clearing and not card.opened_door
-    expect center.officer.open_tab("/log?filter=kind:opened_door").texts(css("tbody tr"))
+    expect rows(center.officer.open_tab("/log?filter=kind:opened_door"))
       == ["Opened a door 2 Swiped Mar 1, 6:00 PM, so it has to be cleared otto Mar 1, 7:00 PM"]
   })
 }

@@ -2,6 +2,7 @@ import test_tabs { BrowserTab, css }
 import server/scenarios { wait }
 import ./helpers { Center, open_center, tab_in_new_york }
 import ./main { play }
+import ./screen_helpers { rows }
 
 with scenarios
 
@@ -56,7 +57,7 @@ test "a correction that reveals a missed clearance is put before the officer" wi
     center = evening()
     expect center.officer.send(Server.overview.lapses()).is_empty()
     center.correct(center.loan(1, "A"), "A", "03:00", "09:01")
-    expect center.officer.open_tab("/clearing").texts(css(".lapses tbody tr"))
+    expect rows(center.officer.open_tab("/clearing"), within: ".lapses")
       == ["Cy (C) 1 Mar 1, 12:00 PM"]
   })
 }

@@ -7,6 +7,7 @@ import ./helpers { Center, at, door_center, mixed_file }
 import ./main { play }
 import ./people { invited }
 import ./roster
+import ./screen_helpers { rows }
 import ./swipe_list
 
 with scenarios
@@ -33,7 +34,7 @@ test "a review is logged, and lasts until the kind or the worker changes" with t
     expect tab.is_visible("There's nothing to review.")
     expect center.card(3) == card and center.loan(3, "C").value == loan.value
     tab.visit("/log?search=confirms")
-    expect tab.texts(css("tbody tr"))
+    expect rows(tab)
       == ["Swipes reviewed 3 1 swipe, Mar 1, 11:00 AM “Cy confirms it” otto Mar 1, 6:00 PM"]
 
     _ = center.clerk.send(Server.roster.rename("C", Edit.of("Cy", "Cyril")))
@@ -88,7 +89,7 @@ test "a form that's outdated shows its own swipes as they are, and reviews no ot
 
     Center { ..center, officer: invited("olga", :officer).0 }.swipe(1, "14:00")
     wait(3s)
-    expect tab.texts(css("dialog tbody tr")) == [
+    expect rows(tab, within: "dialog") == [
       "Mar 1, 1:30 PM Dock Returned by Ann (A), and not cleared",
       "Mar 1, 12:30 PM Dock With Ann (A) Was: Returned by Ann (A), and not cleared",
     ]

@@ -3,6 +3,7 @@ import server/scenarios { wait }
 import ./helpers { at, center_with_three_loans, open_center }
 import ./main { play }
 import ./people { invited }
+import ./screen_helpers { column, kinds, rows }
 
 fn rename_by_form(tab: BrowserTab, from: Str, to: Str) {
   tab.click("Rename {from}")
@@ -21,10 +22,10 @@ test "a clerk adds workers, renames one and marks one as having left" with scena
     }
 
     expect tab.is_visible("Bo already has that staff number.")
-    expect tab.texts(css("tbody tr > :nth-child(2)")) == ["W2", "W1"]
+    expect column(tab, 2) == ["W2", "W1"]
     rename_by_form(tab, "Ann", "Zoe")
     tab.click("Mark as left: Bo")
-    expect tab.texts(css("tbody tr > :first-child")) == ["Bo Left", "Zoe"]
+    expect column(tab, 1) == ["Bo Left", "Zoe"]
   })
 }
 
@@ -69,11 +70,10 @@ test "a rename is logged once, in its place, and is found by either name"
     expect center.loan(1, "B").value.worker.name == "Robert"
 
     tab = center.officer.open_tab("/log")
-    expect tab.texts(css("tbody strong"))[..3] == ["Returned", "Worker renamed", "Handed out"]
+    expect kinds(tab)[..3] == ["Returned", "Worker renamed", "Handed out"]
     for query in ["search=bo", "search=robert&filter=kind:renamed", "filter=kind:renamed"] {
       tab.visit("/log?{query}")
-      expect tab.texts(css("tbody tr"))
-        == ["Worker renamed Bo (B) was renamed Robert cleo Mar 1, 9:05 AM"]
+      expect rows(tab) == ["Worker renamed Bo (B) was renamed Robert cleo Mar 1, 9:05 AM"]
     }
   })
 }

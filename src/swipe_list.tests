@@ -2,6 +2,7 @@ import test_tabs { BrowserTab, css }
 import server/scenarios { wait }
 import ./helpers { at, center_with_three_loans, door_center, mixed_file, tab_in_new_york }
 import ./main { play }
+import ./screen_helpers { column, rows }
 
 with scenarios
 
@@ -18,15 +19,14 @@ test "the screen opens on the swipes to review, newest first, and can show all" 
     expect tab.is_visible("There's nothing to review.")
     pick_file(tab, mixed_file)
     expect tab.is_visible("Imported: 5 added, 1 repeated and 2 skipped.")
-    expect tab.texts(css("tbody td:nth-child(2)"))
-      == ["Mar 1, 2:00 PM", "Mar 1, 12:01 PM", "Mar 1, 8:59 AM"]
+    expect column(tab, 2) == ["Mar 1, 2:00 PM", "Mar 1, 12:01 PM", "Mar 1, 8:59 AM"]
     expect tab.texts(css("[href='/doors'] .count")) == ["3"]
     expect center.status(1) is :ready
 
     watching = center.boss.open_tab("/doors")
     expect not watching.is_visible("Import a CSV file")
     watching.click("All swipes")
-    expect watching.texts(css("tbody tr")) == [
+    expect rows(watching) == [
       "2 Mar 1, 2:00 PM Dock Lost To review",
       "1 Mar 1, 12:01 PM Dock Returned by Ann (A), and not cleared To review",
       "1 Mar 1, 12:00 PM Hall, east With Ann (A)",
@@ -35,7 +35,7 @@ test "the screen opens on the swipes to review, newest first, and can show all" 
     ]
     watching.type(css("input[type=search]"), "hall")
     wait(1s)
-    expect watching.texts(css("tbody tr")) == ["1 Mar 1, 12:00 PM Hall, east With Ann (A)"]
+    expect rows(watching) == ["1 Mar 1, 12:00 PM Hall, east With Ann (A)"]
   })
 }
 
@@ -82,8 +82,7 @@ test "a correction puts a swipe on the list, and correcting it back takes it off
     expect tab.is_visible("There's nothing to review.")
     center.correct(center.loan(1, "A"), "C", "09:00", "12:00")
     wait(3s)
-    expect tab.texts(css("tbody tr"))
-      == ["1 Mar 1, 10:00 AM Dock With Cy (C) Was: With Ann (A) To review"]
+    expect rows(tab) == ["1 Mar 1, 10:00 AM Dock With Cy (C) Was: With Ann (A) To review"]
     center.correct(center.loan(1, "C"), "A", "09:00", "12:00")
     wait(3s)
     expect tab.is_visible("There's nothing to review.")
@@ -110,8 +109,8 @@ test "a search finds a badge, a worker or a door, and a number has to match whol
       ("bo dock", []),
     ]
     for (search, badges) in searches {
-      rows = center.officer.send(Server.swipe_list.page(Query { search }, :every_swipe)).rows
-      expect rows.map(it => it.badge) == badges
+      found = center.officer.send(Server.swipe_list.page(Query { search }, :every_swipe)).rows
+      expect found.map(it => it.badge) == badges
     }
   })
 }
@@ -121,17 +120,17 @@ test "a page outlasts a reload, and showing all swipes goes back to the first" w
     center = center_with_three_loans()
     at_dock = List.filled_by(30, i => "3,2027-03-01 15:{10 + i},Dock")
     _ = center.import_file("badge,time,door\n{at_dock.join("\n")}\n3,2027-03-01 17:00,Hall")
-    (tab, times) = (center.officer.open_tab("/doors"), css("tbody td:nth-child(2)"))
-    expect tab.is_visible("1–25 of 30") and tab.texts(times)[0] == "Mar 1, 3:39 PM"
+    tab = center.officer.open_tab("/doors")
+    expect tab.is_visible("1–25 of 30") and column(tab, 2)[0] == "Mar 1, 3:39 PM"
 
     last_five = [14, 13, 12, 11, 10].map(minute => "Mar 1, 3:{minute} PM")
     tab.click("Next page")
-    expect tab.texts(times) == last_five
+    expect column(tab, 2) == last_five
     tab.reload()
-    expect tab.texts(times) == last_five
+    expect column(tab, 2) == last_five
 
     tab.click("All swipes")
     expect tab.is_visible("1–25 of 31")
-    expect tab.texts(css("tbody tr"))[0] == "3 Mar 1, 5:00 PM Hall With Cy (C)"
+    expect rows(tab)[0] == "3 Mar 1, 5:00 PM Hall With Cy (C)"
   })
 }
