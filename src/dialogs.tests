@@ -18,6 +18,25 @@ fn expect_refused(center: Center, tab: BrowserTab, button: Str, reason: Str) {
   expect tab.screen().contains(reason)
 }
 
+test "once a press is refused, the dialog shows who has the badge now, and can take it back"
+    with test_tabs {
+  play(() => {
+    center = open_center()
+    center.hand_out(1, "A")
+    wait(9h)
+    tab = center.boss.open_tab("/")
+    tab.click("Badge 1")
+    center.correct(center.loan(1, "A"), "B", "09:00", none)
+    corrected = center.card(1)
+    tab.click("Take back badge 1")
+    expect center.card(1) == corrected
+    expect tab.is_visible("Someone else has just changed this. Badge 1 is with Bo.")
+    expect tab.texts(css("dialog hgroup p")) == ["With Bo since Mar 1, 9:00 AM."]
+    tab.click("Take back badge 1")
+    expect center.loan(1, "B").value.ended_at == at("18:00")
+  })
+}
+
 test "a badge's dialog goes on from the badge as it is now" with test_tabs {
   set_time_limit(2m)
   play(() => {

@@ -1,4 +1,4 @@
-// Reading a screen's tables and trays back, as text.
+// What the tests of several screens share. Most read a table back, as text.
 import test_tabs { BrowserTab, css }
 import ../share/badges { Status }
 
@@ -22,4 +22,15 @@ pub fn kinds(tab: BrowserTab) -> List<Text> { tab.texts(css("tbody td > strong")
 // The numbers in each of the desk's trays, from Ready to Lost.
 pub fn trays(tab: BrowserTab) -> List<Text> {
   Status.all.map(status => tab.texts(css(".tray.is-{status.name} strong")).join(" "))
+}
+
+// Opens a badge at the Desk and fills in its form, but doesn't send it.
+pub fn start_hand_out(tab: BrowserTab, number: Int, worker: Str, earlier: Str? = none) {
+  tab.click("Badge {number}")
+  tab.type("Worker", worker)
+  tab.press("enter")
+  if earlier is some(typed) {
+    tab.click("Earlier")
+    tab.type("When it happened", typed)
+  }
 }

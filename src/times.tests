@@ -1,10 +1,49 @@
-// A form shows the times in a refusal as the device's clock would.
+// The page shows and reads times, even those in a refusal, as the device's clock would.
 import test_tabs { BrowserTab, css }
+import time
 import server/scenarios
-import ./helpers { center_with_three_loans, tab_in_new_york }
+import ./desk
+import ./helpers { at, center_with_three_loans, open_center, tab_in_new_york }
 import ./main { play }
+import ./screen_helpers { start_hand_out }
 
 with scenarios, test_tabs
+
+test "times are typed, and refusals are worded, in the device's zone" {
+  play(() => {
+    center = open_center()
+    center.lend(1, "A", "06:00", "08:00")
+    tab = tab_in_new_york("cleo", "/")
+    start_hand_out(tab, 2, "ann", earlier: "2027-03-01T02:30")
+    tab.click("Hand out badge 2")
+    expect tab.texts(css(".form-error")) == [
+      "Ann had badge 1 from Mar 1, 1:00 AM to Mar 1, 3:00 AM. A worker can't have two badges at once.",
+    ]
+    tab.type("When it happened", "2027-03-01T03:30")
+    tab.click("Hand out badge 2")
+    expect center.card(2).since == at("08:30")
+  })
+}
+
+test "either pass through the hour that repeats can be entered" {
+  play(() => {
+    center = open_center()
+    tab = tab_in_new_york("cleo", "/")
+    (is_second, utc) = each((false, "2026-11-01T05:30:00Z"), (true, "2026-11-01T06:30:00Z"))
+    start_hand_out(tab, 1, "ann", earlier: "2026-11-01T01:30")
+    if is_second { tab.click("After the clocks went back") }
+    tab.click("Hand out badge 1")
+    expect center.card(1).since == time.parse(utc)
+  })
+}
+
+test "a time from another season shows its year" {
+  play(() => {
+    center = open_center()
+    center.clerk.send(Server.desk.hand_out(1, "A", time.parse("2026-10-20T08:00:00Z")))
+    expect center.clerk.open_tab("/").is_visible("Oct 20, 2026, 8:00 AM")
+  })
+}
 
 fn refusal_of(tab: BrowserTab, button: Str) -> Text {
   tab.click(button)
