@@ -1,5 +1,6 @@
 // What the tests of several screens share. Most read a table back, as text.
 import test_tabs { BrowserTab, css }
+import server/scenarios { wait }
 import ../share/badges { Status }
 
 // Each row of a table. If the screen has several, `within` is a selector for the one to read.
@@ -33,4 +34,11 @@ pub fn start_hand_out(tab: BrowserTab, number: Int, worker: Str, earlier: Str? =
     tab.click("Earlier")
     tab.type("When it happened", typed)
   }
+}
+
+// Imports a file on the Doors screen.
+pub fn pick_file(tab: BrowserTab, text: Str) {
+  tab.add_file("doors.csv", "text/csv", text.bytes)
+  tab.type(css("input[type=file]"), "doors.csv")
+  wait(1s)
 }

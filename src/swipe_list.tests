@@ -1,16 +1,10 @@
-import test_tabs { BrowserTab, css }
+import test_tabs { css }
 import server/scenarios { wait }
 import ./helpers { at, center_with_three_loans, door_center, mixed_file, tab_in_new_york }
 import ./main { play }
-import ./screen_helpers { column, rows }
+import ./screen_helpers { column, pick_file, rows }
 
 with scenarios
-
-fn pick_file(tab: BrowserTab, text: Str) {
-  tab.add_file("doors.csv", "text/csv", text.bytes)
-  tab.type(css("input[type=file]"), "doors.csv")
-  wait(1s)
-}
 
 test "the screen opens on the swipes to review, newest first, and can show all" with test_tabs {
   play(() => {
