@@ -21,22 +21,23 @@ view WithWithdrawals(cards: [Card]) {
   live found = Server.security.withdrawable()
   var withdrawing: Withdrawable? = none
 
-  <Lists rows={rows_of(cards, @found else [])} is_linked={true} on.withdraw={@withdrawing = value}/>
-  if @withdrawing is some(shown) {
-    <WithdrawDialog
-      clearance={shown}
-      on.close={@withdrawing = none}
-      on.refuse={
-        // If it has gone, the one before it doesn't take its place, where a second press would
-        // withdraw that too.
-        if is_outdated(value) {
-          @withdrawing = (@found else []).first_where(
-            it => it.card.number == shown.card.number and it.id >= shown.id
-          )
+  <Lists rows={rows_of(cards, @found else [])} is_linked={true} on.withdraw={@withdrawing = value}>
+    if @withdrawing is some(shown) {
+      <WithdrawDialog
+        clearance={shown}
+        on.close={@withdrawing = none}
+        on.refuse={
+          // If it has gone, the one before it doesn't take its place, where a second press would
+          // withdraw that too.
+          if is_outdated(value) {
+            @withdrawing = (@found else []).first_where(
+              it => it.card.number == shown.card.number and it.id >= shown.id
+            )
+          }
         }
-      }
-    />
-  }
+      />
+    }
+  </Lists>
 }
 
 data Row { card: Card, cleared_at: Moment, withdrawable: Withdrawable? }
@@ -52,12 +53,14 @@ fn rows_of(cards: [Card], offered: [Withdrawable]) -> List<Row> {
   rows.sorted_by(row => row.cleared_at).reversed()
 }
 
-view Lists(rows: [Row], is_linked: Bool, on.withdraw: Withdrawable) {
+// `children` is for a dialog, which would move the page behind it if it came first or last.
+view Lists(rows: [Row], is_linked: Bool, on.withdraw: Withdrawable, children: view()) {
   live in_force = rows.filter(row => not row.card.needs_clearing)
   live overtaken = rows.filter(row => row.card.needs_clearing)
 
   <h2>"Cleared, and not used since"</h2>
   if @in_force.is_empty() { <p class="muted">"None right now."</p> }
+  children()
   <Rows rows={@in_force} is_linked={is_linked} on.withdraw={on.withdraw(value)}/>
   if not @overtaken.is_empty() {
     <h2>"Cleared earlier, and waiting again"</h2>
