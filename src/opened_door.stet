@@ -2,7 +2,7 @@
 //
 // An import sends a badge back to be cleared if it was thought safe, and turns out to have been
 // used since its latest clearance. Its card says so until it's cleared, has a newer return or is
-// reported lost. Withdrawing that clearance, that return or that report makes it say so again.
+// reported lost. It says so again if that clearance, return or report is taken back.
 //
 // Only this file uses a Badge's `opened_door_after` and `opened_door_while_lost`, or searches the
 // log's `sent_back` index. They only choose a card's words. It's `needs_clearing` that keeps the
